@@ -1,0 +1,15 @@
+# Notes
+
+## Open questions
+- **Does a "full outer walk" allow policies that drop nodes?** I read it as an outer join in which nothing is skipped. So no policy for repeated keys drops a node (there's no "keep the first"). The one policy that leaves nodes out, collapsing a branch that meets a leaf, counts as a skip that the caller asked for.
+- **Which tree leads?** The spec doesn't say. It's the first.
+- **What does "the earlier tree wins" mean with three trees or more?** Orders can clash in a circle although no two trees disagree. I take the trees in turn, and each gives up only the pairs that would contradict what has been kept.
+
+## Rules that must always hold
+1. In a full outer walk, every input node appears in exactly one visit. No amount is lost or counted twice.
+2. Every path is visited once, with just the nodes that the trees hold at that path.
+3. If some order of siblings suits every tree, the walk uses one that does.
+4. If none does, the earlier tree wins. A tree's order is never overruled for the sake of a later tree, or without need.
+5. Nothing beneath a skipped branch is ever requested, and nothing at all after a stop.
+6. An inner walk visits just the paths that every tree has, and a leading walk just those that the first tree has.
+7. The combined tree has each value that the caller's function kept, at its path, and nothing else.
