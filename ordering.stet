@@ -1,0 +1,49 @@
+// Merges several orders of the same siblings into one.
+//
+// The siblings are numbered from 0, in the order in which they were first seen. A row lists some of
+// them, once each, in the order that one input has them.
+
+// Says which siblings have to come before which. `earlier[b]` has those that must precede b.
+type Constraints { earlier: List<List<Size>> }
+
+fn Constraints.of(count: Size, rows: [List<Size>]) -> Constraints {
+  var earlier = List.filled(count, List<Size>())
+  for row in rows {
+    for at in 1..row.size { earlier[row[at]].push(row[at - 1]) }
+  }
+
+  Constraints { earlier }
+}
+
+// Returns an order that meets every constraint, or none if they go round in a circle. It fills the
+// order from the end, each time with the sibling of highest rank that's free to go there.
+fn Constraints.sort(self, rank: fn(Size) -> Int) -> List<Size>? {
+  // For each sibling, this counts the constraints that put it before one that isn't placed yet.
+  var blockers = List.filled(@earlier.size, 0)
+  for siblings in @earlier {
+    for sibling in siblings { blockers[sibling] += 1 }
+  }
+
+  var free = Heap<Size>(), order = List<Size>()
+  for sibling, count in blockers {
+    if count == 0 { free.push(sibling, (a, b) => rank(a) > rank(b)) }
+  }
+
+  while free.pop((a, b) => rank(a) > rank(b)) is some(placed) {
+    order.push(placed)
+    for sibling in @earlier[placed] {
+      blockers[sibling] -= 1
+      if blockers[sibling] == 0 { free.push(sibling, (a, b) => rank(a) > rank(b)) }
+    }
+  }
+
+  if order.size < @earlier.size { return none }
+  order.reverse()
+  order
+}
+
+// Returns an order of all `count` siblings that respects every row, if there is one. Where the rows
+// leave a choice, sibling 0 comes as early as it can, then sibling 1, and so on.
+pub fn common_order(count: Size, rows: [List<Size>]) -> List<Size>? {
+  Constraints.of(count, rows).sort(sibling => sibling)
+}
