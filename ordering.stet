@@ -7,12 +7,13 @@
 type Constraints { earlier: List<List<Size>> }
 
 fn Constraints.of(count: Size, rows: [List<Size>]) -> Constraints {
-  var earlier = List.filled(count, List<Size>())
-  for row in rows {
-    for at in 1..row.size { earlier[row[at]].push(row[at - 1]) }
-  }
+  var constraints = Constraints { earlier: List.filled(count, List<Size>()) }
+  for row in rows { constraints.add(row) }
+  constraints
+}
 
-  Constraints { earlier }
+fn Constraints.add(edit self, row: [Size]) {
+  for at in 1..row.size { @earlier[row[at]].push(row[at - 1]) }
 }
 
 // Returns an order that meets every constraint, or none if they go round in a circle. It fills the
@@ -42,8 +43,36 @@ fn Constraints.sort(self, rank: fn(Size) -> Int) -> List<Size>? {
   order
 }
 
+// Reorders a row just enough to meet the constraints, which mustn't go round in a circle.
+//
+// Siblings that aren't in the row outrank all that are, so they never hold one back. Two neighbors
+// in the result are therefore out of the row's order only if the constraints force that.
+fn Constraints.fit(self, row: [Size]) -> List<Size> {
+  var ranks = List.filled(@earlier.size, row.size)
+  for at, sibling in row { ranks[sibling] = at }
+  order = @sort(sibling => ranks[sibling]) else panic("the kept constraints have no circle")
+  order.filter(sibling => ranks[sibling] < row.size)
+}
+
 // Returns an order of all `count` siblings that respects every row, if there is one. Where the rows
 // leave a choice, sibling 0 comes as early as it can, then sibling 1, and so on.
-pub fn common_order(count: Size, rows: [List<Size>]) -> List<Size>? {
+fn common_order(count: Size, rows: [List<Size>]) -> List<Size>? {
   Constraints.of(count, rows).sort(sibling => sibling)
+}
+
+// Reorders each row in turn to fit those before it, so that they all have a common order.
+fn settle(count: Size, rows: [List<Size>]) -> List<List<Size>> {
+  var kept = Constraints.of(count, [])
+  rows.map(row => {
+    fitted = kept.fit(row)
+    kept.add(fitted)
+    fitted
+  })
+}
+
+// Returns the rows' common order if they have one. If they clash, the earlier rows win.
+pub fn merge(count: Size, rows: [List<Size>]) -> List<Size> {
+  common_order(count, rows)
+    else common_order(count, settle(count, rows))
+    else panic("settled rows have a common order")
 }

@@ -58,3 +58,59 @@ test "the common order is the first of all orders that suits each row" (
     expect common_order(sibling_count, rows[..size]) == expected
   }
 }
+
+expect merge(2, [[0, 1], [1, 0]]) == [0, 1]
+expect merge(3, [[0, 1], [1, 2], [2, 0]]) == [0, 1, 2]
+
+// Two later rows don't outvote an earlier one.
+expect merge(2, [[0, 1], [1, 0], [1, 0]]) == [0, 1]
+
+// A row that loses one pair keeps the others.
+expect merge(5, [[0, 1], [1, 2, 3, 4, 0]]) == [0, 1, 2, 3, 4]
+expect merge(4, [[0, 1], [2, 1, 0, 3]]) == [2, 0, 1, 3]
+
+// A clash between two rows doesn't cost a third its order.
+expect merge(3, [[0, 1], [1, 0], [2, 0]]) == [2, 0, 1]
+
+// Lists each (a, b) where the row has a anywhere before b.
+fn pairs_of(row: [Size]) -> List<(Size, Size)> {
+  var pairs = List<(Size, Size)>()
+  for at, a in row {
+    for b in row[at + 1..] { pairs.push((a, b)) }
+  }
+
+  pairs
+}
+
+// Checks rule 4 by trying all orders. If `order` reverses a pair in some row, then no order could
+// have that pair right along with those that `order` has right in this row and the earlier ones.
+fn expect_no_needless_loss(rows: [List<Size>], order: [Size]) {
+  var rivals = copy every_order
+  for row in rows {
+    pairs = pairs_of(row)
+    for (a, b) in pairs {
+      if is_respected([a, b], order) { rivals.retain(rival => is_respected([a, b], rival)) }
+    }
+
+    for (a, b) in pairs {
+      expect is_respected([a, b], order) or not rivals.any(rival => is_respected([a, b], rival))
+    }
+  }
+}
+
+test "a row is overruled only by itself and earlier rows" (drawn: List<List<Sibling>>) {
+  rows = rows_of(drawn)
+  order = merge(sibling_count, rows)
+  expect order.sorted() == [0, 1, 2, 3, 4]
+  expect_no_needless_loss(rows, order)
+}
+
+test "the rows before the first clash are all respected" (drawn: List<List<Sibling>>) {
+  rows = rows_of(drawn)
+  merged = merge(sibling_count, rows)
+  var possible = copy every_order
+  for row in rows {
+    possible.retain(order => is_respected(row, order))
+    expect possible.is_empty() or is_respected(row, merged)
+  }
+}
