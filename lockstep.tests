@@ -1,0 +1,142 @@
+import ./outline { Node, parse, show }
+
+// Joins the names of the nodes in a visit, as in "a1+a2".
+fn names(visit: Visit<Text, Node>) -> Text { visit.held.map(held => held.node.name).join("+") }
+
+// Walks the trees, and returns the combined tree and each call that the walk made.
+fn trace_walk(
+  outlines: [Str],
+  decide: fn(Visit<Text, Node>) -> Decision<Text>,
+) -> (Outcome<Text, Text>, Text) {
+  var calls = List<Text>()
+  outcome = walk(
+    parse(outlines),
+    node => node.key(),
+    node => node.is_branch,
+    node => {
+      calls.push("open:{node.name}")
+      node.children
+    },
+    decide,
+  )
+
+  (outcome, calls.join(" "))
+}
+
+// Returns the tree that has each visit's names as its values.
+fn merged(outlines: [Str]) -> Text {
+  (outcome, _) = trace_walk(outlines, visit => :combine(names(visit)))
+  :finished(some(tree)) = outcome else panic("the walk didn't finish with a tree")
+  show(tree)
+}
+
+expect merged(["r(a b(c))"]) == "r(a b(c))"
+expect merged(["r(a1 b1(c1))", "r(b2(c2 d2) e2)"]) == "r+r(a1 b1+b2(c1+c2 d2) e2)"
+
+// Roots are paired whatever their keys are, and other nodes only if their parents are.
+expect merged(["x(a(c1))", "y(b(c2))"]) == "x+y(a(c1) b(c2))"
+
+// Compatible orders are all respected, and otherwise the earlier tree wins.
+expect merged(["r(a1 d1)", "r(c2 d2)", "r(a3 b3 c3)"]) == "r+r+r(a1+a3 b3 c2+c3 d1+d2)"
+expect merged(["r(b1 a1)", "r(c2 a2 b2)"]) == "r+r(c2 b1+b2 a1+a2)"
+
+expect trace_walk([], _ => panic("there's nothing to visit")) == (:finished(none), "")
+
+test "a visit has its path, and what each tree holds there" {
+  var visits = List<Text>()
+  _ = trace_walk(["x(a1(b1) c1)", "y()", "z(a3(b3))"], visit => {
+    path = visit.path.map(segment => segment.key).join("/")
+    by_tree = List.filled_by(3, tree => visit.nodes(tree).map(node => node.name).join("+"))
+    visits.push("/{path} {visit.key} {by_tree.join(",")}")
+    :combine("")
+  })
+
+  expect visits == ["/ x x,y,z", "/a a a1,,a3", "/a/b b b1,,b3", "/c c c1,,"]
+}
+
+test "the combined tree has the paths' keys" {
+  (outcome, _) = trace_walk(["x(a1)", "y(a2)"], visit => :combine(names(visit)))
+  leaf = Tree<Text, Text> { key: "a", value: "a1+a2" }
+  expect outcome == :finished(Tree<Text, Text> { key: "x", value: "x+y", children: [leaf] })
+}
+
+const two_trees: List<Str> = ["r1(a1(x1) b1(c1(d1)) e1(y1))", "r2(b2(c2()) e2())"]
+
+// Walks two_trees with one decision for the key b.
+fn deciding_b(decision: Decision<Text>) -> (Outcome<Text, Text>, Text) {
+  trace_walk(two_trees, visit => if visit.key == "b" { decision } else { :combine(visit.key) })
+}
+
+test "a skipped branch is left out, and its children aren't requested" {
+  (outcome, calls) = deciding_b(:skip)
+  expect outcome is :finished(some(tree)) and show(tree) == "r(a(x) e(y))"
+  expect calls == "open:r1 open:r2 open:a1 open:e1 open:e2"
+}
+
+test "a pruned branch keeps its value, and its children aren't requested" {
+  (outcome, calls) = deciding_b(:prune("total"))
+  expect outcome is :finished(some(tree)) and show(tree) == "r(a(x) total e(y))"
+  expect calls == "open:r1 open:r2 open:a1 open:e1 open:e2"
+}
+
+test "a stop returns what was built, and requests nothing more" {
+  (outcome, calls) = deciding_b(:stop)
+  expect outcome is :stopped(some(tree)) and show(tree) == "r(a(x))"
+  expect calls == "open:r1 open:r2 open:a1"
+}
+
+expect trace_walk(two_trees, _ => :skip) == (:finished(none), "")
+expect trace_walk(two_trees, _ => :stop) == (:stopped(none), "")
+
+data Unavailable { call: Text }
+
+test "a failure of any of the caller's functions ends the walk" {
+  failing = each("key", "is_branch", "children", "visit")
+  expect walk(
+    parse(two_trees),
+    node => fail_at(failing, "key", node).key(),
+    node => fail_at(failing, "is_branch", node).is_branch,
+    node => fail_at(failing, "children", node).children,
+    visit => :combine(fail_at(failing, "visit", visit.held[0].node).name),
+  ) fails Unavailable { call: failing }
+}
+
+fn fail_at(failing: Str, call: Str, node: Node) -> Node {
+  if call == failing and node.name == "c1" { fail Unavailable { call } }
+  node
+}
+
+test "a tree can be endless, since only what's visited is requested" {
+  var visits = 0
+  _ = walk(
+    [1],
+    n => n,
+    _ => true,
+    n => [2 * n, 2 * n + 1],
+    visit => {
+      visits += 1
+      if visit.path.size < 3 { :combine(visit.key) } else { :prune(visit.key) }
+    },
+  )
+
+  expect visits == 15
+}
+
+test "nodes can be borrowed" {
+  roots = parse(["r(a1 b1)", "r(b2)"])
+  outcome = walk(
+    borrow_all(roots),
+    node => node.key(),
+    node => node.is_branch,
+    node => borrow_all(node.children),
+    visit => :combine("{visit.key}{visit.held.size}"),
+  )
+
+  expect outcome is :finished(some(tree)) and show(tree) == "r2(a1 b2)"
+}
+
+fn borrow_all(nodes: [Node]) -> List<read Node> {
+  var borrowed = List<read Node>()
+  for node in nodes { borrowed.push(node) }
+  borrowed
+}
