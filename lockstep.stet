@@ -4,11 +4,18 @@
 pub module
 
 import ./combined { Builder }
+import ./joins
 import ./ordering
 import ./pairing { Labeled }
 
 // A combined tree. Each node has a `key`, a `value` and a list of `children`.
 pub type Tree<K, Value> = combined.Tree<K, Value>
+
+// Which paths to visit: those that any tree has (`:outer`), that every tree has (`:inner`), or that
+// the first tree has (`:leading`).
+pub type Join = joins.Join
+
+pub data Rules { join: Join = :outer }
 
 // One step down a path.
 pub data Segment<K> { key: K }
@@ -74,6 +81,7 @@ pub fn walk<K: Key + Copy + Owned, Node, Value: Owned, E>(
   is_branch: fn(Node) -> Bool fails E,
   children: fn(take Node) -> List<Node> fails E,
   visit: fn(Visit<K, Node>) -> Decision<Value> fails E,
+  rules: Rules = Rules {},
 ) -> Outcome<K, Value> fails E {
   if roots.is_empty() { return :finished(none) }
   tree_count = roots.size
@@ -92,10 +100,12 @@ pub fn walk<K: Key + Copy + Owned, Node, Value: Owned, E>(
     match take visit(Visit { path: trail[1..], key: segment.key, held, tree_count }) {
       :combine(value) => {
         builder.add(depth, segment.key, value)
-        lists = list_children(held, key, is_branch, children)
-        var places = child_places(lists, depth + 1)
-        places.reverse()
-        pending.append(places)
+        if should_open(held, rules, tree_count) {
+          lists = list_children(held, key, is_branch, children)
+          var places = child_places(lists, depth + 1, rules, tree_count)
+          places.reverse()
+          pending.append(places)
+        }
       }
       :prune(value) => builder.add(depth, segment.key, value)
       :skip => {}
@@ -115,6 +125,12 @@ fn root_place<K: Owned, Node, E>(
   var held = List<Held<Node>>()
   for tree, node in take roots { held.push(Held { tree, is_branch: is_branch(node), node }) }
   Place { depth: 0, segment, held }
+}
+
+// Children aren't requested if the join would leave them all out.
+fn should_open<Node>(held: [Held<Node>], rules: Rules, tree_count: Size) -> Bool {
+  trees_with_branches = held.filter_map(each => if each.is_branch { each.tree } else { none })
+  rules.join.admits(trees_with_branches, tree_count)
 }
 
 // The children of one branch, each with the segment that leads to it.
@@ -143,14 +159,23 @@ fn list_children<K: Key + Copy + Owned, Node, E>(
   lists
 }
 
-// Pairs up the children of one place, and returns their places in the order to visit them.
+// Pairs up the children of one place, and returns the places to visit, in order.
 fn child_places<K: Key + Copy + Owned, Node>(
   take lists: List<Siblings<K, Node>>,
   depth: Size,
+  rules: Rules,
+  tree_count: Size,
 ) -> List<Place<K, Node>> {
   var paired = pairing.pair(lists)
+  is_admitted =
+    paired.groups.map((_, held) => { rules.join.admits(held.map(each => each.tree), tree_count) })
+
+  // A sibling that isn't visited has no say in the order of those that are.
+  for edit row in paired.rows { row.retain(position => is_admitted[position]) }
+
   var places = List<Place<K, Node>>()
   for position in ordering.merge(paired.groups.size, paired.rows) {
+    if not is_admitted[position] { continue }
     held = replace(edit paired.groups.value_at(position), [])
     places.push(Place { depth, segment: paired.groups.key_at(position), held })
   }

@@ -7,6 +7,7 @@ fn names(visit: Visit<Text, Node>) -> Text { visit.held.map(held => held.node.na
 fn trace_walk(
   outlines: [Str],
   decide: fn(Visit<Text, Node>) -> Decision<Text>,
+  rules: Rules = Rules {},
 ) -> (Outcome<Text, Text>, Text) {
   var calls = List<Text>()
   outcome = walk(
@@ -18,14 +19,15 @@ fn trace_walk(
       node.children
     },
     decide,
+    rules,
   )
 
   (outcome, calls.join(" "))
 }
 
 // Returns the tree that has each visit's names as its values.
-fn merged(outlines: [Str]) -> Text {
-  (outcome, _) = trace_walk(outlines, visit => :combine(names(visit)))
+fn merged(outlines: [Str], rules: Rules = Rules {}) -> Text {
+  (outcome, _) = trace_walk(outlines, visit => :combine(names(visit)), rules)
   :finished(some(tree)) = outcome else panic("the walk didn't finish with a tree")
   show(tree)
 }
@@ -139,4 +141,20 @@ fn borrow_all(nodes: [Node]) -> List<read Node> {
   var borrowed = List<read Node>()
   for node in nodes { borrowed.push(node) }
   borrowed
+}
+
+const three_trees: List<Str> = ["r(a1(x1 y1) b1 c1)", "r(d2 c2 a2(y2 z2))", "r(a3(y3) c3 d3)"]
+
+expect merged(three_trees, Rules { join: :inner }) == "r+r+r(a1+a2+a3(y1+y2+y3) c1+c2+c3)"
+expect merged(three_trees, Rules { join: :leading }) == "r+r+r(a1+a2+a3(x1 y1+y2+y3) b1 c1+c2+c3)"
+
+// Lists the branches whose children a walk requests.
+fn requests(outlines: [Str], rules: Rules) -> Text {
+  trace_walk(outlines, _ => :combine(""), rules).1
+}
+
+test "children aren't requested where the join could use none of them" {
+  trees = ["r1(a1 b1(x) c1(x))", "r2(a2(x) b2 d2(x))"]
+  expect requests(trees, Rules { join: :inner }) == "open:r1 open:r2"
+  expect requests(trees, Rules { join: :leading }) == "open:r1 open:r2 open:b1 open:c1"
 }
