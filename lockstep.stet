@@ -15,10 +15,39 @@ pub type Tree<K, Value> = combined.Tree<K, Value>
 // the first tree has (`:leading`).
 pub type Join = joins.Join
 
-pub data Rules { join: Join = :outer }
+// What to do when a node has several children with the same key. None of these drops a node.
+pub type RepeatedKeys =
+  | refuse         // Fail with a Conflict.
+  | pair_in_order  // Pair each tree's first with the others' first, then the second, and so on.
+  | group          // Put them all in one visit, where the first one is, and pool their children.
 
-// One step down a path.
-pub data Segment<K> { key: K }
+pub data Rules { join: Join = :outer, repeated_keys: RepeatedKeys = :refuse }
+
+// One step down a path. Under `:pair_in_order`, `occurrence` counts the earlier siblings that have
+// the same key, so that each has a path of its own. Otherwise it's 0.
+pub data Segment<K> { key: K, occurrence: Size = 0 }
+
+// A key's second occurrence prints as "Travel#2".
+Segment<K: Shown> is Shown {
+  fn text(self) -> Text {
+    if @occurrence == 0 { "{@key}" } else { "{@key}#{@occurrence + 1}" }
+  }
+}
+
+// Something in the trees that the rules say to refuse, and where it is.
+pub data Conflict<K> { path: List<Segment<K>>, tree: Size, problem: Problem }
+
+pub type Problem =
+  | repeated_key  // The tree has more than one node at the path.
+
+Conflict<K: Shown> is Shown {
+  fn text(self) -> Text {
+    path = "/" + @path.map(segment => "{segment}").join("/")
+    match @problem {
+      :repeated_key => "tree {@tree} has more than one node at {path}"
+    }
+  }
+}
 
 // A node, and the tree that it's from. Trees are numbered from 0, in the order of their roots.
 pub data Held<Node> { tree: Size, node: Node, is_branch: Bool }
@@ -37,7 +66,8 @@ pub type Visit<K, Node> {
   pub readonly tree_count: Size,
 }
 
-// Returns what one tree holds here, which is empty if it doesn't have this path.
+// Returns what one tree holds here, which is empty if it doesn't have this path. There's at most
+// one node, unless repeated keys are grouped.
 pub fn Visit.nodes(self, tree: Size) -> List<read Node> {
   require tree < @tree_count
 
@@ -74,7 +104,8 @@ type Place<K, Node> { depth: Size, segment: Segment<K>, held: List<Held<Node>> }
 //   `node => node.children` moves the list and doesn't copy it.
 // - `visit` decides what goes in the combined tree.
 //
-// If one of those fails, the walk ends with the same failure.
+// If one of those fails, the walk ends with the same failure. It fails with a Conflict when it
+// reaches something that the rules refuse, so it may have made visits by then.
 pub fn walk<K: Key + Copy + Owned, Node, Value: Owned, E>(
   take roots: List<Node>,
   key: fn(Node) -> K fails E,
@@ -82,7 +113,7 @@ pub fn walk<K: Key + Copy + Owned, Node, Value: Owned, E>(
   children: fn(take Node) -> List<Node> fails E,
   visit: fn(Visit<K, Node>) -> Decision<Value> fails E,
   rules: Rules = Rules {},
-) -> Outcome<K, Value> fails E {
+) -> Outcome<K, Value> fails Conflict<K> | E {
   if roots.is_empty() { return :finished(none) }
   tree_count = roots.size
 
@@ -96,12 +127,14 @@ pub fn walk<K: Key + Copy + Owned, Node, Value: Owned, E>(
     Place { depth, segment, held } = take place
     trail.truncate(depth)
     trail.push(segment)
+    path = trail[1..]
+    if refusal(held, rules) is some((tree, problem)) { fail Conflict<K> { path, tree, problem } }
 
-    match take visit(Visit { path: trail[1..], key: segment.key, held, tree_count }) {
+    match take visit(Visit { path, key: segment.key, held, tree_count }) {
       :combine(value) => {
         builder.add(depth, segment.key, value)
         if should_open(held, rules, tree_count) {
-          lists = list_children(held, key, is_branch, children)
+          lists = list_children(held, key, is_branch, children, rules)
           var places = child_places(lists, depth + 1, rules, tree_count)
           places.reverse()
           pending.append(places)
@@ -127,6 +160,17 @@ fn root_place<K: Owned, Node, E>(
   Place { depth: 0, segment, held }
 }
 
+// Says why the rules refuse to visit these nodes together, if they do, and in which tree.
+fn refusal<Node>(held: [Held<Node>], rules: Rules) -> (Size, Problem)? {
+  if rules.repeated_keys is :refuse {
+    for at in 1..held.size {
+      if held[at].tree == held[at - 1].tree { return (held[at].tree, :repeated_key) }
+    }
+  }
+
+  none
+}
+
 // Children aren't requested if the join would leave them all out.
 fn should_open<Node>(held: [Held<Node>], rules: Rules, tree_count: Size) -> Bool {
   trees_with_branches = held.filter_map(each => if each.is_branch { each.tree } else { none })
@@ -142,6 +186,7 @@ fn list_children<K: Key + Copy + Owned, Node, E>(
   key: fn(Node) -> K fails E,
   is_branch: fn(Node) -> Bool fails E,
   children: fn(take Node) -> List<Node> fails E,
+  rules: Rules,
 ) -> List<Siblings<K, Node>> fails E {
   var lists = List<Siblings<K, Node>>()
   for parent in take parents {
@@ -153,10 +198,20 @@ fn list_children<K: Key + Copy + Owned, Node, E>(
       siblings.push(Labeled { label, item })
     }
 
+    if rules.repeated_keys is :pair_in_order { number_repeats(edit siblings) }
     lists.push(siblings)
   }
 
   lists
+}
+
+fn number_repeats<K: Key + Copy + Owned, Node>(edit siblings: Siblings<K, Node>) {
+  var counts = Map<K, Size>()
+  for edit sibling in siblings {
+    edit count = counts.get_or_insert(sibling.label.key, 0)
+    sibling.label.occurrence = count
+    count += 1
+  }
 }
 
 // Pairs up the children of one place, and returns the places to visit, in order.

@@ -158,3 +158,34 @@ test "children aren't requested where the join could use none of them" {
   expect requests(trees, Rules { join: :inner }) == "open:r1 open:r2"
   expect requests(trees, Rules { join: :leading }) == "open:r1 open:r2 open:b1 open:c1"
 }
+
+// Returns the message of the Conflict that a walk fails with.
+fn refused(outlines: [Str], rules: Rules = Rules {}) -> Text {
+  _ = merged(outlines, rules) catch conflict { return "{conflict}" }
+  "nothing"
+}
+
+const with_repeats: List<Str> = ["r(a1(x1) b1 a2(y2 x2))", "r(a3(x3) a4(y4) a5())"]
+
+expect refused(["r(a(b))", "r(a(b c b))"]) == "tree 1 has more than one node at /a/b"
+expect merged(with_repeats) fails Conflict { tree: 0, problem: :repeated_key, .. }
+
+// A repeat that the join leaves out does no harm.
+expect merged(["r(a1)", "r(b2 a2 b3)"], Rules { join: :leading }) == "r+r(a1+a2)"
+
+test "repeats can be paired in order, each at a path of its own" {
+  rules = Rules { repeated_keys: :pair_in_order }
+  expect merged(with_repeats, rules) == "r+r(a1+a3(x1+x3) b1 a2+a4(y2+y4 x2) a5)"
+
+  (outcome, _) = trace_walk(with_repeats, visit => :combine("{visit.path}"), rules)
+  expect outcome is :finished(some(tree))
+    and show(tree) == "[]([a]([a, x]) [b] [a#2]([a#2, y] [a#2, x]) [a#3])"
+}
+
+test "repeats can be grouped, and then each one's order of children counts" {
+  rules = Rules { repeated_keys: :group }
+  expect merged(with_repeats, rules) == "r+r(a1+a2+a3+a4+a5(y2+y4 x1+x2+x3) b1)"
+
+  (outcome, _) = trace_walk(with_repeats, visit => :combine("{visit.nodes(0).size}"), rules)
+  expect outcome is :finished(some(tree)) and show(tree) == "1(2(1 2) 1)"
+}
