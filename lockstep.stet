@@ -21,7 +21,17 @@ pub type RepeatedKeys =
   | pair_in_order  // Pair each tree's first with the others' first, then the second, and so on.
   | group          // Put them all in one visit, where the first one is, and pool their children.
 
-pub data Rules { join: Join = :outer, repeated_keys: RepeatedKeys = :refuse }
+// What to do where a leaf meets a branch. An empty branch is still a branch.
+pub type LeafAndBranch =
+  | descend   // Visit them together, and go on to the branch's children.
+  | collapse  // Visit them together, and skip all that's beneath, as `:prune` does.
+  | refuse    // Fail with a Conflict.
+
+pub data Rules {
+  join: Join = :outer,
+  repeated_keys: RepeatedKeys = :refuse,
+  leaf_and_branch: LeafAndBranch = :descend,
+}
 
 // One step down a path. Under `:pair_in_order`, `occurrence` counts the earlier siblings that have
 // the same key, so that each has a path of its own. Otherwise it's 0.
@@ -38,13 +48,15 @@ Segment<K: Shown> is Shown {
 pub data Conflict<K> { path: List<Segment<K>>, tree: Size, problem: Problem }
 
 pub type Problem =
-  | repeated_key  // The tree has more than one node at the path.
+  | repeated_key     // The tree has more than one node at the path.
+  | leaf_and_branch  // The tree has a leaf at the path, and there's a branch there too.
 
 Conflict<K: Shown> is Shown {
   fn text(self) -> Text {
     path = "/" + @path.map(segment => "{segment}").join("/")
     match @problem {
       :repeated_key => "tree {@tree} has more than one node at {path}"
+      :leaf_and_branch => "tree {@tree} has a leaf at {path}, where there's also a branch"
     }
   }
 }
@@ -168,11 +180,17 @@ fn refusal<Node>(held: [Held<Node>], rules: Rules) -> (Size, Problem)? {
     }
   }
 
+  if rules.leaf_and_branch is :refuse and held.any(each => each.is_branch) {
+    leaf = try held.first_where(each => not each.is_branch)
+    return (leaf.tree, :leaf_and_branch)
+  }
+
   none
 }
 
-// Children aren't requested if the join would leave them all out.
+// Children aren't requested if the rules would leave them all out.
 fn should_open<Node>(held: [Held<Node>], rules: Rules, tree_count: Size) -> Bool {
+  if rules.leaf_and_branch is :collapse and held.any(each => not each.is_branch) { return false }
   trees_with_branches = held.filter_map(each => if each.is_branch { each.tree } else { none })
   rules.join.admits(trees_with_branches, tree_count)
 }

@@ -189,3 +189,20 @@ test "repeats can be grouped, and then each one's order of children counts" {
   (outcome, _) = trace_walk(with_repeats, visit => :combine("{visit.nodes(0).size}"), rules)
   expect outcome is :finished(some(tree)) and show(tree) == "1(2(1 2) 1)"
 }
+
+const with_mixed_shapes: List<Str> = ["r1(a1(x1) b1(y1))", "r2(a2 b2())", "r3(a3(x3))"]
+
+expect merged(with_mixed_shapes) == "r1+r2+r3(a1+a2+a3(x1+x3) b1+b2(y1))"
+
+test "a branch that meets a leaf can be collapsed, and its children aren't requested" {
+  rules = Rules { leaf_and_branch: :collapse }
+  expect merged(with_mixed_shapes, rules) == "r1+r2+r3(a1+a2+a3 b1+b2(y1))"
+  expect requests(with_mixed_shapes, rules) == "open:r1 open:r2 open:r3 open:b1 open:b2"
+}
+
+test "a branch that meets a leaf can be refused, even at the root" {
+  rules = Rules { leaf_and_branch: :refuse }
+  expect refused(with_mixed_shapes, rules) == "tree 1 has a leaf at /a, where there's also a branch"
+  expect refused(["r", "r()"], rules) == "tree 0 has a leaf at /, where there's also a branch"
+  expect refused(["r(a b(c))", "r(a b())", "r()"], rules) == "nothing"
+}
