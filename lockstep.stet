@@ -21,6 +21,11 @@ pub type RepeatedKeys =
   | pair_in_order  // Pair each tree's first with the others' first, then the second, and so on.
   | group          // Put them all in one visit, where the first one is, and pool their children.
 
+// What to do when no order of siblings suits every tree.
+pub type ClashingOrders =
+  | earlier_wins  // Keep as much of each tree's order as fits what's kept of the earlier trees'.
+  | refuse        // Fail with a Conflict.
+
 // What to do where a leaf meets a branch. An empty branch is still a branch.
 pub type LeafAndBranch =
   | descend   // Visit them together, and go on to the branch's children.
@@ -30,6 +35,7 @@ pub type LeafAndBranch =
 pub data Rules {
   join: Join = :outer,
   repeated_keys: RepeatedKeys = :refuse,
+  clashing_orders: ClashingOrders = :earlier_wins,
   leaf_and_branch: LeafAndBranch = :descend,
 }
 
@@ -45,11 +51,14 @@ Segment<K: Shown> is Shown {
 }
 
 // Something in the trees that the rules say to refuse, and where it is.
-pub data Conflict<K> { path: List<Segment<K>>, tree: Size, problem: Problem }
+pub data Conflict<K> { path: List<Segment<K>>, tree: Size, problem: Problem<K> }
 
-pub type Problem =
+pub type Problem<K> =
   | repeated_key     // The tree has more than one node at the path.
   | leaf_and_branch  // The tree has a leaf at the path, and there's a branch there too.
+
+  // The tree has these two children of the path in this order, which the earlier trees rule out.
+  | clashing_order(Segment<K>, Segment<K>)
 
 Conflict<K: Shown> is Shown {
   fn text(self) -> Text {
@@ -57,6 +66,9 @@ Conflict<K: Shown> is Shown {
     match @problem {
       :repeated_key => "tree {@tree} has more than one node at {path}"
       :leaf_and_branch => "tree {@tree} has a leaf at {path}, where there's also a branch"
+      :clashing_order(before, after) => {
+        "tree {@tree} has {before} before {after} in {path}, which clashes with an earlier order"
+      }
     }
   }
 }
@@ -140,14 +152,14 @@ pub fn walk<K: Key + Copy + Owned, Node, Value: Owned, E>(
     trail.truncate(depth)
     trail.push(segment)
     path = trail[1..]
-    if refusal(held, rules) is some((tree, problem)) { fail Conflict<K> { path, tree, problem } }
+    check_nodes(held, path, rules)
 
     match take visit(Visit { path, key: segment.key, held, tree_count }) {
       :combine(value) => {
         builder.add(depth, segment.key, value)
         if should_open(held, rules, tree_count) {
           lists = list_children(held, key, is_branch, children, rules)
-          var places = child_places(lists, depth + 1, rules, tree_count)
+          var places = child_places(lists, path, rules, tree_count)
           places.reverse()
           pending.append(places)
         }
@@ -172,20 +184,20 @@ fn root_place<K: Owned, Node, E>(
   Place { depth: 0, segment, held }
 }
 
-// Says why the rules refuse to visit these nodes together, if they do, and in which tree.
-fn refusal<Node>(held: [Held<Node>], rules: Rules) -> (Size, Problem)? {
+// Fails if the rules refuse to visit these nodes together.
+fn check_nodes<K: Copy + Owned, Node>(held: [Held<Node>], path: [Segment<K>], rules: Rules)
+    fails Conflict<K> {
   if rules.repeated_keys is :refuse {
     for at in 1..held.size {
-      if held[at].tree == held[at - 1].tree { return (held[at].tree, :repeated_key) }
+      tree = held[at].tree
+      if tree == held[at - 1].tree { fail Conflict<K> { path, tree, problem: :repeated_key } }
     }
   }
 
   if rules.leaf_and_branch is :refuse and held.any(each => each.is_branch) {
-    leaf = try held.first_where(each => not each.is_branch)
-    return (leaf.tree, :leaf_and_branch)
+    leaf = held.first_where(each => not each.is_branch) else return
+    fail Conflict<K> { path, tree: leaf.tree, problem: :leaf_and_branch }
   }
-
-  none
 }
 
 // Children aren't requested if the rules would leave them all out.
@@ -198,7 +210,7 @@ fn should_open<Node>(held: [Held<Node>], rules: Rules, tree_count: Size) -> Bool
 // The children of one branch, each with the segment that leads to it.
 type Siblings<K, Node> = List<Labeled<Segment<K>, Held<Node>>>
 
-// Requests the children of each branch among `parents`.
+// Requests the children of each branch among `parents`, and returns the lists that aren't empty.
 fn list_children<K: Key + Copy + Owned, Node, E>(
   take parents: List<Held<Node>>,
   key: fn(Node) -> K fails E,
@@ -217,7 +229,7 @@ fn list_children<K: Key + Copy + Owned, Node, E>(
     }
 
     if rules.repeated_keys is :pair_in_order { number_repeats(edit siblings) }
-    lists.push(siblings)
+    if not siblings.is_empty() { lists.push(siblings) }
   }
 
   lists
@@ -232,13 +244,14 @@ fn number_repeats<K: Key + Copy + Owned, Node>(edit siblings: Siblings<K, Node>)
   }
 }
 
-// Pairs up the children of one place, and returns the places to visit, in order.
+// Pairs up the children at `path`, and returns the places to visit, in order.
 fn child_places<K: Key + Copy + Owned, Node>(
   take lists: List<Siblings<K, Node>>,
-  depth: Size,
+  path: [Segment<K>],
   rules: Rules,
   tree_count: Size,
-) -> List<Place<K, Node>> {
+) -> List<Place<K, Node>> fails Conflict<K> {
+  tree_of_list = lists.map(siblings => siblings[0].item.tree)
   var paired = pairing.pair(lists)
   is_admitted =
     paired.groups.map((_, held) => { rules.join.admits(held.map(each => each.tree), tree_count) })
@@ -246,11 +259,19 @@ fn child_places<K: Key + Copy + Owned, Node>(
   // A sibling that isn't visited has no say in the order of those that are.
   for edit row in paired.rows { row.retain(position => is_admitted[position]) }
 
+  order = ordering.merge(paired.groups.size, paired.rows)
+  if rules.clashing_orders is :refuse
+      and ordering.first_overruled(paired.rows, order) is some(pair) {
+    problem =
+      Problem<K>.clashing_order(paired.groups.key_at(pair.before), paired.groups.key_at(pair.after))
+    fail Conflict<K> { path, tree: tree_of_list[pair.row], problem }
+  }
+
   var places = List<Place<K, Node>>()
-  for position in ordering.merge(paired.groups.size, paired.rows) {
+  for position in order {
     if not is_admitted[position] { continue }
     held = replace(edit paired.groups.value_at(position), [])
-    places.push(Place { depth, segment: paired.groups.key_at(position), held })
+    places.push(Place { depth: path.size + 1, segment: paired.groups.key_at(position), held })
   }
 
   places

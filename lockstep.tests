@@ -206,3 +206,16 @@ test "a branch that meets a leaf can be refused, even at the root" {
   expect refused(["r", "r()"], rules) == "tree 0 has a leaf at /, where there's also a branch"
   expect refused(["r(a b(c))", "r(a b())", "r()"], rules) == "nothing"
 }
+
+test "clashing orders can be refused, naming the first tree that can't have its way" {
+  rules = Rules { clashing_orders: :refuse }
+  expect refused(["r(p(a b))", "r(p())", "r(p(b c))", "r(p(c a))", "r(p(b a))"], rules)
+    == "tree 3 has c before a in /p, which clashes with an earlier order"
+
+  expect merged(["r(a1 c1)", "r(b2 c2)"], rules) == "r+r(a1 b2 c1+c2)"
+}
+
+test "a clash among siblings that the join leaves out isn't refused" {
+  rules = Rules { join: :leading, clashing_orders: :refuse }
+  expect merged(["r(a1 b1)", "r(x2 y2 a2)", "r(b3 y3 x3)"], rules) == "r+r+r(a1+a2 b1+b3)"
+}

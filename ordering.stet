@@ -76,3 +76,21 @@ pub fn merge(count: Size, rows: [List<Size>]) -> List<Size> {
     else common_order(count, settle(count, rows))
     else panic("settled rows have a common order")
 }
+
+// Neighbors in a row that an order has the other way round.
+pub data Overruled { row: Size, before: Size, after: Size }
+
+// Finds the first row that `order`, which came from `merge`, doesn't respect.
+pub fn first_overruled(rows: [List<Size>], order: [Size]) -> Overruled? {
+  var positions = List.filled(order.size, 0)
+  for at, sibling in order { positions[sibling] = at }
+  for index, row in rows {
+    for at in 1..row.size {
+      if positions[row[at - 1]] > positions[row[at]] {
+        return Overruled { row: index, before: row[at - 1], after: row[at] }
+      }
+    }
+  }
+
+  none
+}
