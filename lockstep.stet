@@ -57,7 +57,8 @@ pub type Problem<K> =
   | repeated_key     // The tree has more than one node at the path.
   | leaf_and_branch  // The tree has a leaf at the path, and there's a branch there too.
 
-  // The tree has these two children of the path in this order, which the earlier trees rule out.
+  // The tree's order of the path's children can't be reconciled with the earlier orders. It has
+  // these two in this order, and they're part of the clash.
   | clashing_order(Segment<K>, Segment<K>)
 
 Conflict<K: Shown> is Shown {

@@ -1,4 +1,4 @@
-import ./outline { Node, parse, show }
+import ./tests/outline { Node, parse, show }
 
 // Joins the names of the nodes in a visit, as in "a1+a2".
 fn names(visit: Visit<Text, Node>) -> Text { visit.held.map(held => held.node.name).join("+") }

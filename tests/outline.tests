@@ -1,7 +1,7 @@
 // Lets tests write trees as text. In "r(a1 b2(c3) d4())", r, b2 and d4 are branches, and a1 and c3
 // are leaves. A node's key is the first letter of its name.
+import lockstep { Tree }
 import scan
-import ./lockstep { Tree }
 
 pub data Node { name: Text, is_branch: Bool, children: List<Node> = [] }
 

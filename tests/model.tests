@@ -1,0 +1,286 @@
+// Compares walks of random trees with a slow model of the rules in NOTES.md. The model doesn't walk
+// trees side by side. It lists each tree's nodes with their paths, and then filters that list.
+import lockstep {
+  ClashingOrders, Conflict, Decision, Join, LeafAndBranch, Outcome, RepeatedKeys, Rules, Segment,
+  Tree,
+}
+import random
+import ./outline { Node }
+
+type Route = List<Segment<Text>>
+
+// Few keys, so that trees overlap, repeat themselves and clash. Each node has a name of its own.
+fn random_node(edit rng: random.Rng, name: Str, depth: Int, has_repeats: Bool) -> Node {
+  var node = Node { name, is_branch: depth < 3 and rng.below(if depth == 0 { 20 } else { 4 }) > 0 }
+  if not node.is_branch { return node }
+  var keys = if has_repeats { "aabbcd".char_list() } else { "abcd".char_list() }
+  rng.shuffle(edit keys)
+  for at, key in keys[..rng.below(5)] {
+    node.children.push(random_node(edit rng, "{key}{at}{name}", depth + 1, has_repeats))
+  }
+
+  node
+}
+
+// What to walk. A visit's decision depends on its depth and its key.
+data Case { roots: List<Node>, pruned: (Int, Text), skipped: (Int, Text) }
+
+fn random_case(seed: u64) -> Case {
+  var rng = random.new(seed), roots = List<Node>()
+  has_repeats = rng.below(2) == 0
+  for tree in 0..=rng.below(4) { roots.push(random_node(edit rng, "r{tree}", 0, has_repeats)) }
+  Case { roots, pruned: (rng.below(4), "a"), skipped: (rng.below(4), "b") }
+}
+
+fn Case.decide(self, path: Route) -> Decision<Route> {
+  here = (path.size, copy (path.last()?.key else ""))
+  if here == @pruned { :prune(path) } else if here == @skipped { :skip } else { :combine(path) }
+}
+
+fn all_rules() -> List<Rules> {
+  var all = List<Rules>()
+  for join in Join.all {
+    for repeated_keys in RepeatedKeys.all {
+      for clashing_orders in ClashingOrders.all {
+        for leaf_and_branch in LeafAndBranch.all {
+          all.push(Rules { join, repeated_keys, clashing_orders, leaf_and_branch })
+        }
+      }
+    }
+  }
+
+  all
+}
+
+// The model.
+
+data Entry { path: Route, tree: Size, name: Text, is_branch: Bool, child_paths: List<Route> }
+data Model { case: Case, rules: Rules, entries: List<Entry> = [] }
+
+fn Model.new(case: Case, rules: Rules) -> Model {
+  var model = Model { case, rules }
+  for tree, root in case.roots { model.add(root, tree, []) }
+  model
+}
+
+fn Model.add(edit self, node: Node, tree: Size, path: Route) {
+  var child_paths = List<Route>()
+  for at, child in node.children {
+    repeats = node.children[..at].count(other => other.key() == child.key())
+    occurrence = if @rules.repeated_keys is :pair_in_order { repeats } else { 0 }
+    child_paths.push(path + [Segment<Text> { key: child.key(), occurrence }])
+    @add(child, tree, child_paths[at])
+  }
+
+  @entries.push(Entry { path, tree, name: node.name, is_branch: node.is_branch, child_paths })
+}
+
+fn Model.at(self, path: Route) -> List<Entry> { @entries.filter(entry => entry.path == path) }
+
+fn Model.is_joined(self, entries: [Entry]) -> Bool {
+  trees = Set.of(entries.map(entry => entry.tree))
+  match @rules.join {
+    :outer => trees.size > 0
+    :inner => trees.size == @case.roots.size
+    :leading => trees.has(0)
+  }
+}
+
+fn Model.is_mixed(self, path: Route) -> Bool {
+  Set.of(@at(path).map(entry => entry.is_branch)).size == 2
+}
+
+// Whether the walk goes beneath a path, once it has visited it.
+fn Model.descends(self, path: Route) -> Bool {
+  is_collapsed = @rules.leaf_and_branch is :collapse and @is_mixed(path)
+  @case.decide(path) is :combine(_) and not is_collapsed
+}
+
+fn Model.is_visited(self, path: Route) -> Bool {
+  if path.is_empty() { return true }
+  parent = copy path[..path.size - 1]
+  @is_joined(@at(path)) and @is_visited(parent) and @descends(parent)
+}
+
+// Each order that an input has for the visited children of a path, with the tree that it's from.
+fn Model.orders(self, path: Route) -> List<(Size, List<Route>)> {
+  @at(path).map(entry => {
+    var order = List<Route>()
+    for child in entry.child_paths {
+      if @is_visited(child) { _ = order.push_unique(child) }
+    }
+
+    (entry.tree, order)
+  })
+}
+
+// Orders are compatible if you can keep taking away a path that none has after another.
+fn are_compatible(orders: [(Size, List<Route>)]) -> Bool {
+  var left = orders.map(order => order.1)
+  while left
+        .flat_map(order => order)
+        .first_where(path => { left.all(order => (order.find(path) else 0) == 0) })
+      is some(free) {
+    for edit order in left { order.retain(path => path != free) }
+  }
+
+  left.all(order => order.is_empty())
+}
+
+// The first tree whose order of a path's children clashes with those before it.
+fn Model.clashing_tree(self, path: Route) -> Size? {
+  orders = @orders(path)
+  for at, (tree, _) in orders {
+    if not are_compatible(orders[..at + 1]) { return tree }
+  }
+
+  none
+}
+
+fn Model.is_real(self, conflict: Conflict<Text>) -> Bool {
+  path = conflict.path
+  own = @at(path).filter(entry => entry.tree == conflict.tree)
+  @is_visited(path) and match conflict.problem {
+    :repeated_key => @rules.repeated_keys is :refuse and own.size > 1
+    :leaf_and_branch => {
+      @rules.leaf_and_branch is :refuse and @is_mixed(path) and own.any(each => not each.is_branch)
+    }
+    :clashing_order(before, after) => {
+      @rules.clashing_orders is :refuse
+        and @clashing_tree(path) == conflict.tree
+        and own.any(entry => {
+          entry.child_paths.find(path + [before]) is some(a)
+            and entry.child_paths.find(path + [after]) is some(b)
+            and a < b
+        })
+    }
+  }
+}
+
+fn Model.refuses(self, path: Route) -> Bool {
+  trees = @at(path).map(entry => entry.tree)
+  (@rules.repeated_keys is :refuse and Set.of(trees).size < trees.size)
+    or (@rules.leaf_and_branch is :refuse and @is_mixed(path))
+    or (@rules.clashing_orders is :refuse and @clashing_tree(path) is not none)
+}
+
+// The real walk.
+
+// A visit's path, and the names of each tree's nodes there.
+data Seen { path: Route, names: List<List<Text>> }
+
+data Run { visits: List<Seen>, requests: List<Text>, outcome: Outcome<Text, Route> }
+
+fn run(case: Case, rules: Rules, stop_at: Route? = none) -> Run {
+  var visits = List<Seen>(), requests = List<Text>()
+  outcome = lockstep.walk(
+    case.roots,
+    node => node.key(),
+    node => node.is_branch,
+    node => {
+      requests.push(node.name)
+      node.children
+    },
+    visit => {
+      path = copy visit.path
+      names =
+        List.filled_by(visit.tree_count, tree => visit.nodes(tree).map(node => copy node.name))
+      visits.push(Seen { path, names })
+      if stop_at == path { :stop } else { case.decide(path) }
+    },
+    rules,
+  )
+
+  Run { visits, requests, outcome }
+}
+
+fn Run.paths(self) -> List<Route> { @visits.map(seen => seen.path) }
+
+// Lists a combined tree's values, depth first, and checks that each is at the path that it names.
+fn values_of(tree: Tree<Text, Route>, path: Route) -> List<Route> {
+  expect tree.value.map(segment => segment.key) == path.map(segment => segment.key)
+  var values: List<Route> = [tree.value]
+  for child in tree.children {
+    values.append(values_of(child, path + [Segment<Text> { key: child.key }]))
+  }
+
+  values
+}
+
+// The comparison.
+
+fn expect_visits(model: Model, walked: Run) {
+  expected = Set.of(model.entries.map(entry => entry.path).filter(path => model.is_visited(path)))
+  expect Set.of(walked.paths()) == expected and walked.visits.size == expected.size
+  for seen in walked.visits {
+    expect not model.refuses(seen.path)
+    for tree, names in seen.names {
+      expect names == model.at(seen.path).filter(each => each.tree == tree).map(each => each.name)
+    }
+  }
+}
+
+fn expect_orders(model: Model, walked: Run) {
+  paths = walked.paths()
+  for parent in paths {
+    orders = model.orders(parent)
+    for at, (_, order) in orders {
+      if are_compatible(orders[..at + 1]) { expect paths.filter(path => order.has(path)) == order }
+    }
+  }
+}
+
+// The branches whose children the walk needs after visiting these paths.
+fn Model.requests(self, paths: [Route]) -> List<Text> {
+  paths.flat_map(path => {
+    branches = @at(path).filter(entry => entry.is_branch)
+    branches.filter(_ => @descends(path) and @is_joined(branches)).map(entry => entry.name)
+  })
+}
+
+fn expect_tree(case: Case, tree: Tree<Text, Route>?, paths: [Route]) {
+  kept = paths.filter(path => case.decide(path) is not :skip)
+  expect (if tree is some(root) { values_of(root, []) } else { [] }) == kept
+}
+
+// A walk that stops is the same as one that doesn't, up to that point.
+fn expect_stop(model: Model, walked: Run, stop: Size) {
+  paths = walked.paths()
+  stopped = run(model.case, model.rules, paths[stop])
+  expect stopped.visits == walked.visits[..stop + 1]
+  expect stopped.requests == model.requests(paths[..stop])
+  :stopped(tree) = stopped.outcome else panic("the walk didn't stop")
+  expect_tree(model.case, tree, paths[..stop])
+}
+
+test "a walk agrees with the model under all rules" (seed: u64, stop: u8) {
+  case = random_case(seed)
+  for rules in all_rules() {
+    model = Model(case, rules)
+    walked = run(case, rules) catch conflict {
+      expect model.is_real(conflict)
+      continue
+    }
+
+    expect_visits(model, walked)
+    expect_orders(model, walked)
+    expect walked.requests == model.requests(walked.paths())
+    :finished(tree) = walked.outcome else panic("the walk stopped")
+    expect_tree(case, tree, walked.paths())
+    expect_stop(model, walked, Int(stop) % walked.visits.size)
+  }
+}
+
+fn names_in(node: Node) -> List<Text> {
+  var names: List<Text> = [node.name]
+  for child in node.children { names.append(names_in(child)) }
+  names
+}
+
+// This states rule 1 without the model.
+test "a full outer walk has every input node in exactly one visit" (seed: u64) {
+  case = Case { ..random_case(seed), pruned: (0, "none"), skipped: (0, "none") }
+  walked = run(case, Rules { repeated_keys: each(RepeatedKeys.group, :pair_in_order) })
+  visited = walked.visits.flat_map(seen => seen.names.flat_map(names => names))
+  expect visited.sorted() == case.roots.flat_map(root => names_in(root)).sorted()
+}
