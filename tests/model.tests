@@ -13,7 +13,7 @@ type Route = List<Segment<Text>>
 fn random_node(edit rng: random.Rng, name: Str, depth: Int, has_repeats: Bool) -> Node {
   var node = Node { name, is_branch: depth < 3 and rng.below(if depth == 0 { 20 } else { 4 }) > 0 }
   if not node.is_branch { return node }
-  var keys = if has_repeats { "aabbcd".char_list() } else { "abcd".char_list() }
+  var keys = if has_repeats { "aaabbcd".char_list() } else { "abcd".char_list() }
   rng.shuffle(edit keys)
   for at, key in keys[..rng.below(5)] {
     node.children.push(random_node(edit rng, "{key}{at}{name}", depth + 1, has_repeats))
