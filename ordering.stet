@@ -3,17 +3,18 @@
 // The siblings are numbered from 0, in the order in which they were first seen. A row lists some of
 // them, once each, in the order that one input has them.
 
+import graph { Graph }
+
 // Says which siblings have to come before which. `earlier[b]` has those that must precede b.
 type Constraints { earlier: List<List<Size>> }
 
 fn Constraints.of(count: Size, rows: [List<Size>]) -> Constraints {
-  var constraints = Constraints { earlier: List.filled(count, List<Size>()) }
-  for row in rows { constraints.add(row) }
-  constraints
-}
+  var earlier = List.filled(count, List<Size>())
+  for row in rows {
+    for at in 1..row.size { earlier[row[at]].push(row[at - 1]) }
+  }
 
-fn Constraints.add(edit self, row: [Size]) {
-  for at in 1..row.size { @earlier[row[at]].push(row[at - 1]) }
+  Constraints { earlier }
 }
 
 // Returns an order that meets every constraint, or none if they go round in a circle. It fills the
@@ -43,15 +44,20 @@ fn Constraints.sort(self, rank: fn(Size) -> Int) -> List<Size>? {
   order
 }
 
-// Reorders a row just enough to meet the constraints, which mustn't go round in a circle.
+// Reorders a row just enough to meet the constraints, which mustn't go round in a circle, and then
+// adds its new order to them.
 //
 // Siblings that aren't in the row outrank all that are, so they never hold one back. Two neighbors
 // in the result are therefore out of the row's order only if the constraints force that.
-fn Constraints.fit(self, row: [Size]) -> List<Size> {
+fn Constraints.fit_in(edit self, row: [Size]) -> List<Size> {
   var ranks = List.filled(@earlier.size, row.size)
   for at, sibling in row { ranks[sibling] = at }
   order = @sort(sibling => ranks[sibling]) else panic("the kept constraints have no circle")
-  order.filter(sibling => ranks[sibling] < row.size)
+  fitted = order.filter(sibling => ranks[sibling] < row.size)
+
+  // Without `push_unique`, each row would slow down the next, even if they all said the same.
+  for at in 1..fitted.size { _ = @earlier[fitted[at]].push_unique(fitted[at - 1]) }
+  fitted
 }
 
 // Returns an order of all `count` siblings that respects every row, if there is one. Where the rows
@@ -61,13 +67,28 @@ fn common_order(count: Size, rows: [List<Size>]) -> List<Size>? {
 }
 
 // Reorders each row in turn to fit those before it, so that they all have a common order.
+//
+// A knot is a largest set of siblings in which the rows, taken together, put each before every
+// other. Only pairs inside a knot can clash, and a knot's members are neighbors in each row. So
+// each knot is settled by itself, and a small clash costs little however many siblings there are.
 fn settle(count: Size, rows: [List<Size>]) -> List<List<Size>> {
-  var kept = Constraints.of(count, [])
-  rows.map(row => {
-    fitted = kept.fit(row)
-    kept.add(fitted)
-    fitted
-  })
+  knots = Graph
+    .of(Constraints.of(count, rows).earlier, (edit links, siblings) => links.add_all(siblings))
+    .strongly_connected_components()
+
+  // A knot's constraints refer to its members by their positions in it.
+  var kept = List<Constraints>(), positions = List<Size>.filled(count, 0)
+  for knot in 0..knots.count {
+    kept.push(Constraints.of(knots.members(knot).size, []))
+    for at, sibling in knots.members(knot) { positions[sibling] = at }
+  }
+
+  rows.map(row => row.chunks_by(sibling => knots.labels[sibling]).flat_map(run => {
+    if run.size == 1 { return copy run }
+    knot = knots.labels[run[0]]
+    fitted = kept[knot].fit_in(run.map(sibling => positions[sibling]))
+    fitted.map(at => Size(knots.members(knot)[at]))
+  }))
 }
 
 // Returns the rows' common order if they have one. If they clash, the earlier rows win.

@@ -114,3 +114,6 @@ test "the rows before the first clash are all respected" (drawn: List<List<Sibli
     expect possible.is_empty() or is_respected(row, merged)
   }
 }
+
+// Two separate clashes are each settled, and the order between them is kept.
+expect merge(6, [[0, 1], [3, 2], [2, 3, 4, 1, 0, 5]]) == [3, 2, 4, 0, 1, 5]

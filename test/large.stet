@@ -1,0 +1,87 @@
+// Times walks of very large trees, and checks that no node is lost.
+import lockstep { Rules }
+import random
+
+const scale = 1_000_000
+
+data Node { key: Int, children: List<Node> = [] }
+
+fn leaves(keys: [Int]) -> Node { Node { key: 0, children: keys.map(key => Node { key }) } }
+
+fn many_trees(count: Size, keys_of: fn(Int) -> List<Int>) -> List<Node> {
+  List.filled_by(count, tree => leaves(keys_of(tree)))
+}
+
+fn bushy(key: Int, size: Int) -> Node {
+  claim terminates
+
+  if size < 10 { return Node { key } }
+  Node { key, children: List.filled_by(10, child => bushy(child, size / 10)) }
+}
+
+fn chain(depth: Int) -> Node {
+  var node = Node { key: 0 }
+  for key in 1..depth { node = Node { key, children: [node] } }
+  node
+}
+
+// Adds up a number from each node of some trees, which may be too deep for recursion.
+fn total<T>(roots: [T], children: fn(T) -> [T], number: fn(T) -> Int) -> Int {
+  var sum = 0, pending = List<[T]>()
+  pending.push(roots)
+  while pending.pop() is some(nodes) {
+    for node in nodes {
+      sum += number(node)
+      pending.push(children(node))
+    }
+  }
+
+  sum
+}
+
+fn time_walk(name: Str, take roots: List<Node>, rules: Rules = Rules {}) {
+  node_count = total(roots, node => node.children, _ => 1)
+  start = Clock.monotonic()
+  outcome = lockstep.walk(
+    roots,
+    node => node.key,
+    node => not node.children.is_empty(),
+    node => node.children,
+    visit => :combine(visit.held.size),
+    rules,
+  )
+
+  elapsed = Clock.monotonic() - start
+  :finished(some(tree)) = take outcome else panic("{name}: the walk didn't finish")
+  if total([tree], node => node.children, node => node.value) != node_count {
+    panic("{name}: a node was lost or visited twice")
+  }
+
+  Console.print("{name}: {node_count.with_commas()} nodes in {elapsed.ms()} ms")
+}
+
+fn main() {
+  time_walk("bushy", List.filled_by(3, _ => bushy(0, scale)))
+  time_walk("deep", List.filled_by(3, _ => chain(scale)))
+
+  keys = List.filled_by(scale, key => key)
+  time_walk("wide", List.filled_by(3, tree => leaves(keys.filter(key => key % 3 != tree))))
+  time_walk("wide, clashing", [leaves(keys), leaves(keys.reversed()), leaves(keys)])
+
+  time_walk("many trees", many_trees(scale / 10, tree => [0, 1, 2 + tree]))
+  time_walk("many trees, same keys", many_trees(scale / 10, tree => [tree % 5, 5, (tree + 1) % 5]))
+  time_walk("many trees, one clash", many_trees(scale / 10, tree => [
+    tree % 2,
+    1 - tree % 2,
+    2 + tree,
+  ]))
+
+  // This is the slow case, since every tree takes part in a clash that involves every key.
+  few_keys = keys.first_items(scale.isqrt())
+  var rng = random.new(1)
+  time_walk("many trees, shuffled", many_trees(few_keys.size, _ => {
+    var shuffled = copy few_keys
+    rng.shuffle(edit shuffled)
+    shuffled
+  }))
+}
