@@ -13,10 +13,27 @@ pub data Pairing<Label: Key, Item> {
 pub fn pair<Label: Key + Copy + Owned, Item>(
   take lists: List<List<Labeled<Label, Item>>>,
 ) -> Pairing<Label, Item> {
+  // Each item is in the group for its own label, once, and in no other.
+  claim every label: Label {
+    identical(group(result.groups, label), (old lists).flat_map(list => with_label(list, label)))
+  }
+
   var groups = Map<Label, List<Item>>(), rows = List<List<Size>>()
-  for list in take lists {
+  for done, list in take lists {
+    invariant every label: Label {
+      identical(group(groups, label), (old lists)[..done].flat_map(each => with_label(each, label)))
+    }
+
+    spec before = groups
     var row = Set<Size>()
-    for labeled in take list {
+    for at, labeled in take list {
+      invariant every label: Label {
+        identical(
+          group(groups, label),
+          group(before, label) + with_label((old lists)[done][..at], label),
+        )
+      }
+
       position = groups.position_or_insert(labeled.label, [])
       groups.value_at(position).push(take labeled.item)
       row.add(position)
@@ -26,4 +43,12 @@ pub fn pair<Label: Key + Copy + Owned, Item>(
   }
 
   Pairing { groups, rows }
+}
+
+spec fn group<Label: Key, Item>(groups: Map<Label, List<Item>>, label: Label) -> [Item] {
+  groups.get(label) else []
+}
+
+spec fn with_label<Label: Key, Item>(list: [Labeled<Label, Item>], label: Label) -> [Item] {
+  list.filter(each => each.label == label).map(each => each.item)
 }

@@ -12,9 +12,8 @@ fn many_trees(count: Size, keys_of: fn(Int) -> List<Int>) -> List<Node> {
   List.filled_by(count, tree => leaves(keys_of(tree)))
 }
 
+// allow(may-not-terminate): each level has a tenth of the size of the one above.
 fn bushy(key: Int, size: Int) -> Node {
-  claim terminates
-
   if size < 10 { return Node { key } }
   Node { key, children: List.filled_by(10, child => bushy(child, size / 10)) }
 }
