@@ -3,45 +3,217 @@
 // The siblings are numbered from 0, in the order in which they were first seen. A row lists some of
 // them, once each, in the order that one input has them.
 
+part proofs/ordering
+
 import graph { Graph }
+
+// The claims in this module are written in terms of these four definitions.
+
+// Where a sibling is in an order.
+spec fn place(order: [Size], sibling: Int) -> Int {
+  order.find_where(each => each == sibling) else order.size
+}
+
+// The order has each sibling exactly once, and nothing else.
+spec fn is_complete(order: [Size], count: Int) -> Bool {
+  every sibling: Size {
+    order.count_of(sibling) == if sibling < count { 1 } else { 0 }
+  }
+}
+
+// The order has each row's siblings in that row's order.
+spec fn respects(order: [Size], rows: [List<Size>]) -> Bool {
+  every row in rows {
+    every at in 1..row.size { place(order, row[at - 1]) < place(order, row[at]) }
+  }
+}
+
+spec fn meets(order: [Size], earlier: [List<Size>]) -> Bool {
+  every later, siblings in earlier {
+    every sibling in siblings { place(order, sibling) < place(order, later) }
+  }
+}
 
 // Says which siblings have to come before which. `earlier[b]` has those that must precede b.
 type Constraints { earlier: List<List<Size>> }
+  claim every siblings in @earlier {
+    every sibling in siblings { sibling < @earlier.size }
+  }
 
 fn Constraints.of(count: Size, rows: [List<Size>]) -> Constraints {
+  require rows.all(row => row.all(sibling => sibling < count))
+  claim result.earlier.size == count
+  claim every order: List<Size> { meets(order, result.earlier) == respects(order, rows) }
+
   var earlier = List.filled(count, List<Size>())
-  for row in rows {
-    for at in 1..row.size { earlier[row[at]].push(row[at - 1]) }
+  for done, row in rows {
+    invariant earlier.size == count
+    invariant every siblings in earlier {
+      every sibling in siblings { sibling < count }
+    }
+
+    invariant every order: List<Size> { meets(order, earlier) == respects(order, rows[..done]) }
+
+    for at in 1..row.size {
+      invariant earlier.size == count
+      invariant every siblings in earlier {
+        every sibling in siblings { sibling < count }
+      }
+
+      invariant every order: List<Size> {
+        meets(order, earlier)
+          == (respects(order, rows[..done])
+            and every i in 1..min(at, row.size) { place(order, row[i - 1]) < place(order, row[i]) })
+      }
+
+      spec before = earlier
+      earlier[row[at]].push(row[at - 1])
+      prove every order: List<Size> {
+        meets(order, earlier)
+          == (meets(order, before) and place(order, row[at - 1]) < place(order, row[at]))
+      } by {
+        one_more_constraint(order, before, earlier, row[at - 1], row[at])
+      }
+    }
   }
 
   Constraints { earlier }
 }
 
-// Returns an order that meets every constraint, or none if they go round in a circle. It fills the
+// Returns an order that meets every constraint, or none if there's no such order. It fills the
 // order from the end, each time with the sibling of highest rank that's free to go there.
 fn Constraints.sort(self, rank: fn(Size) -> Int) -> List<Size>? {
-  // For each sibling, this counts the constraints that put it before one that isn't placed yet.
+  claim if result is some(order) { is_complete(order, @earlier.size) and meets(order, @earlier) }
+  claim if result is none {
+    every order: List<Size> { not meets(order, @earlier) }
+  }
+
+  // A sibling is blocked by each constraint that puts it before one that isn't placed yet.
+  var blockers = @count_blockers()
+  var free = unblocked(blockers, rank), placed = List<Size>()
+  spec var unmet = @earlier
+  prove is_progress(@earlier, unmet, placed)
+  while take_free(edit free, rank) is some(next) {
+    invariant blockers.size == @earlier.size
+    invariant is_progress(@earlier, unmet, placed)
+    invariant every sibling in 0..blockers.size { blockers[sibling] == mentions(unmet, sibling) }
+    invariant every sibling: Size {
+      free.items().count_of(sibling) + placed.count_of(sibling)
+        == if sibling < blockers.size and blockers[sibling] == 0 { 1 } else { 0 }
+    }
+
+    prove next < blockers.size and blockers[next] == 0 and not placed.has(next)
+    proof one_more_placed(@earlier, unmet, placed, next)
+    spec unmet = unmet.with_item_at(next, [])
+    placed.push(next)
+    unblock(@earlier[next], edit blockers, edit free, rank)
+  }
+
+  prove every sibling: Size {
+    placed.count_of(sibling)
+      == if sibling < @earlier.size and mentions(unmet, sibling) == 0 { 1 } else { 0 }
+  }
+
+  proof when_none_is_free(@earlier, unmet, placed)
+  if placed.size < @earlier.size { return none }
+  placed.reversed()
+}
+
+fn Constraints.count_blockers(self) -> List<Int> {
+  claim result.size == @earlier.size
+  claim every sibling in 0..result.size { result[sibling] == mentions(@earlier, sibling) }
+
   var blockers = List.filled(@earlier.size, 0)
-  for siblings in @earlier {
-    for sibling in siblings { blockers[sibling] += 1 }
-  }
+  for done, siblings in @earlier {
+    invariant every each in 0..blockers.size { blockers[each] == mentions(@earlier[..done], each) }
 
-  var free = Heap<Size>(), order = List<Size>()
-  for sibling, count in blockers {
-    if count == 0 { free.push(sibling, (a, b) => rank(a) > rank(b)) }
-  }
+    for at, sibling in siblings {
+      invariant every each in 0..blockers.size {
+        blockers[each] == mentions(@earlier[..done], each) + siblings[..at].count_of(each)
+      }
 
-  while free.pop((a, b) => rank(a) > rank(b)) is some(placed) {
-    order.push(placed)
-    for sibling in @earlier[placed] {
-      blockers[sibling] -= 1
-      if blockers[sibling] == 0 { free.push(sibling, (a, b) => rank(a) > rank(b)) }
+      blockers[sibling] += 1
     }
   }
 
-  if order.size < @earlier.size { return none }
-  order.reverse()
-  order
+  blockers
+}
+
+fn unblocked(blockers: [Int], rank: fn(Size) -> Int) -> Heap<Size> {
+  claim every sibling: Size {
+    result.items().count_of(sibling)
+      == if sibling < blockers.size and blockers[sibling] == 0 { 1 } else { 0 }
+  }
+
+  var free = Heap<Size>()
+  for sibling, count in blockers {
+    invariant every each: Size {
+      free.items().count_of(each) == if each < sibling and blockers[each] == 0 { 1 } else { 0 }
+    }
+
+    if count == 0 { set_free(sibling, edit free, rank) }
+  }
+
+  free
+}
+
+// Takes one blocker from each of the siblings, and frees those that have none left.
+fn unblock(siblings: [Size], edit blockers: [Int], edit free: Heap<Size>, rank: fn(Size) -> Int) {
+  proved require every each in 0..blockers.size { blockers[each] >= siblings.count_of(each) }
+  claim every each in 0..blockers.size {
+    blockers[each] == (old blockers)[each] - siblings.count_of(each)
+  }
+
+  claim every each: Size {
+    free.items().count_of(each)
+      == (old free).items().count_of(each)
+        + if each < blockers.size and (old blockers)[each] > 0 and blockers[each] == 0 {
+          1
+        } else {
+          0
+        }
+  }
+
+  for at, sibling in siblings {
+    invariant every each in 0..blockers.size {
+      blockers[each] == (old blockers)[each] - siblings[..at].count_of(each)
+    }
+
+    invariant every each: Size {
+      free.items().count_of(each)
+        == (old free).items().count_of(each)
+          + if each < blockers.size and (old blockers)[each] > 0 and blockers[each] == 0 {
+            1
+          } else {
+            0
+          }
+    }
+
+    prove siblings[..at].count_of(sibling) < siblings.count_of(sibling)
+    blockers[sibling] -= 1
+    if blockers[sibling] == 0 { set_free(sibling, edit free, rank) }
+  }
+}
+
+fn set_free(sibling: Size, edit free: Heap<Size>, rank: fn(Size) -> Int) {
+  claim every each: Size {
+    free.items().count_of(each)
+      == (old free).items().count_of(each) + if each == sibling { 1 } else { 0 }
+  } by {
+    permutation_count_of(free.items(), (old free).items() + [sibling], each)
+  }
+
+  free.push(sibling, (a, b) => rank(a) > rank(b))
+}
+
+fn take_free(edit free: Heap<Size>, rank: fn(Size) -> Int) -> Size? {
+  claim (result is none) == (old free).is_empty()
+  claim every each: Size {
+    (old free).items().count_of(each)
+      == free.items().count_of(each) + if result == each { 1 } else { 0 }
+  }
+
+  free.pop((a, b) => rank(a) > rank(b))
 }
 
 // Reorders a row just enough to meet the constraints, which mustn't go round in a circle, and then
@@ -63,6 +235,11 @@ fn Constraints.fit_in(edit self, row: [Size]) -> List<Size> {
 // Returns an order of all `count` siblings that respects every row, if there is one. Where the rows
 // leave a choice, sibling 0 comes as early as it can, then sibling 1, and so on.
 fn common_order(count: Size, rows: [List<Size>]) -> List<Size>? {
+  claim if result is some(order) { is_complete(order, count) and respects(order, rows) }
+  claim if result is none {
+    every order: List<Size> { not respects(order, rows) }
+  }
+
   Constraints.of(count, rows).sort(sibling => sibling)
 }
 
@@ -93,6 +270,11 @@ fn settle(count: Size, rows: [List<Size>]) -> List<List<Size>> {
 
 // Returns the rows' common order if they have one. If they clash, the earlier rows win.
 pub fn merge(count: Size, rows: [List<Size>]) -> List<Size> {
+  claim is_complete(result, count)
+  claim every order: List<Size> {
+    if respects(order, rows) { respects(result, rows) }
+  }
+
   common_order(count, rows)
     else common_order(count, settle(count, rows))
     else panic("settled rows have a common order")
@@ -103,11 +285,20 @@ pub data Overruled { row: Size, before: Size, after: Size }
 
 // Finds the first row that `order`, which came from `merge`, doesn't respect.
 pub fn first_overruled(rows: [List<Size>], order: [Size]) -> Overruled? {
+  claim if is_complete(order, order.size) { (result is none) == respects(order, rows) }
+
   var positions = List.filled(order.size, 0)
-  for at, sibling in order { positions[sibling] = at }
+  for at, sibling in order {
+    invariant if is_complete(order, order.size) {
+      every each in order[..at] { positions[each] == place(order, each) }
+    }
+
+    positions[sibling] = at
+  }
+
   for index, row in rows {
     for at in 1..row.size {
-      if positions[row[at - 1]] > positions[row[at]] {
+      if positions[row[at - 1]] >= positions[row[at]] {
         return Overruled { row: index, before: row[at - 1], after: row[at] }
       }
     }
