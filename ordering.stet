@@ -28,6 +28,7 @@ spec fn respects(order: [Size], rows: [List<Size>]) -> Bool {
   }
 }
 
+// The order has each of `earlier[later]` before `later`.
 spec fn meets(order: [Size], earlier: [List<Size>]) -> Bool {
   every later, siblings in earlier {
     every sibling in siblings { place(order, sibling) < place(order, later) }
@@ -47,33 +48,18 @@ fn Constraints.of(count: Size, rows: [List<Size>]) -> Constraints {
 
   var earlier = List.filled(count, List<Size>())
   for done, row in rows {
-    invariant earlier.size == count
     invariant every siblings in earlier {
       every sibling in siblings { sibling < count }
     }
 
-    invariant every order: List<Size> { meets(order, earlier) == respects(order, rows[..done]) }
-
     for at in 1..row.size {
-      invariant earlier.size == count
-      invariant every siblings in earlier {
-        every sibling in siblings { sibling < count }
-      }
-
       invariant every order: List<Size> {
         meets(order, earlier)
           == (respects(order, rows[..done])
             and every i in 1..min(at, row.size) { place(order, row[i - 1]) < place(order, row[i]) })
       }
 
-      spec before = earlier
       earlier[row[at]].push(row[at - 1])
-      prove every order: List<Size> {
-        meets(order, earlier)
-          == (meets(order, before) and place(order, row[at - 1]) < place(order, row[at]))
-      } by {
-        one_more_constraint(order, before, earlier, row[at - 1], row[at])
-      }
     }
   }
 
@@ -92,9 +78,8 @@ fn Constraints.sort(self, rank: fn(Size) -> Int) -> List<Size>? {
   var blockers = @count_blockers()
   var free = unblocked(blockers, rank), placed = List<Size>()
   spec var unmet = @earlier
-  prove is_progress(@earlier, unmet, placed)
   while take_free(edit free, rank) is some(next) {
-    invariant blockers.size == @earlier.size
+    // Nothing has been placed until all that it must precede was.
     invariant is_progress(@earlier, unmet, placed)
     invariant every sibling in 0..blockers.size { blockers[sibling] == mentions(unmet, sibling) }
     invariant every sibling: Size {
@@ -102,16 +87,10 @@ fn Constraints.sort(self, rank: fn(Size) -> Int) -> List<Size>? {
         == if sibling < blockers.size and blockers[sibling] == 0 { 1 } else { 0 }
     }
 
-    prove next < blockers.size and blockers[next] == 0 and not placed.has(next)
     proof one_more_placed(@earlier, unmet, placed, next)
     spec unmet = unmet.with_item_at(next, [])
     placed.push(next)
     unblock(@earlier[next], edit blockers, edit free, rank)
-  }
-
-  prove every sibling: Size {
-    placed.count_of(sibling)
-      == if sibling < @earlier.size and mentions(unmet, sibling) == 0 { 1 } else { 0 }
   }
 
   proof when_none_is_free(@earlier, unmet, placed)
@@ -125,8 +104,6 @@ fn Constraints.count_blockers(self) -> List<Int> {
 
   var blockers = List.filled(@earlier.size, 0)
   for done, siblings in @earlier {
-    invariant every each in 0..blockers.size { blockers[each] == mentions(@earlier[..done], each) }
-
     for at, sibling in siblings {
       invariant every each in 0..blockers.size {
         blockers[each] == mentions(@earlier[..done], each) + siblings[..at].count_of(each)
@@ -147,10 +124,6 @@ fn unblocked(blockers: [Int], rank: fn(Size) -> Int) -> Heap<Size> {
 
   var free = Heap<Size>()
   for sibling, count in blockers {
-    invariant every each: Size {
-      free.items().count_of(each) == if each < sibling and blockers[each] == 0 { 1 } else { 0 }
-    }
-
     if count == 0 { set_free(sibling, edit free, rank) }
   }
 
@@ -174,22 +147,7 @@ fn unblock(siblings: [Size], edit blockers: [Int], edit free: Heap<Size>, rank: 
         }
   }
 
-  for at, sibling in siblings {
-    invariant every each in 0..blockers.size {
-      blockers[each] == (old blockers)[each] - siblings[..at].count_of(each)
-    }
-
-    invariant every each: Size {
-      free.items().count_of(each)
-        == (old free).items().count_of(each)
-          + if each < blockers.size and (old blockers)[each] > 0 and blockers[each] == 0 {
-            1
-          } else {
-            0
-          }
-    }
-
-    prove siblings[..at].count_of(sibling) < siblings.count_of(sibling)
+  for sibling in siblings {
     blockers[sibling] -= 1
     if blockers[sibling] == 0 { set_free(sibling, edit free, rank) }
   }
@@ -199,8 +157,6 @@ fn set_free(sibling: Size, edit free: Heap<Size>, rank: fn(Size) -> Int) {
   claim every each: Size {
     free.items().count_of(each)
       == (old free).items().count_of(each) + if each == sibling { 1 } else { 0 }
-  } by {
-    permutation_count_of(free.items(), (old free).items() + [sibling], each)
   }
 
   free.push(sibling, (a, b) => rank(a) > rank(b))

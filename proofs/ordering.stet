@@ -20,25 +20,6 @@ spec fn is_progress(earlier: [List<Size>], unmet: [List<Size>], placed: [Size]) 
     }
 }
 
-proof fn one_more_constraint(
-  order: [Size],
-  before: [List<Size>],
-  after: [List<Size>],
-  sibling: Size,
-  later: Size,
-) {
-  require later < before.size, after.size == before.size
-  require after[later] == before[later] + [sibling]
-  require every other in 0..before.size { other == later or after[other] == before[other] }
-  claim meets(order, after)
-    == (meets(order, before) and place(order, sibling) < place(order, later))
-}
-
-proof fn mentions_has(earlier: [List<Size>], sibling: Size) {
-  claim mentions(earlier, sibling) >= 0
-  claim (mentions(earlier, sibling) > 0) == any siblings in earlier { siblings.has(sibling) }
-}
-
 proof fn one_more_placed(earlier: [List<Size>], unmet: [List<Size>], placed: [Size], next: Size) {
   require is_progress(earlier, unmet, placed)
   require next < earlier.size, not placed.has(next), mentions(unmet, next) == 0
@@ -49,8 +30,6 @@ proof fn one_more_placed(earlier: [List<Size>], unmet: [List<Size>], placed: [Si
   }
 
   claim every sibling: Size { mentions(unmet.with_item_at(next, []), sibling) >= 0 }
-
-  mentions_has(unmet, next)
 }
 
 // If each sibling that isn't placed has to precede another such, they can't all have their way.
@@ -68,16 +47,10 @@ proof fn no_way_out(
   claim not meets(order, earlier)
 
   if meets(order, earlier) {
-    mentions_has(unmet, sibling)
     if unmet.find_where(siblings => siblings.has(sibling)) is some(later) {
       no_way_out(earlier, unmet, placed, order, later)
     }
   }
-}
-
-proof fn place_in_reverse(order: [Size], sibling: Size) {
-  require order.count_of(sibling) == 1
-  claim place(order.reversed(), sibling) == order.size - 1 - place(order, sibling)
 }
 
 proof fn when_none_is_free(earlier: [List<Size>], unmet: [List<Size>], placed: [Size]) {
@@ -100,14 +73,8 @@ proof fn when_none_is_free(earlier: [List<Size>], unmet: [List<Size>], placed: [
   }
 
   if placed.size >= earlier.size {
-    prove placed.all_distinct(each => each)
     pigeonhole_in_range(placed, each => each, 0, earlier.size)
     prove is_complete(placed, earlier.size)
-    prove every sibling in 0..earlier.size {
-      place(placed.reversed(), sibling) == placed.size - 1 - place(placed, sibling)
-    } by {
-      place_in_reverse(placed, sibling)
-    }
   } else if range_list(0, earlier.size).find_where(each => not placed.has(each)) is some(sibling) {
     prove every order: List<Size> { not meets(order, earlier) } by {
       no_way_out(earlier, unmet, placed, order, sibling)
