@@ -1,0 +1,76 @@
+// Lines up a budget, last year's spending and a forecast, whose hierarchies differ a little.
+import lockstep { Decision, Rules, Tree, Visit }
+
+// A line with parts has their total as its amount.
+data Line { name: Text, dollars: Int, parts: List<Line> = [] }
+
+fn item(name: Str, dollars: Int) -> Line { Line { name, dollars } }
+
+fn section(name: Str, take parts: List<Line>) -> Line {
+  Line { name, dollars: parts.sum(part => part.dollars), parts }
+}
+
+fn budget() -> Line {
+  section("Budget", [
+    section("Payroll", [item("Ann", 90_000), item("Raj", 85_000)]),
+    item("Travel", 12_000),
+    section("Office", [item("Rent", 30_000), item("Supplies", 2_000)]),
+  ])
+}
+
+// This breaks Travel down, and has Flights twice.
+fn spending() -> Line {
+  section("Spending", [
+    section("Payroll", [item("Ann", 86_000), item("Raj", 80_000)]),
+    section("Travel", [item("Flights", 5_200), item("Hotels", 4_100), item("Flights", 1_900)]),
+    section("Office", [item("Rent", 28_500), item("Repairs", 700), item("Supplies", 2_400)]),
+  ])
+}
+
+// This has a section of its own, and Office's lines the other way round.
+fn forecast() -> Line {
+  section("Forecast", [
+    section("Payroll", [item("Ann", 90_000), item("Raj", 88_000)]),
+    item("Training", 4_000),
+    item("Travel", 13_500),
+    section("Office", [item("Supplies", 2_100), item("Rent", 30_000)]),
+  ])
+}
+
+// An amount for each tree, or none where a tree doesn't have the line.
+type Amounts = List<Int?>
+
+fn compare(visit: Visit<Text, Line>) -> Decision<Amounts> {
+  amounts: Amounts = List.filled_by(visit.tree_count, tree => {
+    lines = visit.nodes(tree)
+    if lines.is_empty() { none } else { lines.sum(line => line.dollars) }
+  })
+
+  // The report has the payroll's total, but nobody's salary.
+  if visit.key == "Payroll" { :prune(amounts) } else { :combine(amounts) }
+}
+
+fn print_row(title: Str, cells: [Text]) {
+  Console.print(title.pad_end(12) + cells.map(cell => cell.pad_start(10)).join(""))
+}
+
+// allow(deep-input): the trees above have three levels.
+fn print_tree(tree: Tree<Text, Amounts>, title: Str, indent: Str) {
+  print_row(title, tree.value.map(amount => amount?.with_commas() else "-"))
+  for child in tree.children { print_tree(child, indent + child.key, indent + "  ") }
+}
+
+fn main() {
+  outcome = lockstep.walk(
+    [budget(), spending(), forecast()],
+    key: line => line.name,
+    is_branch: line => not line.parts.is_empty(),
+    children: line => line.parts,
+    visit: compare,
+    rules: Rules { repeated_keys: :group },
+  )
+
+  :finished(some(tree)) = outcome else panic("`compare` never skips or stops")
+  print_row("", ["Budget", "Spending", "Forecast"])
+  print_tree(tree, "Total", "  ")
+}
