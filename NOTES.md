@@ -13,3 +13,14 @@
 5. Nothing beneath a skipped branch is ever requested, and nothing at all after a stop.
 6. An inner walk visits just the paths that every tree has, and a leading walk just those that the first tree has.
 7. The combined tree has each value that the caller's function kept, at its path, and nothing else.
+
+## Other rules
+- Where the trees leave the order of siblings open, the first one seen comes as early as it can, then the second, and so on.
+- A grouped key stands where it first occurs among its siblings. Each of its nodes' lists of children counts as an order of its own, so two of them can clash, and then the earlier list wins.
+- A leaf and a branch that are grouped from the same tree count as a leaf meeting a branch.
+- An empty branch is a branch, if `is_branch` says so.
+- The roots' path is empty. Their visit and the combined tree's root have the first root's key.
+- A conflict is refused only when the walk reaches it, so earlier visits have been made by then. One that's skipped, or that the join leaves out, is never refused.
+- Repeated keys, and a leaf that meets a branch, are refused before that path's visit. A clash of orders is refused after the parent's visit, and before any child's.
+- Siblings that the join leaves out have no say in the order of the rest.
+- A branch's children aren't requested if the join could use none of them, as when the leading tree has a leaf there.
