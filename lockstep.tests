@@ -1,3 +1,5 @@
+import sim
+import tasks
 import ./tests/outline { Node, parse, show }
 
 // Joins the names of the nodes in a visit, as in "a1+a2".
@@ -218,4 +220,11 @@ test "clashing orders can be refused, naming the first tree that can't have its 
 test "a clash among siblings that the join leaves out isn't refused" {
   rules = Rules { join: :leading, clashing_orders: :refuse }
   expect merged(["r(a1 b1)", "r(x2 y2 a2)", "r(b3 y3 x3)"], rules) == "r+r+r(a1+a2 b1+b3)"
+}
+
+test "asking for a tree that doesn't exist is a mistake, and not an absence" {
+  sim.allow_panics(1)
+  expect tasks.isolated(
+    () => trace_walk(two_trees, visit => :combine("{visit.nodes(2).size}"))
+  ) fails tasks.StopReport { .. }
 }
