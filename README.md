@@ -82,7 +82,7 @@ There's no limit on depth, width or the number of trees. Three trees of a millio
 
 ## What's proved, and what's tested
 These are proved of the steps that handle one path's children, for calls that return:
-- Pairing puts each child in the group for its own key, once, and in no other. This is generic code, and is proved for the key and node types of the demo and of test/large.stet.
+- Pairing puts each child in the group for its own key, once, and in no other. This is generic code, and is proved for the key and node types of the demo.
 - Given the trees that have a path, the outer, inner and leading joins admit it exactly when the table above says.
 - The merged order has each sibling exactly once, whether or not the orders clash.
 - If any order suits all of the orders that are being merged, the merged order does, and the check behind `clashing_orders: :refuse` finds a clash exactly when there's no such order.

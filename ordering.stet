@@ -16,7 +16,7 @@ spec fn place(order: [Size], sibling: Int) -> Int {
 
 // The order has each sibling exactly once, and nothing else.
 spec fn is_complete(order: [Size], count: Int) -> Bool {
-  every sibling: Size {
+  order.size == count and every sibling: Size {
     order.count_of(sibling) == if sibling < count { 1 } else { 0 }
   }
 }
