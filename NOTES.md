@@ -22,5 +22,6 @@
 - The roots' path is empty. Their visit and the combined tree's root have the first root's key.
 - A conflict is refused only when the walk reaches it, so earlier visits have been made by then. One that's skipped, or that the join leaves out, is never refused.
 - Repeated keys, and a leaf that meets a branch, are refused before that path's visit. A clash of orders is refused after the parent's visit, and before any child's.
+- A refused clash names the first tree that can't have its order, and two siblings that the earlier orders put the other way round. It may take several of those orders together to do so.
 - Siblings that the join leaves out have no say in the order of the rest.
 - A branch's children aren't requested if the join could use none of them, as when the leading tree has a leaf there.

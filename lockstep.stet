@@ -58,7 +58,7 @@ pub type Problem<K> =
   | leaf_and_branch  // The tree has a leaf at the path, and there's a branch there too.
 
   // The tree's order of the path's children can't be reconciled with the earlier orders. It has
-  // these two in this order, and they're part of the clash.
+  // these two in this order, and the earlier orders, taken together, have them the other way round.
   | clashing_order(Segment<K>, Segment<K>)
 
 Conflict<K: Shown> is Shown {
@@ -261,8 +261,7 @@ fn child_places<K: Key + Copy + Owned, Node>(
   for edit row in paired.rows { row.retain(position => is_admitted[position]) }
 
   order = ordering.merge(paired.groups.size, paired.rows)
-  if rules.clashing_orders is :refuse
-      and ordering.first_overruled(paired.rows, order) is some(pair) {
+  if rules.clashing_orders is :refuse and ordering.first_clash(paired.rows, order) is some(pair) {
     problem =
       Problem<K>.clashing_order(paired.groups.key_at(pair.before), paired.groups.key_at(pair.after))
     fail Conflict<K> { path, tree: tree_of_list[pair.row], problem }

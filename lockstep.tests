@@ -217,6 +217,16 @@ test "clashing orders can be refused, naming the first tree that can't have its 
   expect merged(["r(a1 c1)", "r(b2 c2)"], rules) == "r+r(a1 b2 c1+c2)"
 }
 
+test "a refused clash names two siblings that the earlier trees have the other way round" {
+  rules = Rules { clashing_orders: :refuse }
+  expect refused(["r(rent travel)", "r(travel fixes rent)"], rules)
+    == "tree 1 has t before r in /, which clashes with an earlier order"
+
+  // An earlier tree has x too, but says nothing about its order.
+  expect refused(["r(a b)", "r(x)", "r(b x a)"], rules)
+    == "tree 2 has b before a in /, which clashes with an earlier order"
+}
+
 test "a clash among siblings that the join leaves out isn't refused" {
   rules = Rules { join: :leading, clashing_orders: :refuse }
   expect merged(["r(a1 b1)", "r(x2 y2 a2)", "r(b3 y3 x3)"], rules) == "r+r+r(a1+a2 b1+b3)"

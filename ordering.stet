@@ -173,18 +173,21 @@ fn take_free(edit free: Heap<Size>, rank: fn(Size) -> Int) -> Size? {
 }
 
 // Reorders a row just enough to meet the constraints, which mustn't go round in a circle, and then
-// adds its new order to them.
+// adds its new order to them. It returns the row's indexes, in that order.
 //
 // Siblings that aren't in the row outrank all that are, so they never hold one back. Two neighbors
 // in the result are therefore out of the row's order only if the constraints force that.
 fn Constraints.fit_in(edit self, row: [Size]) -> List<Size> {
-  var ranks = List.filled(@earlier.size, row.size)
+  var ranks = List<Size>.filled(@earlier.size, row.size)
   for at, sibling in row { ranks[sibling] = at }
   order = @sort(sibling => ranks[sibling]) else panic("the kept constraints have no circle")
-  fitted = order.filter(sibling => ranks[sibling] < row.size)
+  fitted = order.map(sibling => ranks[sibling]).filter(at => at < row.size)
 
   // Without `push_unique`, each row would slow down the next, even if they all said the same.
-  for at in 1..fitted.size { _ = @earlier[fitted[at]].push_unique(fitted[at - 1]) }
+  for at in 1..fitted.size {
+    _ = @earlier[row[fitted[at]]].push_unique(row[fitted[at - 1]])
+  }
+
   fitted
 }
 
@@ -220,7 +223,7 @@ fn settle(count: Size, rows: [List<Size>]) -> List<List<Size>> {
     if run.size == 1 { return copy run }
     knot = knots.labels[run[0]]
     fitted = kept[knot].fit_in(run.map(sibling => positions[sibling]))
-    fitted.map(at => Size(knots.members(knot)[at]))
+    fitted.map(at => run[at])
   }))
 }
 
@@ -236,11 +239,26 @@ pub fn merge(count: Size, rows: [List<Size>]) -> List<Size> {
     else panic("settled rows have a common order")
 }
 
-// Neighbors in a row that an order has the other way round.
-pub data Overruled { row: Size, before: Size, after: Size }
+// Two siblings that a row has in this order, and that the rows before it put the other way round.
+pub data Clash { row: Size, before: Size, after: Size }
 
-// Finds the first row that `order`, which came from `merge`, doesn't respect.
-pub fn first_overruled(rows: [List<Size>], order: [Size]) -> Overruled? {
+// Finds the first row that can't be reconciled with those before it. `order` is what `merge` gave.
+pub fn first_clash(rows: [List<Size>], order: [Size]) -> Clash? {
+  index = try first_overruled(rows, order)
+  row = rows[index]
+  var kept = Constraints.of(order.size, rows[..index])
+  fitted = kept.fit_in(row)
+  for at in 1..fitted.size {
+    if fitted[at] < fitted[at - 1] {
+      return Clash { row: index, before: row[fitted[at]], after: row[fitted[at - 1]] }
+    }
+  }
+
+  panic("a row that fits those before it isn't overruled")
+}
+
+// Finds the first row that `order` doesn't respect.
+fn first_overruled(rows: [List<Size>], order: [Size]) -> Size? {
   claim if is_complete(order, order.size) { (result is none) == respects(order, rows) }
 
   var positions = List.filled(order.size, 0)
@@ -254,9 +272,7 @@ pub fn first_overruled(rows: [List<Size>], order: [Size]) -> Overruled? {
 
   for index, row in rows {
     for at in 1..row.size {
-      if positions[row[at - 1]] >= positions[row[at]] {
-        return Overruled { row: index, before: row[at - 1], after: row[at] }
-      }
+      if positions[row[at - 1]] >= positions[row[at]] { return index }
     }
   }
 

@@ -137,6 +137,21 @@ fn Model.clashing_tree(self, path: Route) -> Size? {
   none
 }
 
+// Whether an order has `before` ahead of `after`, and that alone contradicts the orders before it.
+fn Model.is_clash(self, path: Route, tree: Size, before: Route, after: Route) -> Bool {
+  orders = @orders(path)
+  for at, (owner, order) in orders {
+    if owner == tree
+        and order.filter(child => child == before or child == after) == [before, after]
+        and are_compatible(orders[..at])
+        and not are_compatible(orders[..at] + [(tree, [before, after])]) {
+      return true
+    }
+  }
+
+  false
+}
+
 fn Model.is_real(self, conflict: Conflict<Text>) -> Bool {
   path = conflict.path
   own = @at(path).filter(entry => entry.tree == conflict.tree)
@@ -148,11 +163,7 @@ fn Model.is_real(self, conflict: Conflict<Text>) -> Bool {
     :clashing_order(before, after) => {
       @rules.clashing_orders is :refuse
         and @clashing_tree(path) == conflict.tree
-        and own.any(entry => {
-          entry.child_paths.find(path + [before]) is some(a)
-            and entry.child_paths.find(path + [after]) is some(b)
-            and a < b
-        })
+        and @is_clash(path, conflict.tree, path + [before], path + [after])
     }
   }
 }
