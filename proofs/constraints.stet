@@ -1,5 +1,5 @@
-// Lemmas for the claims in ordering.stet.
-part of ordering
+// Lemmas for the claims in constraints.stet.
+part of constraints
 
 // Counts the constraints that put a sibling before another.
 spec fn mentions(earlier: [List<Size>], sibling: Size) -> Int {

@@ -1,0 +1,20 @@
+// The terms in which claims speak of the order of siblings. ordering.stet says what a row is.
+
+// Where a sibling is in an order.
+pub spec fn place(order: [Size], sibling: Int) -> Int {
+  order.find_where(each => each == sibling) else order.size
+}
+
+// The order has each sibling exactly once, and nothing else.
+pub spec fn is_complete(order: [Size], count: Int) -> Bool {
+  order.size == count and every sibling: Size {
+    order.count_of(sibling) == if sibling < count { 1 } else { 0 }
+  }
+}
+
+// The order has each row's siblings in that row's order.
+pub spec fn respects(order: [Size], rows: [List<Size>]) -> Bool {
+  every row in rows {
+    every at in 1..row.size { place(order, row[at - 1]) < place(order, row[at]) }
+  }
+}
