@@ -2,12 +2,57 @@
 
 part proofs/constraints
 
-import ./orders { is_complete, place, respects }
+import ./impossible { impossible }
+import ./orders {
+  complete_is_row, is_complete, is_row, place, places_are_indexes, respects, row_is_complete,
+}
 
 // The order has each of `earlier[later]` before `later`.
 pub spec fn meets(order: [Size], earlier: [List<Size>]) -> Bool {
   every later, siblings in earlier {
     every sibling in siblings { place(order, sibling) < place(order, later) }
+  }
+}
+
+// The constraints don't go round in a circle.
+pub spec fn can_be_met(earlier: [List<Size>]) -> Bool {
+  any order: List<Size> { is_complete(order, earlier.size) and meets(order, earlier) }
+}
+
+// Gives each sibling a place, which may be any number. So it can describe an order that has other
+// siblings too, or that numbers these ones differently.
+pub spec data Layout { places: List<Int> }
+
+pub spec fn Layout.place(self, sibling: Int) -> Int { @places.get(sibling) else 0 }
+
+pub spec fn Layout.meets(self, earlier: [List<Size>]) -> Bool {
+  every later, siblings in earlier {
+    every sibling in siblings { @place(sibling) < @place(later) }
+  }
+}
+
+// The constraints can only be met with `first` before `second`.
+pub spec fn is_forced(earlier: [List<Size>], first: Int, second: Int) -> Bool {
+  every layout: Layout {
+    if layout.meets(earlier) { layout.place(first) < layout.place(second) }
+  }
+}
+
+// Something that `sibling` has to precede comes no later than `other`.
+spec fn is_held_before(order: [Size], earlier: [List<Size>], sibling: Size, other: Size) -> Bool {
+  any later, siblings in earlier {
+    siblings.has(sibling) and place(order, later) <= place(order, other)
+  }
+}
+
+// A sibling only comes before one of lower rank if the constraints hold it there.
+spec fn is_by_rank(order: [Size], earlier: [List<Size>], rank: fn(Size) -> Int) -> Bool {
+  every high in order {
+    every low in order {
+      if rank(high) > rank(low) and place(order, high) < place(order, low) {
+        is_held_before(order, earlier, high, low)
+      }
+    }
   }
 }
 
@@ -46,6 +91,7 @@ pub fn Constraints.of(count: Size, rows: [List<Size>]) -> Constraints {
 // order from the end, each time with the sibling of highest rank that's free to go there.
 pub fn Constraints.sort(self, rank: fn(Size) -> Int) -> List<Size>? {
   claim if result is some(order) { is_complete(order, @earlier.size) and meets(order, @earlier) }
+  claim if result is some(order) { is_by_rank(order, @earlier, rank) }
   claim if result is none {
     every order: List<Size> { not meets(order, @earlier) }
   }
@@ -63,7 +109,11 @@ pub fn Constraints.sort(self, rank: fn(Size) -> Int) -> List<Size>? {
         == if sibling < blockers.size and blockers[sibling] == 0 { 1 } else { 0 }
     }
 
+    invariant is_ranked(free.items(), rank)
+    invariant is_placed_by_rank(@earlier, placed, rank)
+
     proof one_more_placed(@earlier, unmet, placed, next)
+    proof highest_is_placed(@earlier, unmet, placed, next, rank)
     spec unmet = unmet.with_item_at(next, [])
     placed.push(next)
     unblock(@earlier[next], edit blockers, edit free, rank)
@@ -71,6 +121,7 @@ pub fn Constraints.sort(self, rank: fn(Size) -> Int) -> List<Size>? {
 
   proof when_none_is_free(@earlier, unmet, placed)
   if placed.size < @earlier.size { return none }
+  proof reversed_is_by_rank(@earlier, placed, rank)
   placed.reversed()
 }
 
@@ -93,6 +144,7 @@ fn Constraints.count_blockers(self) -> List<Int> {
 }
 
 fn unblocked(blockers: [Int], rank: fn(Size) -> Int) -> Heap<Size> {
+  claim is_ranked(result.items(), rank)
   claim every sibling: Size {
     result.items().count_of(sibling)
       == if sibling < blockers.size and blockers[sibling] == 0 { 1 } else { 0 }
@@ -109,6 +161,8 @@ fn unblocked(blockers: [Int], rank: fn(Size) -> Int) -> Heap<Size> {
 // Takes one blocker from each of the siblings, and frees those that have none left.
 fn unblock(siblings: [Size], edit blockers: [Int], edit free: Heap<Size>, rank: fn(Size) -> Int) {
   proved require every each in 0..blockers.size { blockers[each] >= siblings.count_of(each) }
+  proved require is_ranked(free.items(), rank)
+  claim is_ranked(free.items(), rank)
   claim every each in 0..blockers.size {
     blockers[each] == (old blockers)[each] - siblings.count_of(each)
   }
@@ -130,6 +184,8 @@ fn unblock(siblings: [Size], edit blockers: [Int], edit free: Heap<Size>, rank: 
 }
 
 fn set_free(sibling: Size, edit free: Heap<Size>, rank: fn(Size) -> Int) {
+  proved require is_ranked(free.items(), rank)
+  claim is_ranked(free.items(), rank)
   claim every each: Size {
     free.items().count_of(each)
       == (old free).items().count_of(each) + if each == sibling { 1 } else { 0 }
@@ -139,6 +195,12 @@ fn set_free(sibling: Size, edit free: Heap<Size>, rank: fn(Size) -> Int) {
 }
 
 fn take_free(edit free: Heap<Size>, rank: fn(Size) -> Int) -> Size? {
+  proved require is_ranked(free.items(), rank)
+  claim is_ranked(free.items(), rank)
+  claim if result is some(next) {
+    every each in (old free).items() { rank(each) <= rank(next) }
+  }
+
   claim (result is none) == (old free).is_empty()
   claim every each: Size {
     (old free).items().count_of(each)
@@ -148,21 +210,92 @@ fn take_free(edit free: Heap<Size>, rank: fn(Size) -> Int) -> Size? {
   free.pop((a, b) => rank(a) > rank(b))
 }
 
-// Reorders a row just enough to meet the constraints, which mustn't go round in a circle, and then
-// adds its new order to them. It returns the row's indexes, in that order.
-//
-// Siblings that aren't in the row outrank all that are, so they never hold one back. Two neighbors
-// in the result are therefore out of the row's order only if the constraints force that.
-pub fn Constraints.fit_in(edit self, row: [Size]) -> List<Size> {
-  var ranks = List<Size>.filled(@earlier.size, row.size)
-  for at, sibling in row { ranks[sibling] = at }
-  order = @sort(sibling => ranks[sibling]) else panic("the kept constraints have no circle")
-  fitted = order.map(sibling => ranks[sibling]).filter(at => at < row.size)
+// Reorders a row just enough to meet the constraints, and returns its indexes in the new order.
+pub fn Constraints.fit(self, row: [Size]) -> List<Size> {
+  proved require is_row(row, @earlier.size), can_be_met(@earlier)
+  claim is_complete(result, row.size), is_row(result, row.size)
+  claim any order: List<Size> {
+    is_complete(order, @earlier.size) and meets(order, @earlier) and every at in 1..result.size {
+      place(order, row[result[at - 1]]) < place(order, row[result[at]])
+    }
+  }
 
-  // Without `push_unique`, each row would slow down the next, even if they all said the same.
+  // Two neighbors are out of the row's order only if the constraints force that.
+  claim every at in 1..result.size {
+    result[at - 1] < result[at] or is_forced(@earlier, row[result[at - 1]], row[result[at]])
+  }
+
+  // Siblings that aren't in the row outrank all that are, so they never hold one back.
+  ranks = places_in(row, @earlier.size)
+  order = @sort(sibling => ranks.get(sibling) else row.size)
+    else impossible("the constraints have a circle")
+  fitted = order.map(sibling => ranks[sibling]).filter(at => at < row.size)
+  proof picks_out_the_row(order, row, ranks, fitted)
+  prove is_by_rank(order, @earlier, sibling => place(row, sibling))
+  proof yields_only_by_force(@earlier, order, row, fitted)
+  fitted
+}
+
+// Like `fit`, but it also adds the row's new order to the constraints.
+pub fn Constraints.fit_in(edit self, row: [Size]) -> List<Size> {
+  proved require is_row(row, @earlier.size), can_be_met(@earlier)
+  claim is_complete(result, row.size), is_row(result, row.size)
+  claim @earlier.size == old @earlier.size, can_be_met(@earlier)
+  claim every at in 1..result.size {
+    result[at - 1] < result[at] or is_forced(old @earlier, row[result[at - 1]], row[result[at]])
+  }
+
+  claim every layout: Layout {
+    layout.meets(@earlier)
+      == (layout.meets(old @earlier) and every at in 1..result.size {
+        layout.place(row[result[at - 1]]) < layout.place(row[result[at]])
+      })
+  }
+
+  fitted = @fit(row)
   for at in 1..fitted.size {
+    invariant every siblings in @earlier {
+      every sibling in siblings { sibling < @earlier.size }
+    }
+
+    invariant every layout: Layout {
+      layout.meets(@earlier)
+        == (layout.meets(old @earlier) and every i in 1..min(at, fitted.size) {
+          layout.place(row[fitted[i - 1]]) < layout.place(row[fitted[i]])
+        })
+    }
+
+    invariant every order: List<Size> {
+      if meets(order, old @earlier)
+          and (every i in 1..fitted.size {
+            place(order, row[fitted[i - 1]]) < place(order, row[fitted[i]])
+          }) {
+        meets(order, @earlier)
+      }
+    }
+
+    // Without `push_unique`, each row would slow down the next, even if they all said the same.
     _ = @earlier[row[fitted[at]]].push_unique(row[fitted[at - 1]])
   }
 
   fitted
+}
+
+// Says where each of `count` siblings is in a row. For one that isn't there, that's the row's size.
+pub fn places_in(row: [Size], count: Size) -> List<Size> {
+  proved require is_row(row, count)
+  claim result.size == count
+  claim every sibling in 0..count { result[sibling] == place(row, sibling) }
+
+  var places = List<Size>.filled(count, row.size)
+  for at, sibling in row {
+    invariant every each in 0..count {
+      places[each] == if place(row, each) < at { place(row, each) } else { row.size }
+    }
+
+    prove place(row, sibling) == at
+    places[sibling] = at
+  }
+
+  places
 }

@@ -83,3 +83,166 @@ proof fn when_none_is_free(earlier: [List<Size>], unmet: [List<Size>], placed: [
     pigeonhole(range_list(0, earlier.size), each => each, placed)
   }
 }
+
+// These are the items of a heap that gives the highest rank first.
+spec fn is_ranked(items: [Size], rank: fn(Size) -> Int) -> Bool {
+  is_heap(items, (a, b) => rank(a) > rank(b))
+}
+
+// When each sibling was placed, all of higher rank had been placed too, or were still blocked.
+spec fn is_placed_by_rank(earlier: [List<Size>], placed: [Size], rank: fn(Size) -> Int) -> Bool {
+  every low in placed {
+    every high: Size {
+      if high < earlier.size
+          and rank(high) > rank(low)
+          and place(placed, low) < place(placed, high) {
+        was_blocked(earlier, placed, high, place(placed, low))
+      }
+    }
+  }
+}
+
+// The sibling has to precede one that isn't among the first `count` to be placed.
+spec fn was_blocked(earlier: [List<Size>], placed: [Size], sibling: Size, count: Int) -> Bool {
+  any later, siblings in earlier { siblings.has(sibling) and place(placed, later) >= count }
+}
+
+proof fn highest_is_placed(
+  earlier: [List<Size>],
+  unmet: [List<Size>],
+  placed: [Size],
+  next: Size,
+  rank: fn(Size) -> Int,
+) {
+  require is_progress(earlier, unmet, placed), is_placed_by_rank(earlier, placed, rank)
+  require not placed.has(next)
+  require every each: Size {
+    if each < earlier.size and not placed.has(each) and mentions(unmet, each) == 0 {
+      rank(each) <= rank(next)
+    }
+  }
+
+  claim is_placed_by_rank(earlier, placed + [next], rank)
+
+  longer = placed + [next]
+  prove every each: Size {
+    if mentions(unmet, each) != 0 { was_blocked(earlier, longer, each, placed.size) }
+  } by {
+    if unmet.find_where(siblings => siblings.has(each)) is some(later) {
+      prove earlier[later].has(each) and place(longer, later) >= placed.size
+    }
+  }
+
+  prove every low in placed { place(longer, low) == place(placed, low) }
+  prove place(longer, next) == placed.size
+  prove every low in placed {
+    every high: Size {
+      if was_blocked(earlier, placed, high, place(placed, low)) {
+        was_blocked(earlier, longer, high, place(longer, low))
+      }
+    }
+  }
+}
+
+proof fn reversed_is_by_rank(earlier: [List<Size>], placed: [Size], rank: fn(Size) -> Int) {
+  require is_complete(placed.reversed(), earlier.size), is_placed_by_rank(earlier, placed, rank)
+  require earlier.size <= 1 << 56
+  claim is_by_rank(placed.reversed(), earlier, rank)
+
+  prove is_complete(placed, earlier.size)
+
+  complete_is_row(placed, earlier.size)
+  complete_is_row(placed.reversed(), earlier.size)
+  prove every each in 0..earlier.size {
+    place(placed.reversed(), each) == placed.size - 1 - place(placed, each)
+  } by {
+    prove placed.reversed()[placed.size - 1 - place(placed, each)] == each
+  }
+
+  prove every each in placed.reversed() { each < earlier.size and placed.has(each) }
+}
+
+// `fitted` has all of the row's indexes, in the order that `order` has their siblings.
+spec fn is_sorted_by(order: [Size], row: [Size], fitted: [Size]) -> Bool {
+  is_row(fitted, row.size) and is_complete(fitted, row.size) and every j in 0..fitted.size {
+    every i in 0..j { place(order, row[fitted[i]]) < place(order, row[fitted[j]]) }
+  }
+}
+
+proof fn picks_out_the_row(order: [Size], row: [Size], ranks: [Size], fitted: [Size]) {
+  require ranks.size <= 1 << 56, row.size <= 1 << 56
+  require is_complete(order, ranks.size), is_row(row, ranks.size)
+  require every sibling in 0..ranks.size { ranks[sibling] == place(row, sibling) }
+  require fitted == order.map(sibling => ranks[sibling]).filter(at => at < row.size)
+  claim is_sorted_by(order, row, fitted)
+
+  complete_is_row(order, ranks.size)
+  places_are_indexes(row)
+  ranked = order.map(sibling => ranks[sibling])
+  prove every i, at in ranked {
+    if at < row.size { place(order, row[at]) == i }
+  }
+
+  prove every at in 0..row.size { fitted.has(at) } by { prove ranked[place(order, row[at])] == at }
+  prove every at in fitted { at < row.size }
+  prove every j in 0..fitted.size {
+    every i in 0..j { place(order, row[fitted[i]]) < place(order, row[fitted[j]]) }
+  }
+
+  row_is_complete(fitted, row.size)
+}
+
+// If all from `high` up to `low` outrank `low`, each is held back by a later one of them.
+proof fn held_in_a_chain(earlier: [List<Size>], order: [Size], row: [Size], high: Int, low: Int) {
+  require is_row(order, earlier.size), meets(order, earlier)
+  require is_by_rank(order, earlier, sibling => place(row, sibling))
+  require 0 <= high < low < order.size
+  require every at in high..low { place(row, order[at]) > place(row, order[low]) }
+  decreases low - high
+  claim is_forced(earlier, order[high], order[low])
+
+  places_are_indexes(order)
+  prove is_held_before(order, earlier, order[high], order[low])
+  prove every later, siblings in earlier {
+    if siblings.has(order[high]) and place(order, later) <= low {
+      is_forced(earlier, order[high], order[low])
+    }
+  } by {
+    prove is_forced(earlier, order[high], later)
+    prove order[place(order, later)] == later
+    if place(order, later) < low {
+      held_in_a_chain(earlier, order, row, place(order, later), low)
+    }
+  }
+}
+
+proof fn yields_only_by_force(earlier: [List<Size>], order: [Size], row: [Size], fitted: [Size]) {
+  require earlier.size <= 1 << 56, row.size <= 1 << 56
+  require is_complete(order, earlier.size), meets(order, earlier), is_row(row, earlier.size)
+  require is_by_rank(order, earlier, sibling => place(row, sibling)),
+    is_sorted_by(order, row, fitted)
+  claim every at in 1..fitted.size {
+    fitted[at - 1] < fitted[at] or is_forced(earlier, row[fitted[at - 1]], row[fitted[at]])
+  }
+
+  complete_is_row(order, earlier.size)
+  complete_is_row(fitted, row.size)
+  places_are_indexes(row)
+  prove every at in 1..fitted.size {
+    if fitted[at - 1] >= fitted[at] { is_forced(earlier, row[fitted[at - 1]], row[fitted[at]]) }
+  } by {
+    high = place(order, row[fitted[at - 1]])
+    low = place(order, row[fitted[at]])
+    prove 0 <= high < low < order.size
+    prove every between in high + 1..low { place(row, order[between]) == row.size } by {
+      if place(row, order[between]) < row.size {
+        index = place(fitted, place(row, order[between]))
+        prove place(order, row[fitted[index]]) == between
+        prove index > at - 1
+        prove index < at
+      }
+    }
+
+    held_in_a_chain(earlier, order, row, high, low)
+  }
+}

@@ -1,0 +1,6 @@
+// A panic that each caller has to prove it never reaches.
+pub fn impossible(what: Str) -> never {
+  proved require false
+
+  panic("{what}")
+}

@@ -1,0 +1,25 @@
+// Lemmas about the terms in orders.stet.
+part of orders
+
+pub proof fn places_are_indexes(row: [Size]) {
+  require row.all_distinct(sibling => sibling)
+  claim every at, sibling in row { place(row, sibling) == at }
+}
+
+pub proof fn complete_is_row(order: [Size], count: Size) {
+  require is_complete(order, count)
+  claim is_row(order, count)
+  claim every sibling in 0..count {
+    place(order, sibling) < count and order[place(order, sibling)] == sibling
+  }
+
+  claim every at, sibling in order { place(order, sibling) == at }
+}
+
+pub proof fn row_is_complete(row: [Size], count: Size) {
+  require is_row(row, count), every sibling in 0..count { row.has(sibling) }
+  claim is_complete(row, count)
+
+  pigeonhole_in_range(row, sibling => sibling, 0, count)
+  pigeonhole(range_list(0, count), sibling => sibling, row)
+}
