@@ -62,6 +62,18 @@ pub type Constraints { pub readonly earlier: List<List<Size>> }
     every sibling in siblings { sibling < @earlier.size }
   }
 
+pub fn Constraints.empty(count: Size) -> Constraints {
+  claim result.earlier.size == count, can_be_met(result.earlier)
+  claim every siblings in result.earlier { siblings.is_empty() }
+
+  earlier = List.filled(count, List<Size>())
+  spec order = range_list(0, count).map(sibling => Size(sibling))
+  prove every sibling in 0..count { order[sibling] == sibling and order.has(sibling) }
+  proof row_is_complete(order, count)
+  prove meets(order, earlier)
+  Constraints { earlier }
+}
+
 pub fn Constraints.of(count: Size, rows: [List<Size>]) -> Constraints {
   require rows.all(row => row.all(sibling => sibling < count))
   claim result.earlier.size == count

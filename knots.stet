@@ -4,26 +4,202 @@
 // other. Only pairs inside a knot can clash, and a knot's members are neighbors in each row. So
 // each knot is settled by itself, and a small clash costs little however many siblings there are.
 
+part proofs/knots
+
 import graph { Graph }
-import ./constraints { Constraints }
+import ./constraints { Constraints, Layout, can_be_met, meets }
+import ./orders {
+  are_rows, complete_is_row, follows, follows_every_pair, is_complete, is_row, keeps_as_much,
+  lets_earlier_win, place, places_are_indexes, places_when_joined, respects,
+}
 
 // Reorders each row in turn to fit those before it, so that they all have a common order.
 pub fn settle(count: Size, rows: [List<Size>]) -> List<List<Size>> {
-  knots = Graph
-    .of(Constraints.of(count, rows).earlier, (edit links, siblings) => links.add_all(siblings))
-    .strongly_connected_components()
-
-  // A knot's constraints refer to its members by their positions in it.
-  var kept = List<Constraints>(), positions = List<Size>.filled(count, 0)
-  for knot in 0..knots.count {
-    kept.push(Constraints.of(knots.members(knot).size, []))
-    for at, sibling in knots.members(knot) { positions[sibling] = at }
+  proved require are_rows(rows, count)
+  claim are_rows(result, count)
+  claim any order: List<Size> { respects(order, result) }
+  claim every order: List<Size> {
+    if respects(order, result) { lets_earlier_win(order, rows) }
   }
 
-  rows.map(row => row.chunks_by(sibling => knots.labels[sibling]).flat_map(run => {
-    if run.size == 1 { return copy run }
-    knot = knots.labels[run[0]]
-    fitted = kept[knot].fit_in(run.map(sibling => positions[sibling]))
-    fitted.map(at => run[at])
-  }))
+  var knots = Knots(label_knots(count, rows)), settled = List<List<Size>>()
+  for done, row in rows {
+    invariant knots.labels.size == count and every each in rows { is_rising(each, knots.labels) }
+    invariant settled.size == done and are_rows(settled, count) and are_settled(settled, rows)
+    invariant stand_for(knots, settled)
+
+    spec before = knots
+    fitted = knots.fit_in(row)
+    proof one_more_row(before, knots, settled, rows, fitted)
+    settled.push(fitted)
+  }
+
+  proof have_an_order(knots)
+  prove every order: List<Size> {
+    if respects(order, settled) { lets_earlier_win(order, rows) }
+  } by {
+    earlier_rows_win(order, settled, rows)
+  }
+
+  settled
+}
+
+// Gives each sibling its knot's number.
+fn label_knots(count: Size, rows: [List<Size>]) -> List<Size> {
+  proved require are_rows(rows, count)
+  claim result.size == count
+  claim every row in rows { is_rising(row, result) }
+
+  labels: List<Size> = Graph
+    .of(Constraints.of(count, rows).earlier, (edit links, siblings) => links.add_all(siblings))
+    .strongly_connected_components().labels
+    .map(label => Size(label))
+
+  // `graph` promises this but doesn't prove it, and it's all that our proofs need of the knots.
+  // One knot of all the siblings is slower, and just as right.
+  if rows.all(row => rises(row, labels)) { labels } else { List<Size>.filled(count, 0) }
+}
+
+fn rises(row: [Size], labels: [Size]) -> Bool {
+  proved require is_row(row, labels.size)
+  claim result == is_rising(row, labels)
+
+  for at in 1..row.size {
+    invariant is_rising(row[..min(at, row.size)], labels)
+
+    if labels[row[at - 1]] > labels[row[at]] { return false }
+  }
+
+  true
+}
+
+// A knot's constraints refer to its members by their positions in it.
+type Knot { kept: Constraints, members: ProofOnly<List<Size>> }
+  claim @members.size == @kept.earlier.size and can_be_met(@kept.earlier)
+
+// Each sibling's label says which knot it's in, and its position says where.
+type Knots { labels: List<Size>, positions: List<Size>, all: List<Knot> }
+  claim @positions.size == @labels.size
+  claim every sibling, label in @labels {
+    label < @all.size and @all[label].members.get(@positions[sibling]) == sibling
+  }
+  claim every label, knot in @all {
+    every at, sibling in knot.members {
+      sibling < @labels.size and @labels[sibling] == label and @positions[sibling] == at
+    }
+  }
+
+fn Knots.new(take labels: List<Size>) -> Knots {
+  claim result.labels == labels
+  claim every order: List<Size> { result.allow(order) }
+
+  var sizes = List<Size>.filled((labels.max() else 0) + 1, 0), positions = List<Size>()
+  spec var members = sizes.map(_ => List<Size>())
+  for sibling, label in labels {
+    invariant positions.size == sibling and members.size == sizes.size
+    invariant every knot in 0..sizes.size { members[knot].size == sizes[knot] }
+    invariant every each in 0..sibling {
+      labels[each] < members.size and members[labels[each]].get(positions[each]) == each
+    }
+
+    invariant every knot in 0..members.size {
+      every at, each in members[knot] {
+        each < sibling and labels[each] == knot and positions[each] == at
+      }
+    }
+
+    positions.push(sizes[label])
+    sizes[label] += 1
+    spec members = members.with_item_at(label, members[label] + [Size(sibling)])
+  }
+
+  var all = List<Knot>()
+  for label, size in sizes {
+    invariant all.size == label
+    invariant every at, knot in all { knot.members == members[at] }
+    invariant every knot in all {
+      every order: List<Size> { knot.allows(order) }
+    }
+
+    all.push(Knot(size, proof_only(members[label])))
+  }
+
+  Knots { labels, positions, all }
+}
+
+// Reorders a row to fit what the knots have kept so far, and has them keep its new order too.
+fn Knots.fit_in(edit self, row: [Size]) -> List<Size> {
+  proved require is_row(row, @labels.size), is_rising(row, @labels)
+  claim is_fitted_in(old self, self, row, result)
+
+  var fitted = List<Size>()
+  while fitted.size < row.size {
+    invariant fitted.size <= row.size and is_fitted_in(old self, self, row[..fitted.size], fitted)
+    invariant if 0 < fitted.size < row.size {
+      @labels[row[fitted.size - 1]] < @labels[row[fitted.size]]
+    }
+
+    spec before = self
+    start = fitted.size
+    end = @end_of_run(row, start)
+    run = @fit_in_run(row[start..end])
+    proof one_more_run(old self, before, self, row, fitted, run, end)
+    fitted.append(run)
+  }
+
+  fitted
+}
+
+// A run is the part of a row that's in one knot.
+fn Knots.end_of_run(self, row: [Size], start: Size) -> Size {
+  proved require start < row.size, is_row(row, @labels.size)
+  claim start < result <= row.size
+  claim every at in start..result { @labels[row[at]] == @labels[row[start]] }
+  claim result == row.size or @labels[row[result]] != @labels[row[start]]
+
+  var end = start + 1
+  while end < row.size and @labels[row[end]] == @labels[row[start]] { end += 1 }
+  end
+}
+
+fn Knots.fit_in_run(edit self, run: [Size]) -> List<Size> {
+  proved require run.size > 0, is_row(run, @labels.size)
+  proved require every sibling in run { @labels[sibling] == @labels[run[0]] }
+  claim is_fitted_in(old self, self, run, result)
+
+  if run.size == 1 { return copy run }
+  @all[@labels[run[0]]].fit_in(run, run.map(sibling => @positions[sibling]))
+}
+
+fn Knot.new(size: Size, members: ProofOnly<List<Size>>) -> Knot {
+  proved require members.size == size
+  claim result.members == members
+  claim every order: List<Size> { result.allows(order) }
+
+  Knot { kept: Constraints.empty(size), members }
+}
+
+fn Knot.fit_in(edit self, run: [Size], positions: [Size]) -> List<Size> {
+  proved require run.all_distinct(sibling => sibling), positions.size == run.size
+  proved require every at, sibling in run { @members.get(positions[at]) == sibling }
+  claim @members == old @members, is_reordering(result, run)
+  claim every order: List<Size> {
+    @allows(order) == ((old self).allows(order) and follows(order, result))
+  }
+
+  claim every order: List<Size> {
+    if (old self).allows(order) and has_kept_pairs(order, result, run) { follows(order, result) }
+  }
+
+  indexes = @kept.fit_in(positions)
+  fitted = indexes.map(at => run[at])
+  proof places_are_indexes(run)
+  proof reorders(run, indexes)
+  prove every order: List<Size> {
+    every at in 0..fitted.size {
+      layout_of(@members, order).place(positions[indexes[at]]) == place(order, fitted[at])
+    }
+  }
+
+  fitted
 }

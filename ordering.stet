@@ -4,8 +4,9 @@
 // them, once each, in the order that one input has them.
 
 import ./constraints { Constraints }
+import ./impossible { impossible }
 import ./knots { settle }
-import ./orders { is_complete, place, respects }
+import ./orders { are_rows, is_complete, lets_earlier_win, place, respects }
 
 // Returns an order of all `count` siblings that respects every row, if there is one. Where the rows
 // leave a choice, sibling 0 comes as early as it can, then sibling 1, and so on.
@@ -20,14 +21,16 @@ fn common_order(count: Size, rows: [List<Size>]) -> List<Size>? {
 
 // Returns the rows' common order if they have one. If they clash, the earlier rows win.
 pub fn merge(count: Size, rows: [List<Size>]) -> List<Size> {
+  proved require are_rows(rows, count)
   claim is_complete(result, count)
+  claim lets_earlier_win(result, rows)
   claim every order: List<Size> {
     if respects(order, rows) { respects(result, rows) }
   }
 
   common_order(count, rows)
     else common_order(count, settle(count, rows))
-    else panic("settled rows have a common order")
+    else impossible("settled rows have no common order")
 }
 
 // Two siblings that a row has in this order, and that the rows before it put the other way round.

@@ -19,6 +19,10 @@ pub spec fn is_row(row: [Size], count: Int) -> Bool {
   (every sibling in row { sibling < count }) and row.all_distinct(sibling => sibling)
 }
 
+pub spec fn are_rows(rows: [List<Size>], count: Int) -> Bool {
+  every row in rows { is_row(row, count) }
+}
+
 // The order has the row's siblings in the row's order.
 pub spec fn follows(order: [Size], row: [Size]) -> Bool {
   every at in 1..row.size { place(order, row[at - 1]) < place(order, row[at]) }
@@ -26,4 +30,25 @@ pub spec fn follows(order: [Size], row: [Size]) -> Bool {
 
 pub spec fn respects(order: [Size], rows: [List<Size>]) -> Bool {
   every row in rows { follows(order, row) }
+}
+
+// `order` has in the row's order each pair of the row that `other` has so, neighbors or not.
+pub spec fn keeps_as_much(order: [Size], other: [Size], row: [Size]) -> Bool {
+  every j in 0..row.size {
+    every i in 0..j {
+      if place(other, row[i]) < place(other, row[j]) { place(order, row[i]) < place(order, row[j]) }
+    }
+  }
+}
+
+// However many of the first rows you consider, no order keeps all that this one does of them, and
+// more. So no row loses a pair for the sake of a later row, or without need.
+pub spec fn lets_earlier_win(order: [Size], rows: [List<Size>]) -> Bool {
+  every size in 0..=rows.size {
+    every rival: List<Size> {
+      if (every at in 0..size { keeps_as_much(rival, order, rows[at]) }) {
+        every at in 0..size { keeps_as_much(order, rival, rows[at]) }
+      }
+    }
+  }
 }

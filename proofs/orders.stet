@@ -23,3 +23,21 @@ pub proof fn row_is_complete(row: [Size], count: Size) {
   pigeonhole_in_range(row, sibling => sibling, 0, count)
   pigeonhole(range_list(0, count), sibling => sibling, row)
 }
+
+pub proof fn follows_every_pair(order: [Size], row: [Size]) {
+  require follows(order, row)
+  claim every j in 0..row.size {
+    every i in 0..j { place(order, row[i]) < place(order, row[j]) }
+  }
+}
+
+pub proof fn places_when_joined(first: [Size], second: [Size]) {
+  claim every sibling: Size {
+    place(first + second, sibling)
+      == if first.has(sibling) {
+        place(first, sibling)
+      } else {
+        first.size + place(second, sibling)
+      }
+  }
+}

@@ -1,0 +1,352 @@
+// Lemmas for the claims in knots.stet.
+part of knots
+
+spec fn is_rising(row: [Size], labels: [Size]) -> Bool {
+  every j in 0..row.size {
+    every i in 0..j { (labels.get(row[i]) else 0) <= (labels.get(row[j]) else 0) }
+  }
+}
+
+// The order has all of one knot before any of the next.
+spec fn goes_by_knot(order: [Size], labels: [Size]) -> Bool {
+  every a in 0..labels.size {
+    every b in 0..labels.size {
+      if labels[a] < labels[b] { place(order, a) < place(order, b) }
+    }
+  }
+}
+
+spec fn layout_of(members: [Size], order: [Size]) -> Layout {
+  Layout { places: members.map(sibling => place(order, sibling)) }
+}
+
+// An order of all the siblings meets this knot's constraints.
+spec fn Knot.allows(self, order: [Size]) -> Bool { layout_of(@members, order).meets(@kept.earlier) }
+
+spec fn Knots.allow(self, order: [Size]) -> Bool {
+  every knot in @all { knot.allows(order) }
+}
+
+spec fn is_reordering(fitted: [Size], row: [Size]) -> Bool {
+  fitted.size == row.size
+    and fitted.all_distinct(sibling => sibling)
+    and every sibling: Size { fitted.has(sibling) == row.has(sibling) }
+}
+
+// The order agrees with `fitted` about each two neighbors that are still in the row's order.
+spec fn has_kept_pairs(order: [Size], fitted: [Size], row: [Size]) -> Bool {
+  every at in 1..fitted.size {
+    if place(row, fitted[at - 1]) < place(row, fitted[at]) {
+      place(order, fitted[at - 1]) < place(order, fitted[at])
+    }
+  }
+}
+
+// The knots have gained just the order of `fitted`, which departs from the row only where they
+// forced it to.
+spec fn is_fitted_in(before: Knots, after: Knots, row: [Size], fitted: [Size]) -> Bool {
+  after.labels == before.labels
+    and is_reordering(fitted, row)
+    and (every order: List<Size> {
+      if before.allow(order) and follows(order, fitted) { after.allow(order) }
+    })
+    and (every order: List<Size> {
+      if after.allow(order) and goes_by_knot(order, before.labels) {
+        before.allow(order) and follows(order, fitted)
+      }
+    })
+    and every order: List<Size> {
+      if before.allow(order) and has_kept_pairs(order, fitted, row) { follows(order, fitted) }
+    }
+}
+
+// The knots' constraints, with the order of the knots, say the same as the rows settled so far.
+spec fn stand_for(knots: Knots, settled: [List<Size>]) -> Bool {
+  (every order: List<Size> {
+    if respects(order, settled) { knots.allow(order) }
+  })
+    and every order: List<Size> {
+      if knots.allow(order) and goes_by_knot(order, knots.labels) { respects(order, settled) }
+    }
+}
+
+// A settled row departs from its row only where the settled rows before it force that.
+spec fn is_settled(fitted: [Size], row: [Size], earlier: [List<Size>]) -> Bool {
+  is_reordering(fitted, row) and every order: List<Size> {
+    if respects(order, earlier) and has_kept_pairs(order, fitted, row) { follows(order, fitted) }
+  }
+}
+
+spec fn are_settled(settled: [List<Size>], rows: [List<Size>]) -> Bool {
+  settled.size <= rows.size
+    and every at, fitted in settled { is_settled(fitted, rows[at], settled[..at]) }
+}
+
+proof fn reorders(row: [Size], indexes: [Size]) {
+  require row.size <= 1 << 56,
+    row.all_distinct(sibling => sibling),
+    is_complete(indexes, row.size),
+    is_row(indexes, row.size)
+  claim is_reordering(indexes.map(at => row[at]), row)
+
+  complete_is_row(indexes, row.size)
+  fitted = indexes.map(at => row[at])
+  prove every at, sibling in row { fitted.has(sibling) } by {
+    prove fitted[place(indexes, at)] == sibling
+  }
+}
+
+// What an order has to do to follow two fitted parts of a row, one after the other.
+proof fn joined_parts(order: [Size], head: [Size], tail: [Size], fitted: [Size], run: [Size]) {
+  require is_reordering(fitted, head), is_reordering(run, tail), run.size > 0
+  require every sibling in tail { not head.has(sibling) }
+
+  spec is_joined = fitted.size == 0 or place(order, fitted[fitted.size - 1]) < place(order, run[0])
+  claim follows(order, fitted + run)
+    == (follows(order, fitted) and follows(order, run) and is_joined)
+  claim if has_kept_pairs(order, fitted + run, head + tail) {
+    has_kept_pairs(order, fitted, head) and has_kept_pairs(order, run, tail) and is_joined
+  }
+
+  places_when_joined(head, tail)
+  prove every at, sibling in fitted {
+    (fitted + run)[at] == sibling
+      and place(head + tail, sibling) == place(head, sibling)
+      and place(head, sibling) < head.size
+  }
+
+  prove every at, sibling in run {
+    (fitted + run)[fitted.size + at] == sibling
+      and place(head + tail, sibling) == head.size + place(tail, sibling)
+  }
+}
+
+proof fn one_more_run(
+  first: Knots,
+  before: Knots,
+  after: Knots,
+  row: [Size],
+  fitted: [Size],
+  run: [Size],
+  end: Int,
+) {
+  require is_row(row, first.labels.size),
+    is_rising(row, first.labels),
+    fitted.size < end <= row.size
+  require is_fitted_in(first, before, row[..fitted.size], fitted)
+  require is_fitted_in(before, after, row[fitted.size..end], run)
+  require fitted.size == 0 or first.labels[row[fitted.size - 1]] < first.labels[row[fitted.size]]
+  claim is_fitted_in(first, after, row[..end], fitted + run)
+
+  head = row[..fitted.size]
+  tail = row[fitted.size..end]
+  prove row[..end] == head + tail
+  prove every sibling in tail { not head.has(sibling) }
+  prove is_reordering(fitted + run, head + tail)
+  if fitted.size > 0 {
+    prove head.has(fitted[fitted.size - 1]) and tail.has(run[0])
+    prove first.labels[fitted[fitted.size - 1]] < first.labels[run[0]]
+  }
+
+  prove every order: List<Size> {
+    if first.allow(order) and follows(order, fitted + run) { after.allow(order) }
+  } by {
+    joined_parts(order, head, tail, fitted, run)
+  }
+
+  prove every order: List<Size> {
+    if after.allow(order) and goes_by_knot(order, first.labels) {
+      first.allow(order) and follows(order, fitted + run)
+    }
+  } by {
+    joined_parts(order, head, tail, fitted, run)
+  }
+
+  prove every order: List<Size> {
+    if first.allow(order) and has_kept_pairs(order, fitted + run, head + tail) {
+      follows(order, fitted + run)
+    }
+  } by {
+    joined_parts(order, head, tail, fitted, run)
+  }
+}
+
+proof fn one_more_row(
+  before: Knots,
+  after: Knots,
+  settled: [List<Size>],
+  rows: [List<Size>],
+  fitted: [Size],
+) {
+  require settled.size < rows.size, is_row(rows[settled.size], before.labels.size)
+  require are_settled(settled, rows), stand_for(before, settled)
+  require is_fitted_in(before, after, rows[settled.size], fitted)
+  claim is_row(fitted, before.labels.size)
+  claim are_settled(settled + [fitted], rows), stand_for(after, settled + [fitted])
+
+  prove is_settled(fitted, rows[settled.size], settled)
+  prove every at in 0..=settled.size { (settled + [fitted])[..at] == settled[..at] }
+  prove every order: List<Size> {
+    respects(order, settled + [fitted]) == (respects(order, settled) and follows(order, fitted))
+  }
+}
+
+// The order has just the members of the first `count` knots, knot by knot, as each allows.
+spec fn lines_up(order: [Size], knots: Knots, count: Int) -> Bool {
+  is_row(order, knots.labels.size)
+    and (every sibling, label in knots.labels {
+      (place(order, sibling) < order.size) == (label < count)
+    })
+    and (every label, knot in knots.all {
+      if label < count { knot.allows(order) }
+    })
+    and every a in 0..knots.labels.size {
+      every b in 0..knots.labels.size {
+        if knots.labels[a] < knots.labels[b] < count { place(order, a) < place(order, b) }
+      }
+    }
+}
+
+spec fn can_line_up(knots: Knots, count: Int) -> Bool {
+  any order: List<Size> { lines_up(order, knots, count) }
+}
+
+proof fn one_more_knot(knots: Knots, count: Int, order: [Size], positions: [Size]) {
+  require 0 <= count < knots.all.size, lines_up(order, knots, count)
+  require is_complete(positions, knots.all[count].kept.earlier.size),
+    meets(positions, knots.all[count].kept.earlier)
+  claim can_line_up(knots, count + 1)
+
+  knot = knots.all[count]
+  complete_is_row(positions, knot.kept.earlier.size)
+  added = positions.map(at => knot.members[at])
+  longer = order + added
+  prove every at, sibling in added {
+    sibling < knots.labels.size
+      and knots.labels[sibling] == count
+      and knots.positions[sibling] == positions[at]
+  }
+
+  places_are_indexes(added)
+  places_are_indexes(order)
+  places_when_joined(order, added)
+  prove every at, sibling in knot.members { place(added, sibling) == place(positions, at) } by {
+    prove added[place(positions, at)] == sibling
+  }
+
+  prove every sibling, label in knots.labels {
+    place(longer, sibling)
+      == if label < count {
+        place(order, sibling)
+      } else if label == count {
+        order.size + place(positions, knots.positions[sibling])
+      } else {
+        longer.size
+      }
+  }
+
+  prove is_row(longer, knots.labels.size)
+  pigeonhole_in_range(longer, sibling => sibling, 0, knots.labels.size)
+  prove knot.allows(longer)
+  prove every label in 0..count { knots.all[label].allows(longer) } by {
+    members = knots.all[label].members
+    prove members.map(sibling => place(longer, sibling))
+      == members.map(sibling => place(order, sibling))
+  }
+
+  prove lines_up(longer, knots, count + 1)
+}
+
+proof fn line_up(knots: Knots, count: Int) {
+  require 0 <= count <= knots.all.size
+  decreases count
+  claim can_line_up(knots, count)
+
+  if count == 0 {
+    prove lines_up([], knots, 0)
+  } else {
+    line_up(knots, count - 1)
+    earlier = knots.all[count - 1].kept.earlier
+    prove every order: List<Size> {
+      if lines_up(order, knots, count - 1) { can_line_up(knots, count) }
+    } by {
+      prove every positions: List<Size> {
+        if is_complete(positions, earlier.size) and meets(positions, earlier) {
+          can_line_up(knots, count)
+        }
+      } by {
+        one_more_knot(knots, count - 1, order, positions)
+      }
+    }
+  }
+}
+
+proof fn have_an_order(knots: Knots) {
+  claim any order: List<Size> { knots.allow(order) and goes_by_knot(order, knots.labels) }
+
+  line_up(knots, knots.all.size)
+  prove every order: List<Size> {
+    if lines_up(order, knots, knots.all.size) {
+      knots.allow(order) and goes_by_knot(order, knots.labels)
+    }
+  }
+}
+
+proof fn has_them_too(rival: [Size], order: [Size], fitted: [Size], row: [Size]) {
+  require is_reordering(fitted, row), follows(order, fitted), keeps_as_much(rival, order, row)
+  claim has_kept_pairs(rival, fitted, row)
+
+  prove every sibling in fitted {
+    place(row, sibling) < row.size and row[place(row, sibling)] == sibling
+  }
+}
+
+proof fn keep_the_same(order: [Size], rival: [Size], fitted: [Size], row: [Size]) {
+  require is_reordering(fitted, row), follows(order, fitted), follows(rival, fitted)
+  claim keeps_as_much(order, rival, row)
+
+  follows_every_pair(order, fitted)
+  follows_every_pair(rival, fitted)
+  prove every sibling in row {
+    place(fitted, sibling) < fitted.size and fitted[place(fitted, sibling)] == sibling
+  }
+}
+
+// A rival that keeps as much of the first rows as their settled order does is forced into the rest.
+proof fn rival_follows(
+  rival: List<Size>,
+  order: [Size],
+  settled: [List<Size>],
+  rows: [List<Size>],
+  size: Int,
+) {
+  require rival.size <= 1 << 48
+  require 0 <= size <= settled.size, are_settled(settled, rows), respects(order, settled)
+  require every at in 0..size { keeps_as_much(rival, order, rows[at]) }
+  decreases size
+  claim respects(rival, settled[..size])
+
+  if size > 0 {
+    rival_follows(rival, order, settled, rows, size - 1)
+    has_them_too(rival, order, settled[size - 1], rows[size - 1])
+    prove follows(rival, settled[size - 1])
+  }
+}
+
+proof fn earlier_rows_win(order: [Size], settled: [List<Size>], rows: [List<Size>]) {
+  require settled.size == rows.size, are_settled(settled, rows), respects(order, settled)
+  claim lets_earlier_win(order, rows)
+
+  prove every size in 0..=rows.size {
+    every rival: List<Size> {
+      if (every at in 0..size { keeps_as_much(rival, order, rows[at]) }) {
+        every at in 0..size { keeps_as_much(order, rival, rows[at]) }
+      }
+    }
+  } by {
+    rival_follows(rival, order, settled, rows, size)
+    prove every at in 0..size { keeps_as_much(order, rival, rows[at]) } by {
+      keep_the_same(order, rival, settled[at], rows[at])
+    }
+  }
+}
