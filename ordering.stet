@@ -3,10 +3,13 @@
 // The siblings are numbered from 0, in the order in which they were first seen. A row lists some of
 // them, once each, in the order that one input has them.
 
-import ./constraints { Constraints }
+import ./constraints { Constraints, forces_every_order, meets, places_in }
 import ./impossible { impossible }
 import ./knots { settle }
-import ./orders { are_rows, is_complete, lets_earlier_win, place, respects }
+import ./orders {
+  are_rows, complete_is_row, follows, follows_every_pair, is_clash, is_complete, lets_earlier_win,
+  place, places_are_indexes, respects, respects_until_a_clash,
+}
 
 // Returns an order of all `count` siblings that respects every row, if there is one. Where the rows
 // leave a choice, sibling 0 comes as early as it can, then sibling 1, and so on.
@@ -38,35 +41,59 @@ pub data Clash { row: Size, before: Size, after: Size }
 
 // Finds the first row that can't be reconciled with those before it. `order` is what `merge` gave.
 pub fn first_clash(rows: [List<Size>], order: [Size]) -> Clash? {
+  proved require are_rows(rows, order.size),
+    is_complete(order, order.size),
+    lets_earlier_win(order, rows)
+  claim (result is none) == respects(order, rows)
+  claim if result is some(clash) {
+    is_clash(rows, clash.row, clash.before, clash.after) and respects(order, rows[..clash.row])
+  }
+
   index = try first_overruled(rows, order)
   row = rows[index]
-  var kept = Constraints.of(order.size, rows[..index])
-  fitted = kept.fit_in(row)
+  kept = Constraints.of(order.size, rows[..index])
+  prove meets(order, kept.earlier)
+  fitted = kept.fit(row)
+  proof places_are_indexes(row)
   for at in 1..fitted.size {
     if fitted[at] < fitted[at - 1] {
+      proof forces_every_order(kept.earlier, row[fitted[at - 1]], row[fitted[at]])
       return Clash { row: index, before: row[fitted[at]], after: row[fitted[at - 1]] }
     }
   }
 
-  panic("a row that fits those before it isn't overruled")
+  // The row fits as it is, so some order respects it and all before it, and `order` would too.
+  proof {
+    prove every at in 0..fitted.size { fitted[at] >= at }
+    prove every back in 1..fitted.size + 1 { fitted[fitted.size - back] <= fitted.size - back }
+    prove every at in 0..fitted.size { fitted[at] == at } by {
+      prove fitted[fitted.size - (fitted.size - at)] <= at
+    }
+
+    prove every rival: List<Size> {
+      not (respects(rival, rows[..index]) and follows(rival, row))
+    } by {
+      respects_until_a_clash(order, rows, index + 1, rival)
+    }
+  }
+
+  impossible("a row that fits those before it was overruled")
 }
 
 // Finds the first row that `order` doesn't respect.
 fn first_overruled(rows: [List<Size>], order: [Size]) -> Size? {
-  claim if is_complete(order, order.size) { (result is none) == respects(order, rows) }
-
-  var positions = List.filled(order.size, 0)
-  for at, sibling in order {
-    invariant if is_complete(order, order.size) {
-      every each in order[..at] { positions[each] == place(order, each) }
-    }
-
-    positions[sibling] = at
+  proved require are_rows(rows, order.size), is_complete(order, order.size)
+  claim if result is some(index) {
+    index < rows.size and respects(order, rows[..index]) and not follows(order, rows[index])
+  } else {
+    respects(order, rows)
   }
 
+  proof complete_is_row(order, order.size)
+  places = places_in(order, order.size)
   for index, row in rows {
     for at in 1..row.size {
-      if positions[row[at - 1]] >= positions[row[at]] { return index }
+      if places[row[at - 1]] >= places[row[at]] { return index }
     }
   }
 

@@ -52,3 +52,12 @@ pub spec fn lets_earlier_win(order: [Size], rows: [List<Size>]) -> Bool {
     }
   }
 }
+
+// The row at `index` has `before` ahead of `after`, and the rows before it rule that out.
+pub spec fn is_clash(rows: [List<Size>], index: Int, before: Size, after: Size) -> Bool {
+  rows.get(index) is some(row)
+    and place(row, before) < place(row, after) < row.size
+    and every order: List<Size> {
+      if respects(order, rows[..index]) { place(order, after) < place(order, before) }
+    }
+}

@@ -246,3 +246,17 @@ proof fn yields_only_by_force(earlier: [List<Size>], order: [Size], row: [Size],
     held_in_a_chain(earlier, order, row, high, low)
   }
 }
+
+pub proof fn forces_every_order(earlier: [List<Size>], first: Size, second: Size) {
+  require first < earlier.size, second < earlier.size, is_forced(earlier, first, second)
+  require every siblings in earlier {
+    every sibling in siblings { sibling < earlier.size }
+  }
+
+  claim every order: List<Size> {
+    if meets(order, earlier) { place(order, first) < place(order, second) }
+  } by {
+    layout = Layout { places: range_list(0, earlier.size).map(sibling => place(order, sibling)) }
+    prove layout.meets(earlier)
+  }
+}

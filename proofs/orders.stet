@@ -41,3 +41,34 @@ pub proof fn places_when_joined(first: [Size], second: [Size]) {
       }
   }
 }
+
+// If the first rows are compatible, they're all respected, whatever the later ones say.
+pub proof fn respects_until_a_clash(
+  order: [Size],
+  rows: [List<Size>],
+  size: Int,
+  rival: List<Size>,
+) {
+  require lets_earlier_win(order, rows), 0 <= size <= rows.size, rival.size <= 1 << 48
+  claim if respects(rival, rows[..size]) { respects(order, rows[..size]) }
+
+  if respects(rival, rows[..size]) {
+    prove every at in 0..size { keeps_as_much(rival, order, rows[at]) } by {
+      follows_every_pair(rival, rows[at])
+    }
+
+    prove every at in 0..size { keeps_as_much(order, rival, rows[at]) }
+    prove every at in 0..size { follows(order, rows[at]) } by { prove follows(rival, rows[at]) }
+  }
+}
+
+// The first row always has its way.
+pub proof fn follows_the_first_row(order: [Size], rows: [List<Size>]) {
+  require lets_earlier_win(order, rows), rows.size > 0
+  require rows[0].all_distinct(sibling => sibling), rows[0].size <= 1 << 48
+  claim follows(order, rows[0])
+
+  places_are_indexes(rows[0])
+  prove follows(rows[0], rows[0])
+  respects_until_a_clash(order, rows, 1, rows[0])
+}
