@@ -3,7 +3,7 @@
 part proofs/orders
 
 // Where a sibling is in an order.
-pub spec fn place(order: [Size], sibling: Int) -> Int {
+pub spec fn place<T: Equal + Exact>(order: [T], sibling: T) -> Int {
   order.find_where(each => each == sibling) else order.size
 }
 
@@ -24,16 +24,16 @@ pub spec fn are_rows(rows: [List<Size>], count: Int) -> Bool {
 }
 
 // The order has the row's siblings in the row's order.
-pub spec fn follows(order: [Size], row: [Size]) -> Bool {
+pub spec fn follows<T: Equal + Exact>(order: [T], row: [T]) -> Bool {
   every at in 1..row.size { place(order, row[at - 1]) < place(order, row[at]) }
 }
 
-pub spec fn respects(order: [Size], rows: [List<Size>]) -> Bool {
+pub spec fn respects<T: Equal + Exact>(order: [T], rows: [List<T>]) -> Bool {
   every row in rows { follows(order, row) }
 }
 
 // `order` has in the row's order each pair of the row that `other` has so, neighbors or not.
-pub spec fn keeps_as_much(order: [Size], other: [Size], row: [Size]) -> Bool {
+pub spec fn keeps_as_much<T: Equal + Exact>(order: [T], other: [T], row: [T]) -> Bool {
   every j in 0..row.size {
     every i in 0..j {
       if place(other, row[i]) < place(other, row[j]) { place(order, row[i]) < place(order, row[j]) }
@@ -43,9 +43,9 @@ pub spec fn keeps_as_much(order: [Size], other: [Size], row: [Size]) -> Bool {
 
 // However many of the first rows you consider, no order keeps all that this one does of them, and
 // more. So no row loses a pair for the sake of a later row, or without need.
-pub spec fn lets_earlier_win(order: [Size], rows: [List<Size>]) -> Bool {
+pub spec fn lets_earlier_win<T: Equal>(order: [T], rows: [List<T>]) -> Bool {
   every size in 0..=rows.size {
-    every rival: List<Size> {
+    every rival: List<T> {
       if (every at in 0..size { keeps_as_much(rival, order, rows[at]) }) {
         every at in 0..size { keeps_as_much(order, rival, rows[at]) }
       }
@@ -54,10 +54,16 @@ pub spec fn lets_earlier_win(order: [Size], rows: [List<Size>]) -> Bool {
 }
 
 // The row at `index` has `before` ahead of `after`, and the rows before it rule that out.
-pub spec fn is_clash(rows: [List<Size>], index: Int, before: Size, after: Size) -> Bool {
+pub spec fn is_clash<T: Equal>(rows: [List<T>], index: Int, before: T, after: T) -> Bool {
   rows.get(index) is some(row)
     and place(row, before) < place(row, after) < row.size
-    and every order: List<Size> {
+    and every order: List<T> {
       if respects(order, rows[..index]) { place(order, after) < place(order, before) }
     }
+}
+
+// The numbers in `row` are the positions that the siblings in `named` have in `names`.
+pub spec fn stands_for<T: Equal + Exact>(row: [Size], names: [T], named: [T]) -> Bool {
+  row.size == named.size
+    and every at, position in row { position < names.size and names[position] == named[at] }
 }

@@ -1,5 +1,7 @@
 // Pairs up the items of several lists by their labels.
 
+import ./orders { are_rows, stands_for }
+
 pub data Labeled<Label, Item> { label: Label, item: Item }
 
 pub data Pairing<Label: Key, Item> {
@@ -18,10 +20,24 @@ pub fn pair<Label: Key + Copy + Owned, Item>(
     identical(group(result.groups, label), (old lists).flat_map(list => with_label(list, label)))
   }
 
+  claim every _, items in result.groups { items.size > 0 }
+
+  // Each row stands for the order that its list has.
+  claim result.rows.size == lists.size, are_rows(result.rows, result.groups.size)
+  claim every at, row in result.rows {
+    stands_for(row, labels_of(result.groups), order_of(lists[at]))
+  }
+
   var groups = Map<Label, List<Item>>(), rows = List<List<Size>>()
   for done, list in take lists {
     invariant every label: Label {
       identical(group(groups, label), (old lists)[..done].flat_map(each => with_label(each, label)))
+    }
+
+    invariant every _, items in groups { items.size > 0 }
+    invariant rows.size == done and are_rows(rows, groups.size)
+    invariant every at, row in rows {
+      stands_for(row, labels_of(groups), order_of((old lists)[at]))
     }
 
     spec before = groups
@@ -33,6 +49,10 @@ pub fn pair<Label: Key + Copy + Owned, Item>(
           group(before, label) + with_label((old lists)[done][..at], label),
         )
       }
+
+      invariant every _, items in groups { items.size > 0 }
+      invariant labels_of(before).is_prefix_of(labels_of(groups))
+      invariant stands_for(row.keys(), labels_of(groups), order_of((old lists)[done][..at]))
 
       position = groups.position_or_insert(labeled.label, [])
       groups.value_at(position).push(take labeled.item)
@@ -51,4 +71,15 @@ spec fn group<Label: Key, Item>(groups: Map<Label, List<Item>>, label: Label) ->
 
 spec fn with_label<Label: Key, Item>(list: [Labeled<Label, Item>], label: Label) -> [Item] {
   list.filter(each => each.label == label).map(each => each.item)
+}
+
+pub spec fn labels_of<Label: Key, Item>(groups: Map<Label, List<Item>>) -> [Label] {
+  groups.entry_list().map(entry => entry.key)
+}
+
+// A list's labels, each where it first occurs.
+pub spec fn order_of<Label: Key, Item>(list: [Labeled<Label, Item>]) -> [Label] {
+  last = list.last() else return []
+  before = order_of(list[..list.size - 1])
+  if before.has(last.label) { before } else { before + [last.label] }
 }

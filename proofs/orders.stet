@@ -1,7 +1,7 @@
 // Lemmas about the terms in orders.stet.
 part of orders
 
-pub proof fn places_are_indexes(row: [Size]) {
+pub proof fn places_are_indexes<T: Equal + Exact>(row: [T]) {
   require row.all_distinct(sibling => sibling)
   claim every at, sibling in row { place(row, sibling) == at }
 }
@@ -24,7 +24,7 @@ pub proof fn row_is_complete(row: [Size], count: Size) {
   pigeonhole(range_list(0, count), sibling => sibling, row)
 }
 
-pub proof fn follows_every_pair(order: [Size], row: [Size]) {
+pub proof fn follows_every_pair<T: Equal + Exact>(order: [T], row: [T]) {
   require follows(order, row)
   claim every j in 0..row.size {
     every i in 0..j { place(order, row[i]) < place(order, row[j]) }
@@ -43,11 +43,11 @@ pub proof fn places_when_joined(first: [Size], second: [Size]) {
 }
 
 // If the first rows are compatible, they're all respected, whatever the later ones say.
-pub proof fn respects_until_a_clash(
-  order: [Size],
-  rows: [List<Size>],
+pub proof fn respects_until_a_clash<T: Equal>(
+  order: [T],
+  rows: [List<T>],
   size: Int,
-  rival: List<Size>,
+  rival: List<T>,
 ) {
   require lets_earlier_win(order, rows), 0 <= size <= rows.size, rival.size <= 1 << 48
   claim if respects(rival, rows[..size]) { respects(order, rows[..size]) }
@@ -63,7 +63,7 @@ pub proof fn respects_until_a_clash(
 }
 
 // The first row always has its way.
-pub proof fn follows_the_first_row(order: [Size], rows: [List<Size>]) {
+pub proof fn follows_the_first_row<T: Equal>(order: [T], rows: [List<T>]) {
   require lets_earlier_win(order, rows), rows.size > 0
   require rows[0].all_distinct(sibling => sibling), rows[0].size <= 1 << 48
   claim follows(order, rows[0])
