@@ -5,13 +5,18 @@ pub type Join =
   | inner    // Visit the paths that every tree has.
   | leading  // Visit the paths that the first tree has.
 
-// Says whether to visit a path that these trees have. A tree may be listed more than once.
-pub fn Join.admits(self, trees: [Size], tree_count: Size) -> Bool {
-  claim result == match self {
+// The joins as the spec words them.
+pub spec fn Join.includes(self, trees: [Size], tree_count: Size) -> Bool {
+  match self {
     :outer => trees.size > 0
     :inner => every tree in 0..tree_count { trees.has(tree) }
     :leading => trees.has(0)
   }
+}
+
+// Says whether to visit a path that these trees have. A tree may be listed more than once.
+pub fn Join.admits(self, trees: [Size], tree_count: Size) -> Bool {
+  claim result == @includes(trees, tree_count)
 
   match self {
     :outer => not trees.is_empty()

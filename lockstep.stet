@@ -3,10 +3,17 @@
 
 pub module
 
+part promises
+
 import ./combined { Builder }
 import ./joins
 import ./ordering
-import ./pairing { Labeled }
+import ./orders {
+  are_rows, clashes_by_name, complete_is_row, filters_alike, is_first_clash, place,
+  lets_earlier_win, respects, stand_for, stands_for, wins_by_name, agrees_when_filtered,
+  are_distinct_by_name,
+}
+import ./pairing { Labeled, Pairing, group, labels_of, order_of, with_label }
 
 // A combined tree. Each node has a `key`, a `value` and a list of `children`.
 pub type Tree<K, Value> = combined.Tree<K, Value>
@@ -161,8 +168,10 @@ pub fn walk<K: Key + Copy + Owned, Node, Value: Owned, E>(
         if should_open(held, rules, tree_count) {
           lists = list_children(held, key, is_branch, children, rules)
           var places = child_places(lists, path, rules, tree_count)
-          places.reverse()
-          pending.append(places)
+          while places.pop() is some(child) {
+            Labeled { label, item } = take child
+            pending.push(Place { depth: depth + 1, segment: label, held: item })
+          }
         }
       }
       :prune(value) => builder.add(depth, segment.key, value)
@@ -245,34 +254,112 @@ fn number_repeats<K: Key + Copy + Owned, Node>(edit siblings: Siblings<K, Node>)
   }
 }
 
+// The nodes that one segment leads to, from all the trees.
+type Meeting<K, Node> = Labeled<Segment<K>, List<Held<Node>>>
+
 // Pairs up the children at `path`, and returns the places to visit, in order.
 fn child_places<K: Key + Copy + Owned, Node>(
   take lists: List<Siblings<K, Node>>,
   path: [Segment<K>],
   rules: Rules,
   tree_count: Size,
-) -> List<Place<K, Node>> fails Conflict<K> {
-  tree_of_list = lists.map(siblings => siblings[0].item.tree)
-  var paired = pairing.pair(lists)
-  is_admitted =
-    paired.groups.map((_, held) => { rules.join.admits(held.map(each => each.tree), tree_count) })
+) -> List<Meeting<K, Node>> fails Conflict<K> {
+  spec orders = orders_of(old lists, rules.join, tree_count)
 
-  // A sibling that isn't visited has no say in the order of those that are.
-  for edit row in paired.rows { row.retain(position => is_admitted[position]) }
-
-  order = ordering.merge(paired.groups.size, paired.rows)
-  if rules.clashing_orders is :refuse and ordering.first_clash(paired.rows, order) is some(pair) {
-    problem =
-      Problem<K>.clashing_order(paired.groups.key_at(pair.before), paired.groups.key_at(pair.after))
-    fail Conflict<K> { path, tree: tree_of_list[pair.row], problem }
+  claim if succeeds { are_paired(result, lists, rules.join, tree_count) }
+  claim if succeeds {
+    is_merged(result.map(each => each.label), orders, rules.clashing_orders)
   }
 
-  var places = List<Place<K, Node>>()
-  for position in order {
-    if not is_admitted[position] { continue }
-    held = replace(edit paired.groups.value_at(position), [])
-    places.push(Place { depth: path.size + 1, segment: paired.groups.key_at(position), held })
+  claim if fails conflict {
+    rules.clashing_orders is :refuse
+      and conflict.path == path
+      and conflict.problem is :clashing_order(before, after)
+      and any index, siblings in lists {
+        siblings.first() is some(first)
+          and first.item.tree == conflict.tree
+          and is_first_clash(orders, index, before, after)
+      }
+  }
+
+  tree_of_list = lists.map(siblings => siblings[0].item.tree)
+  Pairing { groups, rows } = take pairing.pair(lists)
+  is_admitted = admitted(groups, rules.join, tree_count)
+  spec segments = labels_of(groups)
+  prove every at, entry in groups.entry_list() {
+    identical(entry.value, nodes_at(old lists, segments[at]))
+      and is_admitted[at] == is_joined(old lists, segments[at], rules.join, tree_count)
+  } by {
+    prove identical(group(groups, segments[at]), entry.value)
+  }
+
+  // A sibling that isn't visited has no say in the order of those that are.
+  spec all_rows = rows
+  visited_rows = only_admitted(rows, is_admitted)
+  prove every at, row in visited_rows { stands_for(row, segments, orders[at]) } by {
+    filters_alike(
+      all_rows[at],
+      segments,
+      order_of((old lists)[at]),
+      is_admitted,
+      segment => is_joined(old lists, segment, rules.join, tree_count),
+    )
+  }
+
+  prove stand_for(visited_rows, segments, orders)
+
+  var order = ordering.merge(groups.size, visited_rows)
+  if rules.clashing_orders is :refuse and ordering.first_clash(visited_rows, order) is some(clash) {
+    proof clashes_by_name(
+      order, visited_rows, segments, orders, clash.row, clash.before, clash.after,
+    )
+    problem = Problem<K>.clashing_order(groups.key_at(clash.before), groups.key_at(clash.after))
+    fail Conflict<K> { path, tree: tree_of_list[clash.row], problem }
+  }
+
+  spec whole_order = order
+  proof complete_is_row(order, groups.size)
+  order.retain(position => is_admitted[position])
+  spec entries = groups.entry_list()
+  places = pairing.in_order(groups, order)
+  proof {
+    named = places.map(each => each.label)
+    prove stands_for(order, segments, named)
+    agrees_when_filtered(whole_order, visited_rows, segments, named, orders, is_admitted)
+    wins_by_name(whole_order, visited_rows, segments, named, orders)
+    are_distinct_by_name(order, segments, named)
+    prove every segment: Segment<K> {
+      if is_joined(old lists, segment, rules.join, tree_count) { named.has(segment) }
+    } by {
+      prove segments.has(segment)
+      position = place(segments, segment)
+      prove whole_order.has(position) and is_admitted[position]
+      prove order.has(position)
+    }
   }
 
   places
+}
+
+// Says of each group whether the join visits it.
+fn admitted<K: Key, Node>(
+  groups: Map<Segment<K>, List<Held<Node>>>,
+  join: Join,
+  tree_count: Size,
+) -> List<Bool> {
+  claim result.size == groups.size
+  claim every at, entry in groups.entry_list() {
+    result[at] == join.includes(trees_of(entry.value), tree_count)
+  }
+
+  groups.map((_, held) => join.admits(held.map(each => each.tree), tree_count))
+}
+
+fn only_admitted(take rows: List<List<Size>>, is_admitted: [Bool]) -> List<List<Size>> {
+  proved require are_rows(rows, is_admitted.size)
+  claim result.size == rows.size, are_rows(result, is_admitted.size)
+  claim every at, row in rows { result[at] == row.filter(position => is_admitted[position]) }
+
+  for edit row in rows { row.retain(position => is_admitted[position]) }
+  rows
 }

@@ -1,6 +1,6 @@
 // The terms in which claims speak of the order of siblings. ordering.stet says what a row is.
 
-part proofs/orders
+part proofs/names, proofs/orders
 
 // Where a sibling is in an order.
 pub spec fn place<T: Equal + Exact>(order: [T], sibling: T) -> Int {
@@ -62,8 +62,17 @@ pub spec fn is_clash<T: Equal>(rows: [List<T>], index: Int, before: T, after: T)
     }
 }
 
+// Nor do the rows before it clash among themselves.
+pub spec fn is_first_clash<T: Equal>(rows: [List<T>], index: Int, before: T, after: T) -> Bool {
+  is_clash(rows, index, before, after) and any order: List<T> { respects(order, rows[..index]) }
+}
+
 // The numbers in `row` are the positions that the siblings in `named` have in `names`.
 pub spec fn stands_for<T: Equal + Exact>(row: [Size], names: [T], named: [T]) -> Bool {
   row.size == named.size
     and every at, position in row { position < names.size and names[position] == named[at] }
+}
+
+pub spec fn stand_for<T: Equal + Exact>(rows: [List<Size>], names: [T], named: [List<T>]) -> Bool {
+  rows.size == named.size and every at, row in rows { stands_for(row, names, named[at]) }
 }

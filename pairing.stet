@@ -1,6 +1,6 @@
 // Pairs up the items of several lists by their labels.
 
-import ./orders { are_rows, stands_for }
+import ./orders { are_rows, is_row, stands_for }
 
 pub data Labeled<Label, Item> { label: Label, item: Item }
 
@@ -65,11 +65,38 @@ pub fn pair<Label: Key + Copy + Owned, Item>(
   Pairing { groups, rows }
 }
 
-spec fn group<Label: Key, Item>(groups: Map<Label, List<Item>>, label: Label) -> [Item] {
+// Takes the groups at these positions.
+pub fn in_order<Label: Key + Copy + Owned, Item>(
+  take groups: Map<Label, List<Item>>,
+  positions: [Size],
+) -> List<Labeled<Label, List<Item>>> {
+  spec entries = (old groups).entry_list()
+  proved require is_row(positions, groups.size)
+  claim result.size == positions.size
+  claim every at, position in positions {
+    identical(result[at].label, entries[position].key)
+      and identical(result[at].item, entries[position].value)
+  }
+
+  var taken = List<Labeled<Label, List<Item>>>()
+  for done, position in positions {
+    invariant groups.size == entries.size and taken.size == done
+    invariant every at in done..positions.size {
+      identical(groups.entry_list()[positions[at]], entries[positions[at]])
+    }
+
+    item = replace(edit groups.value_at(position), [])
+    taken.push(Labeled { label: groups.key_at(position), item })
+  }
+
+  taken
+}
+
+pub spec fn group<Label: Key, Item>(groups: Map<Label, List<Item>>, label: Label) -> [Item] {
   groups.get(label) else []
 }
 
-spec fn with_label<Label: Key, Item>(list: [Labeled<Label, Item>], label: Label) -> [Item] {
+pub spec fn with_label<Label: Key, Item>(list: [Labeled<Label, Item>], label: Label) -> [Item] {
   list.filter(each => each.label == label).map(each => each.item)
 }
 
