@@ -2,6 +2,16 @@
 
 pub data Tree<K, Value> { key: K, value: Value, children: List<Tree<K, Value>> = [] }
 
+// A node's value, and the keys that lead to it, beginning with the root's.
+pub spec data Entry<K, Value> { keys: List<K>, value: Value }
+
+// Lists a tree's nodes depth first. `above` has the keys of its ancestors.
+pub spec fn entries_of<K, Value>(tree: Tree<K, Value>, above: [K]) -> [Entry<K, Value>] {
+  keys = above + [tree.key]
+  [Entry<K, Value> { keys, value: tree.value }]
+    + tree.children.flat_map(child => entries_of(child, keys))
+}
+
 // Builds a tree from nodes that arrive depth first, with each parent before its children. It
 // doesn't recurse, so a tree can be of any depth.
 pub type Builder<K, Value> {
@@ -9,11 +19,30 @@ pub type Builder<K, Value> {
   unfinished: List<Tree<K, Value>>,
 }
 
-pub fn Builder.new() -> Builder<K, Value> { Builder { unfinished: [] } }
+// The keys that lead to the latest node.
+pub spec fn Builder.keys(self) -> [K] { @unfinished.map(tree => tree.key) }
+
+// All that has been added.
+pub spec fn Builder.entries(self) -> [Entry<K, Value>] { nested_entries(@unfinished) }
+
+// Lists the nodes of some trees, each of which is to be the last child of the one before.
+spec fn nested_entries<K, Value>(trees: [Tree<K, Value>]) -> [Entry<K, Value>] {
+  last = trees.last() else return []
+  above = trees[..trees.size - 1]
+  nested_entries(above) + entries_of(last, above.map(tree => tree.key))
+}
+
+pub fn Builder.new() -> Builder<K, Value> {
+  claim result.keys().is_empty() and result.entries().is_empty()
+
+  Builder { unfinished: [] }
+}
 
 // Adds a child to the latest node at `depth - 1`. The root comes first, at depth 0.
 pub fn Builder.add(edit self, depth: Size, take key: K, take value: Value) {
   require depth <= @unfinished.size, depth > 0 or @unfinished.is_empty()
+  claim identical(@keys(), (old self).keys()[..depth] + [key])
+  claim identical(@entries(), (old self).entries() + [Entry<K, Value> { keys: @keys(), value }])
 
   @finish_below(depth)
   @unfinished.push(Tree { key, value })
@@ -21,6 +50,12 @@ pub fn Builder.add(edit self, depth: Size, take key: K, take value: Value) {
 
 // Returns the tree, or none if no node was added.
 pub fn Builder.finish(take self) -> Tree<K, Value>? {
+  claim if result is some(tree) {
+    identical(entries_of(tree, []), @entries())
+  } else {
+    @entries().is_empty()
+  }
+
   var builder = take self
   builder.finish_below(1)
   builder.unfinished.pop()
@@ -28,7 +63,14 @@ pub fn Builder.finish(take self) -> Tree<K, Value>? {
 
 // Moves each unfinished node at `depth` or deeper into its parent.
 fn Builder.finish_below(edit self, depth: Size) {
+  claim identical(@keys(), (old self).keys().first_items(depth))
+  claim identical(@entries(), (old self).entries())
+
   while @unfinished.size > depth {
+    invariant @unfinished.size <= old @unfinished.size
+      and identical(@keys(), (old self).keys()[..@unfinished.size])
+    invariant identical(@entries(), (old self).entries())
+
     child = @unfinished.remove(@unfinished.size - 1)
     @unfinished[@unfinished.size - 1].children.push(child)
   }
