@@ -5,6 +5,7 @@ pub module
 
 part promises
 
+import ./agenda { Agenda }
 import ./combined { Builder }
 import ./joins
 import ./ordering
@@ -123,9 +124,6 @@ pub type Decision<Value> =
 // if their visit gave no value.
 pub type Outcome<K, Value> = finished(Tree<K, Value>?) | stopped(Tree<K, Value>?)
 
-// A path that's waiting for its visit.
-type Place<K, Node> { depth: Size, segment: Segment<K>, held: List<Held<Node>> }
-
 // Visits each path of the trees once, depth first, with each parent before its children. The roots
 // are paired whatever their keys are.
 //
@@ -148,50 +146,39 @@ pub fn walk<K: Key + Copy + Owned, Node, Value: Owned, E>(
 ) -> Outcome<K, Value> fails Conflict<K> | E {
   if roots.is_empty() { return :finished(none) }
   tree_count = roots.size
-
-  // The next place to visit is last. A stack in place of recursion lets trees be of any depth.
-  var pending: List<Place<K, Node>> = [root_place(roots, key, is_branch)]
-
-  // The current path, after a segment for the roots.
-  var trail = List<Segment<K>>()
-  var builder = Builder<K, Value>.new()
-  while pending.pop() is some(place) {
-    Place { depth, segment, held } = take place
-    trail.truncate(depth)
-    trail.push(segment)
-    path = trail[1..]
+  root_key = key(roots[0])
+  var held = hold_roots(roots, is_branch)
+  var agenda = Agenda<Segment<K>, List<Held<Node>>>.new(), builder = Builder<K, Value>.new()
+  loop {
+    path = agenda.path[..]
+    last_key = path.last()?.key else root_key
     check_nodes(held, path, rules)
 
-    match take visit(Visit { path, key: segment.key, held, tree_count }) {
+    match take visit(Visit { path, key: last_key, held, tree_count }) {
       :combine(value) => {
-        builder.add(depth, segment.key, value)
+        builder.add(path.size, last_key, value)
         if should_open(held, rules, tree_count) {
-          lists = list_children(held, key, is_branch, children, rules)
-          var places = child_places(lists, path, rules, tree_count)
-          while places.pop() is some(child) {
-            Labeled { label, item } = take child
-            pending.push(Place { depth: depth + 1, segment: label, held: item })
-          }
+          lists = list_children(take held, key, is_branch, children, rules)
+          places = child_places(lists, path, rules, tree_count)
+          agenda.add(places)
         }
       }
-      :prune(value) => builder.add(depth, segment.key, value)
+      :prune(value) => builder.add(path.size, last_key, value)
       :skip => {}
       :stop => return :stopped(builder.finish())
     }
-  }
 
-  :finished(builder.finish())
+    held = agenda.advance() else return :finished(builder.finish())
+  }
 }
 
-fn root_place<K: Owned, Node, E>(
+fn hold_roots<Node, E>(
   take roots: List<Node>,
-  key: fn(Node) -> K fails E,
   is_branch: fn(Node) -> Bool fails E,
-) -> Place<K, Node> fails E {
-  segment = Segment { key: key(roots[0]) }
+) -> List<Held<Node>> fails E {
   var held = List<Held<Node>>()
   for tree, node in take roots { held.push(Held { tree, is_branch: is_branch(node), node }) }
-  Place { depth: 0, segment, held }
+  held
 }
 
 // Fails if the rules refuse to visit these nodes together.

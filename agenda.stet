@@ -1,0 +1,87 @@
+// Keeps track of where a depth-first walk is, and what it has yet to visit.
+
+import ./pairing { Labeled }
+
+// An item, and the labels that lead to it from the root.
+pub spec data Place<Label, Item> { path: List<Label>, item: Item }
+
+// The path of the parent. For the root, it's the root's own.
+pub spec fn parent_of<Label: Exact>(path: [Label]) -> [Label] { path[..max(path.size - 1, 0)] }
+
+pub spec fn placed_under<Label, Item>(
+  path: [Label],
+  children: [Labeled<Label, Item>],
+) -> [Place<Label, Item>] {
+  children.map(child => Place<Label, Item> { path: path + [child.label], item: child.item })
+}
+
+// A stack in place of recursion lets trees be of any depth.
+pub type Agenda<Label, Item> {
+  // Where the walk is. It starts at the root, whose path is empty.
+  pub readonly path: List<Label>,
+
+  // The next to visit is last.
+  pending: List<Pending<Label, Item>>,
+}
+  claim every each in @pending { each.depth <= @path.size }
+  claim every j in 0..@pending.size {
+    every i in 0..j { @pending[i].depth <= @pending[j].depth }
+  }
+
+// A child of whatever the first `depth` labels of the current path lead to.
+type Pending<Label, Item> { depth: Size, label: Label, item: Item }
+
+// What's left to visit, in order.
+pub spec fn Agenda.waiting(self) -> [Place<Label, Item>] {
+  @pending.reversed().map(each => Place<Label, Item> {
+    path: @path.first_items(each.depth) + [each.label],
+    item: each.item,
+  })
+}
+
+pub fn Agenda.new() -> Agenda<Label, Item> {
+  claim result.path.is_empty() and result.waiting().is_empty()
+
+  Agenda { path: [], pending: [] }
+}
+
+// Adds children of the current path, to be visited before anything else.
+pub fn Agenda.add(edit self, take children: List<Labeled<Label, Item>>) {
+  claim identical(@path, old @path)
+  claim identical(@waiting(), placed_under(@path, children) + (old self).waiting())
+
+  while children.pop() is some(child) {
+    invariant every each in @pending { each.depth <= @path.size }
+    invariant every j in 0..@pending.size {
+      every i in 0..j { @pending[i].depth <= @pending[j].depth }
+    }
+
+    invariant identical(
+      placed_under(@path, children) + @waiting(),
+      placed_under(@path, old children) + (old self).waiting(),
+    )
+
+    Labeled { label, item } = take child
+    @pending.push(Pending { depth: @path.size, label, item })
+  }
+}
+
+// Moves on to the next place, and returns its item.
+pub fn Agenda.advance(edit self) -> Item? {
+  spec before = (old self).waiting()
+
+  claim (result is none) == before.is_empty()
+  claim if result is some(item) {
+    identical(before, [Place<Label, Item> { path: @path, item }] + @waiting())
+  }
+
+  // It goes to a child of the last place, or of one of that one's ancestors.
+  claim if result is not none {
+    @path.size > 0 and identical(parent_of(@path), (old @path).first_items(@path.size - 1))
+  }
+
+  Pending { depth, label, item } = take try @pending.pop()
+  @path.truncate(depth)
+  @path.push(label)
+  item
+}
