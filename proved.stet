@@ -1,0 +1,49 @@
+// This file is only here for its proofs, and the package's users can't import it.
+//
+// Generic code is proved for the types and functions that the package gives it. So this gives
+// `walk` a caller of whom nothing is known. Its nodes, keys and values are ids, which could stand
+// for anything, and its trees may be endless, or change while they're walked.
+import ./lockstep { Decision, Outcome, Rules }
+
+pub data NodeId { id: Int }
+pub data KeyId { id: Int }
+pub data ValueId { id: Int }
+pub data Failure { id: Int }
+
+pub port Caller {
+  key(node: NodeId) -> KeyId fails Failure
+  is_branch(node: NodeId) -> Bool fails Failure
+  children(node: NodeId) -> List<NodeId> fails Failure
+  visit(nodes: List<NodeId>) -> Decision<ValueId> fails Failure
+}
+
+pub fn walk_for_any_caller(take roots: List<NodeId>, rules: Rules) -> Outcome<KeyId, ValueId> {
+  // These are about the calls that really arrive, whichever way the walk makes them.
+  claim before Caller.children(node) {
+    last Caller.visit(nodes) returned :combine(_) and nodes.has(node)
+  }
+
+  claim after Caller.visit(_) returned :stop {
+    not (Caller.key called
+      or Caller.is_branch called
+      or Caller.children called
+      or Caller.visit called)
+  }
+
+  // No failure is swallowed.
+  claim if succeeds {
+    Caller.key never failed
+      and Caller.is_branch never failed
+      and Caller.children never failed
+      and Caller.visit never failed
+  }
+
+  lockstep.walk(
+    roots,
+    node => Caller.key(node),
+    node => Caller.is_branch(node),
+    node => Caller.children(node),
+    visit => Caller.visit(visit.held.map(each => each.node)),
+    rules,
+  )
+}
