@@ -7,6 +7,7 @@ part promises
 
 import ./agenda { Agenda }
 import ./combined { Builder }
+import ./impossible { impossible }
 import ./joins
 import ./ordering
 import ./orders {
@@ -103,11 +104,28 @@ pub type Visit<K, Node> {
 // one node, unless repeated keys are grouped.
 pub fn Visit.nodes(self, tree: Size) -> List<read Node> {
   require tree < @tree_count
+  spec own = @held.filter(each => each.tree == tree)
+  claim if is_in_tree_order(@held) {
+    result.size == own.size and every at, each in own { identical(result[at], each.node) }
+  }
 
+  start = @held.partition_point(each => each.tree < tree)
   var nodes = List<read Node>()
-  for held in @held[@held.partition_point(each => each.tree < tree)..] {
+  for done, held in @held[start..] {
+    invariant nodes.size == done and every at in 0..done {
+      @held[start + at].tree == tree and identical(nodes[at], @held[start + at].node)
+    }
+
     if held.tree != tree { break }
     nodes.push(held.node)
+  }
+
+  spec end = start + nodes.size
+  prove if is_in_tree_order(@held) { identical(own, @held[start..end]) } by {
+    prove identical(@held, @held[..start] + @held[start..end] + @held[end..])
+    filter_none(@held[..start], each => each.tree == tree)
+    filter_all(@held[start..end], each => each.tree == tree)
+    filter_none(@held[end..], each => each.tree == tree)
   }
 
   nodes
@@ -176,6 +194,11 @@ fn hold_roots<Node, E>(
   take roots: List<Node>,
   is_branch: fn(Node) -> Bool fails E,
 ) -> List<Held<Node>> fails E {
+  claim if succeeds { are_roots(result, roots) }
+  claim if succeeds {
+    every each in result { each.is_branch == is_branch(each.node) }
+  }
+
   var held = List<Held<Node>>()
   for tree, node in take roots { held.push(Held { tree, is_branch: is_branch(node), node }) }
   held
@@ -184,6 +207,11 @@ fn hold_roots<Node, E>(
 // Fails if the rules refuse to visit these nodes together.
 fn check_nodes<K: Copy + Owned, Node>(held: [Held<Node>], path: [Segment<K>], rules: Rules)
     fails Conflict<K> {
+  claim if is_in_tree_order(held) { succeeds == may_meet(held, rules) }
+  claim if fails conflict {
+    conflict.path == path and is_conflict_among(conflict, held, rules)
+  }
+
   if rules.repeated_keys is :refuse {
     for at in 1..held.size {
       tree = held[at].tree
@@ -199,6 +227,9 @@ fn check_nodes<K: Copy + Owned, Node>(held: [Held<Node>], path: [Segment<K>], ru
 
 // Children aren't requested if the rules would leave them all out.
 fn should_open<Node>(held: [Held<Node>], rules: Rules, tree_count: Size) -> Bool {
+  proved require tree_count > 0
+  claim result == is_worth_opening(held, rules, tree_count)
+
   if rules.leaf_and_branch is :collapse and held.any(each => not each.is_branch) { return false }
   trees_with_branches = held.filter_map(each => if each.is_branch { each.tree } else { none })
   rules.join.admits(trees_with_branches, tree_count)
@@ -207,34 +238,81 @@ fn should_open<Node>(held: [Held<Node>], rules: Rules, tree_count: Size) -> Bool
 // The children of one branch, each with the segment that leads to it.
 type Siblings<K, Node> = List<Labeled<Segment<K>, Held<Node>>>
 
-// Requests the children of each branch among `parents`, and returns the lists that aren't empty.
-fn list_children<K: Key + Copy + Owned, Node, E>(
+// Requests the children of each branch among `parents`. It's inline, as is the next, so that the
+// claims in proved.stet can follow a failure out of it.
+inline fn list_children<K: Key + Copy + Owned, Node, E>(
   take parents: List<Held<Node>>,
   key: fn(Node) -> K fails E,
   is_branch: fn(Node) -> Bool fails E,
   children: fn(take Node) -> List<Node> fails E,
   rules: Rules,
 ) -> List<Siblings<K, Node>> fails E {
+  claim if succeeds { are_lists_for(result, branches_in(parents), rules) }
+  claim if succeeds {
+    come_from(result, branches_in(parents), key, is_branch, children)
+  }
+
   var lists = List<Siblings<K, Node>>()
   for parent in take parents {
     if not parent.is_branch { continue }
-    var siblings: Siblings<K, Node> = []
-    for node in take children(take parent.node) {
-      label = Segment { key: key(node) }
-      item = Held { tree: parent.tree, is_branch: is_branch(node), node }
-      siblings.push(Labeled { label, item })
-    }
-
-    if rules.repeated_keys is :pair_in_order { number_repeats(edit siblings) }
-    if not siblings.is_empty() { lists.push(siblings) }
+    nodes = children(take parent.node)
+    lists.push(label_siblings(nodes, parent.tree, key, is_branch, rules))
   }
 
   lists
 }
 
+inline fn label_siblings<K: Key + Copy + Owned, Node, E>(
+  take nodes: List<Node>,
+  tree: Size,
+  key: fn(Node) -> K fails E,
+  is_branch: fn(Node) -> Bool fails E,
+  rules: Rules,
+) -> Siblings<K, Node> fails E {
+  claim if succeeds { is_list_for(result, tree, rules) }
+  claim if succeeds { holds_nodes(result, nodes, key, is_branch) }
+
+  var siblings: Siblings<K, Node> = []
+  for node in take nodes {
+    invariant every each in siblings { each.item.tree == tree and each.label.occurrence == 0 }
+
+    label = Segment { key: key(node) }
+    item = Held { tree, is_branch: is_branch(node), node }
+    siblings.push(Labeled { label, item })
+  }
+
+  if rules.repeated_keys is :pair_in_order { number_repeats(edit siblings) }
+  siblings
+}
+
 fn number_repeats<K: Key + Copy + Owned, Node>(edit siblings: Siblings<K, Node>) {
+  spec before = old siblings
+
+  claim siblings.size == before.size
+  claim every at, each in siblings {
+    identical(each.item, before[at].item) and identical(each.label.key, before[at].label.key)
+  }
+
+  claim identical(keys_in(siblings), keys_in(before))
+  claim every at, each in siblings {
+    each.label.occurrence == keys_in(before)[..at].count(key => key == each.label.key)
+  }
+
   var counts = Map<K, Size>()
-  for edit sibling in siblings {
+  for done, edit sibling in siblings {
+    invariant every each: K {
+      (counts.get(each) else 0) == keys_in(before)[..done].count(key => key == each)
+    }
+
+    invariant every at, each in siblings {
+      identical(each.item, before[at].item) and identical(each.label.key, before[at].label.key)
+    }
+
+    invariant every at in 0..done {
+      siblings[at].label.occurrence
+        == keys_in(before)[..at].count(key => key == before[at].label.key)
+    }
+
     edit count = counts.get_or_insert(sibling.label.key, 0)
     sibling.label.occurrence = count
     count += 1
@@ -269,7 +347,7 @@ fn child_places<K: Key + Copy + Owned, Node>(
       }
   }
 
-  tree_of_list = lists.map(siblings => siblings[0].item.tree)
+  tree_of_list = lists.map(siblings => siblings.first()?.item.tree)
   Pairing { groups, rows } = take pairing.pair(lists)
   is_admitted = admitted(groups, rules.join, tree_count)
   spec segments = labels_of(groups)
@@ -301,7 +379,8 @@ fn child_places<K: Key + Copy + Owned, Node>(
       order, visited_rows, segments, orders, clash.row, clash.before, clash.after,
     )
     problem = Problem<K>.clashing_order(groups.key_at(clash.before), groups.key_at(clash.after))
-    fail Conflict<K> { path, tree: tree_of_list[clash.row], problem }
+    tree = tree_of_list[clash.row] else impossible("an empty list clashed")
+    fail Conflict<K> { path, tree, problem }
   }
 
   spec whole_order = order

@@ -1,14 +1,116 @@
 // The terms in which the claims in lockstep.stet state the rules in NOTES.md.
 part of lockstep
 
-// Below, `lists` has the children of each branch at one path.
+// ## The nodes at one path
+
+spec fn trees_of<Node>(held: [Held<Node>]) -> [Size] { held.map(each => each.tree) }
+
+spec fn branches_in<Node>(held: [Held<Node>]) -> [Held<Node>] {
+  held.filter(each => each.is_branch)
+}
+
+spec fn is_in_tree_order<Node>(held: [Held<Node>]) -> Bool {
+  every j in 0..held.size {
+    every i in 0..j { held[i].tree <= held[j].tree }
+  }
+}
+
+spec fn are_roots<Node>(held: [Held<Node>], roots: [Node]) -> Bool {
+  held.size == roots.size
+    and every tree, each in held { each.tree == tree and identical(each.node, roots[tree]) }
+}
+
+spec fn has_leaf_and_branch<Node>(held: [Held<Node>]) -> Bool {
+  (any each in held { each.is_branch }) and any each in held { not each.is_branch }
+}
+
+// No policy refuses to visit these together.
+spec fn may_meet<Node>(held: [Held<Node>], rules: Rules) -> Bool {
+  (rules.repeated_keys is not :refuse or held.all_distinct(each => each.tree))
+    and (rules.leaf_and_branch is not :refuse or not has_leaf_and_branch(held))
+}
+
+// What the conflict says of its tree is true, and the rules refuse that.
+spec fn is_conflict_among<K, Node>(
+  conflict: Conflict<K>,
+  held: [Held<Node>],
+  rules: Rules,
+) -> Bool {
+  match conflict.problem {
+    :repeated_key =>
+      rules.repeated_keys is :refuse and held.count(each => each.tree == conflict.tree) > 1
+    :leaf_and_branch => {
+      rules.leaf_and_branch is :refuse
+        and has_leaf_and_branch(held)
+        and any each in held { each.tree == conflict.tree and not each.is_branch }
+    }
+    :clashing_order(_, _) => false
+  }
+}
+
+// They aren't collapsed, and the join could use their children.
+spec fn is_worth_opening<Node>(held: [Held<Node>], rules: Rules, tree_count: Size) -> Bool {
+  not (rules.leaf_and_branch is :collapse and has_leaf_and_branch(held))
+    and rules.join.includes(trees_of(branches_in(held)), tree_count)
+}
+
+// ## Their children
+// `lists` has the children of each branch at the path.
+
+spec fn keys_in<K, Node>(siblings: [Labeled<Segment<K>, Held<Node>>]) -> [K] {
+  siblings.map(each => each.label.key)
+}
+
+// They're all from this tree, and any repeats are numbered as the rules say.
+spec fn is_list_for<K: Key, Node>(siblings: Siblings<K, Node>, tree: Size, rules: Rules) -> Bool {
+  every at, each in siblings {
+    repeats = keys_in(siblings)[..at].count(key => key == each.label.key)
+    each.item.tree == tree
+      and each.label.occurrence == if rules.repeated_keys is :pair_in_order { repeats } else { 0 }
+  }
+}
+
+spec fn are_lists_for<K: Key, Node>(
+  lists: [Siblings<K, Node>],
+  branches: [Held<Node>],
+  rules: Rules,
+) -> Bool {
+  lists.size == branches.size
+    and every at, siblings in lists { is_list_for(siblings, branches[at].tree, rules) }
+}
+
+// They're just these nodes, with what the caller's functions say of each.
+spec fn holds_nodes<K: Key, Node, E>(
+  siblings: Siblings<K, Node>,
+  nodes: [Node],
+  key: fn(Node) -> K fails E,
+  is_branch: fn(Node) -> Bool fails E,
+) -> Bool {
+  siblings.size == nodes.size and every at, each in siblings {
+    identical(each.item.node, nodes[at])
+      and key(nodes[at]) returns its_key
+      and its_key == each.label.key
+      and is_branch(nodes[at]) returns answer
+      and answer == each.item.is_branch
+  }
+}
+
+spec fn come_from<K: Key, Node, E>(
+  lists: [Siblings<K, Node>],
+  branches: [Held<Node>],
+  key: fn(Node) -> K fails E,
+  is_branch: fn(Node) -> Bool fails E,
+  children: fn(take Node) -> List<Node> fails E,
+) -> Bool {
+  lists.size == branches.size and every at, siblings in lists {
+    children(branches[at].node) returns nodes and holds_nodes(siblings, nodes, key, is_branch)
+  }
+}
 
 // The children that a segment leads to, list by list.
 spec fn nodes_at<K: Key, Node>(lists: [Siblings<K, Node>], segment: Segment<K>) -> [Held<Node>] {
   lists.flat_map(list => with_label(list, segment))
 }
-
-spec fn trees_of<Node>(held: [Held<Node>]) -> [Size] { held.map(each => each.tree) }
 
 // Some tree has the segment, and the join says to visit it.
 spec fn is_joined<K: Key, Node>(
