@@ -8,6 +8,11 @@ pub spec data Place<Label, Item> { path: List<Label>, item: Item }
 // The path of the parent. For the root, it's the root's own.
 pub spec fn parent_of<Label: Exact>(path: [Label]) -> [Label] { path[..max(path.size - 1, 0)] }
 
+// `path` leads to a child of `other`, or of one of its ancestors.
+pub spec fn hangs_from<Label: Exact>(path: [Label], other: [Label]) -> Bool {
+  0 < path.size <= other.size + 1 and identical(parent_of(path), other[..path.size - 1])
+}
+
 pub spec fn placed_under<Label, Item>(
   path: [Label],
   children: [Labeled<Label, Item>],
@@ -37,6 +42,10 @@ pub spec fn Agenda.waiting(self) -> [Place<Label, Item>] {
     path: @path.first_items(each.depth) + [each.label],
     item: each.item,
   })
+}
+
+pub proof fn Agenda.waits_along_its_path(self) {
+  claim every place in @waiting() { hangs_from(place.path, @path) }
 }
 
 pub fn Agenda.new() -> Agenda<Label, Item> {
@@ -73,11 +82,6 @@ pub fn Agenda.advance(edit self) -> Item? {
   claim (result is none) == before.is_empty()
   claim if result is some(item) {
     identical(before, [Place<Label, Item> { path: @path, item }] + @waiting())
-  }
-
-  // It goes to a child of the last place, or of one of that one's ancestors.
-  claim if result is not none {
-    @path.size > 0 and identical(parent_of(@path), (old @path).first_items(@path.size - 1))
   }
 
   Pending { depth, label, item } = take try @pending.pop()

@@ -3,10 +3,10 @@
 
 pub module
 
-part promises
+part promises, proofs/walk
 
-import ./agenda { Agenda }
-import ./combined { Builder }
+import ./agenda { Agenda, Place, hangs_from, parent_of, placed_under }
+import ./combined { Builder, Entry, entries_of }
 import ./impossible { impossible }
 import ./joins
 import ./ordering
@@ -162,30 +162,80 @@ pub fn walk<K: Key + Copy + Owned, Node, Value: Owned, E>(
   visit: fn(Visit<K, Node>) -> Decision<Value> fails E,
   rules: Rules = Rules {},
 ) -> Outcome<K, Value> fails Conflict<K> | E {
+  var record: ProofOnly<Record<K, Node, Value>> = proof_only(Record<K, Node, Value> {})
+  recorded_walk(roots, key, is_branch, children, visit, rules, edit record)
+}
+
+// The walk, with a record of its visits for claims to speak of. That costs nothing at run time.
+fn recorded_walk<K: Key + Copy + Owned, Node, Value: Owned, E>(
+  take roots: List<Node>,
+  key: fn(Node) -> K fails E,
+  is_branch: fn(Node) -> Bool fails E,
+  children: fn(take Node) -> List<Node> fails E,
+  visit: fn(Visit<K, Node>) -> Decision<Value> fails E,
+  rules: Rules,
+  edit record: ProofOnly<Record<K, Node, Value>>,
+) -> Outcome<K, Value> fails Conflict<K> | E {
+  claim if succeeds and roots.is_empty() { result is :finished(none) }
+  claim if succeeds and not roots.is_empty() {
+    record.starts_at(roots)
+      and record.has_each_path_once()
+      and is_depth_first(record.steps)
+      and record.steps.all(step => step.obeys(rules, roots.size))
+      and record.has_the_children_in_order(rules, roots.size)
+      and record.ends_with(result)
+  }
+
+  claim if fails Conflict(conflict) { is_refused_by(conflict.problem, rules) }
+
   if roots.is_empty() { return :finished(none) }
   tree_count = roots.size
   root_key = key(roots[0])
   var held = hold_roots(roots, is_branch)
   var agenda = Agenda<Segment<K>, List<Held<Node>>>.new(), builder = Builder<K, Value>.new()
+  spec var steps = List<Step<K, Node, Value>>()
+  proof begins(steps, Spot<K, Node> { path: agenda.path, item: held }, old roots, rules)
   loop {
+    spec spot = Spot<K, Node> { path: agenda.path, item: held }
+
+    invariant is_under_way(steps, [spot] + agenda.waiting(), old roots, rules)
+    invariant is_built(builder.entries(), steps, root_key)
+      and every step in steps { step.decision is not :stop }
+    invariant is_depth_first(steps)
+      and if steps.last() is some(last) { hangs_from(spot.path, last.spot.path) }
+    invariant can_add(builder.keys(), [spot] + agenda.waiting(), root_key)
+
     path = agenda.path[..]
     last_key = path.last()?.key else root_key
     check_nodes(held, path, rules)
 
-    match take visit(Visit { path, key: last_key, held, tree_count }) {
+    here = Visit { path, key: last_key, held, tree_count }
+    decision = visit(here)
+    is_stop = decision is :stop
+    spec var step = step_for(here, decision), added = List<Meeting<K, Node>>()
+    spec (waiting, built) = (agenda.waiting(), builder)
+    proof agenda.waits_along_its_path()
+    proof has_no_children(added, step.lists, rules, tree_count)
+    match take decision {
       :combine(value) => {
         builder.add(path.size, last_key, value)
         if should_open(held, rules, tree_count) {
           lists = list_children(take held, key, is_branch, children, rules)
+          spec step.lists = lists
           places = child_places(lists, path, rules, tree_count)
+          spec added = places
           agenda.add(places)
         }
       }
       :prune(value) => builder.add(path.size, last_key, value)
-      :skip => {}
-      :stop => return :stopped(builder.finish())
+      :skip | :stop => {}
     }
 
+    proof one_more_step(steps, step, waiting, added, old roots, rules)
+    proof one_more_entry(steps, step, waiting, added, root_key, built, builder)
+    spec steps = steps + [step]
+    record = proof_only(Record<K, Node, Value> { steps, unvisited: agenda.waiting() })
+    if is_stop { return :stopped(builder.finish()) }
     held = agenda.advance() else return :finished(builder.finish())
   }
 }
@@ -238,9 +288,8 @@ fn should_open<Node>(held: [Held<Node>], rules: Rules, tree_count: Size) -> Bool
 // The children of one branch, each with the segment that leads to it.
 type Siblings<K, Node> = List<Labeled<Segment<K>, Held<Node>>>
 
-// Requests the children of each branch among `parents`. It's inline, as is the next, so that the
-// claims in proved.stet can follow a failure out of it.
-inline fn list_children<K: Key + Copy + Owned, Node, E>(
+// Requests the children of each branch among `parents`.
+fn list_children<K: Key + Copy + Owned, Node, E>(
   take parents: List<Held<Node>>,
   key: fn(Node) -> K fails E,
   is_branch: fn(Node) -> Bool fails E,
@@ -262,7 +311,7 @@ inline fn list_children<K: Key + Copy + Owned, Node, E>(
   lists
 }
 
-inline fn label_siblings<K: Key + Copy + Owned, Node, E>(
+fn label_siblings<K: Key + Copy + Owned, Node, E>(
   take nodes: List<Node>,
   tree: Size,
   key: fn(Node) -> K fails E,

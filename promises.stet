@@ -159,3 +159,139 @@ spec fn is_merged<K: Key>(
       if respects(other, orders) { respects(merged, orders) }
     }
 }
+
+// These are the places that lie directly beneath a path, in the order for visiting them.
+spec fn are_children<K: Key, Node>(
+  places: [Meeting<K, Node>],
+  lists: [Siblings<K, Node>],
+  rules: Rules,
+  tree_count: Size,
+) -> Bool {
+  are_paired(places, lists, rules.join, tree_count)
+    and is_merged(
+      places.map(each => each.label),
+      orders_of(lists, rules.join, tree_count),
+      rules.clashing_orders,
+    )
+}
+
+// ## A whole walk
+
+// A path, and the nodes that are there.
+type Spot<K, Node> = Place<Segment<K>, List<Held<Node>>>
+
+// One call of `visit`: what it was given, what it decided, and the children then requested.
+spec data Step<K, Node, Value> {
+  spot: Spot<K, Node>,
+  key: K,
+  tree_count: Int,
+  decision: Decision<Value>,
+  lists: List<Siblings<K, Node>> = [],
+}
+
+spec fn step_for<K, Node, Value>(
+  visit: Visit<K, Node>,
+  decision: Decision<Value>,
+) -> Step<K, Node, Value> {
+  spot = Spot<K, Node> { path: visit.path, item: visit.held }
+  Step<K, Node, Value> { spot, key: visit.key, tree_count: visit.tree_count, decision }
+}
+
+// The visits of a walk in order, and those that were still to come if it was stopped.
+spec data Record<K, Node, Value> {
+  steps: List<Step<K, Node, Value>> = [],
+  unvisited: List<Spot<K, Node>> = [],
+}
+
+spec fn Record.spots(self) -> [Spot<K, Node>] { @steps.map(step => step.spot) + @unvisited }
+
+spec fn Record.starts_at(self, roots: [Node]) -> Bool {
+  @spots().first() is some(first) and first.path.is_empty() and are_roots(first.item, roots)
+}
+
+spec fn Record.has_each_path_once<K: Key, Node, Value>(self) -> Bool {
+  @spots().all_distinct(spot => spot.path)
+}
+
+// Each visit is to a child of the one before, or of one of that one's ancestors.
+spec fn is_depth_first<K, Node, Value>(steps: [Step<K, Node, Value>]) -> Bool {
+  every at in 1..steps.size { hangs_from(steps[at].spot.path, steps[at - 1].spot.path) }
+}
+
+// No policy refuses the visit. If it said `:combine`, each of its branches had its children
+// requested once, unless the rules would leave them all out. Otherwise none did.
+spec fn Step.obeys<K: Key, Node, Value>(self, rules: Rules, tree_count: Size) -> Bool {
+  held = @spot.item
+  is_opened = @decision is :combine(_) and is_worth_opening(held, rules, tree_count)
+  (@spot.path.last()?.key else @key) == @key
+    and @tree_count == tree_count
+    and may_meet(held, rules)
+    and if is_opened { are_lists_for(@lists, branches_in(held), rules) } else { @lists.is_empty() }
+}
+
+spec fn is_beneath<K: Key>(path: [Segment<K>], parent: [Segment<K>]) -> Bool {
+  path.size > 0 and parent_of(path) == parent
+}
+
+// Those of the spots that are directly beneath a path, each with its last segment.
+spec fn beneath<K: Key, Node>(spots: [Spot<K, Node>], parent: [Segment<K>]) -> [Meeting<K, Node>] {
+  spots.flat_map(spot => if is_beneath(spot.path, parent) {
+    [Meeting<K, Node> { label: spot.path[spot.path.size - 1], item: spot.item }]
+  } else {
+    []
+  })
+}
+
+// Beneath each visit are just the children that were requested there, paired, joined and ordered
+// by the rules. Nothing else is visited, apart from the roots.
+spec fn Record.has_the_children_in_order<K: Key, Node, Value>(
+  self,
+  rules: Rules,
+  tree_count: Size,
+) -> Bool {
+  (every step in @steps {
+    are_children(beneath(@spots(), step.spot.path), step.lists, rules, tree_count)
+  })
+    and every spot in @spots() {
+      is_in_tree_order(spot.item)
+        and (spot.path.is_empty() or any step in @steps { is_beneath(spot.path, step.spot.path) })
+    }
+}
+
+spec fn keys_along<K>(path: [Segment<K>], root_key: K) -> [K] {
+  [root_key] + path.map(segment => segment.key)
+}
+
+// What a visit puts in the combined tree.
+spec fn Step.kept(self, root_key: K) -> [Entry<K, Value>] {
+  match @decision {
+    :combine(value) | :prune(value) => [
+      Entry<K, Value> { keys: keys_along(@spot.path, root_key), value },
+    ]
+    :skip | :stop => []
+  }
+}
+
+// Only the last visit can be a stop, and without one nothing is left unvisited. Read depth first,
+// the combined tree has just the values that were kept, in the order of their visits and at their
+// paths.
+spec fn Record.ends_with(self, outcome: Outcome<K, Value>) -> Bool {
+  last = @steps.last() else return false
+  tree = match outcome {
+    :finished(built) | :stopped(built) => built
+  }
+
+  entries = if tree is some(root) { entries_of(root, []) } else { [] }
+  (every step in @steps[..@steps.size - 1] { step.decision is not :stop })
+    and (outcome is :stopped(_)) == (last.decision is :stop)
+    and (outcome is :stopped(_) or @unvisited.is_empty())
+    and identical(entries, @steps.flat_map(step => step.kept(@steps[0].key)))
+}
+
+spec fn is_refused_by<K>(problem: Problem<K>, rules: Rules) -> Bool {
+  match problem {
+    :repeated_key => rules.repeated_keys is :refuse
+    :leaf_and_branch => rules.leaf_and_branch is :refuse
+    :clashing_order(_, _) => rules.clashing_orders is :refuse
+  }
+}

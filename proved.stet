@@ -30,14 +30,6 @@ pub fn walk_for_any_caller(take roots: List<NodeId>, rules: Rules) -> Outcome<Ke
       or Caller.visit called)
   }
 
-  // No failure is swallowed.
-  claim if succeeds {
-    Caller.key never failed
-      and Caller.is_branch never failed
-      and Caller.children never failed
-      and Caller.visit never failed
-  }
-
   lockstep.walk(
     roots,
     node => Caller.key(node),

@@ -1,0 +1,256 @@
+// Lemmas for the claims about a whole walk.
+part of lockstep
+
+// The promises hold of the visits so far, together with those that are waiting.
+spec fn is_under_way<K: Key, Node, Value>(
+  steps: [Step<K, Node, Value>],
+  waiting: [Spot<K, Node>],
+  roots: [Node],
+  rules: Rules,
+) -> Bool {
+  record = Record<K, Node, Value> { steps, unvisited: waiting }
+  record.starts_at(roots)
+    and record.has_each_path_once()
+    and steps.all(step => step.obeys(rules, roots.size))
+    and record.has_the_children_in_order(rules, roots.size)
+}
+
+proof fn begins<K: Key, Node, Value>(
+  steps: [Step<K, Node, Value>],
+  spot: Spot<K, Node>,
+  roots: [Node],
+  rules: Rules,
+) {
+  require steps.is_empty(), spot.path.is_empty(), are_roots(spot.item, roots)
+  claim is_under_way(steps, [spot], roots, rules)
+}
+
+proof fn has_no_children<K: Key, Node>(
+  places: [Meeting<K, Node>],
+  lists: [Siblings<K, Node>],
+  rules: Rules,
+  tree_count: Size,
+) {
+  require places.is_empty(), lists.is_empty()
+  claim are_children(places, lists, rules, tree_count)
+}
+
+proof fn stay_in_tree_order<K: Key, Node>(
+  lists: [Siblings<K, Node>],
+  branches: [Held<Node>],
+  segment: Segment<K>,
+) {
+  require is_in_tree_order(branches), lists.size <= branches.size
+  require every at, siblings in lists {
+    every each in siblings { each.item.tree == branches[at].tree }
+  }
+
+  decreases lists.size
+  claim is_in_tree_order(nodes_at(lists, segment))
+  claim every each in nodes_at(lists, segment) {
+    lists.size > 0 and each.tree <= branches[lists.size - 1].tree
+  }
+
+  if lists.last() is some(last) {
+    stay_in_tree_order(lists[..lists.size - 1], branches, segment)
+    prove every each in with_label(last, segment) { each.tree == branches[lists.size - 1].tree }
+    prove identical(
+      nodes_at(lists, segment),
+      nodes_at(lists[..lists.size - 1], segment) + with_label(last, segment),
+    )
+  }
+}
+
+proof fn beneath_both<K: Key, Node>(
+  first: [Spot<K, Node>],
+  second: [Spot<K, Node>],
+  parent: [Segment<K>],
+) {
+  claim identical(beneath(first + second, parent), beneath(first, parent) + beneath(second, parent))
+}
+
+proof fn none_beneath<K: Key, Node>(spots: [Spot<K, Node>], parent: [Segment<K>]) {
+  require every spot in spots { not is_beneath(spot.path, parent) }
+  claim beneath(spots, parent).is_empty()
+}
+
+proof fn all_beneath<K: Key, Node>(places: [Meeting<K, Node>], parent: [Segment<K>]) {
+  decreases places.size
+  claim identical(beneath(placed_under(parent, places), parent), places)
+
+  if places.last() is some(last) {
+    rest = places[..places.size - 1]
+    all_beneath(rest, parent)
+    prove identical(
+      placed_under(parent, places),
+      placed_under(parent, rest) + placed_under(parent, [last]),
+    )
+    beneath_both(placed_under(parent, rest), placed_under(parent, [last]), parent)
+    prove is_beneath(parent + [last.label], parent)
+  }
+}
+
+// Putting children under a path that had none changes what's beneath that path alone.
+proof fn beneath_after_adding<K: Key, Node>(
+  done: [Spot<K, Node>],
+  waiting: [Spot<K, Node>],
+  path: [Segment<K>],
+  places: [Meeting<K, Node>],
+  parent: [Segment<K>],
+) {
+  require every spot in done + waiting { not is_beneath(spot.path, path) }
+  claim identical(
+    beneath(done + (placed_under(path, places) + waiting), parent),
+    if parent == path { places } else { beneath(done + waiting, parent) },
+  )
+
+  added = placed_under(path, places)
+  prove every spot in added { is_beneath(spot.path, path) }
+  beneath_both(done, waiting, parent)
+  beneath_both(added, waiting, parent)
+  beneath_both(done, added + waiting, parent)
+  if parent == path {
+    none_beneath(done + waiting, path)
+    all_beneath(places, path)
+  } else {
+    none_beneath(added, parent)
+  }
+}
+
+proof fn adds_new_paths<K: Key, Node>(
+  done: [Spot<K, Node>],
+  waiting: [Spot<K, Node>],
+  path: [Segment<K>],
+  places: [Meeting<K, Node>],
+) {
+  require every spot in done + waiting { not is_beneath(spot.path, path) }
+  require (done + waiting).all_distinct(spot => spot.path),
+    places.map(each => each.label).all_distinct(segment => segment)
+  claim (done + (placed_under(path, places) + waiting)).all_distinct(spot => spot.path)
+
+  added = placed_under(path, places)
+  prove every at, spot in added {
+    is_beneath(spot.path, path) and spot.path[path.size] == places.map(each => each.label)[at]
+  }
+
+  prove added.all_distinct(spot => spot.path)
+  prove every at, spot in done {
+    identical((done + waiting)[at], spot) and not is_beneath(spot.path, path)
+  }
+
+  prove every at, spot in waiting {
+    identical((done + waiting)[done.size + at], spot) and not is_beneath(spot.path, path)
+  }
+}
+
+proof fn one_more_step<K: Key, Node, Value>(
+  steps: [Step<K, Node, Value>],
+  step: Step<K, Node, Value>,
+  waiting: [Spot<K, Node>],
+  places: [Meeting<K, Node>],
+  roots: [Node],
+  rules: Rules,
+) {
+  require is_under_way(steps, [step.spot] + waiting, roots, rules)
+  require step.obeys(rules, roots.size), are_children(places, step.lists, rules, roots.size)
+  claim is_under_way(steps + [step], placed_under(step.spot.path, places) + waiting, roots, rules)
+
+  path = step.spot.path
+  added = placed_under(path, places)
+  before = Record<K, Node, Value> { steps, unvisited: [step.spot] + waiting }
+  after = Record<K, Node, Value> { steps: steps + [step], unvisited: added + waiting }
+  done = after.steps.map(each => each.spot)
+  prove identical(before.spots(), done + waiting)
+
+  // This path hasn't been visited before, so nothing is beneath it yet.
+  prove every at, each in steps { each.spot.path != path } by {
+    prove before.spots()[at].path != before.spots()[steps.size].path
+  }
+
+  prove every spot in before.spots() { not is_beneath(spot.path, path) }
+  adds_new_paths(done, waiting, path, places)
+  prove every each in after.steps {
+    are_children(beneath(after.spots(), each.spot.path), each.lists, rules, roots.size)
+  } by {
+    beneath_after_adding(done, waiting, path, places, each.spot.path)
+  }
+
+  prove identical(before.spots()[steps.size], step.spot)
+  prove is_in_tree_order(branches_in(step.spot.item))
+  prove every each in places { is_in_tree_order(each.item) } by {
+    stay_in_tree_order(step.lists, branches_in(step.spot.item), each.label)
+  }
+
+  prove every spot in added {
+    is_in_tree_order(spot.item) and is_beneath(spot.path, after.steps[steps.size].spot.path)
+  }
+
+  prove every spot in done + waiting {
+    is_in_tree_order(spot.item)
+      and (spot.path.is_empty()
+        or any each in after.steps { is_beneath(spot.path, each.spot.path) })
+  }
+}
+
+spec fn is_built<K, Node, Value>(
+  entries: [Entry<K, Value>],
+  steps: [Step<K, Node, Value>],
+  root_key: K,
+) -> Bool {
+  identical(entries, steps.flat_map(step => step.kept(root_key)))
+    and (steps.is_empty() or identical(steps[0].key, root_key))
+}
+
+// The parent of each waiting path is on the builder's unfinished branch, which has these keys.
+spec fn can_add<K, Node>(keys: [K], waiting: [Spot<K, Node>], root_key: K) -> Bool {
+  every spot in waiting { hangs_from(keys_along(spot.path, root_key), keys) }
+}
+
+proof fn keys_hang_too<K>(path: [Segment<K>], other: [Segment<K>], root_key: K) {
+  require hangs_from(path, other)
+  claim hangs_from(keys_along(path, root_key), keys_along(other, root_key))
+}
+
+proof fn one_more_entry<K: Key, Node, Value>(
+  steps: [Step<K, Node, Value>],
+  step: Step<K, Node, Value>,
+  waiting: [Spot<K, Node>],
+  places: [Meeting<K, Node>],
+  root_key: K,
+  before: Builder<K, Value>,
+  after: Builder<K, Value>,
+) {
+  spec keys = before.keys()
+  spec entries = before.entries()
+  spec new_keys = after.keys()
+  spec new_entries = after.entries()
+  spec path = step.spot.path
+
+  require is_built(entries, steps, root_key), can_add(keys, [step.spot] + waiting, root_key)
+  require every spot in waiting { hangs_from(spot.path, path) }
+  require identical(step.key, path.last()?.key else root_key), steps.size > 0 or path.is_empty()
+  require match step.decision {
+    :combine(value) | :prune(value) => {
+      identical(new_keys, keys.first_items(path.size) + [step.key])
+        and identical(new_entries, entries + [Entry<K, Value> { keys: new_keys, value }])
+    }
+    :skip | :stop =>
+      identical(new_keys, keys) and identical(new_entries, entries) and places.is_empty()
+  }
+
+  claim is_built(new_entries, steps + [step], root_key),
+    can_add(new_keys, placed_under(path, places) + waiting, root_key)
+
+  if step.decision is :combine(_) | :prune(_) {
+    prove hangs_from(keys_along(path, root_key), keys) by {
+      prove identical(([step.spot] + waiting)[0], step.spot)
+    }
+
+    prove identical(new_keys, keys_along(path, root_key))
+    prove every spot in placed_under(path, places) + waiting {
+      hangs_from(keys_along(spot.path, root_key), new_keys)
+    } by {
+      keys_hang_too(spot.path, path, root_key)
+    }
+  }
+}
