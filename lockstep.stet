@@ -186,6 +186,16 @@ fn recorded_walk<K: Key + Copy + Owned, Node, Value: Owned, E>(
       and record.ends_with(result)
   }
 
+  claim if succeeds and not roots.is_empty() { record.accounts_for_every_node(roots, rules.join) }
+
+  // The children on record are those that the caller's functions give, if those have no effects.
+  claim if succeeds and not roots.is_empty() {
+    every step in record.steps {
+      step.lists.is_empty()
+        or come_from(step.lists, branches_in(step.spot.item), key, is_branch, children)
+    }
+  }
+
   claim if fails Conflict(conflict) { is_refused_by(conflict.problem, rules) }
 
   if roots.is_empty() { return :finished(none) }
@@ -199,6 +209,11 @@ fn recorded_walk<K: Key + Copy + Owned, Node, Value: Owned, E>(
     spec spot = Spot<K, Node> { path: agenda.path, item: held }
 
     invariant is_under_way(steps, [spot] + agenda.waiting(), old roots, rules)
+    invariant Record<K, Node, Value> {
+      steps,
+      unvisited: [spot] + agenda.waiting(),
+    }.accounts_for_every_node(old roots, rules.join)
+
     invariant is_built(builder.entries(), steps, root_key)
       and every step in steps { step.decision is not :stop }
     invariant is_depth_first(steps)
@@ -232,6 +247,7 @@ fn recorded_walk<K: Key + Copy + Owned, Node, Value: Owned, E>(
     }
 
     proof one_more_step(steps, step, waiting, added, old roots, rules)
+    proof loses_no_node(steps, step, waiting, added, old roots, rules.join)
     proof one_more_entry(steps, step, waiting, added, root_key, built, builder)
     spec steps = steps + [step]
     record = proof_only(Record<K, Node, Value> { steps, unvisited: agenda.waiting() })

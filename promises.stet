@@ -295,3 +295,22 @@ spec fn is_refused_by<K>(problem: Problem<K>, rules: Rules) -> Bool {
     :clashing_order(_, _) => rules.clashing_orders is :refuse
   }
 }
+
+spec fn times_held<Node>(held: [Held<Node>], node: Node) -> Int {
+  held.count(each => identical(each.node, node))
+}
+
+spec fn times_listed<K, Node>(lists: [Siblings<K, Node>], node: Node) -> Int {
+  lists.sum(siblings => siblings.count(each => identical(each.item.node, node)))
+}
+
+// This is about the harm, and says nothing of keys or paths. No node is visited more often than the
+// caller handed it over, as a root or a child, and in an outer join none is visited less often.
+spec fn Record.accounts_for_every_node(self, roots: [Node], join: Join) -> Bool {
+  every node: Node {
+    given = roots.count(root => identical(root, node))
+      + @steps.sum(step => times_listed(step.lists, node))
+    visited = @spots().sum(spot => times_held(spot.item, node))
+    if join is :outer { visited == given } else { visited <= given }
+  }
+}

@@ -23,6 +23,13 @@ proof fn begins<K: Key, Node, Value>(
 ) {
   require steps.is_empty(), spot.path.is_empty(), are_roots(spot.item, roots)
   claim is_under_way(steps, [spot], roots, rules)
+  claim Record<K, Node, Value> { steps, unvisited: [spot] }.accounts_for_every_node(
+    roots, rules.join,
+  )
+
+  prove every node: Node {
+    times_held(spot.item, node) == roots.count(root => identical(root, node))
+  }
 }
 
 proof fn has_no_children<K: Key, Node>(
@@ -252,5 +259,109 @@ proof fn one_more_entry<K: Key, Node, Value>(
     } by {
       keys_hang_too(spot.path, path, root_key)
     }
+  }
+}
+
+// Counts a node under each of some segments in turn.
+spec fn times_labeled<K: Key, Node>(
+  siblings: [Labeled<Segment<K>, Held<Node>>],
+  segments: [Segment<K>],
+  node: Node,
+) -> Int {
+  segments.sum(segment => times_held(with_label(siblings, segment), node))
+}
+
+proof fn counts_each_once<K: Key, Node>(
+  siblings: [Labeled<Segment<K>, Held<Node>>],
+  segments: [Segment<K>],
+  node: Node,
+) {
+  require segments.all_distinct(segment => segment)
+  decreases segments.size
+  claim times_labeled(siblings, segments, node)
+    == siblings.count(each => segments.has(each.label) and identical(each.item.node, node))
+
+  if segments.last() is some(last) {
+    rest = segments[..segments.size - 1]
+    counts_each_once(siblings, rest, node)
+    prove not rest.has(last)
+    prove times_held(with_label(siblings, last), node)
+      == siblings.count(each => each.label == last and identical(each.item.node, node))
+    prove every each in siblings {
+      segments.has(each.label) == (rest.has(each.label) or each.label == last)
+    }
+  }
+}
+
+proof fn counts_in_all_lists<K: Key, Node>(
+  lists: [Siblings<K, Node>],
+  segments: [Segment<K>],
+  node: Node,
+) {
+  require segments.all_distinct(segment => segment)
+  decreases lists.size
+
+  spec counted = segments.sum(segment => times_held(nodes_at(lists, segment), node))
+  claim counted <= times_listed(lists, node)
+  claim if (every siblings in lists {
+    every each in siblings { segments.has(each.label) }
+  }) {
+    counted == times_listed(lists, node)
+  }
+
+  if lists.last() is some(last) {
+    rest = lists[..lists.size - 1]
+    counts_in_all_lists(rest, segments, node)
+    counts_each_once(last, segments, node)
+    prove every segment in segments {
+      times_held(nodes_at(lists, segment), node)
+        == times_held(nodes_at(rest, segment), node) + times_held(with_label(last, segment), node)
+    }
+
+    prove counted
+      == segments.sum(segment => times_held(nodes_at(rest, segment), node))
+        + times_labeled(last, segments, node)
+  }
+}
+
+proof fn loses_no_node<K: Key, Node, Value>(
+  steps: [Step<K, Node, Value>],
+  step: Step<K, Node, Value>,
+  waiting: [Spot<K, Node>],
+  places: [Meeting<K, Node>],
+  roots: [Node],
+  join: Join,
+) {
+  spec added = placed_under(step.spot.path, places)
+  spec before = Record<K, Node, Value> { steps, unvisited: [step.spot] + waiting }
+  spec after = Record<K, Node, Value> { steps: steps + [step], unvisited: added + waiting }
+
+  require before.accounts_for_every_node(roots, join),
+    are_paired(places, step.lists, join, roots.size)
+
+  claim after.accounts_for_every_node(roots, join)
+
+  segments = places.map(each => each.label)
+  if join is :outer {
+    prove every siblings in step.lists {
+      every each in siblings { segments.has(each.label) }
+    } by {
+      prove with_label(siblings, each.label).size > 0
+      prove nodes_at(step.lists, each.label).size > 0
+    }
+  }
+
+  prove every node: Node {
+    gained = after.spots().sum(spot => times_held(spot.item, node))
+      - before.spots().sum(spot => times_held(spot.item, node))
+    if join is :outer {
+      gained == times_listed(step.lists, node)
+    } else {
+      gained <= times_listed(step.lists, node)
+    }
+  } by {
+    counts_in_all_lists(step.lists, segments, node)
+    prove added.sum(spot => times_held(spot.item, node))
+      == segments.sum(segment => times_held(nodes_at(step.lists, segment), node))
   }
 }
