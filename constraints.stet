@@ -223,7 +223,7 @@ fn take_free(edit free: Heap<Size>, rank: fn(Size) -> Int) -> Size? {
 }
 
 // Reorders a row just enough to meet the constraints, and returns its indexes in the new order.
-pub fn Constraints.fit(self, row: [Size]) -> List<Size> {
+internal fn Constraints.fit(self, row: [Size]) -> List<Size> {
   proved require is_row(row, @earlier.size), can_be_met(@earlier)
   claim is_complete(result, row.size), is_row(result, row.size)
   claim any order: List<Size> {
@@ -249,7 +249,7 @@ pub fn Constraints.fit(self, row: [Size]) -> List<Size> {
 }
 
 // Like `fit`, but it also adds the row's new order to the constraints.
-pub fn Constraints.fit_in(edit self, row: [Size]) -> List<Size> {
+internal fn Constraints.fit_in(edit self, row: [Size]) -> List<Size> {
   proved require is_row(row, @earlier.size), can_be_met(@earlier)
   claim is_complete(result, row.size), is_row(result, row.size)
   claim @earlier.size == old @earlier.size, can_be_met(@earlier)
@@ -294,7 +294,7 @@ pub fn Constraints.fit_in(edit self, row: [Size]) -> List<Size> {
 }
 
 // Says where each of `count` siblings is in a row. For one that isn't there, that's the row's size.
-pub fn places_in(row: [Size], count: Size) -> List<Size> {
+internal fn places_in(row: [Size], count: Size) -> List<Size> {
   proved require is_row(row, count)
   claim result.size == count
   claim every sibling in 0..count { result[sibling] == place(row, sibling) }

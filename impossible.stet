@@ -1,5 +1,5 @@
 // A panic that each caller has to prove it never reaches.
-pub fn impossible(what: Str) -> never {
+internal fn impossible(what: Str) -> never {
   proved require false
 
   panic("{what}")

@@ -14,7 +14,7 @@ import ./orders {
 }
 
 // Reorders each row in turn to fit those before it, so that they all have a common order.
-pub fn settle(count: Size, rows: [List<Size>]) -> List<List<Size>> {
+internal fn settle(count: Size, rows: [List<Size>]) -> List<List<Size>> {
   proved require are_rows(rows, count)
   claim are_rows(result, count)
   claim any order: List<Size> { respects(order, result) }

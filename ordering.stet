@@ -23,7 +23,7 @@ fn common_order(count: Size, rows: [List<Size>]) -> List<Size>? {
 }
 
 // Returns the rows' common order if they have one. If they clash, the earlier rows win.
-pub fn merge(count: Size, rows: [List<Size>]) -> List<Size> {
+internal fn merge(count: Size, rows: [List<Size>]) -> List<Size> {
   proved require are_rows(rows, count)
   claim is_complete(result, count)
   claim lets_earlier_win(result, rows)
@@ -40,7 +40,7 @@ pub fn merge(count: Size, rows: [List<Size>]) -> List<Size> {
 pub data Clash { row: Size, before: Size, after: Size }
 
 // Finds the first row that can't be reconciled with those before it. `order` is what `merge` gave.
-pub fn first_clash(rows: [List<Size>], order: [Size]) -> Clash? {
+internal fn first_clash(rows: [List<Size>], order: [Size]) -> Clash? {
   proved require are_rows(rows, order.size),
     is_complete(order, order.size),
     lets_earlier_win(order, rows)

@@ -66,7 +66,7 @@ pub fn pair<Label: Key + Copy + Owned, Item>(
 }
 
 // Takes the groups at these positions.
-pub fn in_order<Label: Key + Copy + Owned, Item>(
+internal fn in_order<Label: Key + Copy + Owned, Item>(
   take groups: Map<Label, List<Item>>,
   positions: [Size],
 ) -> List<Labeled<Label, List<Item>>> {

@@ -21,6 +21,7 @@ spec fn is_progress(earlier: [List<Size>], unmet: [List<Size>], placed: [Size]) 
 }
 
 proof fn one_more_placed(earlier: [List<Size>], unmet: [List<Size>], placed: [Size], next: Size) {
+  require earlier.size <= Size.max_items()
   require is_progress(earlier, unmet, placed)
   require next < earlier.size, not placed.has(next), mentions(unmet, next) == 0
   claim is_progress(earlier, unmet.with_item_at(next, []), placed + [next])
@@ -40,6 +41,7 @@ proof fn no_way_out(
   order: [Size],
   sibling: Size,
 ) {
+  require earlier.size <= Size.max_items()
   require is_progress(earlier, unmet, placed)
   require every each in 0..earlier.size { placed.has(each) or mentions(unmet, each) != 0 }
   require sibling < earlier.size, not placed.has(sibling)
@@ -54,6 +56,7 @@ proof fn no_way_out(
 }
 
 proof fn when_none_is_free(earlier: [List<Size>], unmet: [List<Size>], placed: [Size]) {
+  require earlier.size <= Size.max_items()
   require is_progress(earlier, unmet, placed)
   require every siblings in earlier {
     every sibling in siblings { sibling < earlier.size }
@@ -114,6 +117,7 @@ proof fn highest_is_placed(
   next: Size,
   rank: fn(Size) -> Int,
 ) {
+  require earlier.size <= Size.max_items()
   require is_progress(earlier, unmet, placed), is_placed_by_rank(earlier, placed, rank)
   require not placed.has(next)
   require every each: Size {
@@ -146,7 +150,7 @@ proof fn highest_is_placed(
 
 proof fn reversed_is_by_rank(earlier: [List<Size>], placed: [Size], rank: fn(Size) -> Int) {
   require is_complete(placed.reversed(), earlier.size), is_placed_by_rank(earlier, placed, rank)
-  require earlier.size <= 1 << 56
+  require earlier.size <= Size.max_items()
   claim is_by_rank(placed.reversed(), earlier, rank)
 
   prove is_complete(placed, earlier.size)
@@ -170,7 +174,7 @@ spec fn is_sorted_by(order: [Size], row: [Size], fitted: [Size]) -> Bool {
 }
 
 proof fn picks_out_the_row(order: [Size], row: [Size], ranks: [Size], fitted: [Size]) {
-  require ranks.size <= 1 << 56, row.size <= 1 << 56
+  require ranks.size <= Size.max_items(), row.size <= Size.max_items()
   require is_complete(order, ranks.size), is_row(row, ranks.size)
   require every sibling in 0..ranks.size { ranks[sibling] == place(row, sibling) }
   require fitted == order.map(sibling => ranks[sibling]).filter(at => at < row.size)
@@ -194,6 +198,7 @@ proof fn picks_out_the_row(order: [Size], row: [Size], ranks: [Size], fitted: [S
 
 // If all from `high` up to `low` outrank `low`, each is held back by a later one of them.
 proof fn held_in_a_chain(earlier: [List<Size>], order: [Size], row: [Size], high: Int, low: Int) {
+  require earlier.size <= Size.max_items()
   require is_row(order, earlier.size), meets(order, earlier)
   require is_by_rank(order, earlier, sibling => place(row, sibling))
   require 0 <= high < low < order.size
@@ -217,7 +222,7 @@ proof fn held_in_a_chain(earlier: [List<Size>], order: [Size], row: [Size], high
 }
 
 proof fn yields_only_by_force(earlier: [List<Size>], order: [Size], row: [Size], fitted: [Size]) {
-  require earlier.size <= 1 << 56, row.size <= 1 << 56
+  require earlier.size <= Size.max_items(), row.size <= Size.max_items()
   require is_complete(order, earlier.size), meets(order, earlier), is_row(row, earlier.size)
   require is_by_rank(order, earlier, sibling => place(row, sibling)),
     is_sorted_by(order, row, fitted)
@@ -248,6 +253,7 @@ proof fn yields_only_by_force(earlier: [List<Size>], order: [Size], row: [Size],
 }
 
 pub proof fn forces_every_order(earlier: [List<Size>], first: Size, second: Size) {
+  require earlier.size <= Size.max_items()
   require first < earlier.size, second < earlier.size, is_forced(earlier, first, second)
   require every siblings in earlier {
     every sibling in siblings { sibling < earlier.size }

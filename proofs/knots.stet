@@ -83,7 +83,7 @@ spec fn are_settled(settled: [List<Size>], rows: [List<Size>]) -> Bool {
 }
 
 proof fn reorders(row: [Size], indexes: [Size]) {
-  require row.size <= 1 << 56,
+  require row.size <= Size.max_items(),
     row.all_distinct(sibling => sibling),
     is_complete(indexes, row.size),
     is_row(indexes, row.size)
@@ -320,7 +320,7 @@ proof fn rival_follows(
   rows: [List<Size>],
   size: Int,
 ) {
-  require rival.size <= 1 << 48
+  require rival.size <= Size.max_items()
   require 0 <= size <= settled.size, are_settled(settled, rows), respects(order, settled)
   require every at in 0..size { keeps_as_much(rival, order, rows[at]) }
   decreases size

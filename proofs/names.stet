@@ -73,6 +73,7 @@ pub proof fn agrees_when_filtered<T: Equal>(
   named_rows: [List<T>],
   is_kept: [Bool],
 ) {
+  require names.size <= Size.max_items()
   require names.all_distinct(name => name), stand_for(rows, names, named_rows)
   require is_kept.size == names.size, is_row(order, names.size)
   require stands_for(order.filter(position => is_kept[position]), names, named)
@@ -98,7 +99,7 @@ pub proof fn agrees_when_filtered<T: Equal>(
 
 // A name that isn't in `names` gets a number that isn't a position.
 spec fn numbered<T: Equal>(named: [T], names: [T]) -> [Size] {
-  require names.size <= 1 << 48
+  require names.size <= Size.max_items()
 
   named.map(name => Size(place(names, name)))
 }
@@ -109,7 +110,7 @@ proof fn numbered_agrees<T: Equal>(
   named: [T],
   named_rows: [List<T>],
 ) {
-  require names.size <= 1 << 48,
+  require names.size <= Size.max_items(),
     names.all_distinct(name => name),
     stand_for(rows, names, named_rows)
   claim every position, name in names {
@@ -160,7 +161,7 @@ pub proof fn wins_by_name<T: Equal>(
   named: [T],
   named_rows: [List<T>],
 ) {
-  require names.size <= 1 << 48,
+  require names.size <= Size.max_items(),
     names.all_distinct(name => name),
     stand_for(rows, names, named_rows)
   require agree(order, rows, named, named_rows), lets_earlier_win(order, rows)
@@ -206,7 +207,7 @@ pub proof fn clashes_by_name<T: Equal>(
   before: Size,
   after: Size,
 ) {
-  require names.size <= 1 << 48,
+  require names.size <= Size.max_items(),
     names.all_distinct(name => name),
     stand_for(rows, names, named_rows)
   require is_complete(order, names.size),

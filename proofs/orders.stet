@@ -49,7 +49,7 @@ pub proof fn respects_until_a_clash<T: Equal>(
   size: Int,
   rival: List<T>,
 ) {
-  require lets_earlier_win(order, rows), 0 <= size <= rows.size, rival.size <= 1 << 48
+  require lets_earlier_win(order, rows), 0 <= size <= rows.size, rival.size <= Size.max_items()
   claim if respects(rival, rows[..size]) { respects(order, rows[..size]) }
 
   if respects(rival, rows[..size]) {
@@ -65,7 +65,7 @@ pub proof fn respects_until_a_clash<T: Equal>(
 // The first row always has its way.
 pub proof fn follows_the_first_row<T: Equal>(order: [T], rows: [List<T>]) {
   require lets_earlier_win(order, rows), rows.size > 0
-  require rows[0].all_distinct(sibling => sibling), rows[0].size <= 1 << 48
+  require rows[0].all_distinct(sibling => sibling), rows[0].size <= Size.max_items()
   claim follows(order, rows[0])
 
   places_are_indexes(rows[0])

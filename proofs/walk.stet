@@ -227,6 +227,8 @@ proof fn one_more_entry<K: Key, Node, Value>(
   before: Builder<K, Value>,
   after: Builder<K, Value>,
 ) {
+  require step.spot.path.size <= Size.max_items()
+
   spec keys = before.keys()
   spec entries = before.entries()
   spec new_keys = after.keys()
