@@ -7,8 +7,8 @@ import ./constraints { Constraints, forces_every_order, meets, places_in }
 import ./impossible { impossible }
 import ./knots { settle }
 import ./orders {
-  are_rows, complete_is_row, follows, follows_every_pair, is_clash, is_complete, lets_earlier_win,
-  place, places_are_indexes, respects, respects_until_a_clash,
+  are_rows, complete_is_row, follows, follows_the_first_row, is_clash, is_complete,
+  lets_earlier_win, place, places_are_indexes, respects, respects_until_a_clash,
 }
 
 // Returns an order of all `count` siblings that respects every row, if there is one. Where the rows
@@ -27,6 +27,7 @@ internal fn merge(count: Size, rows: [List<Size>]) -> List<Size> {
   proved require are_rows(rows, count)
   claim is_complete(result, count)
   claim lets_earlier_win(result, rows)
+  claim if rows.size > 0 { follows(result, rows[0]) } by { follows_the_first_row(result, rows) }
   claim every order: List<Size> {
     if respects(order, rows) { respects(result, rows) }
   }
