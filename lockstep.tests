@@ -44,6 +44,9 @@ expect merged(["x(a(c1))", "y(b(c2))"]) == "x+y(a(c1) b(c2))"
 expect merged(["r(a1 d1)", "r(c2 d2)", "r(a3 b3 c3)"]) == "r+r+r(a1+a3 b3 c2+c3 d1+d2)"
 expect merged(["r(b1 a1)", "r(c2 a2 b2)"]) == "r+r(c2 b1+b2 a1+a2)"
 
+// Where the trees leave the order open, the first sibling seen comes as early as it can.
+expect merged(["r(d1 b1)", "r(c2)", "r(a3 d3)"]) == "r+r+r(a3 d1+d3 b1 c2)"
+
 expect trace_walk([], _ => panic("there's nothing to visit")) == (:finished(none), "")
 
 test "a visit has its path, and what each tree holds there" {
@@ -145,6 +148,25 @@ fn borrow_all(nodes: [Node]) -> List<read Node> {
   borrowed
 }
 
+unique type Ticket { code: (Int, Text), parts: List<Ticket> = [] }
+
+// The proofs are for keys, nodes and values that are simpler than these.
+test "keys can have parts, and nodes and values needn't be copyable" {
+  first = Ticket { code: (0, "r"), parts: [Ticket { code: (1, "a") }, Ticket { code: (1, "b") }] }
+  second = Ticket { code: (0, "r"), parts: [Ticket { code: (2, "a") }, Ticket { code: (1, "b") }] }
+  outcome = walk(
+    [first, second],
+    ticket => ticket.code,
+    _ => true,
+    ticket => ticket.parts,
+    visit => :combine(Ticket { code: (visit.held.size, "") }),
+  )
+
+  :finished(some(tree)) = outcome else panic("the walk didn't finish with a tree")
+  expect tree.children.map(child => "{child.key.0}{child.key.1}") == ["1a", "2a", "1b"]
+  expect tree.children.map(child => child.value.code.0) == [1, 1, 2]
+}
+
 const three_trees: List<Str> = ["r(a1(x1 y1) b1 c1)", "r(d2 c2 a2(y2 z2))", "r(a3(y3) c3 d3)"]
 
 expect merged(three_trees, Rules { join: :inner }) == "r+r+r(a1+a2+a3(y1+y2+y3) c1+c2+c3)"
@@ -225,6 +247,24 @@ test "a refused clash names two siblings that the earlier trees have the other w
   // An earlier tree has x too, but says nothing about its order.
   expect refused(["r(a b)", "r(x)", "r(b x a)"], rules)
     == "tree 2 has b before a in /, which clashes with an earlier order"
+}
+
+// Lists the keys that a walk visits before it's refused.
+fn visits_before_refusal(outlines: [Str], rules: Rules) -> Text {
+  var keys = ""
+  expect trace_walk(outlines, visit => {
+    keys.add(visit.key)
+    :combine("")
+  }, rules) fails Conflict { .. }
+
+  keys
+}
+
+test "a conflict is refused only when the walk reaches it, and nothing is visited after that" {
+  rules = Rules { clashing_orders: :refuse, leaf_and_branch: :refuse }
+  expect visits_before_refusal(["r(a(x) b b c)"], rules) == "rax"
+  expect visits_before_refusal(["r(a(x) b c)", "r(b())"], rules) == "rax"
+  expect visits_before_refusal(["r(a b(w x y) c)", "r(b(y x))"], rules) == "rab"
 }
 
 test "a clash among siblings that the join leaves out isn't refused" {

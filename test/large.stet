@@ -59,6 +59,29 @@ fn time_walk(name: Str, take roots: List<Node>, rules: Rules = Rules {}) {
   Console.print("{name}: {node_count.with_commas()} nodes in {elapsed.ms()} ms")
 }
 
+// The second tree has the first one's two keys the other way round, with all the rest between them.
+fn time_refusal(keys: [Int]) {
+  roots: List<Node> = [leaves([scale - 1, 0]), leaves(keys)]
+  start = Clock.monotonic()
+  _ = lockstep.walk(
+    roots,
+    node => node.key,
+    node => not node.children.is_empty(),
+    node => node.children,
+    _ => :combine(0),
+    Rules { clashing_orders: :refuse },
+  ) catch conflict {
+    if not "{conflict}".starts_with("tree 1 has 0 before {scale - 1} ") {
+      panic("the wrong clash was named")
+    }
+
+    Console.print("wide, refused: in {(Clock.monotonic() - start).ms()} ms")
+    return
+  }
+
+  panic("a clash wasn't refused")
+}
+
 fn main() {
   time_walk("bushy", List.filled_by(3, _ => bushy(0, scale)))
   time_walk("deep", List.filled_by(3, _ => chain(scale)))
@@ -66,6 +89,7 @@ fn main() {
   keys = List.filled_by(scale, key => key)
   time_walk("wide", List.filled_by(3, tree => leaves(keys.filter(key => key % 3 != tree))))
   time_walk("wide, clashing", [leaves(keys), leaves(keys.reversed()), leaves(keys)])
+  time_refusal(keys)
 
   time_walk("many trees", many_trees(scale / 10, tree => [0, 1, 2 + tree]))
   time_walk("many trees, same keys", many_trees(scale / 10, tree => [tree % 5, 5, (tree + 1) % 5]))
