@@ -61,10 +61,8 @@ pub fn Agenda.add(edit self, take children: List<Labeled<Label, Item>>) {
 
   while children.pop() is some(child) {
     invariant every each in @pending { each.depth <= @path.size }
-    invariant every j in 0..@pending.size {
-      every i in 0..j { @pending[i].depth <= @pending[j].depth }
-    }
 
+    // The last child moves to the front of what's waiting, so their order is kept.
     invariant identical(
       placed_under(@path, children) + @waiting(),
       placed_under(@path, old children) + (old self).waiting(),

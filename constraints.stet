@@ -68,9 +68,7 @@ pub fn Constraints.empty(count: Size) -> Constraints {
 
   earlier = List.filled(count, List<Size>())
   spec order = range_list(0, count).map(sibling => Size(sibling))
-  prove every sibling in 0..count { order[sibling] == sibling and order.has(sibling) }
   proof row_is_complete(order, count)
-  prove meets(order, earlier)
   Constraints { earlier }
 }
 
@@ -266,10 +264,6 @@ internal fn Constraints.fit_in(edit self, row: [Size]) -> List<Size> {
 
   fitted = @fit(row)
   for at in 1..fitted.size {
-    invariant every siblings in @earlier {
-      every sibling in siblings { sibling < @earlier.size }
-    }
-
     invariant every layout: Layout {
       layout.meets(@earlier)
         == (layout.meets(old @earlier) and every i in 1..min(at, fitted.size) {

@@ -24,7 +24,7 @@ internal fn settle(count: Size, rows: [List<Size>]) -> List<List<Size>> {
 
   var knots = Knots(label_knots(count, rows)), settled = List<List<Size>>()
   for done, row in rows {
-    invariant knots.labels.size == count and every each in rows { is_rising(each, knots.labels) }
+    // Each row so far has yielded only to those before it, and the knots hold just what they kept.
     invariant settled.size == done and are_rows(settled, count) and are_settled(settled, rows)
     invariant stand_for(knots, settled)
 
@@ -65,8 +65,6 @@ fn rises(row: [Size], labels: [Size]) -> Bool {
   claim result == is_rising(row, labels)
 
   for at in 1..row.size {
-    invariant is_rising(row[..min(at, row.size)], labels)
-
     if labels[row[at - 1]] > labels[row[at]] { return false }
   }
 
@@ -116,10 +114,6 @@ fn Knots.new(take labels: List<Size>) -> Knots {
   var all = List<Knot>()
   for label, size in sizes {
     invariant all.size == label
-    invariant every at, knot in all { knot.members == members[at] }
-    invariant every knot in all {
-      every order: List<Size> { knot.allows(order) }
-    }
 
     all.push(Knot(size, proof_only(members[label])))
   }
@@ -135,9 +129,6 @@ fn Knots.fit_in(edit self, row: [Size]) -> List<Size> {
   var fitted = List<Size>()
   while fitted.size < row.size {
     invariant fitted.size <= row.size and is_fitted_in(old self, self, row[..fitted.size], fitted)
-    invariant if 0 < fitted.size < row.size {
-      @labels[row[fitted.size - 1]] < @labels[row[fitted.size]]
-    }
 
     spec before = self
     start = fitted.size
@@ -193,7 +184,6 @@ fn Knot.fit_in(edit self, run: [Size], positions: [Size]) -> List<Size> {
 
   indexes = @kept.fit_in(positions)
   fitted = indexes.map(at => run[at])
-  proof places_are_indexes(run)
   proof reorders(run, indexes)
   prove every order: List<Size> {
     every at in 0..fitted.size {

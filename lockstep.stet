@@ -13,7 +13,6 @@ import ./ordering
 import ./orders {
   are_rows, clashes_by_name, complete_is_row, filters_alike, is_first_clash, place,
   lets_earlier_win, respects, stand_for, stands_for, wins_by_name, agrees_when_filtered,
-  are_distinct_by_name,
 }
 import ./pairing { Labeled, Pairing, group, labels_of, order_of, with_label }
 
@@ -121,12 +120,7 @@ pub fn Visit.nodes(self, tree: Size) -> List<read Node> {
   }
 
   spec end = start + nodes.size
-  prove if is_in_tree_order(@held) { identical(own, @held[start..end]) } by {
-    prove identical(@held, @held[..start] + @held[start..end] + @held[end..])
-    filter_none(@held[..start], each => each.tree == tree)
-    filter_all(@held[start..end], each => each.tree == tree)
-    filter_none(@held[end..], each => each.tree == tree)
-  }
+  prove if is_in_tree_order(@held) { identical(own, @held[start..end]) }
 
   nodes
 }
@@ -339,8 +333,6 @@ fn label_siblings<K: Key + Copy + Owned, Node, E>(
 
   var siblings: Siblings<K, Node> = []
   for node in take nodes {
-    invariant every each in siblings { each.item.tree == tree and each.label.occurrence == 0 }
-
     label = Segment { key: key(node) }
     item = Held { tree, is_branch: is_branch(node), node }
     siblings.push(Labeled { label, item })
@@ -436,8 +428,6 @@ fn child_places<K: Key + Copy + Owned, Node>(
     )
   }
 
-  prove stand_for(visited_rows, segments, orders)
-
   var order = ordering.merge(groups.size, visited_rows)
   if rules.clashing_orders is :refuse and ordering.first_clash(visited_rows, order) is some(clash) {
     proof clashes_by_name(
@@ -451,21 +441,17 @@ fn child_places<K: Key + Copy + Owned, Node>(
   spec whole_order = order
   proof complete_is_row(order, groups.size)
   order.retain(position => is_admitted[position])
-  spec entries = groups.entry_list()
   places = pairing.in_order(groups, order)
   proof {
     named = places.map(each => each.label)
-    prove stands_for(order, segments, named)
     agrees_when_filtered(whole_order, visited_rows, segments, named, orders, is_admitted)
     wins_by_name(whole_order, visited_rows, segments, named, orders)
-    are_distinct_by_name(order, segments, named)
     prove every segment: Segment<K> {
       if is_joined(old lists, segment, rules.join, tree_count) { named.has(segment) }
     } by {
       prove segments.has(segment)
       position = place(segments, segment)
       prove whole_order.has(position) and is_admitted[position]
-      prove order.has(position)
     }
   }
 

@@ -53,7 +53,6 @@ internal fn first_clash(rows: [List<Size>], order: [Size]) -> Clash? {
   index = try first_overruled(rows, order)
   row = rows[index]
   kept = Constraints.of(order.size, rows[..index])
-  prove meets(order, kept.earlier)
   fitted = kept.fit(row)
   proof places_are_indexes(row)
   for at in 1..fitted.size {
@@ -90,7 +89,6 @@ fn first_overruled(rows: [List<Size>], order: [Size]) -> Size? {
     respects(order, rows)
   }
 
-  proof complete_is_row(order, order.size)
   places = places_in(order, order.size)
   for index, row in rows {
     for at in 1..row.size {

@@ -127,25 +127,6 @@ proof fn highest_is_placed(
   }
 
   claim is_placed_by_rank(earlier, placed + [next], rank)
-
-  longer = placed + [next]
-  prove every each: Size {
-    if mentions(unmet, each) != 0 { was_blocked(earlier, longer, each, placed.size) }
-  } by {
-    if unmet.find_where(siblings => siblings.has(each)) is some(later) {
-      prove earlier[later].has(each) and place(longer, later) >= placed.size
-    }
-  }
-
-  prove every low in placed { place(longer, low) == place(placed, low) }
-  prove place(longer, next) == placed.size
-  prove every low in placed {
-    every high: Size {
-      if was_blocked(earlier, placed, high, place(placed, low)) {
-        was_blocked(earlier, longer, high, place(longer, low))
-      }
-    }
-  }
 }
 
 proof fn reversed_is_by_rank(earlier: [List<Size>], placed: [Size], rank: fn(Size) -> Int) {
@@ -153,17 +134,8 @@ proof fn reversed_is_by_rank(earlier: [List<Size>], placed: [Size], rank: fn(Siz
   require earlier.size <= Size.max_items()
   claim is_by_rank(placed.reversed(), earlier, rank)
 
-  prove is_complete(placed, earlier.size)
-
   complete_is_row(placed, earlier.size)
   complete_is_row(placed.reversed(), earlier.size)
-  prove every each in 0..earlier.size {
-    place(placed.reversed(), each) == placed.size - 1 - place(placed, each)
-  } by {
-    prove placed.reversed()[placed.size - 1 - place(placed, each)] == each
-  }
-
-  prove every each in placed.reversed() { each < earlier.size and placed.has(each) }
 }
 
 // `fitted` has all of the row's indexes, in the order that `order` has their siblings.
@@ -181,16 +153,9 @@ proof fn picks_out_the_row(order: [Size], row: [Size], ranks: [Size], fitted: [S
   claim is_sorted_by(order, row, fitted)
 
   complete_is_row(order, ranks.size)
-  places_are_indexes(row)
   ranked = order.map(sibling => ranks[sibling])
   prove every i, at in ranked {
     if at < row.size { place(order, row[at]) == i }
-  }
-
-  prove every at in 0..row.size { fitted.has(at) } by { prove ranked[place(order, row[at])] == at }
-  prove every at in fitted { at < row.size }
-  prove every j in 0..fitted.size {
-    every i in 0..j { place(order, row[fitted[i]]) < place(order, row[fitted[j]]) }
   }
 
   row_is_complete(fitted, row.size)
@@ -206,15 +171,11 @@ proof fn held_in_a_chain(earlier: [List<Size>], order: [Size], row: [Size], high
   decreases low - high
   claim is_forced(earlier, order[high], order[low])
 
-  places_are_indexes(order)
-  prove is_held_before(order, earlier, order[high], order[low])
   prove every later, siblings in earlier {
     if siblings.has(order[high]) and place(order, later) <= low {
       is_forced(earlier, order[high], order[low])
     }
   } by {
-    prove is_forced(earlier, order[high], later)
-    prove order[place(order, later)] == later
     if place(order, later) < low {
       held_in_a_chain(earlier, order, row, place(order, later), low)
     }
@@ -232,19 +193,15 @@ proof fn yields_only_by_force(earlier: [List<Size>], order: [Size], row: [Size],
 
   complete_is_row(order, earlier.size)
   complete_is_row(fitted, row.size)
-  places_are_indexes(row)
   prove every at in 1..fitted.size {
     if fitted[at - 1] >= fitted[at] { is_forced(earlier, row[fitted[at - 1]], row[fitted[at]]) }
   } by {
     high = place(order, row[fitted[at - 1]])
     low = place(order, row[fitted[at]])
-    prove 0 <= high < low < order.size
     prove every between in high + 1..low { place(row, order[between]) == row.size } by {
       if place(row, order[between]) < row.size {
         index = place(fitted, place(row, order[between]))
-        prove place(order, row[fitted[index]]) == between
         prove index > at - 1
-        prove index < at
       }
     }
 

@@ -88,12 +88,6 @@ proof fn reorders(row: [Size], indexes: [Size]) {
     is_complete(indexes, row.size),
     is_row(indexes, row.size)
   claim is_reordering(indexes.map(at => row[at]), row)
-
-  complete_is_row(indexes, row.size)
-  fitted = indexes.map(at => row[at])
-  prove every at, sibling in row { fitted.has(sibling) } by {
-    prove fitted[place(indexes, at)] == sibling
-  }
 }
 
 // What an order has to do to follow two fitted parts of a row, one after the other.
@@ -108,7 +102,6 @@ proof fn joined_parts(order: [Size], head: [Size], tail: [Size], fitted: [Size],
     has_kept_pairs(order, fitted, head) and has_kept_pairs(order, run, tail) and is_joined
   }
 
-  places_when_joined(head, tail)
   prove every at, sibling in fitted {
     (fitted + run)[at] == sibling
       and place(head + tail, sibling) == place(head, sibling)
@@ -155,19 +148,9 @@ proof fn one_more_run(
   }
 
   prove every order: List<Size> {
-    if after.allow(order) and goes_by_knot(order, first.labels) {
-      first.allow(order) and follows(order, fitted + run)
-    }
-  } by {
-    joined_parts(order, head, tail, fitted, run)
-  }
-
-  prove every order: List<Size> {
     if first.allow(order) and has_kept_pairs(order, fitted + run, head + tail) {
       follows(order, fitted + run)
     }
-  } by {
-    joined_parts(order, head, tail, fitted, run)
   }
 }
 
@@ -185,10 +168,6 @@ proof fn one_more_row(
   claim are_settled(settled + [fitted], rows), stand_for(after, settled + [fitted])
 
   prove is_settled(fitted, rows[settled.size], settled)
-  prove every at in 0..=settled.size { (settled + [fitted])[..at] == settled[..at] }
-  prove every order: List<Size> {
-    respects(order, settled + [fitted]) == (respects(order, settled) and follows(order, fitted))
-  }
 }
 
 // The order has just the members of the first `count` knots, knot by knot, as each allows.
@@ -221,18 +200,8 @@ proof fn one_more_knot(knots: Knots, count: Int, order: [Size], positions: [Size
   complete_is_row(positions, knot.kept.earlier.size)
   added = positions.map(at => knot.members[at])
   longer = order + added
-  prove every at, sibling in added {
-    sibling < knots.labels.size
-      and knots.labels[sibling] == count
-      and knots.positions[sibling] == positions[at]
-  }
 
-  places_are_indexes(added)
-  places_are_indexes(order)
-  places_when_joined(order, added)
-  prove every at, sibling in knot.members { place(added, sibling) == place(positions, at) } by {
-    prove added[place(positions, at)] == sibling
-  }
+  prove every at, sibling in knot.members { place(added, sibling) == place(positions, at) }
 
   prove every sibling, label in knots.labels {
     place(longer, sibling)
@@ -245,16 +214,9 @@ proof fn one_more_knot(knots: Knots, count: Int, order: [Size], positions: [Size
       }
   }
 
-  prove is_row(longer, knots.labels.size)
   pigeonhole_in_range(longer, sibling => sibling, 0, knots.labels.size)
   prove knot.allows(longer)
-  prove every label in 0..count { knots.all[label].allows(longer) } by {
-    members = knots.all[label].members
-    prove members.map(sibling => place(longer, sibling))
-      == members.map(sibling => place(order, sibling))
-  }
-
-  prove lines_up(longer, knots, count + 1)
+  prove every label in 0..count { knots.all[label].allows(longer) }
 }
 
 proof fn line_up(knots: Knots, count: Int) {
@@ -285,11 +247,6 @@ proof fn have_an_order(knots: Knots) {
   claim any order: List<Size> { knots.allow(order) and goes_by_knot(order, knots.labels) }
 
   line_up(knots, knots.all.size)
-  prove every order: List<Size> {
-    if lines_up(order, knots, knots.all.size) {
-      knots.allow(order) and goes_by_knot(order, knots.labels)
-    }
-  }
 }
 
 proof fn has_them_too(rival: [Size], order: [Size], fitted: [Size], row: [Size]) {
@@ -329,7 +286,6 @@ proof fn rival_follows(
   if size > 0 {
     rival_follows(rival, order, settled, rows, size - 1)
     has_them_too(rival, order, settled[size - 1], rows[size - 1])
-    prove follows(rival, settled[size - 1])
   }
 }
 

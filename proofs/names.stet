@@ -18,11 +18,6 @@ pub proof fn filters_alike<T: Equal>(
   }
 }
 
-pub proof fn are_distinct_by_name<T: Equal>(row: [Size], names: [T], named: [T]) {
-  require stands_for(row, names, named), names.all_distinct(name => name), is_row(row, names.size)
-  claim named.all_distinct(name => name)
-}
-
 proof fn places_by_name<T: Equal>(order: [Size], names: [T], named: [T]) {
   require stands_for(order, names, named), names.all_distinct(name => name)
   claim every position, name in names { place(named, name) == place(order, position) }
@@ -39,7 +34,6 @@ proof fn filter_keeps_order(order: [Size], is_kept: [Bool], a: Size, b: Size) {
   if order.last() is some(last) {
     rest = order[..order.size - 1]
     filter_keeps_order(rest, is_kept, a, b)
-    prove order == rest + [last]
     places_when_joined(rest, [last])
     places_when_joined(rest.filter(position => is_kept[position]), [last])
   }
@@ -118,13 +112,6 @@ proof fn numbered_agrees<T: Equal>(
   }
 
   claim agree(numbered(named, names), rows, named, named_rows)
-
-  places_are_indexes(names)
-  prove every position, name in names {
-    place(numbered(named, names), position) == place(named, name)
-  } by {
-    prove every at, each in named { (numbered(named, names)[at] == position) == (each == name) }
-  }
 }
 
 proof fn respect_alike<T: Equal>(
@@ -136,10 +123,6 @@ proof fn respect_alike<T: Equal>(
 ) {
   require agree(order, rows, named, named_rows), 0 <= size <= rows.size
   claim respects(order, rows[..size]) == respects(named, named_rows[..size])
-
-  prove every at, row in rows { follows(order, row) == follows(named, named_rows[at]) } by {
-    prove agree_on(order, row, named, named_rows[at])
-  }
 }
 
 proof fn keep_alike<T: Equal>(
@@ -171,7 +154,6 @@ pub proof fn wins_by_name<T: Equal>(
     if respects(other, named_rows) { respects(named, named_rows) }
   }
 
-  respect_alike(order, rows, named, named_rows, rows.size)
   prove every size in 0..=named_rows.size {
     every rival: List<T> {
       if (every at in 0..size { keeps_as_much(rival, named, named_rows[at]) }) {
@@ -185,7 +167,6 @@ pub proof fn wins_by_name<T: Equal>(
       keep_alike(other, order, rows[at], rival, named, named_rows[at])
     }
 
-    prove every at in 0..size { keeps_as_much(order, other, rows[at]) }
     prove every at in 0..size { keeps_as_much(named, rival, named_rows[at]) } by {
       keep_alike(order, other, rows[at], named, rival, named_rows[at])
     }
@@ -217,20 +198,15 @@ pub proof fn clashes_by_name<T: Equal>(
     and after < names.size
     and is_first_clash(named_rows, index, names[before], names[after])
 
-  complete_is_row(order, names.size)
-  places_by_name(rows[index], names, named_rows[index])
-  prove before < names.size and after < names.size
   prove every rival: List<T> {
     if respects(rival, named_rows[..index]) {
       place(rival, names[after]) < place(rival, names[before])
     }
   } by {
     numbered_agrees(rows, names, rival, named_rows)
-    respect_alike(numbered(rival, names), rows, rival, named_rows, index)
   }
 
   named = order.map(position => names[position])
   places_by_name(order, names, named)
   respect_alike(order, rows, named, named_rows, index)
-  prove respects(named, named_rows[..index])
 }

@@ -68,7 +68,5 @@ pub proof fn follows_the_first_row<T: Equal>(order: [T], rows: [List<T>]) {
   require rows[0].all_distinct(sibling => sibling), rows[0].size <= Size.max_items()
   claim follows(order, rows[0])
 
-  places_are_indexes(rows[0])
-  prove follows(rows[0], rows[0])
   respects_until_a_clash(order, rows, 1, rows[0])
 }

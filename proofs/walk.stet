@@ -26,10 +26,6 @@ proof fn begins<K: Key, Node, Value>(
   claim Record<K, Node, Value> { steps, unvisited: [spot] }.accounts_for_every_node(
     roots, rules.join,
   )
-
-  prove every node: Node {
-    times_held(spot.item, node) == roots.count(root => identical(root, node))
-  }
 }
 
 proof fn has_no_children<K: Key, Node>(
@@ -61,10 +57,6 @@ proof fn stay_in_tree_order<K: Key, Node>(
   if lists.last() is some(last) {
     stay_in_tree_order(lists[..lists.size - 1], branches, segment)
     prove every each in with_label(last, segment) { each.tree == branches[lists.size - 1].tree }
-    prove identical(
-      nodes_at(lists, segment),
-      nodes_at(lists[..lists.size - 1], segment) + with_label(last, segment),
-    )
   }
 }
 
@@ -88,12 +80,6 @@ proof fn all_beneath<K: Key, Node>(places: [Meeting<K, Node>], parent: [Segment<
   if places.last() is some(last) {
     rest = places[..places.size - 1]
     all_beneath(rest, parent)
-    prove identical(
-      placed_under(parent, places),
-      placed_under(parent, rest) + placed_under(parent, [last]),
-    )
-    beneath_both(placed_under(parent, rest), placed_under(parent, [last]), parent)
-    prove is_beneath(parent + [last.label], parent)
   }
 }
 
@@ -112,15 +98,11 @@ proof fn beneath_after_adding<K: Key, Node>(
   )
 
   added = placed_under(path, places)
-  prove every spot in added { is_beneath(spot.path, path) }
-  beneath_both(done, waiting, parent)
   beneath_both(added, waiting, parent)
   beneath_both(done, added + waiting, parent)
   if parent == path {
     none_beneath(done + waiting, path)
     all_beneath(places, path)
-  } else {
-    none_beneath(added, parent)
   }
 }
 
@@ -134,20 +116,6 @@ proof fn adds_new_paths<K: Key, Node>(
   require (done + waiting).all_distinct(spot => spot.path),
     places.map(each => each.label).all_distinct(segment => segment)
   claim (done + (placed_under(path, places) + waiting)).all_distinct(spot => spot.path)
-
-  added = placed_under(path, places)
-  prove every at, spot in added {
-    is_beneath(spot.path, path) and spot.path[path.size] == places.map(each => each.label)[at]
-  }
-
-  prove added.all_distinct(spot => spot.path)
-  prove every at, spot in done {
-    identical((done + waiting)[at], spot) and not is_beneath(spot.path, path)
-  }
-
-  prove every at, spot in waiting {
-    identical((done + waiting)[done.size + at], spot) and not is_beneath(spot.path, path)
-  }
 }
 
 proof fn one_more_step<K: Key, Node, Value>(
@@ -174,7 +142,6 @@ proof fn one_more_step<K: Key, Node, Value>(
     prove before.spots()[at].path != before.spots()[steps.size].path
   }
 
-  prove every spot in before.spots() { not is_beneath(spot.path, path) }
   adds_new_paths(done, waiting, path, places)
   prove every each in after.steps {
     are_children(beneath(after.spots(), each.spot.path), each.lists, rules, roots.size)
@@ -182,20 +149,9 @@ proof fn one_more_step<K: Key, Node, Value>(
     beneath_after_adding(done, waiting, path, places, each.spot.path)
   }
 
-  prove identical(before.spots()[steps.size], step.spot)
   prove is_in_tree_order(branches_in(step.spot.item))
   prove every each in places { is_in_tree_order(each.item) } by {
     stay_in_tree_order(step.lists, branches_in(step.spot.item), each.label)
-  }
-
-  prove every spot in added {
-    is_in_tree_order(spot.item) and is_beneath(spot.path, after.steps[steps.size].spot.path)
-  }
-
-  prove every spot in done + waiting {
-    is_in_tree_order(spot.item)
-      and (spot.path.is_empty()
-        or any each in after.steps { is_beneath(spot.path, each.spot.path) })
   }
 }
 
@@ -251,10 +207,6 @@ proof fn one_more_entry<K: Key, Node, Value>(
     can_add(new_keys, placed_under(path, places) + waiting, root_key)
 
   if step.decision is :combine(_) | :prune(_) {
-    prove hangs_from(keys_along(path, root_key), keys) by {
-      prove identical(([step.spot] + waiting)[0], step.spot)
-    }
-
     prove identical(new_keys, keys_along(path, root_key))
     prove every spot in placed_under(path, places) + waiting {
       hangs_from(keys_along(spot.path, root_key), new_keys)
@@ -289,9 +241,6 @@ proof fn counts_each_once<K: Key, Node>(
     prove not rest.has(last)
     prove times_held(with_label(siblings, last), node)
       == siblings.count(each => each.label == last and identical(each.item.node, node))
-    prove every each in siblings {
-      segments.has(each.label) == (rest.has(each.label) or each.label == last)
-    }
   }
 }
 
@@ -315,10 +264,6 @@ proof fn counts_in_all_lists<K: Key, Node>(
     rest = lists[..lists.size - 1]
     counts_in_all_lists(rest, segments, node)
     counts_each_once(last, segments, node)
-    prove every segment in segments {
-      times_held(nodes_at(lists, segment), node)
-        == times_held(nodes_at(rest, segment), node) + times_held(with_label(last, segment), node)
-    }
 
     prove counted
       == segments.sum(segment => times_held(nodes_at(rest, segment), node))
@@ -347,9 +292,6 @@ proof fn loses_no_node<K: Key, Node, Value>(
   if join is :outer {
     prove every siblings in step.lists {
       every each in siblings { segments.has(each.label) }
-    } by {
-      prove with_label(siblings, each.label).size > 0
-      prove nodes_at(step.lists, each.label).size > 0
     }
   }
 
