@@ -81,12 +81,34 @@ A refusal is a `Conflict`, with a `path`, a `tree` and a `problem`. It prints as
 There's no limit on depth, width or the number of trees. Three trees of a million nodes each take between 0.3 s and 1.5 s, depending on their shape (test/large.stet). The slow case is a clash of orders that ties many siblings together across many trees. It costs a sort of those siblings for each tree that has two or more of them.
 
 ## What's proved, and what's tested
-These are proved of the steps that handle one path's children, for calls that return:
-- Pairing puts each child in the group for its own key, once, and in no other. This is generic code, and is proved for the key and node types of the demo.
-- Given the trees that have a path, the outer, inner and leading joins admit it exactly when the table above says.
-- The merged order has each sibling exactly once, whether or not the orders clash.
-- If any order suits all of the orders that are being merged, the merged order does, and the check behind `clashing_orders: :refuse` finds a clash exactly when there's no such order.
+### Proved
+Of every walk that returns, under any rules:
+- **No node is lost or counted twice.** No root or requested child is in more than one visit, and in an outer walk that finishes, each is in exactly one. After `:combine`, every branch in the visit has its children requested, unless it's collapsed or the join could use none of them.
+- **No path is visited twice,** and visits go depth first. Each has just the nodes that the trees hold there, and `nodes(tree)` picks out just that tree's. A walk that finishes has visited all of the requested children that the join includes, and no others.
+- **Siblings are in an order that suits every tree,** if there is one. Otherwise the earlier trees win: however many of the first trees you consider, no other order keeps all the pairs of theirs that this one does, and more. So the first tree's order always survives. Under `:group`, read "each grouped node's children" for "tree".
+- **The policies do what the table says.** Nothing that they refuse is let through.
+- **The combined tree has just the values that your function kept,** each at its path, in the order of their visits. That holds after a stop too.
 
-The rest is only tested: that the earlier tree wins a clash and that settling one never panics, reading each tree's order from its children, the policies, skipping and stopping, building the combined tree, and the walk that joins these steps. So the promises about a whole walk, such as that a full outer walk has every node in exactly one visit, rest on tests. Those compare walks of random trees with a slow model under all 54 combinations of rules, and merged orders with every possible order of five siblings.
+Of every walk, even one that fails or never ends:
+- **Nothing beneath a skip or a prune is requested.** `children` is only called for a node of the latest visit, and only if that returned `:combine`. After a stop, none of your functions is called.
+- **A walk only fails with a `Conflict` of a kind that you asked it to refuse.** The steps that raise one are proved to name a real conflict among the nodes that they're given. For a clash, that's the first tree that can't have its order, and two siblings that the earlier orders force the other way round.
+- **Settling or naming a clash always finds an answer,** so the package's own `panic` is never reached.
 
-It's checked at run time that `visit.nodes(tree)` names a tree that exists.
+The claims are on `recorded_walk` in lockstep.stet, which is all that `walk` calls, and in proved.stet. promises.stet and orders.stet define their terms.
+
+### Where the proofs stop
+- Stet proves generic code for the types that it's given. Here those are the demo's, `Int`, and the bare ids in proved.stet, whose functions may answer anything or fail. To rely on a claim for your own types, put one on your function that calls `walk`, as slow/user-claim.sh does.
+- The first list is proved of a record of the visits and requested children, which proof-only lines keep beside the calls. A call that went round those lines wouldn't be in it. That the record has just what `key`, `is_branch` and `children` answered is proved for functions with no effects, and only tested for others.
+- The proofs assume the claims of std and `graph`. They don't trust `graph` to find which siblings a clash ties together. That answer is checked at each clash, and a slower way is used if it won't do.
+- Nothing is proved about time or memory, that a walk of finite trees ends, or that no guard on an index or a size fails.
+
+### Only tested
+- That `children` is called at most once for a branch, and never for a leaf.
+- That a failure of yours comes out of `walk` unchanged.
+- When a refusal comes, that it has the path of the visit that it's about, and how it prints.
+- Which order is chosen where several are equally good, and that the roots' visit has the first root's key.
+
+The tests compare walks of random trees with a slow model under all 54 combinations of rules, and merged orders with every possible order of five siblings. Scripts walk trees of a million nodes, and release the example above from a fresh project.
+
+### Checked at run time
+`visit.nodes(tree)` panics if there's no such tree.
