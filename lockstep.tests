@@ -206,6 +206,19 @@ test "repeats can be paired in order, each at a path of its own" {
     and show(tree) == "[]([a]([a, x]) [b] [a#2]([a#2, y] [a#2, x]) [a#3])"
 }
 
+// Walks a tree that has the key a twice, and leaves out one of them.
+fn skipping_repeat(occurrence: Size) -> Outcome<Text, Text> {
+  trace_walk(
+    ["r(a a)"],
+    visit => if visit.path.last()?.occurrence == occurrence { :skip } else { :combine("kept") },
+    Rules { repeated_keys: :pair_in_order },
+  ).0
+}
+
+test "the combined tree says which repeat of a key a value is for" {
+  expect skipping_repeat(0) != skipping_repeat(1)
+}
+
 test "repeats can be grouped, and then each one's order of children counts" {
   rules = Rules { repeated_keys: :group }
   expect merged(with_repeats, rules) == "r+r(a1+a2+a3+a4+a5(y2+y4 x1+x2+x3) b1)"
