@@ -1,15 +1,26 @@
 // The tree that a walk builds.
 
-pub data Tree<K, Value> { key: K, value: Value, children: List<Tree<K, Value>> = [] }
+import ./paths { Segment }
 
-// A node's value, and the keys that lead to it, beginning with the root's.
-pub spec data Entry<K, Value> { keys: List<K>, value: Value }
+pub data Tree<K, Value> {
+  key: K,
+  occurrence: Size = 0,
+  value: Value,
+  children: List<Tree<K, Value>> = [],
+}
 
-// Lists a tree's nodes depth first. `above` has the keys of its ancestors.
-pub spec fn entries_of<K, Value>(tree: Tree<K, Value>, above: [K]) -> [Entry<K, Value>] {
-  keys = above + [tree.key]
-  [Entry<K, Value> { keys, value: tree.value }]
-    + tree.children.flat_map(child => entries_of(child, keys))
+spec fn segment_of<K, Value>(tree: Tree<K, Value>) -> Segment<K> {
+  Segment<K> { key: tree.key, occurrence: tree.occurrence }
+}
+
+// A node's value, and the segments that lead to it, beginning with the root's.
+pub spec data Entry<K, Value> { path: List<Segment<K>>, value: Value }
+
+// Lists a tree's nodes depth first. `above` has the segments of its ancestors.
+pub spec fn entries_of<K, Value>(tree: Tree<K, Value>, above: [Segment<K>]) -> [Entry<K, Value>] {
+  path = above + [segment_of(tree)]
+  [Entry<K, Value> { path, value: tree.value }]
+    + tree.children.flat_map(child => entries_of(child, path))
 }
 
 // Builds a tree from nodes that arrive depth first, with each parent before its children. It
@@ -19,8 +30,8 @@ pub type Builder<K, Value> {
   unfinished: List<Tree<K, Value>>,
 }
 
-// The keys that lead to the latest node.
-pub spec fn Builder.keys(self) -> [K] { @unfinished.map(tree => tree.key) }
+// The segments that lead to the latest node.
+pub spec fn Builder.path(self) -> [Segment<K>] { @unfinished.map(tree => segment_of(tree)) }
 
 // All that has been added.
 pub spec fn Builder.entries(self) -> [Entry<K, Value>] { nested_entries(@unfinished) }
@@ -29,11 +40,11 @@ pub spec fn Builder.entries(self) -> [Entry<K, Value>] { nested_entries(@unfinis
 spec fn nested_entries<K, Value>(trees: [Tree<K, Value>]) -> [Entry<K, Value>] {
   last = trees.last() else return []
   above = trees[..trees.size - 1]
-  nested_entries(above) + entries_of(last, above.map(tree => tree.key))
+  nested_entries(above) + entries_of(last, above.map(tree => segment_of(tree)))
 }
 
 pub fn Builder.new() -> Builder<K, Value> {
-  claim result.keys().is_empty() and result.entries().is_empty()
+  claim result.path().is_empty() and result.entries().is_empty()
 
   Builder { unfinished: [] }
 }
@@ -41,8 +52,8 @@ pub fn Builder.new() -> Builder<K, Value> {
 // Adds a child to the latest node at `depth - 1`. The root comes first, at depth 0.
 pub fn Builder.add(edit self, depth: Size, take key: K, take value: Value) {
   require depth <= @unfinished.size, depth > 0 or @unfinished.is_empty()
-  claim identical(@keys(), (old self).keys()[..depth] + [key])
-  claim identical(@entries(), (old self).entries() + [Entry<K, Value> { keys: @keys(), value }])
+  claim identical(@path(), (old self).path()[..depth] + [Segment<K> { key }])
+  claim identical(@entries(), (old self).entries() + [Entry<K, Value> { path: @path(), value }])
 
   @finish_below(depth)
   @unfinished.push(Tree { key, value })
@@ -63,12 +74,12 @@ pub fn Builder.finish(take self) -> Tree<K, Value>? {
 
 // Moves each unfinished node at `depth` or deeper into its parent.
 fn Builder.finish_below(edit self, depth: Size) {
-  claim identical(@keys(), (old self).keys().first_items(depth))
+  claim identical(@path(), (old self).path().first_items(depth))
   claim identical(@entries(), (old self).entries())
 
   while @unfinished.size > depth {
     invariant @unfinished.size <= old @unfinished.size
-      and identical(@keys(), (old self).keys()[..@unfinished.size])
+      and identical(@path(), (old self).path()[..@unfinished.size])
     invariant identical(@entries(), (old self).entries())
 
     child = @unfinished.remove(@unfinished.size - 1)

@@ -15,8 +15,10 @@ import ./orders {
   lets_earlier_win, respects, stand_for, stands_for, wins_by_name, agrees_when_filtered,
 }
 import ./pairing { Labeled, Pairing, group, labels_of, order_of, with_label }
+import ./paths
 
-// A combined tree. Each node has a `key`, a `value` and a list of `children`.
+// A combined tree. Each node has its last segment's `key` and `occurrence`, a `value` and a list of
+// `children`.
 pub type Tree<K, Value> = combined.Tree<K, Value>
 
 // Which paths to visit: those that any tree has (`:outer`), that every tree has (`:inner`), or that
@@ -47,16 +49,9 @@ pub data Rules {
   leaf_and_branch: LeafAndBranch = :descend,
 }
 
-// One step down a path. Under `:pair_in_order`, `occurrence` counts the earlier siblings that have
-// the same key, so that each has a path of its own. Otherwise it's 0.
-pub data Segment<K> { key: K, occurrence: Size = 0 }
-
-// A key's second occurrence prints as "Travel#2".
-Segment<K: Shown> is Shown {
-  fn text(self) -> Text {
-    if @occurrence == 0 { "{@key}" } else { "{@key}#{@occurrence + 1}" }
-  }
-}
+// One step down a path, which has a `key` and an `occurrence`. Under `:pair_in_order`, that counts
+// the earlier siblings with the same key, so that each has a path of its own. Otherwise it's 0.
+pub type Segment<K> = paths.Segment<K>
 
 // Something in the trees that the rules say to refuse, and where it is.
 pub data Conflict<K> { path: List<Segment<K>>, tree: Size, problem: Problem<K> }
@@ -212,7 +207,7 @@ fn recorded_walk<K: Key + Copy + Owned, Node, Value: Owned, E>(
       and every step in steps { step.decision is not :stop }
     invariant is_depth_first(steps)
       and if steps.last() is some(last) { hangs_from(spot.path, last.spot.path) }
-    invariant can_add(builder.keys(), [spot] + agenda.waiting(), root_key)
+    invariant can_add(builder.path(), [spot] + agenda.waiting(), root_key)
 
     path = agenda.path[..]
     last_key = path.last()?.key else root_key

@@ -258,15 +258,16 @@ spec fn Record.has_the_children_in_order<K: Key, Node, Value>(
     }
 }
 
-spec fn keys_along<K>(path: [Segment<K>], root_key: K) -> [K] {
-  [root_key] + path.map(segment => segment.key)
+// A visit's path leaves out the roots, but the combined tree's begins with its own root.
+spec fn from_root<K>(path: [Segment<K>], root_key: K) -> [Segment<K>] {
+  [Segment<K> { key: root_key }] + path
 }
 
 // What a visit puts in the combined tree.
 spec fn Step.kept(self, root_key: K) -> [Entry<K, Value>] {
   match @decision {
     :combine(value) | :prune(value) => [
-      Entry<K, Value> { keys: keys_along(@spot.path, root_key), value },
+      Entry<K, Value> { path: from_root(@spot.path, root_key), value },
     ]
     :skip | :stop => []
   }

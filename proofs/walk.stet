@@ -164,14 +164,14 @@ spec fn is_built<K, Node, Value>(
     and (steps.is_empty() or identical(steps[0].key, root_key))
 }
 
-// The parent of each waiting path is on the builder's unfinished branch, which has these keys.
-spec fn can_add<K, Node>(keys: [K], waiting: [Spot<K, Node>], root_key: K) -> Bool {
-  every spot in waiting { hangs_from(keys_along(spot.path, root_key), keys) }
+// The parent of each waiting path is on the builder's unfinished branch, which has these segments.
+spec fn can_add<K, Node>(branch: [Segment<K>], waiting: [Spot<K, Node>], root_key: K) -> Bool {
+  every spot in waiting { hangs_from(from_root(spot.path, root_key), branch) }
 }
 
-proof fn keys_hang_too<K>(path: [Segment<K>], other: [Segment<K>], root_key: K) {
+proof fn hangs_from_root_too<K>(path: [Segment<K>], other: [Segment<K>], root_key: K) {
   require hangs_from(path, other)
-  claim hangs_from(keys_along(path, root_key), keys_along(other, root_key))
+  claim hangs_from(from_root(path, root_key), from_root(other, root_key))
 }
 
 proof fn one_more_entry<K: Key, Node, Value>(
@@ -185,33 +185,35 @@ proof fn one_more_entry<K: Key, Node, Value>(
 ) {
   require step.spot.path.size <= Size.max_items()
 
-  spec keys = before.keys()
+  spec branch = before.path()
   spec entries = before.entries()
-  spec new_keys = after.keys()
+  spec new_branch = after.path()
   spec new_entries = after.entries()
   spec path = step.spot.path
 
-  require is_built(entries, steps, root_key), can_add(keys, [step.spot] + waiting, root_key)
+  require is_built(entries, steps, root_key), can_add(branch, [step.spot] + waiting, root_key)
   require every spot in waiting { hangs_from(spot.path, path) }
   require identical(step.key, path.last()?.key else root_key), steps.size > 0 or path.is_empty()
   require match step.decision {
     :combine(value) | :prune(value) => {
-      identical(new_keys, keys.first_items(path.size) + [step.key])
-        and identical(new_entries, entries + [Entry<K, Value> { keys: new_keys, value }])
+      identical(
+        new_branch,
+        branch.first_items(path.size) + [path.last() else Segment<K> { key: root_key }],
+      ) and identical(new_entries, entries + [Entry<K, Value> { path: new_branch, value }])
     }
     :skip | :stop =>
-      identical(new_keys, keys) and identical(new_entries, entries) and places.is_empty()
+      identical(new_branch, branch) and identical(new_entries, entries) and places.is_empty()
   }
 
   claim is_built(new_entries, steps + [step], root_key),
-    can_add(new_keys, placed_under(path, places) + waiting, root_key)
+    can_add(new_branch, placed_under(path, places) + waiting, root_key)
 
   if step.decision is :combine(_) | :prune(_) {
-    prove identical(new_keys, keys_along(path, root_key))
+    prove identical(new_branch, from_root(path, root_key))
     prove every spot in placed_under(path, places) + waiting {
-      hangs_from(keys_along(spot.path, root_key), new_keys)
+      hangs_from(from_root(spot.path, root_key), new_branch)
     } by {
-      keys_hang_too(spot.path, path, root_key)
+      hangs_from_root_too(spot.path, path, root_key)
     }
   }
 }

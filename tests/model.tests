@@ -209,10 +209,11 @@ fn Run.paths(self) -> List<Route> { @visits.map(seen => seen.path) }
 
 // Lists a combined tree's values, depth first, and checks that each is at the path that it names.
 fn values_of(tree: Tree<Text, Route>, path: Route) -> List<Route> {
-  expect tree.value.map(segment => segment.key) == path.map(segment => segment.key)
+  expect tree.value == path
   var values: List<Route> = [tree.value]
   for child in tree.children {
-    values.append(values_of(child, path + [Segment<Text> { key: child.key }]))
+    segment = Segment<Text> { key: child.key, occurrence: child.occurrence }
+    values.append(values_of(child, path + [segment]))
   }
 
   values

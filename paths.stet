@@ -1,0 +1,11 @@
+// The steps that lead from the roots to a visit, and to its value in the combined tree.
+
+// `occurrence` tells apart siblings that have the same key, counting from 0.
+pub data Segment<K> { key: K, occurrence: Size = 0 }
+
+// A key's second occurrence prints as "Travel#2".
+Segment<K: Shown> is Shown {
+  fn text(self) -> Text {
+    if @occurrence == 0 { "{@key}" } else { "{@key}#{@occurrence + 1}" }
+  }
+}
