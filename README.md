@@ -52,7 +52,7 @@ The walk goes depth first, with each parent before its children. The roots are p
 | `:skip` | nothing | skips all that's beneath |
 | `:stop` | nothing | ends |
 
-`walk` returns `:finished(tree)`, or `:stopped(tree)` with what it had built so far. The tree is none if there were no roots, or their visit gave no value. Each of its nodes has a `key`, a `value` and `children`.
+`walk` returns `:finished(tree)`, or `:stopped(tree)` with what it had built so far. The tree is none if there were no roots, or their visit gave no value. Each of its nodes has a `key`, an `occurrence`, a `value` and `children`.
 
 `children` is called at most once for each branch, and only after that branch's visit has returned `:combine`. So it can read a folder or query a database, and a tree can even be endless. If any of your functions fails, `walk` fails in the same way.
 
@@ -67,7 +67,7 @@ The first choice for each is the default.
 | | `:inner` | Visits the paths that every tree has. |
 | | `:leading` | Visits the paths that the first tree has. |
 | `repeated_keys` | `:refuse` | Fails if a node has two children with the same key. |
-| | `:pair_in_order` | Pairs each tree's first with the others' first, then the second, and so on. A path's segments have an `occurrence` to tell them apart. |
+| | `:pair_in_order` | Pairs each tree's first with the others' first, then the second, and so on. A path's segments and the combined tree's nodes have an `occurrence` to tell them apart, counting from 0. |
 | | `:group` | Puts them all in one visit, and pools their children. Only here can `nodes(tree)` have more than one. |
 | `clashing_orders` | `:earlier_wins` | If no order of siblings suits every tree, takes the trees in turn, and keeps as much of each one's order as still fits. |
 | | `:refuse` | Fails instead. |

@@ -50,13 +50,14 @@ pub fn Builder.new() -> Builder<K, Value> {
 }
 
 // Adds a child to the latest node at `depth - 1`. The root comes first, at depth 0.
-pub fn Builder.add(edit self, depth: Size, take key: K, take value: Value) {
+pub fn Builder.add(edit self, depth: Size, take segment: Segment<K>, take value: Value) {
   require depth <= @unfinished.size, depth > 0 or @unfinished.is_empty()
-  claim identical(@path(), (old self).path()[..depth] + [Segment<K> { key }])
+  claim identical(@path(), (old self).path()[..depth] + [segment])
   claim identical(@entries(), (old self).entries() + [Entry<K, Value> { path: @path(), value }])
 
   @finish_below(depth)
-  @unfinished.push(Tree { key, value })
+  Segment { key, occurrence } = take segment
+  @unfinished.push(Tree { key, occurrence, value })
 }
 
 // Returns the tree, or none if no node was added.

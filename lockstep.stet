@@ -210,10 +210,10 @@ fn recorded_walk<K: Key + Copy + Owned, Node, Value: Owned, E>(
     invariant can_add(builder.path(), [spot] + agenda.waiting(), root_key)
 
     path = agenda.path[..]
-    last_key = path.last()?.key else root_key
+    segment = path.last() else Segment<K> { key: root_key }
     check_nodes(held, path, rules)
 
-    here = Visit { path, key: last_key, held, tree_count }
+    here = Visit { path, key: segment.key, held, tree_count }
     decision = visit(here)
     is_stop = decision is :stop
     spec var step = step_for(here, decision), added = List<Meeting<K, Node>>()
@@ -222,7 +222,7 @@ fn recorded_walk<K: Key + Copy + Owned, Node, Value: Owned, E>(
     proof has_no_children(added, step.lists, rules, tree_count)
     match take decision {
       :combine(value) => {
-        builder.add(path.size, last_key, value)
+        builder.add(path.size, segment, value)
         if should_open(held, rules, tree_count) {
           lists = list_children(take held, key, is_branch, children, rules)
           spec step.lists = lists
@@ -231,7 +231,7 @@ fn recorded_walk<K: Key + Copy + Owned, Node, Value: Owned, E>(
           agenda.add(places)
         }
       }
-      :prune(value) => builder.add(path.size, last_key, value)
+      :prune(value) => builder.add(path.size, segment, value)
       :skip | :stop => {}
     }
 
@@ -239,6 +239,7 @@ fn recorded_walk<K: Key + Copy + Owned, Node, Value: Owned, E>(
     proof loses_no_node(steps, step, waiting, added, old roots, rules.join)
     proof one_more_entry(steps, step, waiting, added, root_key, built, builder)
     spec steps = steps + [step]
+    prove identical(builder.entries(), steps.flat_map(each => each.kept(steps[0].key)))
     record = proof_only(Record<K, Node, Value> { steps, unvisited: agenda.waiting() })
     if is_stop { return :stopped(builder.finish()) }
     held = agenda.advance() else return :finished(builder.finish())

@@ -216,7 +216,9 @@ fn skipping_repeat(occurrence: Size) -> Outcome<Text, Text> {
 }
 
 test "the combined tree says which repeat of a key a value is for" {
-  expect skipping_repeat(0) != skipping_repeat(1)
+  (skipped, kept) = each((0, 1), (1, 0))
+  expect skipping_repeat(skipped) is :finished(some(tree))
+    and tree.children == [Tree<Text, Text> { key: "a", occurrence: kept, value: "kept" }]
 }
 
 test "repeats can be grouped, and then each one's order of children counts" {
