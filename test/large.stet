@@ -82,6 +82,41 @@ fn time_refusal(keys: [Int]) {
   panic("a clash wasn't refused")
 }
 
+// Returns how long a walk takes, and whether it's refused.
+fn time_of(take roots: List<Node>, rules: Rules) -> (Duration, Bool) {
+  start = Clock.monotonic()
+  _ = lockstep.walk(
+    roots,
+    node => node.key,
+    node => not node.children.is_empty(),
+    node => node.children,
+    _ => :combine(0),
+    rules,
+  ) catch _ {
+    return (Clock.monotonic() - start, true)
+  }
+
+  (Clock.monotonic() - start, false)
+}
+
+// A refusal should take about as long as a walk of the same trees with their children in order. The
+// margin is for a busy machine.
+fn check_refusal_time(tree_count: Size, key_count: Size, width: Size) {
+  var rng = random.new(1)
+  rows = List.filled_by(
+    tree_count,
+    _ => Set.of(List.filled_by(width, _ => Int(rng.below(key_count)))).keys(),
+  )
+
+  rules = Rules { clashing_orders: :refuse }
+  (usual, _) = time_of(rows.map(row => leaves(row.sorted())), rules)
+  (elapsed, is_refused) = time_of(rows.map(row => leaves(row)), rules)
+  name = "{tree_count} lists of {width} keys out of {key_count}"
+  if not is_refused { panic("{name}: a clash wasn't refused") }
+  if elapsed > usual * 20 + 1s { panic("{name}: refused in {elapsed}, but walked in {usual}") }
+  Console.print("{name}: refused in {elapsed.ms()} ms")
+}
+
 fn main() {
   time_walk("bushy", List.filled_by(3, _ => bushy(0, scale)))
   time_walk("deep", List.filled_by(3, _ => chain(scale)))
@@ -90,6 +125,7 @@ fn main() {
   time_walk("wide", List.filled_by(3, tree => leaves(keys.filter(key => key % 3 != tree))))
   time_walk("wide, clashing", [leaves(keys), leaves(keys.reversed()), leaves(keys)])
   time_refusal(keys)
+  check_refusal_time(20_000, 10_000, 3)
 
   time_walk("many trees", many_trees(scale / 10, tree => [0, 1, 2 + tree]))
   time_walk("many trees, same keys", many_trees(scale / 10, tree => [tree % 5, 5, (tree + 1) % 5]))
