@@ -99,22 +99,35 @@ fn time_of(take roots: List<Node>, rules: Rules) -> (Duration, Bool) {
   (Clock.monotonic() - start, false)
 }
 
-// A refusal should take about as long as a walk of the same trees with their children in order. The
-// margin is for a busy machine.
-fn check_refusal_time(tree_count: Size, key_count: Size, width: Size) {
+// The lists of children belong to a tree each, or else to one tree's repeats of a key.
+fn trees_of(rows: [List<Int>], is_grouped: Bool) -> List<Node> {
+  nodes = rows.map(row => leaves(row))
+  if is_grouped { [Node { key: 0, children: nodes }] } else { nodes }
+}
+
+// Wherever a clash is, refusing it should take about as long as a walk of the same trees with their
+// children in order. The margin is for a busy machine.
+fn check_refusal_times(row_count: Size, key_count: Size, width: Size) {
   var rng = random.new(1)
-  rows = List.filled_by(
-    tree_count,
+  shuffled = List.filled_by(
+    row_count,
     _ => Set.of(List.filled_by(width, _ => Int(rng.below(key_count)))).keys(),
   )
 
-  rules = Rules { clashing_orders: :refuse }
-  (usual, _) = time_of(rows.map(row => leaves(row.sorted())), rules)
-  (elapsed, is_refused) = time_of(rows.map(row => leaves(row)), rules)
-  name = "{tree_count} lists of {width} keys out of {key_count}"
-  if not is_refused { panic("{name}: a clash wasn't refused") }
-  if elapsed > usual * 20 + 1s { panic("{name}: refused in {elapsed}, but walked in {usual}") }
-  Console.print("{name}: refused in {elapsed.ms()} ms")
+  sorted = shuffled.map(row => row.sorted())
+  backward: List<List<Int>> = [List.filled_by(key_count, at => key_count - 1 - at)]
+  rules = Rules { clashing_orders: :refuse, repeated_keys: :group }
+  name = "{row_count} lists of {width} keys out of {key_count}"
+  for is_grouped in [false, true] {
+    (usual, _) = time_of(trees_of(sorted, is_grouped), rules)
+    for rows in [shuffled + backward, backward + sorted, sorted + backward] {
+      (elapsed, is_refused) = time_of(trees_of(rows, is_grouped), rules)
+      if not is_refused { panic("{name}: a clash wasn't refused") }
+      if elapsed > usual * 20 + 1s { panic("{name}: refused in {elapsed}, but walked in {usual}") }
+    }
+  }
+
+  Console.print("{name}: refused in time")
 }
 
 fn main() {
@@ -125,7 +138,11 @@ fn main() {
   time_walk("wide", List.filled_by(3, tree => leaves(keys.filter(key => key % 3 != tree))))
   time_walk("wide, clashing", [leaves(keys), leaves(keys.reversed()), leaves(keys)])
   time_refusal(keys)
-  check_refusal_time(20_000, 10_000, 3)
+  for row_count in [100, 20_000] {
+    for key_count in [10, 10_000] {
+      for width in [3, 20] { check_refusal_times(row_count, key_count, width) }
+    }
+  }
 
   time_walk("many trees", many_trees(scale / 10, tree => [0, 1, 2 + tree]))
   time_walk("many trees, same keys", many_trees(scale / 10, tree => [tree % 5, 5, (tree + 1) % 5]))
