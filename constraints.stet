@@ -288,7 +288,7 @@ internal fn Constraints.fit_in(edit self, row: [Size]) -> List<Size> {
 }
 
 // Says where each of `count` siblings is in a row. For one that isn't there, that's the row's size.
-internal fn places_in(row: [Size], count: Size) -> List<Size> {
+fn places_in(row: [Size], count: Size) -> List<Size> {
   proved require is_row(row, count)
   claim result.size == count
   claim every sibling in 0..count { result[sibling] == place(row, sibling) }

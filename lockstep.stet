@@ -424,14 +424,15 @@ fn child_places<K: Key + Copy + Owned, Node>(
     )
   }
 
-  var order = ordering.merge(groups.size, visited_rows)
-  if rules.clashing_orders is :refuse and ordering.first_clash(visited_rows, order) is some(clash) {
-    proof clashes_by_name(
-      order, visited_rows, segments, orders, clash.row, clash.before, clash.after,
-    )
-    problem = Problem<K>.clashing_order(groups.key_at(clash.before), groups.key_at(clash.after))
-    tree = tree_of_list[clash.row] else impossible("an empty list clashed")
-    fail Conflict<K> { path, tree, problem }
+  var order = match rules.clashing_orders {
+    :earlier_wins => ordering.merge(groups.size, visited_rows)
+    :refuse => ordering.common_order(groups.size, visited_rows) else {
+      clash = ordering.first_clash(groups.size, visited_rows)
+      proof clashes_by_name(visited_rows, segments, orders, clash.row, clash.before, clash.after)
+      problem = Problem<K>.clashing_order(groups.key_at(clash.before), groups.key_at(clash.after))
+      tree = tree_of_list[clash.row] else impossible("an empty list clashed")
+      fail Conflict<K> { path, tree, problem }
+    }
   }
 
   spec whole_order = order

@@ -3,21 +3,20 @@
 // The siblings are numbered from 0, in the order in which they were first seen. A row lists some of
 // them, once each, in the order that one input has them.
 
-import ./constraints { Constraints, forces_every_order, meets, places_in }
+import ./constraints { Constraints, forces_every_order, meets }
 import ./impossible { impossible }
 import ./knots { settle }
 import ./orders {
-  are_rows, complete_is_row, follows, follows_the_first_row, is_clash, is_complete,
-  lets_earlier_win, place, places_are_indexes, respects, respects_until_a_clash,
+  are_rows, clash_somewhere, follows, follows_the_first_row, is_clash, is_complete,
+  lets_earlier_win, place, places_are_indexes, respects, row_is_complete,
 }
 
 // Returns an order of all `count` siblings that respects every row, if there is one. Where the rows
 // leave a choice, sibling 0 comes as early as it can, then sibling 1, and so on.
-fn common_order(count: Size, rows: [List<Size>]) -> List<Size>? {
+internal fn common_order(count: Size, rows: [List<Size>]) -> List<Size>? {
   claim if result is some(order) { is_complete(order, count) and respects(order, rows) }
-  claim if result is none {
-    every order: List<Size> { not respects(order, rows) }
-  }
+  claim if result is some(order) { lets_earlier_win(order, rows) }
+  claim if result is none { clash_somewhere(rows) }
 
   Constraints.of(count, rows).sort(sibling => sibling)
 }
@@ -40,19 +39,18 @@ internal fn merge(count: Size, rows: [List<Size>]) -> List<Size> {
 // Two siblings that a row has in this order, and that the rows before it put the other way round.
 pub data Clash { row: Size, before: Size, after: Size }
 
-// Finds the first row that can't be reconciled with those before it. `order` is what `merge` gave.
-internal fn first_clash(rows: [List<Size>], order: [Size]) -> Clash? {
-  proved require are_rows(rows, order.size),
-    is_complete(order, order.size),
-    lets_earlier_win(order, rows)
-  claim (result is none) == respects(order, rows)
-  claim if result is some(clash) {
-    is_clash(rows, clash.row, clash.before, clash.after) and respects(order, rows[..clash.row])
+// Finds the first row that can't be reconciled with those before it. It settles nothing, since that
+// can cost a sort for every row.
+internal fn first_clash(count: Size, rows: [List<Size>]) -> Clash {
+  proved require count <= Size.max_items(), are_rows(rows, count), clash_somewhere(rows)
+  claim is_clash(rows, result.row, result.before, result.after)
+  claim any order: List<Size> {
+    is_complete(order, count) and respects(order, rows[..result.row])
   }
 
-  index = try first_overruled(rows, order)
+  index = count_compatible(count, rows)
   row = rows[index]
-  kept = Constraints.of(order.size, rows[..index])
+  kept = Constraints.of(count, rows[..index])
   fitted = kept.fit(row)
   proof places_are_indexes(row)
   for at in 1..fitted.size {
@@ -62,7 +60,7 @@ internal fn first_clash(rows: [List<Size>], order: [Size]) -> Clash? {
     }
   }
 
-  // The row fits as it is, so some order respects it and all before it, and `order` would too.
+  // The row fits as it is, so some order respects it and all before it.
   proof {
     prove every at in 0..fitted.size { fitted[at] >= at }
     prove every back in 1..fitted.size + 1 { fitted[fitted.size - back] <= fitted.size - back }
@@ -73,28 +71,38 @@ internal fn first_clash(rows: [List<Size>], order: [Size]) -> Clash? {
     prove every rival: List<Size> {
       not (respects(rival, rows[..index]) and follows(rival, row))
     } by {
-      respects_until_a_clash(order, rows, index + 1, rival)
+      prove not respects(rival, rows[..index + 1])
     }
   }
 
-  impossible("a row that fits those before it was overruled")
+  impossible("a row that fits those before it clashed")
 }
 
-// Finds the first row that `order` doesn't respect.
-fn first_overruled(rows: [List<Size>], order: [Size]) -> Size? {
-  proved require are_rows(rows, order.size), is_complete(order, order.size)
-  claim if result is some(index) {
-    index < rows.size and respects(order, rows[..index]) and not follows(order, rows[index])
-  } else {
-    respects(order, rows)
+// Counts the rows before the first clash, by bisection.
+fn count_compatible(count: Size, rows: [List<Size>]) -> Size {
+  proved require count <= Size.max_items(), are_rows(rows, count), clash_somewhere(rows)
+  claim result < rows.size
+  claim any order: List<Size> {
+    is_complete(order, count) and respects(order, rows[..result])
   }
 
-  places = places_in(order, order.size)
-  for index, row in rows {
-    for at in 1..row.size {
-      if places[row[at - 1]] >= places[row[at]] { return index }
+  claim clash_somewhere(rows[..result + 1])
+
+  var low = 0, high = rows.size
+  spec var found = range_list(0, count).map(sibling => Size(sibling))
+  proof row_is_complete(found, count)
+  while high - low > 1 {
+    invariant 0 <= low < high <= rows.size and clash_somewhere(rows[..high])
+    invariant is_complete(found, count) and respects(found, rows[..low])
+
+    middle = low + (high - low) / 2
+    if common_order(count, rows[..middle]) is some(order) {
+      low = middle
+      spec found = order
+    } else {
+      high = middle
     }
   }
 
-  none
+  low
 }

@@ -32,6 +32,10 @@ pub spec fn respects<T: Equal + Exact>(order: [T], rows: [List<T>]) -> Bool {
   every row in rows { follows(order, row) }
 }
 
+pub spec fn clash_somewhere(rows: [List<Size>]) -> Bool {
+  every order: List<Size> { not respects(order, rows) }
+}
+
 // `order` has in the row's order each pair of the row that `other` has so, neighbors or not.
 pub spec fn keeps_as_much<T: Equal + Exact>(order: [T], other: [T], row: [T]) -> Bool {
   every j in 0..row.size {

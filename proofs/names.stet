@@ -180,7 +180,6 @@ pub proof fn wins_by_name<T: Equal>(
 }
 
 pub proof fn clashes_by_name<T: Equal>(
-  order: [Size],
   rows: [List<Size>],
   names: [T],
   named_rows: [List<T>],
@@ -191,9 +190,11 @@ pub proof fn clashes_by_name<T: Equal>(
   require names.size <= Size.max_items(),
     names.all_distinct(name => name),
     stand_for(rows, names, named_rows)
-  require is_complete(order, names.size),
-    is_clash(rows, index, before, after),
-    respects(order, rows[..index])
+  require is_clash(rows, index, before, after)
+  require any order: List<Size> {
+    is_complete(order, names.size) and respects(order, rows[..index])
+  }
+
   claim before < names.size
     and after < names.size
     and is_first_clash(named_rows, index, names[before], names[after])
@@ -206,7 +207,13 @@ pub proof fn clashes_by_name<T: Equal>(
     numbered_agrees(rows, names, rival, named_rows)
   }
 
-  named = order.map(position => names[position])
-  places_by_name(order, names, named)
-  respect_alike(order, rows, named, named_rows, index)
+  prove every order: List<Size> {
+    if is_complete(order, names.size) and respects(order, rows[..index]) {
+      any named: List<T> { respects(named, named_rows[..index]) }
+    }
+  } by {
+    named = order.map(position => names[position])
+    places_by_name(order, names, named)
+    respect_alike(order, rows, named, named_rows, index)
+  }
 }

@@ -116,11 +116,12 @@ fn check_refusal_times(row_count: Size, key_count: Size, width: Size) {
 
   sorted = shuffled.map(row => row.sorted())
   backward: List<List<Int>> = [List.filled_by(key_count, at => key_count - 1 - at)]
+  clashing = [shuffled + backward, backward + sorted, sorted + backward]
   rules = Rules { clashing_orders: :refuse, repeated_keys: :group }
   name = "{row_count} lists of {width} keys out of {key_count}"
   for is_grouped in [false, true] {
     (usual, _) = time_of(trees_of(sorted, is_grouped), rules)
-    for rows in [shuffled + backward, backward + sorted, sorted + backward] {
+    for rows in clashing {
       (elapsed, is_refused) = time_of(trees_of(rows, is_grouped), rules)
       if not is_refused { panic("{name}: a clash wasn't refused") }
       if elapsed > usual * 20 + 1s { panic("{name}: refused in {elapsed}, but walked in {usual}") }
