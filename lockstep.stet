@@ -177,7 +177,8 @@ fn recorded_walk<K: Key + Copy + Owned, Node, Value: Owned, E>(
 
   claim if succeeds and not roots.is_empty() { record.accounts_for_every_node(roots, rules.join) }
 
-  // The children on record are those that the caller's functions give, if those have no effects.
+  // The record has just what the caller's functions answer, if those have no effects.
+  claim if succeeds and not roots.is_empty() { describes_roots(record.steps[0], key, is_branch) }
   claim if succeeds and not roots.is_empty() {
     every step in record.steps {
       step.lists.is_empty()
@@ -205,6 +206,12 @@ fn recorded_walk<K: Key + Copy + Owned, Node, Value: Owned, E>(
 
     invariant is_built(builder.entries(), steps, root_key)
       and every step in steps { step.decision is not :stop }
+    invariant if steps.first() is some(first) {
+      describes_roots(first, key, is_branch)
+    } else {
+      key(held[0].node) returns its_key and its_key == root_key and are_marked(held, is_branch)
+    }
+
     invariant is_depth_first(steps)
       and if steps.last() is some(last) { hangs_from(spot.path, last.spot.path) }
     invariant can_add(builder.path(), [spot] + agenda.waiting(), root_key)
@@ -251,9 +258,7 @@ fn hold_roots<Node, E>(
   is_branch: fn(Node) -> Bool fails E,
 ) -> List<Held<Node>> fails E {
   claim if succeeds { are_roots(result, roots) }
-  claim if succeeds {
-    every each in result { each.is_branch == is_branch(each.node) }
-  }
+  claim if succeeds { are_marked(result, is_branch) }
 
   var held = List<Held<Node>>()
   for tree, node in take roots { held.push(Held { tree, is_branch: is_branch(node), node }) }

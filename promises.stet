@@ -20,6 +20,13 @@ spec fn are_roots<Node>(held: [Held<Node>], roots: [Node]) -> Bool {
     and every tree, each in held { each.tree == tree and identical(each.node, roots[tree]) }
 }
 
+// Each is a branch just if the caller says so.
+spec fn are_marked<Node, E>(held: [Held<Node>], is_branch: fn(Node) -> Bool fails E) -> Bool {
+  every each in held {
+    is_branch(each.node) returns answer and answer == each.is_branch
+  }
+}
+
 spec fn has_leaf_and_branch<Node>(held: [Held<Node>]) -> Bool {
   (any each in held { each.is_branch }) and any each in held { not each.is_branch }
 }
@@ -207,6 +214,18 @@ spec fn Record.spots(self) -> [Spot<K, Node>] { @steps.map(step => step.spot) + 
 
 spec fn Record.starts_at(self, roots: [Node]) -> Bool {
   @spots().first() is some(first) and first.path.is_empty() and are_roots(first.item, roots)
+}
+
+// The visit has its first node's key, and takes no branch for a leaf, nor a leaf for a branch.
+spec fn describes_roots<K: Key, Node, Value, E>(
+  step: Step<K, Node, Value>,
+  key: fn(Node) -> K fails E,
+  is_branch: fn(Node) -> Bool fails E,
+) -> Bool {
+  step.spot.item.first() is some(first)
+    and key(first.node) returns its_key
+    and its_key == step.key
+    and are_marked(step.spot.item, is_branch)
 }
 
 spec fn Record.has_each_path_once<K: Key, Node, Value>(self) -> Bool {
