@@ -186,7 +186,13 @@ fn recorded_walk<K: Key + Copy + Owned, Node, Value: Owned, E>(
     }
   }
 
+  // Trees that have nothing wrong with them are never refused.
   claim if fails Conflict(conflict) { is_refused_by(conflict.problem, rules) }
+  claim if fails Conflict(conflict) {
+    record.starts_at(roots)
+      and record.has_the_children_in_order(rules, roots.size)
+      and record.has_reached(conflict, rules, roots.size)
+  }
 
   if roots.is_empty() { return :finished(none) }
   tree_count = roots.size
@@ -216,6 +222,7 @@ fn recorded_walk<K: Key + Copy + Owned, Node, Value: Owned, E>(
       and if steps.last() is some(last) { hangs_from(spot.path, last.spot.path) }
     invariant can_add(builder.path(), [spot] + agenda.waiting(), root_key)
 
+    record = proof_only(Record<K, Node, Value> { steps, unvisited: [spot] + agenda.waiting() })
     path = agenda.path[..]
     segment = path.last() else Segment<K> { key: root_key }
     check_nodes(held, path, rules)
@@ -233,6 +240,7 @@ fn recorded_walk<K: Key + Copy + Owned, Node, Value: Owned, E>(
         if should_open(held, rules, tree_count) {
           lists = list_children(take held, key, is_branch, children, rules)
           spec step.lists = lists
+          record = proof_only(Record<K, Node, Value> { ..record, unpaired: lists })
           places = child_places(lists, path, rules, tree_count)
           spec added = places
           agenda.add(places)
@@ -395,14 +403,7 @@ fn child_places<K: Key + Copy + Owned, Node>(
   }
 
   claim if fails conflict {
-    rules.clashing_orders is :refuse
-      and conflict.path == path
-      and conflict.problem is :clashing_order(before, after)
-      and any index, siblings in lists {
-        siblings.first() is some(first)
-          and first.item.tree == conflict.tree
-          and is_first_clash(orders, index, before, after)
-      }
+    conflict.path == path and is_clash_among(conflict, lists, rules, tree_count)
   }
 
   tree_of_list = lists.map(siblings => siblings.first()?.item.tree)

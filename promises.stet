@@ -167,6 +167,22 @@ spec fn is_merged<K: Key>(
     }
 }
 
+// The conflict names the first list whose order can't be kept, and the rules refuse that.
+spec fn is_clash_among<K: Key, Node>(
+  conflict: Conflict<K>,
+  lists: [Siblings<K, Node>],
+  rules: Rules,
+  tree_count: Size,
+) -> Bool {
+  rules.clashing_orders is :refuse
+    and conflict.problem is :clashing_order(before, after)
+    and any index, siblings in lists {
+      siblings.first() is some(first)
+        and first.item.tree == conflict.tree
+        and is_first_clash(orders_of(lists, rules.join, tree_count), index, before, after)
+    }
+}
+
 // These are the places that lie directly beneath a path, in the order for visiting them.
 spec fn are_children<K: Key, Node>(
   places: [Meeting<K, Node>],
@@ -204,10 +220,12 @@ spec fn step_for<K, Node, Value>(
   Step<K, Node, Value> { spot, key: visit.key, tree_count: visit.tree_count, decision }
 }
 
-// The visits of a walk in order, and those that were still to come if it was stopped.
+// The visits of a walk in order, and those that were still to come if it was stopped. If it was
+// refused, the first of those is where, and `unpaired` has any children that were requested there.
 spec data Record<K, Node, Value> {
   steps: List<Step<K, Node, Value>> = [],
   unvisited: List<Spot<K, Node>> = [],
+  unpaired: List<Siblings<K, Node>> = [],
 }
 
 spec fn Record.spots(self) -> [Spot<K, Node>] { @steps.map(step => step.spot) + @unvisited }
@@ -314,6 +332,21 @@ spec fn is_refused_by<K>(problem: Problem<K>, rules: Rules) -> Bool {
     :leaf_and_branch => rules.leaf_and_branch is :refuse
     :clashing_order(_, _) => rules.clashing_orders is :refuse
   }
+}
+
+// The conflict has the path that the walk had reached, and is among the nodes or the children
+// there.
+spec fn Record.has_reached<K: Key, Node, Value>(
+  self,
+  conflict: Conflict<K>,
+  rules: Rules,
+  tree_count: Size,
+) -> Bool {
+  spot = @unvisited.first() else return false
+  conflict.path == spot.path
+    and (is_conflict_among(conflict, spot.item, rules)
+      or (are_lists_for(@unpaired, branches_in(spot.item), rules)
+        and is_clash_among(conflict, @unpaired, rules, tree_count)))
 }
 
 spec fn times_held<Node>(held: [Held<Node>], node: Node) -> Int {
