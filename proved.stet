@@ -3,7 +3,7 @@
 // Generic code is proved for the types and functions that the package gives it. So this gives
 // `walk` a caller of whom nothing is known. Its nodes, keys and values are ids, which could stand
 // for anything, and its trees may be endless, or change while they're walked.
-import ./lockstep { Decision, Outcome, Rules }
+import ./lockstep { Decision, Held, Outcome, Rules }
 
 pub data NodeId { id: Int }
 pub data KeyId { id: Int }
@@ -14,13 +14,14 @@ pub port Caller {
   key(node: NodeId) -> KeyId fails Failure
   is_branch(node: NodeId) -> Bool fails Failure
   children(node: NodeId) -> List<NodeId> fails Failure
-  visit(nodes: List<NodeId>) -> Decision<ValueId> fails Failure
+  visit(held: List<Held<NodeId>>) -> Decision<ValueId> fails Failure
 }
 
 pub fn walk_for_any_caller(take roots: List<NodeId>, rules: Rules) -> Outcome<KeyId, ValueId> {
   // These are about the calls that really arrive, whichever way the walk makes them.
   claim before Caller.children(node) {
-    last Caller.visit(nodes) returned :combine(_) and nodes.has(node)
+    last Caller.visit(held) returned :combine(_)
+      and any each in held { each.node == node and each.is_branch }
   }
 
   claim after Caller.visit(_) returned :stop {
@@ -35,7 +36,7 @@ pub fn walk_for_any_caller(take roots: List<NodeId>, rules: Rules) -> Outcome<Ke
     node => Caller.key(node),
     node => Caller.is_branch(node),
     node => Caller.children(node),
-    visit => Caller.visit(visit.held.map(each => each.node)),
+    visit => Caller.visit(visit.held),
     rules,
   )
 }
