@@ -60,8 +60,6 @@ pub fn Agenda.add(edit self, take children: List<Labeled<Label, Item>>) {
   claim identical(@waiting(), placed_under(@path, children) + (old self).waiting())
 
   while children.pop() is some(child) {
-    invariant every each in @pending { each.depth <= @path.size }
-
     // The last child moves to the front of what's waiting, so their order is kept.
     invariant identical(
       placed_under(@path, children) + @waiting(),

@@ -128,6 +128,7 @@ fn Knots.fit_in(edit self, row: [Size]) -> List<Size> {
 
   var fitted = List<Size>()
   while fitted.size < row.size {
+    // The knots have kept just the part of the row that has been fitted.
     invariant fitted.size <= row.size and is_fitted_in(old self, self, row[..fitted.size], fitted)
 
     spec before = self

@@ -92,6 +92,7 @@ fn count_compatible(count: Size, rows: [List<Size>]) -> Size {
   spec var found = range_list(0, count).map(sibling => Size(sibling))
   proof row_is_complete(found, count)
   while high - low > 1 {
+    // The first `low` rows have a common order, and the first `high` have none.
     invariant 0 <= low < high <= rows.size and clash_somewhere(rows[..high])
     invariant is_complete(found, count) and respects(found, rows[..low])
 

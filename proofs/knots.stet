@@ -201,8 +201,6 @@ proof fn one_more_knot(knots: Knots, count: Int, order: [Size], positions: [Size
   added = positions.map(at => knot.members[at])
   longer = order + added
 
-  prove every at, sibling in knot.members { place(added, sibling) == place(positions, at) }
-
   prove every sibling, label in knots.labels {
     place(longer, sibling)
       == if label < count {

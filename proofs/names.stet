@@ -34,8 +34,6 @@ proof fn filter_keeps_order(order: [Size], is_kept: [Bool], a: Size, b: Size) {
   if order.last() is some(last) {
     rest = order[..order.size - 1]
     filter_keeps_order(rest, is_kept, a, b)
-    places_when_joined(rest, [last])
-    places_when_joined(rest.filter(position => is_kept[position]), [last])
   }
 }
 

@@ -68,11 +68,6 @@ proof fn beneath_both<K: Key, Node>(
   claim identical(beneath(first + second, parent), beneath(first, parent) + beneath(second, parent))
 }
 
-proof fn none_beneath<K: Key, Node>(spots: [Spot<K, Node>], parent: [Segment<K>]) {
-  require every spot in spots { not is_beneath(spot.path, parent) }
-  claim beneath(spots, parent).is_empty()
-}
-
 proof fn all_beneath<K: Key, Node>(places: [Meeting<K, Node>], parent: [Segment<K>]) {
   decreases places.size
   claim identical(beneath(placed_under(parent, places), parent), places)
@@ -98,12 +93,8 @@ proof fn beneath_after_adding<K: Key, Node>(
   )
 
   added = placed_under(path, places)
-  beneath_both(added, waiting, parent)
   beneath_both(done, added + waiting, parent)
-  if parent == path {
-    none_beneath(done + waiting, path)
-    all_beneath(places, path)
-  }
+  if parent == path { all_beneath(places, path) }
 }
 
 proof fn adds_new_paths<K: Key, Node>(
@@ -149,7 +140,6 @@ proof fn one_more_step<K: Key, Node, Value>(
     beneath_after_adding(done, waiting, path, places, each.spot.path)
   }
 
-  prove is_in_tree_order(branches_in(step.spot.item))
   prove every each in places { is_in_tree_order(each.item) } by {
     stay_in_tree_order(step.lists, branches_in(step.spot.item), each.label)
   }
@@ -167,11 +157,6 @@ spec fn is_built<K, Node, Value>(
 // The parent of each waiting path is on the builder's unfinished branch, which has these segments.
 spec fn can_add<K, Node>(branch: [Segment<K>], waiting: [Spot<K, Node>], root_key: K) -> Bool {
   every spot in waiting { hangs_from(from_root(spot.path, root_key), branch) }
-}
-
-proof fn hangs_from_root_too<K>(path: [Segment<K>], other: [Segment<K>], root_key: K) {
-  require hangs_from(path, other)
-  claim hangs_from(from_root(path, root_key), from_root(other, root_key))
 }
 
 proof fn one_more_entry<K: Key, Node, Value>(
@@ -207,15 +192,6 @@ proof fn one_more_entry<K: Key, Node, Value>(
 
   claim is_built(new_entries, steps + [step], root_key),
     can_add(new_branch, placed_under(path, places) + waiting, root_key)
-
-  if step.decision is :combine(_) | :prune(_) {
-    prove identical(new_branch, from_root(path, root_key))
-    prove every spot in placed_under(path, places) + waiting {
-      hangs_from(from_root(spot.path, root_key), new_branch)
-    } by {
-      hangs_from_root_too(spot.path, path, root_key)
-    }
-  }
 }
 
 // Counts a node under each of some segments in turn.
