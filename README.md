@@ -69,16 +69,18 @@ The first choice for each is the default.
 | `repeated_keys` | `:refuse` | Fails if a node has two children with the same key. |
 | | `:pair_in_order` | Pairs each tree's first with the others' first, then the second, and so on. A path's segments and the combined tree's nodes have an `occurrence` to tell them apart, counting from 0. |
 | | `:group` | Puts them all in one visit, and pools their children. Only here can `nodes(tree)` have more than one. |
-| `clashing_orders` | `:earlier_wins` | If no order of siblings suits every tree, takes the trees in turn, and keeps as much of each one's order as still fits. |
+| `clashing_orders` | `:earlier_wins` | If no order of siblings suits every tree, takes the trees in turn. Each gives up only the pairs of siblings that would contradict what has been kept, though that may not be the fewest. |
 | | `:refuse` | Fails instead. |
 | `leaf_and_branch` | `:descend` | Visits a leaf and a branch together, and goes on to the branch's children. |
 | | `:collapse` | Visits them together, and skips all that's beneath. |
 | | `:refuse` | Fails instead. |
 
-A refusal is a `Conflict`, with a `path`, a `tree` and a `problem`. It prints as, for example, `tree 1 has more than one node at /Travel/Flights`.
+A refusal is a `Conflict`, with a `path`, a `tree` and a `problem`. It prints as, for example, `tree 1 has more than one node at /Travel/Flights`. If one of your functions makes a walk of its own, catch that walk's `Conflict` there, or it will look like the outer one's.
 
 ## Size
-There's no limit on depth, width or the number of trees. Three trees of a million nodes each take between 0.3 s and 1.5 s, depending on their shape (test/large.stet). The slow case is a clash of orders that ties many siblings together across many trees. It costs a sort of those siblings for each tree that has two or more of them.
+There's no limit on depth, width or the number of trees. Three trees of a million nodes each take between 0.3 s and 1.5 s, depending on their shape (test/large.stet).
+
+**Settling a clash can take minutes if it ties thousands of siblings together across thousands of trees,** or of grouped nodes. It sorts those siblings again for each one that has two or more of them, so the time grows with the square of the input. With three children each, in random order out of 10,000 keys, 20,000 trees take 10 s, and 100,000 grouped nodes take 150 s. If their order doesn't matter, have `children` sort them by key, so that nothing clashes. Refusing a clash is quick at any of these sizes.
 
 ## What's proved, and what's tested
 ### Proved
@@ -90,25 +92,25 @@ Of every walk that returns, under any rules:
 - **The combined tree has just the values that your function kept,** each at its path, in the order of their visits. That holds after a stop too.
 
 Of every walk, even one that fails or never ends:
-- **Nothing beneath a skip or a prune is requested.** `children` is only called for a node of the latest visit, and only if that returned `:combine`. After a stop, none of your functions is called.
-- **A walk only fails with a `Conflict` of a kind that you asked it to refuse.** The steps that raise one are proved to name a real conflict among the nodes that they're given. For a clash, that's the first tree that can't have its order, and two siblings that the earlier orders force the other way round.
+- **Nothing beneath a skip or a prune is requested.** `children` is only called for a branch of the latest visit, and only if that returned `:combine`. After a stop, none of your functions is called.
+- **A walk only raises a `Conflict` of a kind that you asked it to refuse,** and only if it has really reached one at the path that it names. For a clash, that's the first tree that can't have its order, and two siblings that the earlier orders force the other way round.
 - **Settling or naming a clash always finds an answer,** so the package's own `panic` is never reached.
 
 The claims are on `recorded_walk` in lockstep.stet, which is all that `walk` calls, and in proved.stet. promises.stet and orders.stet define their terms.
 
 ### Where the proofs stop
 - Stet proves generic code for the types that it's given. Here those are the demo's, `Int`, and the bare ids in proved.stet, whose functions may answer anything or fail. To rely on a claim for your own types, put one on your function that calls `walk`, as slow/user-claim.sh does.
-- The first list is proved of a record of the visits and requested children, which proof-only lines keep beside the calls. A call that went round those lines wouldn't be in it. That the record has just what `key`, `is_branch` and `children` answered is proved for functions with no effects, and only tested for others.
+- The first list, and that a conflict is real, are proved of a record of the visits and requested children, which proof-only lines keep beside the calls. A call that went round those lines wouldn't be in it. That the record has just what `key`, `is_branch` and `children` answered is proved for walks that return, with functions that have no effects. It's only tested for others.
 - The proofs assume the claims of std and `graph`. They don't trust `graph` to find which siblings a clash ties together. That answer is checked at each clash, and a slower way is used if it won't do.
 - Nothing is proved about time or memory, that a walk of finite trees ends, or that no guard on an index or a size fails.
 
 ### Only tested
-- That `children` is called at most once for a branch, and never for a leaf.
+- That `children` is called at most once for a branch.
 - That a failure of yours comes out of `walk` unchanged.
-- When a refusal comes, that it has the path of the visit that it's about, and how it prints.
-- Which order is chosen where several are equally good, and that the roots' visit has the first root's key.
+- Whether a refusal comes before or after its path's visit, and how it prints.
+- Which order is chosen where several are equally good.
 
-The tests compare walks of random trees with a slow model under all 54 combinations of rules, and merged orders with every possible order of five siblings. Scripts walk trees of a million nodes, and release the example above from a fresh project.
+The tests compare walks of random trees with a slow model under all 54 combinations of rules, and merged orders with every possible order of five siblings. Scripts walk trees of a million nodes, time refusals, and release the example above from a fresh project.
 
 ### Checked at run time
 `visit.nodes(tree)` panics if there's no such tree.

@@ -33,7 +33,7 @@ pub type RepeatedKeys =
 
 // What to do when no order of siblings suits every tree.
 pub type ClashingOrders =
-  | earlier_wins  // Keep as much of each tree's order as fits what's kept of the earlier trees'.
+  | earlier_wins  // Each tree in turn gives up only the pairs that contradict what has been kept.
   | refuse        // Fail with a Conflict.
 
 // What to do where a leaf meets a branch. An empty branch is still a branch.

@@ -44,6 +44,9 @@ expect merged(["x(a(c1))", "y(b(c2))"]) == "x+y(a(c1) b(c2))"
 expect merged(["r(a1 d1)", "r(c2 d2)", "r(a3 b3 c3)"]) == "r+r+r(a1+a3 b3 c2+c3 d1+d2)"
 expect merged(["r(b1 a1)", "r(c2 a2 b2)"]) == "r+r(c2 b1+b2 a1+a2)"
 
+// A tree that loses a clash needn't keep the most pairs: x and y stay after e, and not before c.
+expect merged(["r(a b c d e)", "r(e a x b y c d)"]) == "r+r(a+a b+b c+c d+d e+e x y)"
+
 // Where the trees leave the order open, the first sibling seen comes as early as it can.
 expect merged(["r(d1 b1)", "r(c2)", "r(a3 d3)"]) == "r+r+r(a3 d1+d3 b1 c2)"
 

@@ -153,7 +153,7 @@ fn main() {
     2 + tree,
   ]))
 
-  // This is the slow case, since every tree takes part in a clash that involves every key.
+  // Every tree takes part in a clash that involves every key. README.md has a far slower case.
   few_keys = keys.first_items(scale.isqrt())
   var rng = random.new(1)
   time_walk("many trees, shuffled", many_trees(few_keys.size, _ => {
