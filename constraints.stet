@@ -1,6 +1,6 @@
 // Sorts siblings, given which have to come before which.
 
-part proofs/constraints
+part newcomers, proofs/constraints
 
 import ./impossible { impossible }
 import ./orders {
@@ -246,8 +246,8 @@ internal fn Constraints.fit(self, row: [Size]) -> List<Size> {
   fitted
 }
 
-// Like `fit`, but it also adds the row's new order to the constraints.
-internal fn Constraints.fit_in(edit self, row: [Size]) -> List<Size> {
+// Like `fit_with_new`, but it also adds the row's new order to the constraints.
+internal fn Constraints.fit_in(edit self, row: [Size], is_new: [Bool]) -> List<Size> {
   proved require is_row(row, @earlier.size), can_be_met(@earlier)
   claim is_complete(result, row.size), is_row(result, row.size)
   claim @earlier.size == old @earlier.size, can_be_met(@earlier)
@@ -262,7 +262,7 @@ internal fn Constraints.fit_in(edit self, row: [Size]) -> List<Size> {
       })
   }
 
-  fitted = @fit(row)
+  fitted = @fit_with_new(row, is_new)
   for at in 1..fitted.size {
     invariant every layout: Layout {
       layout.meets(@earlier)

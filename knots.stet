@@ -23,13 +23,15 @@ internal fn settle(count: Size, rows: [List<Size>]) -> List<List<Size>> {
   }
 
   var knots = Knots(label_knots(count, rows)), settled = List<List<Size>>()
+  var is_known = List.filled(count, false)
   for done, row in rows {
     // Each row so far has yielded only to those before it, and the knots hold just what they kept.
     invariant settled.size == done and are_rows(settled, count) and are_settled(settled, rows)
     invariant stand_for(knots, settled)
 
     spec before = knots
-    fitted = knots.fit_in(row)
+    fitted = knots.fit_in(row, row.map(sibling => not is_known[sibling]))
+    for sibling in row { is_known[sibling] = true }
     proof one_more_row(before, knots, settled, rows, fitted)
     settled.push(fitted)
   }
@@ -122,7 +124,7 @@ fn Knots.new(take labels: List<Size>) -> Knots {
 }
 
 // Reorders a row to fit what the knots have kept so far, and has them keep its new order too.
-fn Knots.fit_in(edit self, row: [Size]) -> List<Size> {
+fn Knots.fit_in(edit self, row: [Size], is_new: [Bool]) -> List<Size> {
   proved require is_row(row, @labels.size), is_rising(row, @labels)
   claim is_fitted_in(old self, self, row, result)
 
@@ -134,7 +136,7 @@ fn Knots.fit_in(edit self, row: [Size]) -> List<Size> {
     spec before = self
     start = fitted.size
     end = @end_of_run(row, start)
-    run = @fit_in_run(row[start..end])
+    run = @fit_in_run(row[start..end], is_new[start..end])
     proof one_more_run(old self, before, self, row, fitted, run, end)
     fitted.append(run)
   }
@@ -154,13 +156,13 @@ fn Knots.end_of_run(self, row: [Size], start: Size) -> Size {
   end
 }
 
-fn Knots.fit_in_run(edit self, run: [Size]) -> List<Size> {
+fn Knots.fit_in_run(edit self, run: [Size], is_new: [Bool]) -> List<Size> {
   proved require run.size > 0, is_row(run, @labels.size)
   proved require every sibling in run { @labels[sibling] == @labels[run[0]] }
   claim is_fitted_in(old self, self, run, result)
 
   if run.size == 1 { return copy run }
-  @all[@labels[run[0]]].fit_in(run, run.map(sibling => @positions[sibling]))
+  @all[@labels[run[0]]].fit_in(run, run.map(sibling => @positions[sibling]), is_new)
 }
 
 fn Knot.new(size: Size, members: ProofOnly<List<Size>>) -> Knot {
@@ -171,7 +173,7 @@ fn Knot.new(size: Size, members: ProofOnly<List<Size>>) -> Knot {
   Knot { kept: Constraints.empty(size), members }
 }
 
-fn Knot.fit_in(edit self, run: [Size], positions: [Size]) -> List<Size> {
+fn Knot.fit_in(edit self, run: [Size], positions: [Size], is_new: [Bool]) -> List<Size> {
   proved require run.all_distinct(sibling => sibling), positions.size == run.size
   proved require every at, sibling in run { @members.get(positions[at]) == sibling }
   claim @members == old @members, is_reordering(result, run)
@@ -183,7 +185,7 @@ fn Knot.fit_in(edit self, run: [Size], positions: [Size]) -> List<Size> {
     if (old self).allows(order) and has_kept_pairs(order, result, run) { follows(order, result) }
   }
 
-  indexes = @kept.fit_in(positions)
+  indexes = @kept.fit_in(positions, is_new)
   fitted = indexes.map(at => run[at])
   proof reorders(run, indexes)
   prove every order: List<Size> {

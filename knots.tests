@@ -10,5 +10,10 @@ type Sibling = Int where 0 <= it < 8
 test "rows settle the same way in one knot of all the siblings" (drawn: List<List<Sibling>>) {
   rows = drawn.map(siblings => Set.of(siblings.map(sibling => Size(sibling))).keys())
   var whole = Knots(List<Size>.filled(8, 0))
-  expect rows.map(row => whole.fit_in(row)) == settle(8, rows)
+  all_settled = settle(8, rows)
+  expect all_settled.size == rows.size
+  for at, settled in all_settled {
+    is_new = rows[at].map(sibling => not rows[..at].any(row => row.has(sibling)))
+    expect whole.fit_in(rows[at], is_new) == settled
+  }
 }

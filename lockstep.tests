@@ -44,8 +44,60 @@ expect merged(["x(a(c1))", "y(b(c2))"]) == "x+y(a(c1) b(c2))"
 expect merged(["r(a1 d1)", "r(c2 d2)", "r(a3 b3 c3)"]) == "r+r+r(a1+a3 b3 c2+c3 d1+d2)"
 expect merged(["r(b1 a1)", "r(c2 a2 b2)"]) == "r+r(c2 b1+b2 a1+a2)"
 
-// A tree that loses a clash needn't keep the most pairs: x and y stay after e, and not before c.
-expect merged(["r(a b c d e)", "r(e a x b y c d)"]) == "r+r(a+a b+b c+c d+d e+e x y)"
+// Returns the keys in the order of their visits, and checks that the combined tree has that order.
+fn order_of_visits(outlines: [Str], rules: Rules = Rules {}) -> Text {
+  var visits = List<Text>()
+  (outcome, _) = trace_walk(outlines, visit => {
+    name = if visit.path.last() is some(segment) { "{segment}" } else { "r" }
+    visits.push(name)
+    :combine(name)
+  }, rules)
+
+  :finished(some(tree)) = outcome else panic("the walk didn't finish with a tree")
+  expect show(tree).replace("(", " ").replace(")", "") == visits.join(" ")
+  visits[1..].join(" ")
+}
+
+const one_line_moved: List<Str> = ["r(a b c d e)", "r(e a x b y c d)"]
+
+test "a tree that loses a clash keeps its new lines between their neighbors" {
+  expect order_of_visits(one_line_moved) == "a x b y c d e"
+  expect order_of_visits(["r(a b)", "r(b c)", "r(c a x y b)"]) == "a x y b c"
+}
+
+test "a new line whose neighbors are the other way round follows the one before it" {
+  expect order_of_visits(["r(a b c d)", "r(d x a y b c)"]) == "a y b c d x"
+}
+
+test "a new line doesn't overrule its own tree without need" {
+  expect order_of_visits(["r(a b c)", "r(b a x c)"]) == "a b x c"
+}
+
+test "a later tree can't pull a new line away from its neighbors" {
+  expect order_of_visits(one_line_moved + ["r(c x a)"]) == "a x b y c d e"
+  expect order_of_visits(["r(a b c d e)", "r(e a x b c d)", "r(a b x c d e)"]) == "a x b c d e"
+}
+
+test "a new line that has several places takes the last" {
+  expect order_of_visits(["r(a b c d e)", "r(e c a x d b)"]) == "a b c x d e"
+  expect order_of_visits(["r(a b c d)", "r(d b x a c)"]) == "a b c d x"
+}
+
+test "a repeat of a key can be a new line" {
+  rules = Rules { repeated_keys: :pair_in_order }
+  expect order_of_visits(["r(a b c)", "r(c a a b)"], rules) == "a a#2 b c"
+}
+
+test "a grouped node keeps its new lines between their neighbors" {
+  rules = Rules { repeated_keys: :group }
+  expect order_of_visits(["r(t(a b c d e) t(e a x b y c d))"], rules) == "t a x b y c d e"
+}
+
+test "new lines change nothing where they're left out, or the clash is refused" {
+  expect order_of_visits(one_line_moved, Rules { join: each(Join.inner, :leading) }) == "a b c d e"
+  expect refused(one_line_moved, Rules { clashing_orders: :refuse })
+    == "tree 1 has e before d in /, which clashes with an earlier order"
+}
 
 // Where the trees leave the order open, the first sibling seen comes as early as it can.
 expect merged(["r(d1 b1)", "r(c2)", "r(a3 d3)"]) == "r+r+r(a3 d1+d3 b1 c2)"
