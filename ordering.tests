@@ -1,3 +1,5 @@
+import random
+
 expect common_order(0, []) == []
 expect common_order(2, [[], [1], [0]]) == [0, 1]
 
@@ -117,3 +119,62 @@ test "the rows before the first clash are all respected" (drawn: List<List<Sibli
 
 // Two separate clashes are each settled, and the order between them is kept.
 expect merge(6, [[0, 1], [3, 2], [2, 3, 4, 1, 0, 5]]) == [3, 2, 4, 0, 1, 5]
+
+// The pairs that the rule for new siblings asks of a row, given how `order` has its known ones.
+fn pairs_for_new(row: [Size], earlier: [List<Size>], order: [Size]) -> List<(Size, Size)> {
+  known = row.filter(sibling => earlier.any(other => other.has(sibling)))
+  var pairs = List<(Size, Size)>()
+  for run in row.chunks_by(sibling => known.has(sibling)) {
+    if known.has(run[0]) { continue }
+    start = position(row, run[0])
+    (before, after) = (row.get(start - 1), row.get(start + run.size))
+    pairs.append(pairs_of(run))
+    if before is some(a) { pairs.append(run.map(sibling => (a, sibling))) }
+    if after is some(b) and not (before is some(a) and is_respected([b, a], order)) {
+      pairs.append(run.map(sibling => (sibling, b)))
+    }
+  }
+
+  pairs
+}
+
+fn expect_new_beside_neighbors(rows: [List<Size>], order: [Size]) {
+  for at, row in rows {
+    for (a, b) in pairs_for_new(row, rows[..at], order) { expect is_respected([a, b], order) }
+  }
+}
+
+// The second row can have its new siblings anywhere, and the third can tie them into any knot.
+test "new siblings stay beside their neighbors, and no row loses a pair for that" {
+  first = List<Size>.filled_by(each(2..sibling_count), sibling => sibling)
+  for second in every_order {
+    for third in [List<Size>(), second.reversed()] {
+      rows: List<List<Size>> = [first, second, third]
+      order = merge(sibling_count, rows)
+      expect_new_beside_neighbors(rows, order)
+      expect_no_needless_loss(rows, order)
+    }
+  }
+}
+
+test "new siblings stay beside their neighbors in many longer rows" (seed: u64) {
+  var rng = random.new(seed)
+  rows = List.filled_by(6, at => {
+    var row = List<Size>.filled_by(5 + 3 * at, sibling => sibling)
+    rng.shuffle(edit row)
+    row.truncate(rng.below(row.size + 1))
+    row
+  })
+
+  expect_new_beside_neighbors(rows, merge(20, rows))
+}
+
+test "a section with one line moved and three added keeps them in place" (seed: u64) {
+  var rng = random.new(seed)
+  budget = List<Size>.filled_by(30, line => line)
+  var forecast = copy budget
+  moved = forecast.remove(rng.below(30))
+  for line in [moved, 30, 31, 32] { forecast.insert(rng.below(forecast.size + 1), line) }
+  rows: List<List<Size>> = [budget, forecast]
+  expect_new_beside_neighbors(rows, merge(33, rows))
+}

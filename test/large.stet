@@ -138,6 +138,11 @@ fn main() {
   keys = List.filled_by(scale, key => key)
   time_walk("wide", List.filled_by(3, tree => leaves(keys.filter(key => key % 3 != tree))))
   time_walk("wide, clashing", [leaves(keys), leaves(keys.reversed()), leaves(keys)])
+  time_walk("wide, clashing, half new", [
+    leaves(keys.filter(key => key % 2 == 0)),
+    leaves([scale - 2] + keys[..scale - 2]),
+  ])
+
   time_refusal(keys)
   for row_count in [100, 20_000] {
     for key_count in [10, 10_000] {

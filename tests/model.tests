@@ -207,6 +207,10 @@ fn run(case: Case, rules: Rules, stop_at: Route? = none) -> Run {
 
 fn Run.paths(self) -> List<Route> { @visits.map(seen => seen.path) }
 
+fn Run.is_ahead(self, first: Route, second: Route) -> Bool {
+  @paths().filter(path => path == first or path == second) == [first, second]
+}
+
 // Lists a combined tree's values, depth first, and checks that each is at the path that it names.
 fn values_of(tree: Tree<Text, Route>, path: Route) -> List<Route> {
   expect tree.value == path
@@ -238,6 +242,26 @@ fn expect_orders(model: Model, walked: Run) {
     orders = model.orders(parent)
     for at, (_, order) in orders {
       if are_compatible(orders[..at + 1]) { expect paths.filter(path => order.has(path)) == order }
+    }
+  }
+}
+
+// A new sibling comes after the one just before it in its list. It also comes before the next known
+// one, unless that's visited ahead of the last known one.
+fn expect_new_siblings(model: Model, walked: Run) {
+  paths = walked.paths()
+  for parent in paths {
+    var known = Set<Route>()
+    for (_, order) in model.orders(parent) {
+      for at, path in order {
+        if known.has(path) { continue }
+        if at > 0 { expect walked.is_ahead(order[at - 1], path) }
+        next = order[at..].first_where(other => known.has(other)) else continue
+        last = order[..at].last_where(other => known.has(other))
+        expect walked.is_ahead(path, next) or (last is some(other) and walked.is_ahead(next, other))
+      }
+
+      known.extend(order)
     }
   }
 }
@@ -276,10 +300,38 @@ test "a walk agrees with the model under all rules" (seed: u64, stop: u8) {
 
     expect_visits(model, walked)
     expect_orders(model, walked)
+    expect_new_siblings(model, walked)
     expect walked.requests == model.requests(walked.paths())
     :finished(tree) = walked.outcome else panic("the walk stopped")
     expect_tree(case, tree, walked.paths())
     expect_stop(model, walked, Int(stop) % walked.visits.size)
+  }
+}
+
+// Has enough children to lose a clash and bring new ones too. The key a repeats, and has children.
+fn wide_node(edit rng: random.Rng, name: Str, depth: Int) -> Node {
+  var node = Node { name, is_branch: true }, keys = "aabcdefg".char_list()
+  rng.shuffle(edit keys)
+  for at, key in keys[..5 + rng.below(3)] {
+    child = Node { name: "{key}{at}{name}", is_branch: false }
+    is_wide = key == 'a' and depth == 0
+    node.children.push(if is_wide { wide_node(edit rng, child.name, 1) } else { child })
+  }
+
+  node
+}
+
+test "wide trees keep new siblings beside their neighbors under any join" (seed: u64) {
+  var rng = random.new(seed)
+  roots = List.filled_by(3, tree => wide_node(edit rng, "r{tree}", 0))
+  case = Case { roots, pruned: (0, "none"), skipped: (0, "none") }
+  for join in Join.all {
+    for repeated_keys in [RepeatedKeys.group, :pair_in_order] {
+      rules = Rules { join, repeated_keys }
+      (model, walked) = (Model(case, rules), run(case, rules))
+      expect_orders(model, walked)
+      expect_new_siblings(model, walked)
+    }
   }
 }
 
