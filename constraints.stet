@@ -1,10 +1,11 @@
 // Sorts siblings, given which have to come before which.
 
-part newcomers, proofs/constraints
+part newcomers, proofs/constraints, proofs/newcomers
 
 import ./impossible { impossible }
 import ./orders {
-  complete_is_row, is_complete, is_row, place, places_are_indexes, respects, row_is_complete,
+  complete_is_row, follows, follows_every_pair, is_complete, is_row, place, places_are_indexes,
+  places_when_joined, respects, row_is_complete,
 }
 
 // The order has each of `earlier[later]` before `later`.
@@ -249,8 +250,15 @@ internal fn Constraints.fit(self, row: [Size]) -> List<Size> {
 // Like `fit_with_new`, but it also adds the row's new order to the constraints.
 internal fn Constraints.fit_in(edit self, row: [Size], is_new: [Bool]) -> List<Size> {
   proved require is_row(row, @earlier.size), can_be_met(@earlier)
+  proved require are_unconstrained(@earlier, row, is_new)
   claim is_complete(result, row.size), is_row(result, row.size)
   claim @earlier.size == old @earlier.size, can_be_met(@earlier)
+  claim every sibling: Size {
+    if is_unconstrained(old @earlier, sibling) and not row.has(sibling) {
+      is_unconstrained(@earlier, sibling)
+    }
+  }
+
   claim every at in 1..result.size {
     result[at - 1] < result[at] or is_forced(old @earlier, row[result[at - 1]], row[result[at]])
   }
@@ -277,6 +285,12 @@ internal fn Constraints.fit_in(edit self, row: [Size], is_new: [Bool]) -> List<S
             place(order, row[fitted[i - 1]]) < place(order, row[fitted[i]])
           }) {
         meets(order, @earlier)
+      }
+    }
+
+    invariant every sibling: Size {
+      if is_unconstrained(old @earlier, sibling) and not row.has(sibling) {
+        is_unconstrained(@earlier, sibling)
       }
     }
 

@@ -7,7 +7,7 @@
 part proofs/knots
 
 import graph { Graph }
-import ./constraints { Constraints, Layout, can_be_met, meets }
+import ./constraints { Constraints, Layout, are_unconstrained, can_be_met, is_unconstrained, meets }
 import ./orders {
   are_rows, complete_is_row, follows, follows_every_pair, is_complete, is_row, keeps_as_much,
   lets_earlier_win, place, places_are_indexes, places_when_joined, respects,
@@ -28,10 +28,19 @@ internal fn settle(count: Size, rows: [List<Size>]) -> List<List<Size>> {
     // Each row so far has yielded only to those before it, and the knots hold just what they kept.
     invariant settled.size == done and are_rows(settled, count) and are_settled(settled, rows)
     invariant stand_for(knots, settled)
+    invariant is_known.size == count and every sibling: Size {
+      if sibling < count {
+        is_known[sibling] == rows[..done].any(each => each.has(sibling))
+      }
+    }
+
+    invariant every sibling: Size {
+      if sibling < count { is_known[sibling] or knots.is_free(sibling) }
+    }
 
     spec before = knots
     fitted = knots.fit_in(row, row.map(sibling => not is_known[sibling]))
-    for sibling in row { is_known[sibling] = true }
+    mark(row, edit is_known)
     proof one_more_row(before, knots, settled, rows, fitted)
     settled.push(fitted)
   }
@@ -44,6 +53,17 @@ internal fn settle(count: Size, rows: [List<Size>]) -> List<List<Size>> {
   }
 
   settled
+}
+
+fn mark(row: [Size], edit is_known: [Bool]) {
+  proved require is_row(row, is_known.size)
+  claim every sibling: Size {
+    if sibling < is_known.size {
+      is_known[sibling] == ((old is_known)[sibling] or row.has(sibling))
+    }
+  }
+
+  for sibling in row { is_known[sibling] = true }
 }
 
 // Gives each sibling its knot's number.
@@ -92,6 +112,7 @@ type Knots { labels: List<Size>, positions: List<Size>, all: List<Knot> }
 fn Knots.new(take labels: List<Size>) -> Knots {
   claim result.labels == labels
   claim every order: List<Size> { result.allow(order) }
+  claim every sibling: Size { result.is_free(sibling) == (sibling < labels.size) }
 
   var sizes = List<Size>.filled((labels.max() else 0) + 1, 0), positions = List<Size>()
   spec var members = sizes.map(_ => List<Size>())
@@ -116,6 +137,9 @@ fn Knots.new(take labels: List<Size>) -> Knots {
   var all = List<Knot>()
   for label, size in sizes {
     invariant all.size == label
+    invariant every knot in all {
+      every siblings in knot.kept.earlier { siblings.is_empty() }
+    }
 
     all.push(Knot(size, proof_only(members[label])))
   }
@@ -125,13 +149,14 @@ fn Knots.new(take labels: List<Size>) -> Knots {
 
 // Reorders a row to fit what the knots have kept so far, and has them keep its new order too.
 fn Knots.fit_in(edit self, row: [Size], is_new: [Bool]) -> List<Size> {
-  proved require is_row(row, @labels.size), is_rising(row, @labels)
-  claim is_fitted_in(old self, self, row, result)
+  proved require is_row(row, @labels.size), is_rising(row, @labels), @are_free(row, is_new)
+  claim is_fitted_in(old self, self, row, result), only_binds(old self, self, row)
 
   var fitted = List<Size>()
   while fitted.size < row.size {
     // The knots have kept just the part of the row that has been fitted.
     invariant fitted.size <= row.size and is_fitted_in(old self, self, row[..fitted.size], fitted)
+    invariant only_binds(old self, self, row[..fitted.size])
 
     spec before = self
     start = fitted.size
@@ -157,9 +182,9 @@ fn Knots.end_of_run(self, row: [Size], start: Size) -> Size {
 }
 
 fn Knots.fit_in_run(edit self, run: [Size], is_new: [Bool]) -> List<Size> {
-  proved require run.size > 0, is_row(run, @labels.size)
+  proved require run.size > 0, is_row(run, @labels.size), @are_free(run, is_new)
   proved require every sibling in run { @labels[sibling] == @labels[run[0]] }
-  claim is_fitted_in(old self, self, run, result)
+  claim is_fitted_in(old self, self, run, result), only_binds(old self, self, run)
 
   if run.size == 1 { return copy run }
   @all[@labels[run[0]]].fit_in(run, run.map(sibling => @positions[sibling]), is_new)
@@ -169,6 +194,7 @@ fn Knot.new(size: Size, members: ProofOnly<List<Size>>) -> Knot {
   proved require members.size == size
   claim result.members == members
   claim every order: List<Size> { result.allows(order) }
+  claim every siblings in result.kept.earlier { siblings.is_empty() }
 
   Knot { kept: Constraints.empty(size), members }
 }
@@ -176,7 +202,14 @@ fn Knot.new(size: Size, members: ProofOnly<List<Size>>) -> Knot {
 fn Knot.fit_in(edit self, run: [Size], positions: [Size], is_new: [Bool]) -> List<Size> {
   proved require run.all_distinct(sibling => sibling), positions.size == run.size
   proved require every at, sibling in run { @members.get(positions[at]) == sibling }
+  proved require are_unconstrained(@kept.earlier, positions, is_new)
   claim @members == old @members, is_reordering(result, run)
+  claim every position: Size {
+    if is_unconstrained(old @kept.earlier, position) and not positions.has(position) {
+      is_unconstrained(@kept.earlier, position)
+    }
+  }
+
   claim every order: List<Size> {
     @allows(order) == ((old self).allows(order) and follows(order, result))
   }

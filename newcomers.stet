@@ -4,32 +4,92 @@
 // siblings as stand together in a row.
 part of constraints
 
+// No constraint mentions the sibling.
+pub spec fn is_unconstrained(earlier: [List<Size>], sibling: Size) -> Bool {
+  every later, siblings in earlier {
+    every each in siblings { each != sibling and later != sibling }
+  }
+}
+
+pub spec fn are_unconstrained(earlier: [List<Size>], row: [Size], is_new: [Bool]) -> Bool {
+  is_new.size == row.size and every at, sibling in row {
+    if is_new[at] { is_unconstrained(earlier, sibling) }
+  }
+}
+
 // Like `fit`, but only the known siblings are reordered, and the new ones then go between them.
 fn Constraints.fit_with_new(self, row: [Size], is_new: [Bool]) -> List<Size> {
+  proved require is_row(row, @earlier.size), can_be_met(@earlier)
+  proved require are_unconstrained(@earlier, row, is_new)
+  claim is_complete(result, row.size), is_row(result, row.size)
+  claim any order: List<Size> {
+    is_complete(order, @earlier.size) and meets(order, @earlier) and every at in 1..result.size {
+      place(order, row[result[at - 1]]) < place(order, row[result[at]])
+    }
+  }
+
+  claim every at in 1..result.size {
+    result[at - 1] < result[at] or is_forced(@earlier, row[result[at - 1]], row[result[at]])
+  }
+
   if not is_new.has(true) { return @fit(row) }
 
   known = List<Size>.filled_by(row.size, at => at).filter(at => not is_new[at])
-  fitted = @fit(known.map(at => row[at])).map(at => known[at])
-  place_new(fitted, is_new)
+  indexes = @fit(known.map(at => row[at]))
+  fitted = indexes.map(at => known[at])
+  proof complete_is_row(indexes, known.size)
+  prove lists_the_known(fitted, is_new)
+  prove has_room_for(@earlier, fitted.map(at => row[at]))
+  prove every j in 0..known.size {
+    every i in 0..j { known[i] < known[j] }
+  }
+
+  prove every at in 1..fitted.size {
+    fitted[at - 1] < fitted[at] or is_forced(@earlier, row[fitted[at - 1]], row[fitted[at]])
+  }
+
+  all = place_new(fitted, is_new)
+  proof new_ones_fit(@earlier, row, is_new, fitted, all)
+  all
 }
 
 // Orders all of a row's indexes, given the order of the known ones. The sort puts each run as late
 // as the row's order lets it, and so after the sibling before it.
 fn place_new(known: [Size], is_new: [Bool]) -> List<Size> {
+  proved require lists_the_known(known, is_new)
+  claim is_complete(result, is_new.size), is_row(result, is_new.size)
+  claim follows(result, known), only_goes_back_with(result, known)
+
   places = places_in(known, is_new.size)
   var earlier = List.filled(is_new.size, List<Size>())
+  proof places_are_indexes(known)
   for at, index in known {
+    invariant are_linked(earlier, known, is_new, at)
+
     earlier[index] = run_to_precede(index, is_new, places)
     if at > 0 { earlier[index].push(known[at - 1]) }
   }
 
-  Constraints { earlier }.sort(index => index) else impossible("new siblings made a circle")
+  proof links_have_no_circle(earlier, known, is_new)
+  links = Constraints { earlier }
+  order = links.sort(index => index) else impossible("a run made a circle")
+  proof keeps_the_known(order, links.earlier, known, is_new)
+  order
 }
 
 // Lists the run that's just before a known sibling, unless its neighbors are the other way round.
 fn run_to_precede(end: Size, is_new: [Bool], places: [Size]) -> List<Size> {
+  proved require end < is_new.size, places.size == is_new.size
+  spec first = start_of_run(is_new, end)
+  claim every index: Size {
+    result.has(index) == (first <= index < end and (first == 0 or places[first - 1] <= places[end]))
+  }
+
   var start = end
   while start > 0 and is_new[start - 1] { start -= 1 }
   if start > 0 and places[end] < places[start - 1] { return [] }
-  List<Size>.filled_by(end - start, at => start + at)
+  run = List<Size>.filled_by(end - start, at => start + at)
+  prove start == first
+  prove every index in start..end { run[index - start] == index }
+  run
 }

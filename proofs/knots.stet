@@ -27,6 +27,25 @@ spec fn Knots.allow(self, order: [Size]) -> Bool {
   every knot in @all { knot.allows(order) }
 }
 
+// Its knot has no constraint that mentions the sibling.
+spec fn Knots.is_free(self, sibling: Size) -> Bool {
+  sibling < @labels.size
+    and is_unconstrained(@all[@labels[sibling]].kept.earlier, @positions[sibling])
+}
+
+spec fn Knots.are_free(self, row: [Size], is_new: [Bool]) -> Bool {
+  is_new.size == row.size and every at, sibling in row {
+    if is_new[at] { @is_free(sibling) }
+  }
+}
+
+// Only the row's siblings have lost their freedom.
+spec fn only_binds(before: Knots, after: Knots, row: [Size]) -> Bool {
+  every sibling: Size {
+    if before.is_free(sibling) and not row.has(sibling) { after.is_free(sibling) }
+  }
+}
+
 spec fn is_reordering(fitted: [Size], row: [Size]) -> Bool {
   fitted.size == row.size
     and fitted.all_distinct(sibling => sibling)
