@@ -7,9 +7,12 @@
 part proofs/knots
 
 import graph { Graph }
-import ./constraints { Constraints, Layout, are_unconstrained, can_be_met, is_unconstrained, meets }
+import ./constraints {
+  Constraints, Layout, are_unconstrained, can_be_met, indexes_of, is_unconstrained, meets,
+}
 import ./orders {
-  are_rows, complete_is_row, follows, follows_every_pair, is_complete, is_row, keeps_as_much,
+  are_rows, complete_is_row, follows, follows_every_pair, is_complete, is_new_run, is_row,
+  keep_runs_alike, keeps_as_much, keeps_every_run, keeps_its_runs, keeps_runs, newness,
   lets_earlier_win, place, places_are_indexes, places_when_joined, respects,
 }
 
@@ -22,12 +25,17 @@ internal fn settle(count: Size, rows: [List<Size>]) -> List<List<Size>> {
     if respects(order, result) { lets_earlier_win(order, rows) }
   }
 
+  claim every order: List<Size> {
+    if respects(order, result) { keeps_every_run(order, rows) }
+  }
+
   var knots = Knots(label_knots(count, rows)), settled = List<List<Size>>()
   var is_known = List.filled(count, false)
   for done, row in rows {
     // Each row so far has yielded only to those before it, and the knots hold just what they kept.
     invariant settled.size == done and are_rows(settled, count) and are_settled(settled, rows)
     invariant stand_for(knots, settled)
+    invariant every at, fitted in settled { keeps_runs(fitted, rows[at], newness(rows, at)) }
     invariant is_known.size == count and every sibling: Size {
       if sibling < count {
         is_known[sibling] == rows[..done].any(each => each.has(sibling))
@@ -39,7 +47,9 @@ internal fn settle(count: Size, rows: [List<Size>]) -> List<List<Size>> {
     }
 
     spec before = knots
-    fitted = knots.fit_in(row, row.map(sibling => not is_known[sibling]))
+    is_new = row.map(sibling => not is_known[sibling])
+    prove is_new == newness(rows, done)
+    fitted = knots.fit_in(row, is_new)
     mark(row, edit is_known)
     proof one_more_row(before, knots, settled, rows, fitted)
     settled.push(fitted)
@@ -50,6 +60,14 @@ internal fn settle(count: Size, rows: [List<Size>]) -> List<List<Size>> {
     if respects(order, settled) { lets_earlier_win(order, rows) }
   } by {
     earlier_rows_win(order, settled, rows)
+  }
+
+  prove every order: List<Size> {
+    if respects(order, settled) { keeps_every_run(order, rows) }
+  } by {
+    prove every at, row in rows { keeps_runs(order, row, newness(rows, at)) } by {
+      keeps_its_runs(order, settled[at], row, newness(rows, at))
+    }
   }
 
   settled
@@ -151,18 +169,21 @@ fn Knots.new(take labels: List<Size>) -> Knots {
 fn Knots.fit_in(edit self, row: [Size], is_new: [Bool]) -> List<Size> {
   proved require is_row(row, @labels.size), is_rising(row, @labels), @are_free(row, is_new)
   claim is_fitted_in(old self, self, row, result), only_binds(old self, self, row)
+  claim keeps_runs(result, row, is_new)
 
   var fitted = List<Size>()
   while fitted.size < row.size {
     // The knots have kept just the part of the row that has been fitted.
     invariant fitted.size <= row.size and is_fitted_in(old self, self, row[..fitted.size], fitted)
     invariant only_binds(old self, self, row[..fitted.size])
+    invariant keeps_runs(fitted, row[..fitted.size], is_new[..fitted.size])
 
     spec before = self
     start = fitted.size
     end = @end_of_run(row, start)
     run = @fit_in_run(row[start..end], is_new[start..end])
     proof one_more_run(old self, before, self, row, fitted, run, end)
+    proof joined_runs(row, is_new, fitted, run)
     fitted.append(run)
   }
 
@@ -185,6 +206,7 @@ fn Knots.fit_in_run(edit self, run: [Size], is_new: [Bool]) -> List<Size> {
   proved require run.size > 0, is_row(run, @labels.size), @are_free(run, is_new)
   proved require every sibling in run { @labels[sibling] == @labels[run[0]] }
   claim is_fitted_in(old self, self, run, result), only_binds(old self, self, run)
+  claim keeps_runs(result, run, is_new)
 
   if run.size == 1 { return copy run }
   @all[@labels[run[0]]].fit_in(run, run.map(sibling => @positions[sibling]), is_new)
@@ -203,7 +225,7 @@ fn Knot.fit_in(edit self, run: [Size], positions: [Size], is_new: [Bool]) -> Lis
   proved require run.all_distinct(sibling => sibling), positions.size == run.size
   proved require every at, sibling in run { @members.get(positions[at]) == sibling }
   proved require are_unconstrained(@kept.earlier, positions, is_new)
-  claim @members == old @members, is_reordering(result, run)
+  claim @members == old @members, is_reordering(result, run), keeps_runs(result, run, is_new)
   claim every position: Size {
     if is_unconstrained(old @kept.earlier, position) and not positions.has(position) {
       is_unconstrained(@kept.earlier, position)
@@ -221,6 +243,7 @@ fn Knot.fit_in(edit self, run: [Size], positions: [Size], is_new: [Bool]) -> Lis
   indexes = @kept.fit_in(positions, is_new)
   fitted = indexes.map(at => run[at])
   proof reorders(run, indexes)
+  proof keeps_runs_by_index(run, indexes, is_new)
   prove every order: List<Size> {
     every at in 0..fitted.size {
       layout_of(@members, order).place(positions[indexes[at]]) == place(order, fitted[at])

@@ -17,11 +17,19 @@ pub spec fn are_unconstrained(earlier: [List<Size>], row: [Size], is_new: [Bool]
   }
 }
 
+// A row's indexes, in the row's own order.
+pub spec fn indexes_of(is_new: [Bool]) -> [Size] {
+  require is_new.size <= Size.max_items()
+
+  range_list(0, is_new.size).map(at => Size(at))
+}
+
 // Like `fit`, but only the known siblings are reordered, and the new ones then go between them.
 fn Constraints.fit_with_new(self, row: [Size], is_new: [Bool]) -> List<Size> {
   proved require is_row(row, @earlier.size), can_be_met(@earlier)
   proved require are_unconstrained(@earlier, row, is_new)
   claim is_complete(result, row.size), is_row(result, row.size)
+  claim keeps_runs(result, indexes_of(is_new), is_new)
   claim any order: List<Size> {
     is_complete(order, @earlier.size) and meets(order, @earlier) and every at in 1..result.size {
       place(order, row[result[at - 1]]) < place(order, row[result[at]])
@@ -59,6 +67,7 @@ fn place_new(known: [Size], is_new: [Bool]) -> List<Size> {
   proved require lists_the_known(known, is_new)
   claim is_complete(result, is_new.size), is_row(result, is_new.size)
   claim follows(result, known), only_goes_back_with(result, known)
+  claim keeps_runs(result, indexes_of(is_new), is_new)
 
   places = places_in(known, is_new.size)
   var earlier = List.filled(is_new.size, List<Size>())
@@ -74,6 +83,7 @@ fn place_new(known: [Size], is_new: [Bool]) -> List<Size> {
   links = Constraints { earlier }
   order = links.sort(index => index) else impossible("a run made a circle")
   proof keeps_the_known(order, links.earlier, known, is_new)
+  proof keeps_the_runs(order, links.earlier, known, is_new)
   order
 }
 

@@ -7,7 +7,7 @@ import ./constraints { Constraints, forces_every_order, meets }
 import ./impossible { impossible }
 import ./knots { settle }
 import ./orders {
-  are_rows, clash_somewhere, follows, follows_the_first_row, is_clash, is_complete,
+  are_rows, clash_somewhere, follows, follows_the_first_row, is_clash, is_complete, keeps_every_run,
   lets_earlier_win, place, places_are_indexes, respects, row_is_complete,
 }
 
@@ -16,16 +16,18 @@ import ./orders {
 internal fn common_order(count: Size, rows: [List<Size>]) -> List<Size>? {
   claim if result is some(order) { is_complete(order, count) and respects(order, rows) }
   claim if result is some(order) { lets_earlier_win(order, rows) }
+  claim if result is some(order) { keeps_every_run(order, rows) }
   claim if result is none { clash_somewhere(rows) }
 
   Constraints.of(count, rows).sort(sibling => sibling)
 }
 
-// Returns the rows' common order if they have one. If they clash, the earlier rows win.
+// Returns the rows' common order if they have one. If they clash, the earlier rows win, and each
+// row's new siblings stay beside their neighbors.
 internal fn merge(count: Size, rows: [List<Size>]) -> List<Size> {
   proved require are_rows(rows, count)
   claim is_complete(result, count)
-  claim lets_earlier_win(result, rows)
+  claim lets_earlier_win(result, rows), keeps_every_run(result, rows)
   claim if rows.size > 0 { follows(result, rows[0]) } by { follows_the_first_row(result, rows) }
   claim every order: List<Size> {
     if respects(order, rows) { respects(result, rows) }

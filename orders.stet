@@ -57,6 +57,41 @@ pub spec fn lets_earlier_win<T: Equal>(order: [T], rows: [List<T>]) -> Bool {
   }
 }
 
+// Says of each sibling in the row at `index` whether no earlier row has it.
+pub spec fn newness<T: Equal + Exact>(rows: [List<T>], index: Int) -> [Bool] {
+  row = rows.get(index) else return []
+  row.map(sibling => not rows[..index].any(earlier => earlier.has(sibling)))
+}
+
+// Those from `start` up to `end` are new, and any just before or after them are known.
+pub spec fn is_new_run(is_new: [Bool], start: Int, end: Int) -> Bool {
+  0 <= start < end <= is_new.size
+    and (every at in start..end { is_new[at] })
+    and (start == 0 or not is_new[start - 1])
+    and (end == is_new.size or not is_new[end])
+}
+
+// Each run of new siblings keeps its order and comes after the known sibling before it. It comes
+// before the one after it too, unless the order has those two the other way round.
+pub spec fn keeps_runs<T: Equal + Exact>(order: [T], row: [T], is_new: [Bool]) -> Bool {
+  is_new.size == row.size
+    and (every at in 1..row.size {
+      if is_new[at] { place(order, row[at - 1]) < place(order, row[at]) }
+    })
+    and every end in 1..row.size {
+      every start in 0..end {
+        if is_new_run(is_new, start, end) {
+          place(order, row[end - 1]) < place(order, row[end])
+            or (start > 0 and place(order, row[end]) < place(order, row[start - 1]))
+        }
+      }
+    }
+}
+
+pub spec fn keeps_every_run<T: Equal + Exact>(order: [T], rows: [List<T>]) -> Bool {
+  every index, row in rows { keeps_runs(order, row, newness(rows, index)) }
+}
+
 // The row at `index` has `before` ahead of `after`, and the rows before it rule that out.
 pub spec fn is_clash<T: Equal>(rows: [List<T>], index: Int, before: T, after: T) -> Bool {
   rows.get(index) is some(row)

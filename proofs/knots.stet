@@ -133,6 +133,55 @@ proof fn joined_parts(order: [Size], head: [Size], tail: [Size], fitted: [Size],
   }
 }
 
+proof fn keeps_runs_by_index(row: [Size], indexes: [Size], is_new: [Bool]) {
+  require row.size <= Size.max_items(), row.all_distinct(sibling => sibling)
+  require is_complete(indexes, row.size), is_new.size == row.size
+  require keeps_runs(indexes, indexes_of(is_new), is_new)
+  claim keeps_runs(indexes.map(at => row[at]), row, is_new)
+
+  complete_is_row(indexes, row.size)
+  fitted = indexes.map(at => row[at])
+  prove every at, sibling in row { place(fitted, sibling) == place(indexes, Size(at)) }
+  keep_runs_alike(indexes, indexes_of(is_new), fitted, row, is_new)
+}
+
+// New siblings that stand together can be in two fitted parts of a row, which keep their order.
+proof fn joined_runs(row: [Size], is_new: [Bool], first: [Size], second: [Size]) {
+  spec (middle, size) = (first.size, first.size + second.size)
+
+  require size <= row.size, is_new.size == row.size, row.all_distinct(sibling => sibling)
+  require is_reordering(first, row[..middle]), is_reordering(second, row[middle..size])
+  require keeps_runs(first, row[..middle], is_new[..middle])
+  require keeps_runs(second, row[middle..size], is_new[middle..size])
+
+  claim keeps_runs(first + second, row[..size], is_new[..size])
+
+  both = first + second
+  places_when_joined(first, second)
+  prove every at in 0..middle { place(both, row[at]) == place(first, row[at]) < middle }
+  prove every at in middle..size { place(both, row[at]) == middle + place(second, row[at]) }
+  prove every at in 1..size {
+    if is_new[at] { place(both, row[at - 1]) < place(both, row[at]) }
+  } by {
+    if at > middle { prove is_new[middle..size][at - middle] }
+  }
+
+  prove every end in 1..size {
+    every start in 0..end {
+      if is_new_run(is_new[..size], start, end) {
+        place(both, row[end - 1]) < place(both, row[end])
+          or (start > 0 and place(both, row[end]) < place(both, row[start - 1]))
+      }
+    }
+  } by {
+    if end < middle {
+      prove is_new_run(is_new[..middle], start, end)
+    } else if end > middle {
+      prove is_new_run(is_new[middle..size], max(start - middle, 0), end - middle)
+    }
+  }
+}
+
 proof fn one_more_run(
   first: Knots,
   before: Knots,

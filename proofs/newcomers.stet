@@ -54,7 +54,7 @@ proof fn links_have_no_circle(earlier: [List<Size>], known: [Size], is_new: [Boo
   require lists_the_known(known, is_new), are_linked(earlier, known, is_new, known.size)
   claim can_be_met(earlier)
 
-  new = range_list(0, is_new.size).map(at => Size(at)).filter(at => is_new[at])
+  new = indexes_of(is_new).filter(at => is_new[at])
   order = new + known
   places_when_joined(new, known)
   prove is_row(order, is_new.size)
@@ -76,6 +76,50 @@ proof fn keeps_the_known(order: [Size], earlier: [List<Size>], known: [Size], is
     order[at - 1] < order[at] or earlier[order[at]].has(order[at - 1])
   } by {
     prove order[at - 1] < order[at] or is_held_before(order, earlier, order[at - 1], order[at])
+  }
+}
+
+proof fn keeps_the_runs(order: [Size], earlier: [List<Size>], known: [Size], is_new: [Bool]) {
+  require is_new.size <= Size.max_items()
+  require lists_the_known(known, is_new), are_linked(earlier, known, is_new, known.size)
+  require is_complete(order, is_new.size), meets(order, earlier), follows(order, known)
+  require is_by_rank(order, earlier, index => index)
+  claim keeps_runs(order, indexes_of(is_new), is_new)
+
+  complete_is_row(order, is_new.size)
+  follows_every_pair(order, known)
+  prove every at in 1..is_new.size {
+    if is_new[at] { place(order, Size(at - 1)) < place(order, Size(at)) }
+  } by {
+    // Whatever could hold a new index back comes after the one before it too.
+    prove every later, indexes in earlier {
+      if indexes.has(Size(at)) { place(order, Size(at - 1)) < place(order, Size(later)) }
+    } by {
+      prove is_held_by(at, later, known, is_new)
+      if is_new[at - 1] {
+        prove earlier[later].has(Size(at - 1))
+      } else {
+        prove place(known, Size(at - 1)) < place(known, Size(later)) < known.size
+      }
+    }
+
+    prove not is_held_before(order, earlier, at, at - 1)
+  }
+
+  prove every end in 1..is_new.size {
+    every start in 0..end {
+      if is_new_run(is_new, start, end) {
+        place(order, Size(end - 1)) < place(order, Size(end))
+          or (start > 0 and place(order, Size(end)) < place(order, Size(start - 1)))
+      }
+    }
+  } by {
+    prove start == start_of_run(is_new, end)
+    if is_held_by(end - 1, end, known, is_new) {
+      prove earlier[end].has(Size(end - 1))
+    } else {
+      prove place(known, Size(end)) < place(known, Size(start - 1)) < known.size
+    }
   }
 }
 

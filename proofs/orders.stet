@@ -70,3 +70,29 @@ pub proof fn follows_the_first_row<T: Equal>(order: [T], rows: [List<T>]) {
 
   respects_until_a_clash(order, rows, 1, rows[0])
 }
+
+// Whether runs are kept depends only on how the row's own siblings compare.
+pub proof fn keep_runs_alike<T: Equal>(
+  order: [Size],
+  row: [Size],
+  other: [T],
+  other_row: [T],
+  is_new: [Bool],
+) {
+  require agree_on(order, row, other, other_row)
+  claim keeps_runs(order, row, is_new) == keeps_runs(other, other_row, is_new)
+}
+
+// An order that follows a reordered row keeps the runs that it does.
+pub proof fn keeps_its_runs(order: [Size], fitted: [Size], row: [Size], is_new: [Bool]) {
+  require every sibling in row { fitted.has(sibling) }
+  require keeps_runs(fitted, row, is_new), follows(order, fitted)
+  claim keeps_runs(order, row, is_new)
+
+  follows_every_pair(order, fitted)
+  prove every sibling in row {
+    place(fitted, sibling) < fitted.size and fitted[place(fitted, sibling)] == sibling
+  }
+
+  keep_runs_alike(order, row, fitted, row, is_new)
+}
