@@ -13,6 +13,7 @@ import ./ordering
 import ./orders {
   are_rows, clashes_by_name, complete_is_row, filters_alike, is_first_clash, place,
   lets_earlier_win, respects, stand_for, stands_for, wins_by_name, agrees_when_filtered,
+  keeps_every_run, keeps_runs_by_name, none_is_torn_away, tears_none_away,
 }
 import ./pairing { Labeled, Pairing, group, labels_of, order_of, with_label }
 import ./paths
@@ -31,7 +32,8 @@ pub type RepeatedKeys =
   | pair_in_order  // Pair each tree's first with the others' first, then the second, and so on.
   | group          // Put them all in one visit, where the first one is, and pool their children.
 
-// What to do when no order of siblings suits every tree.
+// What to do when no order of siblings suits every tree. A tree that gives way still keeps its new
+// siblings beside their neighbors, as README.md says.
 pub type ClashingOrders =
   | earlier_wins  // Each tree in turn gives up only the pairs that contradict what has been kept.
   | refuse        // Fail with a Conflict.
@@ -449,6 +451,8 @@ fn child_places<K: Key + Copy + Owned, Node>(
     named = places.map(each => each.label)
     agrees_when_filtered(whole_order, visited_rows, segments, named, orders, is_admitted)
     wins_by_name(whole_order, visited_rows, segments, named, orders)
+    keeps_runs_by_name(whole_order, visited_rows, segments, named, orders)
+    none_is_torn_away(named, orders)
     prove every segment: Segment<K> {
       if is_joined(old lists, segment, rules.join, tree_count) { named.has(segment) }
     } by {

@@ -92,6 +92,19 @@ pub spec fn keeps_every_run<T: Equal + Exact>(order: [T], rows: [List<T>]) -> Bo
   every index, row in rows { keeps_runs(order, row, newness(rows, index)) }
 }
 
+// This is about the harm, and says nothing of runs. Where a sibling is first listed, it's between
+// its two neighbors if those are in their row's order.
+pub spec fn tears_none_away<T: Equal + Exact>(order: [T], rows: [List<T>]) -> Bool {
+  every index, row in rows {
+    every at in 1..row.size - 1 {
+      (before, after) = (place(order, row[at - 1]), place(order, row[at + 1]))
+      if before < after and (every earlier in rows[..index] { not earlier.has(row[at]) }) {
+        before < place(order, row[at]) < after
+      }
+    }
+  }
+}
+
 // The row at `index` has `before` ahead of `after`, and the rows before it rule that out.
 pub spec fn is_clash<T: Equal>(rows: [List<T>], index: Int, before: T, after: T) -> Bool {
   rows.get(index) is some(row)

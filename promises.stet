@@ -155,12 +155,15 @@ spec fn orders_of<K: Key, Node>(
 }
 
 // All the orders are respected if they can be. Otherwise the earlier ones win, if the rules allow.
+// Either way, new siblings stay beside their neighbors.
 spec fn is_merged<K: Key>(
   merged: [Segment<K>],
   orders: [List<Segment<K>>],
   policy: ClashingOrders,
 ) -> Bool {
   lets_earlier_win(merged, orders)
+    and keeps_every_run(merged, orders)
+    and tears_none_away(merged, orders)
     and (policy is :earlier_wins or respects(merged, orders))
     and every other: List<Segment<K>> {
       if respects(other, orders) { respects(merged, orders) }

@@ -96,3 +96,34 @@ pub proof fn keeps_its_runs(order: [Size], fitted: [Size], row: [Size], is_new: 
 
   keep_runs_alike(order, row, fitted, row, is_new)
 }
+
+// The rule for a whole run holds for its tail too, which may have a new sibling before it.
+proof fn run_precedes<T: Equal>(order: [T], row: [T], is_new: [Bool], start: Int, end: Int) {
+  require keeps_runs(order, row, is_new), 0 <= start < end < row.size, not is_new[end]
+  require every at in start..end { is_new[at] }
+  require start == 0 or place(order, row[start - 1]) < place(order, row[end])
+  decreases start
+  claim place(order, row[end - 1]) < place(order, row[end])
+
+  if start > 0 and is_new[start - 1] {
+    run_precedes(order, row, is_new, start - 1, end)
+  } else {
+    prove is_new_run(is_new, start, end)
+  }
+}
+
+pub proof fn none_is_torn_away<T: Equal>(order: [T], rows: [List<T>]) {
+  require keeps_every_run(order, rows)
+  claim tears_none_away(order, rows)
+
+  prove every index, row in rows {
+    every at in 1..row.size - 1 {
+      if newness(rows, index)[at] and place(order, row[at - 1]) < place(order, row[at + 1]) {
+        place(order, row[at - 1]) < place(order, row[at]) < place(order, row[at + 1])
+      }
+    }
+  } by {
+    is_new = newness(rows, index)
+    if not is_new[at + 1] { run_precedes(order, row, is_new, at, at + 1) }
+  }
+}
