@@ -289,12 +289,6 @@ internal fn Constraints.fit_in(edit self, row: [Size], is_new: [Bool]) -> List<S
       }
     }
 
-    invariant every sibling: Size {
-      if is_unconstrained(old @earlier, sibling) and not row.has(sibling) {
-        is_unconstrained(@earlier, sibling)
-      }
-    }
-
     // Without `push_unique`, each row would slow down the next, even if they all said the same.
     _ = @earlier[row[fitted[at]]].push_unique(row[fitted[at - 1]])
   }

@@ -32,10 +32,12 @@ internal fn settle(count: Size, rows: [List<Size>]) -> List<List<Size>> {
   var knots = Knots(label_knots(count, rows)), settled = List<List<Size>>()
   var is_known = List.filled(count, false)
   for done, row in rows {
-    // Each row so far has yielded only to those before it, and the knots hold just what they kept.
+    // Each row so far has yielded only to those before it.
     invariant settled.size == done and are_rows(settled, count) and are_settled(settled, rows)
-    invariant stand_for(knots, settled)
     invariant every at, fitted in settled { keeps_runs(fitted, rows[at], newness(rows, at)) }
+
+    // The knots hold just what those rows kept, and nothing about a sibling that none of them has.
+    invariant stand_for(knots, settled)
     invariant is_known.size == count and every sibling: Size {
       if sibling < count {
         is_known[sibling] == rows[..done].any(each => each.has(sibling))
@@ -155,9 +157,6 @@ fn Knots.new(take labels: List<Size>) -> Knots {
   var all = List<Knot>()
   for label, size in sizes {
     invariant all.size == label
-    invariant every knot in all {
-      every siblings in knot.kept.earlier { siblings.is_empty() }
-    }
 
     all.push(Knot(size, proof_only(members[label])))
   }
@@ -176,7 +175,6 @@ fn Knots.fit_in(edit self, row: [Size], is_new: [Bool]) -> List<Size> {
     // The knots have kept just the part of the row that has been fitted.
     invariant fitted.size <= row.size and is_fitted_in(old self, self, row[..fitted.size], fitted)
     invariant only_binds(old self, self, row[..fitted.size])
-    invariant keeps_runs(fitted, row[..fitted.size], is_new[..fitted.size])
 
     spec before = self
     start = fitted.size

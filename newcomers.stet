@@ -47,7 +47,6 @@ fn Constraints.fit_with_new(self, row: [Size], is_new: [Bool]) -> List<Size> {
   fitted = indexes.map(at => known[at])
   proof complete_is_row(indexes, known.size)
   prove lists_the_known(fitted, is_new)
-  prove has_room_for(@earlier, fitted.map(at => row[at]))
   prove every j in 0..known.size {
     every i in 0..j { known[i] < known[j] }
   }
@@ -71,8 +70,8 @@ fn place_new(known: [Size], is_new: [Bool]) -> List<Size> {
 
   places = places_in(known, is_new.size)
   var earlier = List.filled(is_new.size, List<Size>())
-  proof places_are_indexes(known)
   for at, index in known {
+    // Each known index so far has to follow the one before it, and any run that it holds back.
     invariant are_linked(earlier, known, is_new, at)
 
     earlier[index] = run_to_precede(index, is_new, places)

@@ -139,9 +139,7 @@ proof fn keeps_runs_by_index(row: [Size], indexes: [Size], is_new: [Bool]) {
   require keeps_runs(indexes, indexes_of(is_new), is_new)
   claim keeps_runs(indexes.map(at => row[at]), row, is_new)
 
-  complete_is_row(indexes, row.size)
   fitted = indexes.map(at => row[at])
-  prove every at, sibling in row { place(fitted, sibling) == place(indexes, Size(at)) }
   keep_runs_alike(indexes, indexes_of(is_new), fitted, row, is_new)
 }
 
@@ -158,13 +156,6 @@ proof fn joined_runs(row: [Size], is_new: [Bool], first: [Size], second: [Size])
 
   both = first + second
   places_when_joined(first, second)
-  prove every at in 0..middle { place(both, row[at]) == place(first, row[at]) < middle }
-  prove every at in middle..size { place(both, row[at]) == middle + place(second, row[at]) }
-  prove every at in 1..size {
-    if is_new[at] { place(both, row[at - 1]) < place(both, row[at]) }
-  } by {
-    if at > middle { prove is_new[middle..size][at - middle] }
-  }
 
   prove every end in 1..size {
     every start in 0..end {
@@ -174,9 +165,7 @@ proof fn joined_runs(row: [Size], is_new: [Bool], first: [Size], second: [Size])
       }
     }
   } by {
-    if end < middle {
-      prove is_new_run(is_new[..middle], start, end)
-    } else if end > middle {
+    if end > middle {
       prove is_new_run(is_new[middle..size], max(start - middle, 0), end - middle)
     }
   }

@@ -181,12 +181,6 @@ proof fn new_by_name<T: Equal>(rows: [List<Size>], names: [T], named_rows: [List
   require names.all_distinct(name => name), stand_for(rows, names, named_rows)
   require 0 <= index < rows.size
   claim newness(rows, index) == newness(named_rows, index)
-
-  prove every at, position in rows[index] {
-    every earlier in 0..index {
-      rows[earlier].has(position) == named_rows[earlier].has(named_rows[index][at])
-    }
-  }
 }
 
 pub proof fn keeps_runs_by_name<T: Equal>(
@@ -202,7 +196,6 @@ pub proof fn keeps_runs_by_name<T: Equal>(
 
   prove every at, row in named_rows { keeps_runs(named, row, newness(named_rows, at)) } by {
     new_by_name(rows, names, named_rows, at)
-    keep_runs_alike(order, rows[at], named, row, newness(rows, at))
   }
 }
 

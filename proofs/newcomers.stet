@@ -70,7 +70,6 @@ proof fn keeps_the_known(order: [Size], earlier: [List<Size>], known: [Size], is
   claim is_row(order, is_new.size), follows(order, known), only_goes_back_with(order, known)
 
   complete_is_row(order, is_new.size)
-  places_are_indexes(known)
   prove every at in 1..known.size { earlier[known[at]].has(known[at - 1]) }
   prove every at in 1..order.size {
     order[at - 1] < order[at] or earlier[order[at]].has(order[at - 1])
@@ -95,15 +94,8 @@ proof fn keeps_the_runs(order: [Size], earlier: [List<Size>], known: [Size], is_
     prove every later, indexes in earlier {
       if indexes.has(Size(at)) { place(order, Size(at - 1)) < place(order, Size(later)) }
     } by {
-      prove is_held_by(at, later, known, is_new)
-      if is_new[at - 1] {
-        prove earlier[later].has(Size(at - 1))
-      } else {
-        prove place(known, Size(at - 1)) < place(known, Size(later)) < known.size
-      }
+      if is_new[at - 1] { prove earlier[later].has(Size(at - 1)) }
     }
-
-    prove not is_held_before(order, earlier, at, at - 1)
   }
 
   prove every end in 1..is_new.size {
@@ -114,12 +106,7 @@ proof fn keeps_the_runs(order: [Size], earlier: [List<Size>], known: [Size], is_
       }
     }
   } by {
-    prove start == start_of_run(is_new, end)
-    if is_held_by(end - 1, end, known, is_new) {
-      prove earlier[end].has(Size(end - 1))
-    } else {
-      prove place(known, Size(end)) < place(known, Size(start - 1)) < known.size
-    }
+    if is_held_by(end - 1, end, known, is_new) { prove earlier[end].has(Size(end - 1)) }
   }
 }
 
@@ -192,10 +179,6 @@ proof fn moves_just_one(order: [Size], sibling: Size, count: Int) {
       }
     ] == each
   }
-
-  prove is_row(after, order.size)
-  row_is_complete(after, order.size)
-  places_are_indexes(after)
 }
 
 // Nothing constrains a new sibling, so each in turn can move to just after the one before it.
@@ -211,14 +194,12 @@ proof fn make_room(earlier: [List<Size>], order: [Size], row: [Size], is_new: [B
   decreases row.size - count
   claim has_room_for(earlier, row)
 
-  if count == row.size {
-    prove follows(order, row)
-  } else if is_new[count] {
+  if count < row.size and is_new[count] {
     complete_is_row(order, earlier.size)
     ahead = if count == 0 { 0 } else { place(order, row[count - 1]) + 1 }
     moves_just_one(order, row[count], ahead)
     make_room(earlier, moved(order, row[count], ahead), row, is_new, count + 1)
-  } else {
+  } else if count < row.size {
     make_room(earlier, order, row, is_new, count + 1)
   }
 }
@@ -251,15 +232,6 @@ proof fn new_ones_fit(
     }
   } by {
     follows_every_pair(order, known_row)
-    prove every j in 0..row.size {
-      every i in 0..j {
-        if not flags[i] and not flags[j] { place(order, fitted[i]) < place(order, fitted[j]) }
-      }
-    } by {
-      prove place(known, indexes[i]) < place(known, indexes[j]) < known.size
-      prove known_row[place(known, indexes[i])] == fitted[i]
-      prove known_row[place(known, indexes[j])] == fitted[j]
-    }
 
     make_room(earlier, order, fitted, flags, 0)
   }

@@ -93,8 +93,6 @@ pub proof fn keeps_its_runs(order: [Size], fitted: [Size], row: [Size], is_new: 
   prove every sibling in row {
     place(fitted, sibling) < fitted.size and fitted[place(fitted, sibling)] == sibling
   }
-
-  keep_runs_alike(order, row, fitted, row, is_new)
 }
 
 // The rule for a whole run holds for its tail too, which may have a new sibling before it.
@@ -105,11 +103,7 @@ proof fn run_precedes<T: Equal>(order: [T], row: [T], is_new: [Bool], start: Int
   decreases start
   claim place(order, row[end - 1]) < place(order, row[end])
 
-  if start > 0 and is_new[start - 1] {
-    run_precedes(order, row, is_new, start - 1, end)
-  } else {
-    prove is_new_run(is_new, start, end)
-  }
+  if start > 0 and is_new[start - 1] { run_precedes(order, row, is_new, start - 1, end) }
 }
 
 pub proof fn none_is_torn_away<T: Equal>(order: [T], rows: [List<T>]) {
