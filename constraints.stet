@@ -4,8 +4,8 @@ part newcomers, proofs/constraints, proofs/newcomers
 
 import ./impossible { impossible }
 import ./orders {
-  complete_is_row, follows, follows_every_pair, is_complete, is_new_run, is_row, keeps_runs, place,
-  places_are_indexes, places_when_joined, respects, row_is_complete,
+  complete_is_row, follows, follows_every_pair, is_complete, is_new_run, is_row, keeps_new_runs,
+  place, places_are_indexes, places_when_joined, respects, row_is_complete,
 }
 
 // The order has each of `earlier[later]` before `later`.
@@ -252,7 +252,7 @@ internal fn Constraints.fit_in(edit self, row: [Size], is_new: [Bool]) -> List<S
   proved require is_row(row, @earlier.size), can_be_met(@earlier)
   proved require are_unconstrained(@earlier, row, is_new)
   claim is_complete(result, row.size), is_row(result, row.size)
-  claim keeps_runs(result, indexes_of(is_new), is_new)
+  claim keeps_new_runs(result, indexes_of(is_new), is_new)
   claim @earlier.size == old @earlier.size, can_be_met(@earlier)
   claim every sibling: Size {
     if is_unconstrained(old @earlier, sibling) and not row.has(sibling) {

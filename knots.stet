@@ -12,7 +12,7 @@ import ./constraints {
 }
 import ./orders {
   are_rows, complete_is_row, follows, follows_every_pair, is_complete, is_new_run, is_row,
-  keep_runs_alike, keeps_as_much, keeps_every_run, keeps_its_runs, keeps_runs, newness,
+  keep_runs_alike, keeps_as_much, keeps_every_new_run, keeps_its_runs, keeps_new_runs, newness,
   lets_earlier_win, place, places_are_indexes, places_when_joined, respects,
 }
 
@@ -26,7 +26,7 @@ internal fn settle(count: Size, rows: [List<Size>]) -> List<List<Size>> {
   }
 
   claim every order: List<Size> {
-    if respects(order, result) { keeps_every_run(order, rows) }
+    if respects(order, result) { keeps_every_new_run(order, rows) }
   }
 
   var knots = Knots(label_knots(count, rows)), settled = List<List<Size>>()
@@ -34,7 +34,7 @@ internal fn settle(count: Size, rows: [List<Size>]) -> List<List<Size>> {
   for done, row in rows {
     // Each row so far has yielded only to those before it.
     invariant settled.size == done and are_rows(settled, count) and are_settled(settled, rows)
-    invariant every at, fitted in settled { keeps_runs(fitted, rows[at], newness(rows, at)) }
+    invariant every at, fitted in settled { keeps_new_runs(fitted, rows[at], newness(rows, at)) }
 
     // The knots hold just what those rows kept, and nothing about a sibling that none of them has.
     invariant stand_for(knots, settled)
@@ -65,9 +65,9 @@ internal fn settle(count: Size, rows: [List<Size>]) -> List<List<Size>> {
   }
 
   prove every order: List<Size> {
-    if respects(order, settled) { keeps_every_run(order, rows) }
+    if respects(order, settled) { keeps_every_new_run(order, rows) }
   } by {
-    prove every at, row in rows { keeps_runs(order, row, newness(rows, at)) } by {
+    prove every at, row in rows { keeps_new_runs(order, row, newness(rows, at)) } by {
       keeps_its_runs(order, settled[at], row, newness(rows, at))
     }
   }
@@ -168,7 +168,7 @@ fn Knots.new(take labels: List<Size>) -> Knots {
 fn Knots.fit_in(edit self, row: [Size], is_new: [Bool]) -> List<Size> {
   proved require is_row(row, @labels.size), is_rising(row, @labels), @are_free(row, is_new)
   claim is_fitted_in(old self, self, row, result), only_binds(old self, self, row)
-  claim keeps_runs(result, row, is_new)
+  claim keeps_new_runs(result, row, is_new)
 
   var fitted = List<Size>()
   while fitted.size < row.size {
@@ -181,7 +181,7 @@ fn Knots.fit_in(edit self, row: [Size], is_new: [Bool]) -> List<Size> {
     end = @end_of_run(row, start)
     run = @fit_in_run(row[start..end], is_new[start..end])
     proof one_more_run(old self, before, self, row, fitted, run, end)
-    proof joined_runs(row, is_new, fitted, run)
+    proof new_runs_when_joined(row, is_new, fitted, run)
     fitted.append(run)
   }
 
@@ -204,7 +204,7 @@ fn Knots.fit_in_run(edit self, run: [Size], is_new: [Bool]) -> List<Size> {
   proved require run.size > 0, is_row(run, @labels.size), @are_free(run, is_new)
   proved require every sibling in run { @labels[sibling] == @labels[run[0]] }
   claim is_fitted_in(old self, self, run, result), only_binds(old self, self, run)
-  claim keeps_runs(result, run, is_new)
+  claim keeps_new_runs(result, run, is_new)
 
   if run.size == 1 { return copy run }
   @all[@labels[run[0]]].fit_in(run, run.map(sibling => @positions[sibling]), is_new)
@@ -223,7 +223,7 @@ fn Knot.fit_in(edit self, run: [Size], positions: [Size], is_new: [Bool]) -> Lis
   proved require run.all_distinct(sibling => sibling), positions.size == run.size
   proved require every at, sibling in run { @members.get(positions[at]) == sibling }
   proved require are_unconstrained(@kept.earlier, positions, is_new)
-  claim @members == old @members, is_reordering(result, run), keeps_runs(result, run, is_new)
+  claim @members == old @members, is_reordering(result, run), keeps_new_runs(result, run, is_new)
   claim every position: Size {
     if is_unconstrained(old @kept.earlier, position) and not positions.has(position) {
       is_unconstrained(@kept.earlier, position)

@@ -13,7 +13,7 @@ import ./ordering
 import ./orders {
   are_rows, clashes_by_name, complete_is_row, filters_alike, is_first_clash, place,
   lets_earlier_win, respects, stand_for, stands_for, wins_by_name, agrees_when_filtered,
-  keeps_every_run, keeps_runs_by_name, none_is_torn_away, tears_none_away,
+  keeps_every_new_run, keeps_runs_by_name, none_is_torn_away, tears_none_away,
 }
 import ./pairing { Labeled, Pairing, group, labels_of, order_of, with_label }
 import ./paths

@@ -29,7 +29,7 @@ fn Constraints.fit_with_new(self, row: [Size], is_new: [Bool]) -> List<Size> {
   proved require is_row(row, @earlier.size), can_be_met(@earlier)
   proved require are_unconstrained(@earlier, row, is_new)
   claim is_complete(result, row.size), is_row(result, row.size)
-  claim keeps_runs(result, indexes_of(is_new), is_new)
+  claim keeps_new_runs(result, indexes_of(is_new), is_new)
   claim any order: List<Size> {
     is_complete(order, @earlier.size) and meets(order, @earlier) and every at in 1..result.size {
       place(order, row[result[at - 1]]) < place(order, row[result[at]])
@@ -66,7 +66,7 @@ fn place_new(known: [Size], is_new: [Bool]) -> List<Size> {
   proved require lists_the_known(known, is_new)
   claim is_complete(result, is_new.size), is_row(result, is_new.size)
   claim follows(result, known), only_goes_back_with(result, known)
-  claim keeps_runs(result, indexes_of(is_new), is_new)
+  claim keeps_new_runs(result, indexes_of(is_new), is_new)
 
   places = places_in(known, is_new.size)
   var earlier = List.filled(is_new.size, List<Size>())

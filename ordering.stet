@@ -7,8 +7,8 @@ import ./constraints { Constraints, forces_every_order, meets }
 import ./impossible { impossible }
 import ./knots { settle }
 import ./orders {
-  are_rows, clash_somewhere, follows, follows_the_first_row, is_clash, is_complete, keeps_every_run,
-  lets_earlier_win, place, places_are_indexes, respects, row_is_complete,
+  are_rows, clash_somewhere, follows, follows_the_first_row, is_clash, is_complete,
+  keeps_every_new_run, lets_earlier_win, place, places_are_indexes, respects, row_is_complete,
 }
 
 // Returns an order of all `count` siblings that respects every row, if there is one. Where the rows
@@ -16,7 +16,7 @@ import ./orders {
 internal fn common_order(count: Size, rows: [List<Size>]) -> List<Size>? {
   claim if result is some(order) { is_complete(order, count) and respects(order, rows) }
   claim if result is some(order) { lets_earlier_win(order, rows) }
-  claim if result is some(order) { keeps_every_run(order, rows) }
+  claim if result is some(order) { keeps_every_new_run(order, rows) }
   claim if result is none { clash_somewhere(rows) }
 
   Constraints.of(count, rows).sort(sibling => sibling)
@@ -27,7 +27,7 @@ internal fn common_order(count: Size, rows: [List<Size>]) -> List<Size>? {
 internal fn merge(count: Size, rows: [List<Size>]) -> List<Size> {
   proved require are_rows(rows, count)
   claim is_complete(result, count)
-  claim lets_earlier_win(result, rows), keeps_every_run(result, rows)
+  claim lets_earlier_win(result, rows), keeps_every_new_run(result, rows)
   claim if rows.size > 0 { follows(result, rows[0]) } by { follows_the_first_row(result, rows) }
   claim every order: List<Size> {
     if respects(order, rows) { respects(result, rows) }

@@ -73,7 +73,7 @@ pub spec fn is_new_run(is_new: [Bool], start: Int, end: Int) -> Bool {
 
 // Each run of new siblings keeps its order and comes after the known sibling before it. It comes
 // before the one after it too, unless the order has those two the other way round.
-pub spec fn keeps_runs<T: Equal + Exact>(order: [T], row: [T], is_new: [Bool]) -> Bool {
+pub spec fn keeps_new_runs<T: Equal + Exact>(order: [T], row: [T], is_new: [Bool]) -> Bool {
   is_new.size == row.size
     and (every at in 1..row.size {
       if is_new[at] { place(order, row[at - 1]) < place(order, row[at]) }
@@ -88,8 +88,8 @@ pub spec fn keeps_runs<T: Equal + Exact>(order: [T], row: [T], is_new: [Bool]) -
     }
 }
 
-pub spec fn keeps_every_run<T: Equal + Exact>(order: [T], rows: [List<T>]) -> Bool {
-  every index, row in rows { keeps_runs(order, row, newness(rows, index)) }
+pub spec fn keeps_every_new_run<T: Equal + Exact>(order: [T], rows: [List<T>]) -> Bool {
+  every index, row in rows { keeps_new_runs(order, row, newness(rows, index)) }
 }
 
 // This is about the harm, and says nothing of runs. Where a sibling is first listed, it's between

@@ -162,7 +162,7 @@ spec fn is_merged<K: Key>(
   policy: ClashingOrders,
 ) -> Bool {
   lets_earlier_win(merged, orders)
-    and keeps_every_run(merged, orders)
+    and keeps_every_new_run(merged, orders)
     and tears_none_away(merged, orders)
     and (policy is :earlier_wins or respects(merged, orders))
     and every other: List<Segment<K>> {

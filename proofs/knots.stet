@@ -136,23 +136,23 @@ proof fn joined_parts(order: [Size], head: [Size], tail: [Size], fitted: [Size],
 proof fn keeps_runs_by_index(row: [Size], indexes: [Size], is_new: [Bool]) {
   require row.size <= Size.max_items(), row.all_distinct(sibling => sibling)
   require is_complete(indexes, row.size), is_new.size == row.size
-  require keeps_runs(indexes, indexes_of(is_new), is_new)
-  claim keeps_runs(indexes.map(at => row[at]), row, is_new)
+  require keeps_new_runs(indexes, indexes_of(is_new), is_new)
+  claim keeps_new_runs(indexes.map(at => row[at]), row, is_new)
 
   fitted = indexes.map(at => row[at])
   keep_runs_alike(indexes, indexes_of(is_new), fitted, row, is_new)
 }
 
 // New siblings that stand together can be in two fitted parts of a row, which keep their order.
-proof fn joined_runs(row: [Size], is_new: [Bool], first: [Size], second: [Size]) {
+proof fn new_runs_when_joined(row: [Size], is_new: [Bool], first: [Size], second: [Size]) {
   spec (middle, size) = (first.size, first.size + second.size)
 
   require size <= row.size, is_new.size == row.size, row.all_distinct(sibling => sibling)
   require is_reordering(first, row[..middle]), is_reordering(second, row[middle..size])
-  require keeps_runs(first, row[..middle], is_new[..middle])
-  require keeps_runs(second, row[middle..size], is_new[middle..size])
+  require keeps_new_runs(first, row[..middle], is_new[..middle])
+  require keeps_new_runs(second, row[middle..size], is_new[middle..size])
 
-  claim keeps_runs(first + second, row[..size], is_new[..size])
+  claim keeps_new_runs(first + second, row[..size], is_new[..size])
 
   both = first + second
   places_when_joined(first, second)

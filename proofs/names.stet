@@ -191,10 +191,10 @@ pub proof fn keeps_runs_by_name<T: Equal>(
   named_rows: [List<T>],
 ) {
   require names.all_distinct(name => name), stand_for(rows, names, named_rows)
-  require agree(order, rows, named, named_rows), keeps_every_run(order, rows)
-  claim keeps_every_run(named, named_rows)
+  require agree(order, rows, named, named_rows), keeps_every_new_run(order, rows)
+  claim keeps_every_new_run(named, named_rows)
 
-  prove every at, row in named_rows { keeps_runs(named, row, newness(named_rows, at)) } by {
+  prove every at, row in named_rows { keeps_new_runs(named, row, newness(named_rows, at)) } by {
     new_by_name(rows, names, named_rows, at)
   }
 }

@@ -83,7 +83,7 @@ proof fn keeps_the_runs(order: [Size], earlier: [List<Size>], known: [Size], is_
   require lists_the_known(known, is_new), are_linked(earlier, known, is_new, known.size)
   require is_complete(order, is_new.size), meets(order, earlier), follows(order, known)
   require is_by_rank(order, earlier, index => index)
-  claim keeps_runs(order, indexes_of(is_new), is_new)
+  claim keeps_new_runs(order, indexes_of(is_new), is_new)
 
   complete_is_row(order, is_new.size)
   follows_every_pair(order, known)

@@ -80,14 +80,14 @@ pub proof fn keep_runs_alike<T: Equal>(
   is_new: [Bool],
 ) {
   require agree_on(order, row, other, other_row)
-  claim keeps_runs(order, row, is_new) == keeps_runs(other, other_row, is_new)
+  claim keeps_new_runs(order, row, is_new) == keeps_new_runs(other, other_row, is_new)
 }
 
 // An order that follows a reordered row keeps the runs that it does.
 pub proof fn keeps_its_runs(order: [Size], fitted: [Size], row: [Size], is_new: [Bool]) {
   require every sibling in row { fitted.has(sibling) }
-  require keeps_runs(fitted, row, is_new), follows(order, fitted)
-  claim keeps_runs(order, row, is_new)
+  require keeps_new_runs(fitted, row, is_new), follows(order, fitted)
+  claim keeps_new_runs(order, row, is_new)
 
   follows_every_pair(order, fitted)
   prove every sibling in row {
@@ -97,7 +97,7 @@ pub proof fn keeps_its_runs(order: [Size], fitted: [Size], row: [Size], is_new: 
 
 // The rule for a whole run holds for its tail too, which may have a new sibling before it.
 proof fn run_precedes<T: Equal>(order: [T], row: [T], is_new: [Bool], start: Int, end: Int) {
-  require keeps_runs(order, row, is_new), 0 <= start < end < row.size, not is_new[end]
+  require keeps_new_runs(order, row, is_new), 0 <= start < end < row.size, not is_new[end]
   require every at in start..end { is_new[at] }
   require start == 0 or place(order, row[start - 1]) < place(order, row[end])
   decreases start
@@ -107,7 +107,7 @@ proof fn run_precedes<T: Equal>(order: [T], row: [T], is_new: [Bool], start: Int
 }
 
 pub proof fn none_is_torn_away<T: Equal>(order: [T], rows: [List<T>]) {
-  require keeps_every_run(order, rows)
+  require keeps_every_new_run(order, rows)
   claim tears_none_away(order, rows)
 
   prove every index, row in rows {
