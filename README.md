@@ -69,7 +69,7 @@ The first choice for each is the default.
 | `repeated_keys` | `:refuse` | Fails if a node has two children with the same key. |
 | | `:pair_in_order` | Pairs each tree's first with the others' first, then the second, and so on. A path's segments and the combined tree's nodes have an `occurrence` to tell them apart, counting from 0. |
 | | `:group` | Puts them all in one visit, and pools their children. Only here can `nodes(tree)` have more than one. |
-| `clashing_orders` | `:earlier_wins` | If no order of siblings suits every tree, takes the trees in turn. Each gives up only the pairs of siblings that would contradict what has been kept, though that may not be the fewest. |
+| `clashing_orders` | `:earlier_wins` | If no order of siblings suits every tree, takes the trees in turn. Each gives up only the pairs of siblings that would contradict what has been kept, though that may not be the fewest. Its new siblings stay beside their neighbors, as below. |
 | | `:refuse` | Fails instead. |
 | `leaf_and_branch` | `:descend` | Visits a leaf and a branch together, and goes on to the branch's children. |
 | | `:collapse` | Visits them together, and skips all that's beneath. |
@@ -77,10 +77,18 @@ The first choice for each is the default.
 
 A refusal is a `Conflict`, with a `path`, a `tree` and a `problem`. It prints as, for example, `tree 1 has more than one node at /Travel/Flights`. If one of your functions makes a walk of its own, catch that walk's `Conflict` there, or it will look like the outer one's.
 
-## Size
-There's no limit on depth, width or the number of trees. Three trees of a million nodes each take between 0.3 s and 1.5 s, depending on their shape (test/large.stet).
+### New siblings in a clash
+Take each tree's list of siblings in turn, without those that the join leaves out. A sibling is *known* if an earlier list has it, and otherwise it's *new*. Each unbroken run of new siblings in a list:
+- keeps its own order,
+- comes after the known sibling just before it, if there is one, and
+- comes before the known sibling just after it, if there is one, unless the walk visits those two known siblings the other way round.
 
-**Settling a clash can take minutes if it ties thousands of siblings together across thousands of trees,** or of grouped nodes. It sorts those siblings again for each one that has two or more of them, so the time grows with the square of the input. With three children each, in random order out of 10,000 keys, 20,000 trees take 10 s, and 100,000 grouped nodes take 150 s. If their order doesn't matter, have `children` sort them by key, so that nothing clashes. Refusing a clash is quick at any of these sizes.
+So `A B C D E` and `E A x B y C D` give `A x B y C D E`. A later tree can't pull a run away from its neighbors, but other siblings may come between them, since no tree's order is overruled without need: `A B C` and `B A x C` give `A B x C`. Under `:group`, each grouped node's children are a list. Under `:pair_in_order`, each occurrence is a sibling of its own.
+
+## Size
+There's no limit on depth, width or the number of trees. Three trees of a million nodes each take between 0.3 s and 1.7 s, depending on their shape (test/large.stet).
+
+**Settling a clash can take minutes if it ties thousands of siblings together across thousands of trees,** or of grouped nodes. It sorts those siblings again for each one that has two or more of them, so the time grows with the square of the input. With three children each, in random order out of 10,000 keys, 20,000 trees take 10 s, and 100,000 grouped nodes take between 70 s and 150 s. If their order doesn't matter, have `children` sort them by key, so that nothing clashes. Refusing a clash is quick at any of these sizes.
 
 ## What's proved, and what's tested
 ### Proved
@@ -88,6 +96,7 @@ Of every walk that returns, under any rules:
 - **No node is lost or counted twice.** No root or requested child is in more than one visit, and in an outer walk that finishes, each is in exactly one. After `:combine`, every branch in the visit has its children requested, unless it's collapsed or the join could use none of them.
 - **No path is visited twice,** and visits go depth first. Each has just the nodes that the trees hold there, and `nodes(tree)` picks out just that tree's. A walk that finishes has visited all of the requested children that the join includes, and no others.
 - **Siblings are in an order that suits every tree,** if there is one. Otherwise the earlier trees win: however many of the first trees you consider, no other order keeps all the pairs of theirs that this one does, and more. So the first tree's order always survives. Under `:group`, read "each grouped node's children" for "tree".
+- **New siblings stay beside their neighbors,** by all three parts of the rule above. So a new sibling is between its two neighbors whenever they're visited in the order that its list has them.
 - **The policies do what the table says.** Nothing that they refuse is let through.
 - **The combined tree has just the values that your function kept,** each at its path, in the order of their visits. That holds after a stop too.
 
@@ -108,7 +117,7 @@ The claims are on `recorded_walk` in lockstep.stet, which is all that `walk` cal
 - That `children` is called at most once for a branch.
 - That a failure of yours comes out of `walk` unchanged.
 - Whether a refusal comes before or after its path's visit, and how it prints.
-- Which order is chosen where several are equally good.
+- Which order is chosen where several are equally good, such as which of several places a new sibling takes.
 
 The tests compare walks of random trees with a slow model under all 54 combinations of rules, and merged orders with every possible order of five siblings. Scripts walk trees of a million nodes, time refusals, and release the example above from a fresh project.
 
