@@ -4,14 +4,20 @@
 None.
 
 ## Rules that must always hold
+Rules 1 to 8 hold of a rolling walk too.
+
 1. In a full outer walk, every input node appears in exactly one visit. No amount is lost or counted twice. So no policy for repeated keys drops a node.
 2. Every path is visited once, with just the nodes that the trees hold at that path.
 3. If some order of siblings suits every tree, the walk uses one that does.
 4. If none does, the earlier tree wins. A tree's order is never overruled for the sake of a later tree, or without need, even if that makes a clash among thousands of trees slow to settle.
 5. Nothing beneath a skipped branch is ever requested, and nothing at all after a stop.
 6. An inner walk visits just the paths that every tree has, and a leading walk just those that the first tree has.
-7. The combined tree has each value that the caller's function kept, at its path, and nothing else.
+7. The combined tree has each value that the caller's function kept, at its path, and nothing else. In a rolling walk, those are the final values that weren't hidden or folded away.
 8. A new sibling, which no earlier list has, stays between its two neighbors whenever they're visited in the order that its tree has them. This only chooses among the orders that rule 4 allows. README.md has the whole rule, for runs of new siblings.
+9. A rolling walk makes the same visits, requests and refusals as a plain one, in the same order.
+10. Each path whose visit gave a value is closed once, after all that's beneath it and before the walk goes on to any other path. That holds after a stop too, but nothing is closed after a failure or a refusal.
+11. Every closed path's final value reaches its parent's closing exactly once, whether it's kept, folded or hidden.
+12. A total never leaves out any of a tree's nodes beneath it unless that tree is reported short there.
 
 ## Other rules
 - A full outer walk is an outer join in which nothing is skipped. Collapsing a branch that meets a leaf counts as a skip that the caller asked for.
@@ -26,3 +32,5 @@ None.
 - A refused clash names the first tree that can't have its order, and two siblings that the earlier orders put the other way round. It may take several of those orders together to do so.
 - Siblings that the join leaves out have no say in the order of the rest. Those that are skipped do.
 - A branch's children aren't requested if a tree that the join needs has no branch there. If it has an empty branch, they are.
+- A rolling walk closes nothing if the roots' visit skips or stops, so no tree is reported short.
+- A path that's kept while all of its children are hidden looks the same in the combined tree as one that's folded.
