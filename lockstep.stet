@@ -16,7 +16,7 @@ import ./orders {
   keeps_every_new_run, keeps_runs_by_name, none_is_torn_away, tears_none_away,
 }
 import ./pairing { Labeled, Pairing, group, labels_of, order_of, with_label }
-import ./paths
+import ./paths { last_segment }
 
 // A combined tree. Each node has its last segment's `key` and `occurrence`, a `value` and a list of
 // `children`.
@@ -197,70 +197,111 @@ fn recorded_walk<K: Key + Copy + Owned, Node, Value: Owned, E>(
   }
 
   if roots.is_empty() { return :finished(none) }
-  tree_count = roots.size
-  root_key = key(roots[0])
+  var walker = Walker<K, Node>.new(roots, key(roots[0]), rules), builder = Builder<K, Value>.new()
   var held = hold_roots(roots, is_branch)
-  var agenda = Agenda<Segment<K>, List<Held<Node>>>.new(), builder = Builder<K, Value>.new()
-  spec var steps = List<Step<K, Node, Value>>()
-  proof begins(steps, Spot<K, Node> { path: agenda.path, item: held }, old roots, rules)
+  record = proof_only(Record<K, Node, Value> { unvisited: walker.unvisited(held) })
   loop {
-    spec spot = Spot<K, Node> { path: agenda.path, item: held }
+    invariant walker.is_at(held, record) and walker.is_for(old roots, rules)
+    invariant record.has_the_answers(walker.root_key, key, is_branch, children)
+    invariant is_built(builder.entries(), record.steps, walker.root_key)
+    invariant can_add(builder.path(), record.unvisited, walker.root_key)
 
-    invariant is_under_way(steps, [spot] + agenda.waiting(), old roots, rules)
-    invariant Record<K, Node, Value> {
-      steps,
-      unvisited: [spot] + agenda.waiting(),
-    }.accounts_for_every_node(old roots, rules.join)
-
-    invariant is_built(builder.entries(), steps, root_key)
-      and every step in steps { step.decision is not :stop }
-    invariant if steps.first() is some(first) {
-      describes_roots(first, key, is_branch)
-    } else {
-      key(held[0].node) returns its_key and its_key == root_key and are_marked(held, is_branch)
-    }
-
-    invariant is_depth_first(steps)
-      and if steps.last() is some(last) { hangs_from(spot.path, last.spot.path) }
-    invariant can_add(builder.path(), [spot] + agenda.waiting(), root_key)
-
-    record = proof_only(Record<K, Node, Value> { steps, unvisited: [spot] + agenda.waiting() })
-    path = agenda.path[..]
-    segment = path.last() else Segment<K> { key: root_key }
-    check_nodes(held, path, rules)
-
-    here = Visit { path, key: segment.key, held, tree_count }
-    decision = visit(here)
+    spec (steps, waiting, built) = (record.steps, walker.agenda.waiting(), builder)
+    decision = walker.step(held, key, is_branch, children, visit, edit record)
     is_stop = decision is :stop
-    spec var step = step_for(here, decision), added = List<Meeting<K, Node>>()
-    spec (waiting, built) = (agenda.waiting(), builder)
-    proof agenda.waits_along_its_path()
-    proof has_no_children(added, step.lists, rules, tree_count)
     match take decision {
-      :combine(value) => {
-        builder.add(path.size, segment, value)
-        if should_open(held, rules, tree_count) {
-          lists = list_children(take held, key, is_branch, children, rules)
-          spec step.lists = lists
-          record = proof_only(Record<K, Node, Value> { ..record, unpaired: lists })
-          places = child_places(lists, path, rules, tree_count)
-          spec added = places
-          agenda.add(places)
-        }
+      :combine(value) | :prune(value) => {
+        path = walker.agenda.path[..]
+        builder.add(path.size, last_segment(path, walker.root_key), value)
       }
-      :prune(value) => builder.add(path.size, segment, value)
       :skip | :stop => {}
     }
 
-    proof one_more_step(steps, step, waiting, added, old roots, rules)
-    proof loses_no_node(steps, step, waiting, added, old roots, rules.join)
-    proof one_more_entry(steps, step, waiting, added, root_key, built, builder)
-    spec steps = steps + [step]
-    prove identical(builder.entries(), steps.flat_map(each => each.kept(steps[0].key)))
-    record = proof_only(Record<K, Node, Value> { steps, unvisited: agenda.waiting() })
+    proof walker.agenda.waits_along_its_path()
+    proof one_more_entry(
+      steps,
+      record.steps[steps.size],
+      waiting,
+      record.unvisited,
+      walker.root_key,
+      built,
+      builder,
+    )
+    prove identical(
+      builder.entries(),
+      record.steps.flat_map(each => each.kept(record.steps[0].key)),
+    )
     if is_stop { return :stopped(builder.finish()) }
-    held = agenda.advance() else return :finished(builder.finish())
+    held = walker.agenda.advance() else return :finished(builder.finish())
   }
+}
+
+// Makes a walk's visits, requests and refusals. Its caller builds the tree.
+type Walker<K, Node> {
+  agenda: Agenda<Segment<K>, List<Held<Node>>>,
+  root_key: K,
+  tree_count: Size,
+  rules: Rules,
+  roots: ProofOnly<List<Node>>,
+}
+
+fn Walker.new(roots: [Node], take root_key: K, rules: Rules) -> Walker<K, Node> {
+  Walker { agenda: Agenda.new(), root_key, tree_count: roots.size, rules, roots: proof_only(roots) }
+}
+
+// Visits the nodes at the agenda's path, and adds to the agenda any children that are to be
+// visited.
+fn Walker.step<K: Key + Copy + Owned, Node, Value: Owned, E>(
+  edit self,
+  take held: List<Held<Node>>,
+  key: fn(Node) -> K fails E,
+  is_branch: fn(Node) -> Bool fails E,
+  children: fn(take Node) -> List<Node> fails E,
+  visit: fn(Visit<K, Node>) -> Decision<Value> fails E,
+  edit record: ProofOnly<Record<K, Node, Value>>,
+) -> Decision<Value> fails Conflict<K> | E {
+  proved require @is_at(held, record)
+  claim identical(self, Walker<K, Node> { ..old self, agenda: @agenda })
+  claim identical(@agenda.path, old @agenda.path)
+  claim if succeeds {
+    record.is_sound(@roots, @rules) and identical(record.unvisited, @agenda.waiting())
+  }
+
+  claim if succeeds { record.follows(old record, result, @root_key) }
+  claim if succeeds and (old record).has_the_answers(@root_key, key, is_branch, children) {
+    record.has_the_answers(@root_key, key, is_branch, children)
+  }
+
+  claim if fails Conflict(conflict) {
+    is_refused_by(conflict.problem, @rules)
+      and record.starts_at(@roots)
+      and record.has_the_children_in_order(@rules, @tree_count)
+      and record.has_reached(conflict, @rules, @tree_count)
+  }
+
+  path = @agenda.path[..]
+  check_nodes(held, path, @rules)
+
+  here = Visit { path, key: last_segment(path, @root_key).key, held, tree_count: @tree_count }
+  decision = visit(here)
+  spec var step = step_for(here, decision), added = List<Meeting<K, Node>>()
+  spec (steps, waiting) = (record.steps, @agenda.waiting())
+  proof @agenda.waits_along_its_path()
+  proof has_no_children(added, step.lists, @rules, @tree_count)
+  if decision is :combine(_) and should_open(held, @rules, @tree_count) {
+    lists = list_children(take held, key, is_branch, children, @rules)
+    spec step.lists = lists
+    record = proof_only(Record<K, Node, Value> { ..record, unpaired: lists })
+    places = child_places(lists, path, @rules, @tree_count)
+    spec added = places
+    @agenda.add(places)
+  }
+
+  proof one_more_step(steps, step, waiting, added, @roots, @rules)
+  proof loses_no_node(steps, step, waiting, added, @roots, @rules.join)
+  record =
+    proof_only(Record<K, Node, Value> { steps: steps + [step], unvisited: @agenda.waiting() })
+  decision
 }
 
 fn hold_roots<Node, E>(

@@ -9,3 +9,8 @@ Segment<K: Shown> is Shown {
     if @occurrence == 0 { "{@key}" } else { "{@key}#{@occurrence + 1}" }
   }
 }
+
+// The roots' path is empty, so they go by the first root's key.
+pub fn last_segment<K: Copy + Owned>(path: [Segment<K>], root_key: K) -> Segment<K> {
+  path.last() else Segment<K> { key: root_key }
+}

@@ -15,17 +15,77 @@ spec fn is_under_way<K: Key, Node, Value>(
     and record.has_the_children_in_order(rules, roots.size)
 }
 
-proof fn begins<K: Key, Node, Value>(
-  steps: [Step<K, Node, Value>],
-  spot: Spot<K, Node>,
-  roots: [Node],
-  rules: Rules,
-) {
-  require steps.is_empty(), spot.path.is_empty(), are_roots(spot.item, roots)
-  claim is_under_way(steps, [spot], roots, rules)
-  claim Record<K, Node, Value> { steps, unvisited: [spot] }.accounts_for_every_node(
-    roots, rules.join,
-  )
+// All that holds between any two visits, whatever tree is being built.
+spec fn Record.is_sound<K: Key, Node, Value>(self, roots: [Node], rules: Rules) -> Bool {
+  roots.size <= Size.max_items()
+    and is_under_way(@steps, @unvisited, roots, rules)
+    and @accounts_for_every_node(roots, rules.join)
+    and is_depth_first(@steps)
+    and if @steps.last() is some(last) and @unvisited.first() is some(next) {
+      hangs_from(next.path, last.spot.path)
+    }
+}
+
+// The record has just what the caller's functions answer.
+spec fn Record.has_the_answers<K: Key, Node, Value, E>(
+  self,
+  root_key: K,
+  key: fn(Node) -> K fails E,
+  is_branch: fn(Node) -> Bool fails E,
+  children: fn(take Node) -> List<Node> fails E,
+) -> Bool {
+  (if @steps.first() is some(first) {
+    describes_roots(first, key, is_branch)
+  } else {
+    @unvisited.first() is some(spot)
+      and spot.item.first() is some(root)
+      and key(root.node) returns its_key
+      and its_key == root_key
+      and are_marked(spot.item, is_branch)
+  })
+    and every step in @steps {
+      step.lists.is_empty()
+        or come_from(step.lists, branches_in(step.spot.item), key, is_branch, children)
+    }
+}
+
+// The record has one more step than before, which made this decision at the spot that was next.
+// Only a `:combine` adds spots.
+spec fn Record.follows<K: Key, Node, Value>(
+  self,
+  before: Record<K, Node, Value>,
+  decision: Decision<Value>,
+  root_key: K,
+) -> Bool {
+  step = @steps.last() else return false
+  next = before.unvisited.first() else return false
+  identical(@steps, before.steps + [step])
+    and identical(step.spot, next)
+    and identical(step.key, next.path.last()?.key else root_key)
+    and identical(step.decision, decision)
+    and (decision is :combine(_) or identical(@unvisited, before.unvisited[1..]))
+}
+
+spec fn Walker.is_for(self, roots: [Node], rules: Rules) -> Bool {
+  identical(@roots, roots) and @rules == rules
+}
+
+// What's left to visit, when `held` has been taken from the agenda.
+spec fn Walker.unvisited(self, held: [Held<Node>]) -> [Spot<K, Node>] {
+  [Spot<K, Node> { path: @agenda.path, item: held }] + @agenda.waiting()
+}
+
+// The walk has gone as the record says, and its next visit is to these nodes.
+spec fn Walker.is_at<K: Key, Node, Value>(
+  self,
+  held: [Held<Node>],
+  record: Record<K, Node, Value>,
+) -> Bool {
+  @tree_count > 0
+    and @tree_count == @roots.size
+    and record.is_sound(@roots, @rules)
+    and identical(record.unvisited, @unvisited(held))
+    and every step in record.steps { step.decision is not :stop }
 }
 
 proof fn has_no_children<K: Key, Node>(
@@ -163,7 +223,7 @@ proof fn one_more_entry<K: Key, Node, Value>(
   steps: [Step<K, Node, Value>],
   step: Step<K, Node, Value>,
   waiting: [Spot<K, Node>],
-  places: [Meeting<K, Node>],
+  now_waiting: [Spot<K, Node>],
   root_key: K,
   before: Builder<K, Value>,
   after: Builder<K, Value>,
@@ -177,7 +237,7 @@ proof fn one_more_entry<K: Key, Node, Value>(
   spec path = step.spot.path
 
   require is_built(entries, steps, root_key), can_add(branch, [step.spot] + waiting, root_key)
-  require every spot in waiting { hangs_from(spot.path, path) }
+  require every spot in now_waiting { hangs_from(spot.path, path) }
   require identical(step.key, path.last()?.key else root_key), steps.size > 0 or path.is_empty()
   require match step.decision {
     :combine(value) | :prune(value) => {
@@ -186,12 +246,12 @@ proof fn one_more_entry<K: Key, Node, Value>(
         branch.first_items(path.size) + [path.last() else Segment<K> { key: root_key }],
       ) and identical(new_entries, entries + [Entry<K, Value> { path: new_branch, value }])
     }
-    :skip | :stop =>
-      identical(new_branch, branch) and identical(new_entries, entries) and places.is_empty()
+    :skip | :stop => identical(new_branch, branch)
+      and identical(new_entries, entries)
+      and identical(now_waiting, waiting)
   }
 
-  claim is_built(new_entries, steps + [step], root_key),
-    can_add(new_branch, placed_under(path, places) + waiting, root_key)
+  claim is_built(new_entries, steps + [step], root_key), can_add(new_branch, now_waiting, root_key)
 }
 
 // Counts a node under each of some segments in turn.
