@@ -71,6 +71,12 @@ pub fn Agenda.add(edit self, take children: List<Labeled<Label, Item>>) {
   }
 }
 
+// The size of the next place's path, or 0 if there's none. That many of the places on the current
+// path, from the root down, still have something waiting beneath them.
+pub fn Agenda.next_depth(self) -> Size {
+  if @pending.last() is some(next) { next.depth + 1 } else { 0 }
+}
+
 // Moves on to the next place, and returns its item.
 pub fn Agenda.advance(edit self) -> Item? {
   spec before = (old self).waiting()

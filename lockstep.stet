@@ -1,11 +1,12 @@
 // Walks any number of keyed trees side by side, pairing their children by key, and builds one
-// combined tree. Start with `walk`.
+// combined tree. Start with `walk`, or with `rolling_walk` for totals.
 
 pub module
 
-part promises, proofs/walk
+part rolling, promises, proofs/walk
 
 import ./agenda { Agenda, Place, hangs_from, parent_of, placed_under }
+import ./closings { Roller }
 import ./combined { Builder, Entry, entries_of }
 import ./impossible { impossible }
 import ./joins

@@ -1,0 +1,48 @@
+// A walk that also closes each path, so that totals can be rolled up from the children.
+part of lockstep
+
+// What a closing function is given: the `path`, `key` and `value` of a visit, and the closed
+// `children`.
+pub type Closing<K, Value, Final> = closings.Closing<K, Value, Final>
+
+// A closed child, which has a `key`, an `occurrence`, its final `value`, and `is_hidden`.
+pub type Child<K, Final> = closings.Child<K, Final>
+
+// A final value, which the combined tree has with the children that weren't hidden (`:keep`), with
+// nothing beneath it (`:fold`), or not at all (`:hide`).
+pub type Choice<Final> = closings.Choice<Final>
+
+// Makes the same visits, requests and refusals as `walk`, and calls `close` once for each path
+// whose visit gave a value. That's after all that's beneath the path has been closed, and before
+// the walk goes on to any other. The combined tree has the final values that `close` returns.
+//
+// After a stop, the paths that are still open are closed, innermost first. After a failure or a
+// refusal, nothing more is closed. If `close` fails, the walk ends with the same failure.
+pub fn rolling_walk<K: Key + Copy + Owned, Node, Value: Owned, Final: Owned, E>(
+  take roots: List<Node>,
+  key: fn(Node) -> K fails E,
+  is_branch: fn(Node) -> Bool fails E,
+  children: fn(take Node) -> List<Node> fails E,
+  visit: fn(Visit<K, Node>) -> Decision<Value> fails E,
+  close: fn(take Closing<K, Value, Final>) -> Choice<Final> fails E,
+  rules: Rules = Rules {},
+) -> Outcome<K, Final> fails Conflict<K> | E {
+  if roots.is_empty() { return :finished(none) }
+  var walker = Walker<K, Node>.new(roots, key(roots[0]), rules)
+  var roller = Roller<K, Value, Final>.new(walker.root_key), held = hold_roots(roots, is_branch)
+  var record: ProofOnly<Record<K, Node, Value>> =
+    proof_only(Record<K, Node, Value> { unvisited: walker.unvisited(held) })
+  loop {
+    match take walker.step(held, key, is_branch, children, visit, edit record) {
+      :combine(value) | :prune(value) => roller.add(value)
+      :skip => {}
+      :stop => break
+    }
+
+    held = roller.advance(edit walker.agenda, close) else return :finished(roller.finish())
+  }
+
+  // After a stop, what's left is passed over without a visit.
+  while roller.advance(edit walker.agenda, close) is not none {}
+  :stopped(roller.finish())
+}

@@ -1,0 +1,201 @@
+// Rolling walks of small ledgers.
+import lockstep { Choice, Closing, Decision, Outcome, Rules, Segment, Tree, Visit }
+
+data Line { name: Text, amount: Int = 0, is_branch: Bool, parts: List<Line> = [] }
+
+fn leaf(name: Str, amount: Int) -> Line { Line { name, amount, is_branch: false } }
+fn branch(name: Str, take parts: List<Line>) -> Line { Line { name, is_branch: true, parts } }
+
+fn two_ledgers() -> List<Line> {
+  same = branch("Office", [leaf("Rent", 100)])
+  planned = branch("Travel", [leaf("Flights", 50), leaf("Hotels", 30)])
+  spent = branch("Travel", [leaf("Flights", 60), leaf("Hotels", 30), leaf("Taxis", 5)])
+  [branch("Root", [planned, same]), branch("Other", [spent, same])]
+}
+
+// An amount for each tree.
+type Totals = List<Int>
+
+// `calls` has each visit as "+key" and each closing as "-key".
+data Report { tree: Text = "", calls: List<Text> = [] }
+
+fn name_of(key: Str, occurrence: Size) -> Text { "{Segment<Text> { key, occurrence }}" }
+
+fn show(tree: Tree<Text, Totals>) -> Text {
+  line = "{name_of(tree.key, tree.occurrence)} {tree.value.map(total => "{total}").join("/")}"
+  if tree.children.is_empty() { return line }
+  "{line} ({tree.children.map(child => show(child)).join(", ")})"
+}
+
+fn show_outcome(outcome: Outcome<Text, Totals>) -> Text {
+  match outcome {
+    :finished(tree) => tree.map(root => show(root)) else "none"
+    :stopped(tree) => "stopped: {tree.map(root => show(root)) else "none"}"
+  }
+}
+
+// The lines that aren't just combined and kept.
+data Plan {
+  pruned: Text = "",
+  skipped: Text = "",
+  stopped: Text = "",
+  folded: Text = "",
+  hidden: Text = "",
+  hides_equal_lines: Bool = false,
+}
+
+fn Plan.decide(self, visit: Visit<Text, Line>) -> Decision<Totals> {
+  if visit.key == @skipped { return :skip }
+  if visit.key == @stopped { return :stop }
+  own = List.filled_by(visit.tree_count, tree => visit.nodes(tree).sum(line => line.amount))
+  if visit.key == @pruned { :prune(own) } else { :combine(own) }
+}
+
+fn Plan.choose(self, closing: Closing<Text, Totals, Totals>) -> Choice<Totals> {
+  totals = List.filled_by(closing.value.size, tree => {
+    closing.value[tree] + closing.children.sum(child => child.value[tree])
+  })
+
+  name = name_of(closing.key, closing.path.last()?.occurrence else 0)
+  is_equal = totals.min() == totals.max() and closing.children.all(child => child.is_hidden)
+  if name == @hidden or (@hides_equal_lines and is_equal) { return :hide(totals) }
+  if name == @folded { :fold(totals) } else { :keep(totals) }
+}
+
+// Two closures of one call can't both edit a variable, so they note their calls through a port.
+port Calls {
+  note(call: Str)
+}
+
+Report is Calls {
+  fn note(edit self, call: Str) { @calls.push(call) }
+}
+
+fn roll(take roots: List<Line>, plan: Plan = Plan {}, rules: Rules = Rules {}) -> Report {
+  var report = Report {}
+  tree = with Calls = edit report {
+    show_outcome(roll_noting_calls(roots, plan, rules)) catch conflict { "{conflict}" }
+  }
+
+  Report { ..report, tree }
+}
+
+fn roll_noting_calls(take roots: List<Line>, plan: Plan, rules: Rules) -> Outcome<Text, Totals> {
+  lockstep.rolling_walk(
+    roots,
+    line => line.name,
+    line => line.is_branch,
+    line => line.parts,
+    visit => {
+      Calls.note("+{visit.key}")
+      plan.decide(visit)
+    },
+    closing => {
+      Calls.note("-{closing.key}")
+      plan.choose(closing)
+    },
+    rules,
+  )
+}
+
+const travel = "Travel 80/95 (Flights 50/60, Hotels 30/30, Taxis 0/5)"
+const office = "Office 100/100 (Rent 100/100)"
+
+test "each path is closed after its children, and before the next visit" {
+  report = roll(two_ledgers())
+  expect report.tree == "Root 180/195 ({travel}, {office})"
+  expect report.calls.join(" ")
+    == "+Root +Travel +Flights -Flights +Hotels -Hotels +Taxis -Taxis -Travel "
+      + "+Office +Rent -Rent -Office -Root"
+}
+
+test "hidden lines still count toward their parents' totals" {
+  expect roll(two_ledgers(), Plan { hides_equal_lines: true }).tree
+    == "Root 180/195 (Travel 80/95 (Flights 50/60, Taxis 0/5))"
+  expect roll(two_ledgers(), Plan { hidden: "Travel" }).tree == "Root 180/195 ({office})"
+}
+
+test "the tree is none if the roots are hidden" {
+  ledger = two_ledgers()[0]
+  expect roll([ledger, ledger], Plan { hides_equal_lines: true }).tree == "none"
+}
+
+test "a folded section has its children's total, and no children" {
+  report = roll(two_ledgers(), Plan { folded: "Travel" })
+  expect report.tree == "Root 180/195 (Travel 80/95, {office})"
+}
+
+test "a pruned section is closed without its children" {
+  report = roll(two_ledgers(), Plan { pruned: "Travel" })
+  expect report.tree == "Root 100/100 (Travel 0/0, {office})"
+}
+
+expect roll(two_ledgers(), Plan { pruned: "Rent" }) == roll(two_ledgers())
+
+test "a stop closes the open paths, innermost first" {
+  report = roll(two_ledgers(), Plan { stopped: "Taxis" })
+  expect report.tree == "stopped: Root 80/90 (Travel 80/90 (Flights 50/60, Hotels 30/30))"
+  expect report.calls.join(" ")
+    == "+Root +Travel +Flights -Flights +Hotels -Hotels +Taxis -Travel -Root"
+}
+
+test "nothing is closed unless the roots give a value" {
+  expect roll([]) == Report { tree: "none" }
+  expect roll(two_ledgers(), Plan { skipped: "Root" }) == Report { tree: "none", calls: ["+Root"] }
+  expect roll(two_ledgers(), Plan { stopped: "Root" })
+    == Report { tree: "stopped: none", calls: ["+Root"] }
+}
+
+fn with_lone_leaf(name: Str) -> List<Line> { two_ledgers() + [branch("Third", [leaf(name, 70)])] }
+
+test "a leaf that meets a branch counts toward the totals" {
+  report = roll(with_lone_leaf("Travel"), Plan { folded: "Travel" })
+  expect report.tree == "Root 180/195/70 (Travel 80/95/70, Office 100/100/0 (Rent 100/100/0))"
+}
+
+test "a collapsed branch is closed without its children" {
+  report = roll(with_lone_leaf("Travel"), rules: Rules { leaf_and_branch: :collapse })
+  expect report.tree == "Root 100/100/70 (Travel 0/0/70, Office 100/100/0 (Rent 100/100/0))"
+}
+
+test "what's finished is closed before a refusal, and nothing is after it" {
+  report = roll(with_lone_leaf("Office"), rules: Rules { leaf_and_branch: :refuse })
+  expect report.tree == "tree 2 has a leaf at /Office, where there's also a branch"
+  expect report.calls.join(" ")
+    == "+Root +Travel +Flights -Flights +Hotels -Hotels +Taxis -Taxis -Travel"
+}
+
+fn with_repeats() -> List<Line> {
+  [branch("Root", [branch("A", [leaf("x", 1)]), branch("A", [leaf("x", 2), leaf("y", 4)])])]
+}
+
+test "hiding a repeat doesn't change the occurrence of the next" {
+  report = roll(with_repeats(), Plan { hidden: "A" }, Rules { repeated_keys: :pair_in_order })
+  expect report.tree == "Root 7 (A#2 6 (x 2, y 4))"
+}
+
+test "grouped repeats are closed together" {
+  rules = Rules { repeated_keys: :group }
+  expect roll(with_repeats(), rules: rules).tree == "Root 7 (A 7 (x 3, y 4))"
+}
+
+unique type Voucher { name: Text }
+unique type Bundle { voucher: Voucher, size: Int }
+
+test "a closing takes the visit's value, and neither that nor the final value need be copyable" {
+  outcome: Outcome<Text, Bundle> = lockstep.rolling_walk(
+    two_ledgers(),
+    line => line.name,
+    line => line.is_branch,
+    line => line.parts,
+    visit => :combine(Voucher { name: visit.key }),
+    closing => {
+      size = 1 + closing.children.sum(child => child.value.size)
+      :keep(Bundle { voucher: closing.value, size })
+    },
+  )
+
+  :finished(some(tree)) = outcome else panic("the walk didn't finish with a tree")
+  expect tree.value.size == 7
+  expect tree.children.map(child => child.value.voucher.name) == ["Travel", "Office"]
+}
