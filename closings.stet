@@ -13,6 +13,10 @@ pub data Closing<K, Value, Final> {
 
   // Each child that was closed, even if it was hidden, in the order of their visits.
   children: [Child<K, Final>],
+
+  // The trees that may have nodes beneath this path that no final value accounts for, in rising
+  // order, once each.
+  short: [Size],
 }
 
 // A closed path, as its parent's closing sees it.
@@ -44,14 +48,29 @@ pub type Roller<K, Value, Final> {
   root: Child<K, Final>?,
 }
 
-type Open<K, Value, Final> { value: Value, children: List<Child<K, Final>> = [] }
+type Open<K, Value, Final> {
+  value: Value,
+  children: List<Child<K, Final>> = [],
+
+  // This is in any order, and has repeats, until the path is closed. Keeping it sorted would cost a
+  // step for each short tree at each child, which is too slow with thousands of both.
+  short: List<Size>,
+}
 
 pub fn Roller.new(take root_key: K) -> Roller<K, Value, Final> {
   Roller { root_key, open: [], root: none }
 }
 
 // Opens the path that the walk is at, with the value that its visit gave.
-internal fn Roller.add(edit self, take value: Value) { @open.push(Open { value }) }
+internal fn Roller.add(edit self, take value: Value, take short: List<Size>) {
+  @open.push(Open { value, short })
+}
+
+// Passes over the path that the walk is at, which gave no value. These trees have nodes there, so
+// they're short at its parent.
+internal fn Roller.pass_over(edit self, take trees: List<Size>) {
+  if edit @open.last() is some(parent) { parent.short.append(trees) }
+}
 
 // Closes the paths that the agenda has finished with, innermost first, and then moves it on.
 internal fn Roller.advance<K: Copy + Owned, Value, Final: Owned, Item, E>(
@@ -68,11 +87,19 @@ fn Roller.close_innermost<K: Copy + Owned, Value, Final: Owned, E>(
   path: [Segment<K>],
   close: fn(take Closing<K, Value, Final>) -> Choice<Final> fails E,
 ) fails E {
-  Open { value, children } = take @open.remove(@open.size - 1)
+  var innermost = @open.remove(@open.size - 1)
+  innermost.short.sort()
+  innermost.short.dedup()
+  Open { value, children, short } = take innermost
   segment = last_segment(path, @root_key)
-  choice = close(Closing { path, key: segment.key, value, children })
+  choice = close(Closing { path, key: segment.key, value, children, short })
   child = Child<K, Final>.new(segment, choice, children)
-  if edit @open.last() is some(parent) { parent.children.push(child) } else { @root = child }
+  if edit @open.last() is some(parent) {
+    parent.children.push(child)
+    parent.short.append(short)
+  } else {
+    @root = child
+  }
 }
 
 // Returns the tree, or none if the roots are hidden or were never closed.

@@ -208,7 +208,7 @@ fn recorded_walk<K: Key + Copy + Owned, Node, Value: Owned, E>(
     invariant can_add(builder.path(), record.unvisited, walker.root_key)
 
     spec (steps, waiting, built) = (record.steps, walker.agenda.waiting(), builder)
-    decision = walker.step(held, key, is_branch, children, visit, edit record)
+    Visited { decision, .. } = take walker.step(held, key, is_branch, children, visit, edit record)
     is_stop = decision is :stop
     match take decision {
       :combine(value) | :prune(value) => {
@@ -250,6 +250,17 @@ fn Walker.new(roots: [Node], take root_key: K, rules: Rules) -> Walker<K, Node> 
   Walker { agenda: Agenda.new(), root_key, tree_count: roots.size, rules, roots: proof_only(roots) }
 }
 
+// What a visit decided, and what the walk goes no further into.
+data Visited<Node, Value> {
+  decision: Decision<Value>,
+
+  // The visit's nodes, unless their children were requested.
+  unopened: List<Held<Node>> = [],
+
+  // The tree of each requested child that the join leaves out.
+  left_out: List<Size> = [],
+}
+
 // Visits the nodes at the agenda's path, and adds to the agenda any children that are to be
 // visited.
 fn Walker.step<K: Key + Copy + Owned, Node, Value: Owned, E>(
@@ -260,7 +271,7 @@ fn Walker.step<K: Key + Copy + Owned, Node, Value: Owned, E>(
   children: fn(take Node) -> List<Node> fails E,
   visit: fn(Visit<K, Node>) -> Decision<Value> fails E,
   edit record: ProofOnly<Record<K, Node, Value>>,
-) -> Decision<Value> fails Conflict<K> | E {
+) -> Visited<Node, Value> fails Conflict<K> | E {
   proved require @is_at(held, record)
   claim identical(self, Walker<K, Node> { ..old self, agenda: @agenda })
   claim identical(@agenda.path, old @agenda.path)
@@ -268,7 +279,7 @@ fn Walker.step<K: Key + Copy + Owned, Node, Value: Owned, E>(
     record.is_sound(@roots, @rules) and identical(record.unvisited, @agenda.waiting())
   }
 
-  claim if succeeds { record.follows(old record, result, @root_key) }
+  claim if succeeds { record.follows(old record, result.decision, @root_key) }
   claim if succeeds and (old record).has_the_answers(@root_key, key, is_branch, children) {
     record.has_the_answers(@root_key, key, is_branch, children)
   }
@@ -284,25 +295,28 @@ fn Walker.step<K: Key + Copy + Owned, Node, Value: Owned, E>(
   check_nodes(held, path, @rules)
 
   here = Visit { path, key: last_segment(path, @root_key).key, held, tree_count: @tree_count }
-  decision = visit(here)
-  spec var step = step_for(here, decision), added = List<Meeting<K, Node>>()
+  var visited = Visited<Node, Value> { decision: visit(here) }
+  spec var step = step_for(here, visited.decision), added = List<Meeting<K, Node>>()
   spec (steps, waiting) = (record.steps, @agenda.waiting())
   proof @agenda.waits_along_its_path()
   proof has_no_children(added, step.lists, @rules, @tree_count)
-  if decision is :combine(_) and should_open(held, @rules, @tree_count) {
+  if visited.decision is :combine(_) and should_open(held, @rules, @tree_count) {
     lists = list_children(take held, key, is_branch, children, @rules)
     spec step.lists = lists
     record = proof_only(Record<K, Node, Value> { ..record, unpaired: lists })
-    places = child_places(lists, path, @rules, @tree_count)
+    Joined { places, left_out } = take child_places(lists, path, @rules, @tree_count)
     spec added = places
     @agenda.add(places)
+    visited.left_out = left_out
+  } else {
+    visited.unopened = take held
   }
 
   proof one_more_step(steps, step, waiting, added, @roots, @rules)
   proof loses_no_node(steps, step, waiting, added, @roots, @rules.join)
   record =
     proof_only(Record<K, Node, Value> { steps: steps + [step], unvisited: @agenda.waiting() })
-  decision
+  visited
 }
 
 fn hold_roots<Node, E>(
@@ -344,8 +358,11 @@ fn should_open<Node>(held: [Held<Node>], rules: Rules, tree_count: Size) -> Bool
   claim result == is_worth_opening(held, rules, tree_count)
 
   if rules.leaf_and_branch is :collapse and held.any(each => not each.is_branch) { return false }
-  trees_with_branches = held.filter_map(each => if each.is_branch { each.tree } else { none })
-  rules.join.admits(trees_with_branches, tree_count)
+  rules.join.admits(trees_with_branches(held), tree_count)
+}
+
+fn trees_with_branches<Node>(held: [Held<Node>]) -> List<Size> {
+  held.filter_map(each => if each.is_branch { each.tree } else { none })
 }
 
 // The children of one branch, each with the segment that leads to it.
@@ -432,18 +449,21 @@ fn number_repeats<K: Key + Copy + Owned, Node>(edit siblings: Siblings<K, Node>)
 // The nodes that one segment leads to, from all the trees.
 type Meeting<K, Node> = Labeled<Segment<K>, List<Held<Node>>>
 
-// Pairs up the children at `path`, and returns the places to visit, in order.
+// The places to visit, in order, and the tree of each child that's in none of them.
+data Joined<K, Node> { places: List<Meeting<K, Node>>, left_out: List<Size> }
+
+// Pairs up the children at `path`.
 fn child_places<K: Key + Copy + Owned, Node>(
   take lists: List<Siblings<K, Node>>,
   path: [Segment<K>],
   rules: Rules,
   tree_count: Size,
-) -> List<Meeting<K, Node>> fails Conflict<K> {
+) -> Joined<K, Node> fails Conflict<K> {
   spec orders = orders_of(old lists, rules.join, tree_count)
 
-  claim if succeeds { are_paired(result, lists, rules.join, tree_count) }
+  claim if succeeds { are_paired(result.places, lists, rules.join, tree_count) }
   claim if succeeds {
-    is_merged(result.map(each => each.label), orders, rules.clashing_orders)
+    is_merged(result.places.map(each => each.label), orders, rules.clashing_orders)
   }
 
   claim if fails conflict {
@@ -460,6 +480,8 @@ fn child_places<K: Key + Copy + Owned, Node>(
   } by {
     prove identical(group(groups, segments[at]), entry.value)
   }
+
+  left_out = trees_left_out(groups, is_admitted)
 
   // A sibling that isn't visited has no say in the order of those that are.
   spec all_rows = rows
@@ -504,7 +526,7 @@ fn child_places<K: Key + Copy + Owned, Node>(
     }
   }
 
-  places
+  Joined { places, left_out }
 }
 
 // Says of each group whether the join visits it.
@@ -519,6 +541,20 @@ fn admitted<K: Key, Node>(
   }
 
   groups.map((_, held) => join.admits(held.map(each => each.tree), tree_count))
+}
+
+fn trees_left_out<K: Key, Node>(
+  groups: Map<Segment<K>, List<Held<Node>>>,
+  is_admitted: [Bool],
+) -> List<Size> {
+  var trees = List<Size>()
+  for position, is_visited in is_admitted {
+    if not is_visited {
+      trees.append(groups.value_at(position).map(each => each.tree))
+    }
+  }
+
+  trees
 }
 
 fn only_admitted(take rows: List<List<Size>>, is_admitted: [Bool]) -> List<List<Size>> {

@@ -1,8 +1,12 @@
 // A walk that also closes each path, so that totals can be rolled up from the children.
 part of lockstep
 
-// What a closing function is given: the `path`, `key` and `value` of a visit, and the closed
-// `children`.
+// What a closing function is given: the `path`, `key` and `value` of a visit, the closed
+// `children`, and the numbers of the trees that are `short` there. A tree is short if:
+//
+// - it has a branch at the path whose children weren't requested,
+// - one of its requested children there gave no value, or
+// - it's short at one of the path's children.
 pub type Closing<K, Value, Final> = closings.Closing<K, Value, Final>
 
 // A closed child, which has a `key`, an `occurrence`, its final `value`, and `is_hidden`.
@@ -33,16 +37,22 @@ pub fn rolling_walk<K: Key + Copy + Owned, Node, Value: Owned, Final: Owned, E>(
   var record: ProofOnly<Record<K, Node, Value>> =
     proof_only(Record<K, Node, Value> { unvisited: walker.unvisited(held) })
   loop {
-    match take walker.step(held, key, is_branch, children, visit, edit record) {
-      :combine(value) | :prune(value) => roller.add(value)
-      :skip => {}
-      :stop => break
+    Visited { decision, unopened, left_out } =
+      take walker.step(held, key, is_branch, children, visit, edit record)
+    is_stop = decision is :stop
+    match take decision {
+      :combine(value) | :prune(value) => roller.add(value, left_out + trees_with_branches(unopened))
+      :skip | :stop => roller.pass_over(unopened.map(each => each.tree))
     }
 
+    if is_stop { break }
     held = roller.advance(edit walker.agenda, close) else return :finished(roller.finish())
   }
 
   // After a stop, what's left is passed over without a visit.
-  while roller.advance(edit walker.agenda, close) is not none {}
+  while roller.advance(edit walker.agenda, close) is some(unvisited) {
+    roller.pass_over(unvisited.map(each => each.tree))
+  }
+
   :stopped(roller.finish())
 }

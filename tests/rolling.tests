@@ -1,5 +1,5 @@
 // Rolling walks of small ledgers.
-import lockstep { Choice, Closing, Decision, Outcome, Rules, Segment, Tree, Visit }
+import lockstep { Choice, Closing, Decision, Join, Outcome, Rules, Segment, Tree, Visit }
 
 data Line { name: Text, amount: Int = 0, is_branch: Bool, parts: List<Line> = [] }
 
@@ -16,8 +16,9 @@ fn two_ledgers() -> List<Line> {
 // An amount for each tree.
 type Totals = List<Int>
 
-// `calls` has each visit as "+key" and each closing as "-key".
-data Report { tree: Text = "", calls: List<Text> = [] }
+// `calls` has each visit as "+key" and each closing as "-key". `short` has each closing at which a
+// tree was short.
+data Report { tree: Text = "", calls: List<Text> = [], short: List<Text> = [] }
 
 fn name_of(key: Str, occurrence: Size) -> Text { "{Segment<Text> { key, occurrence }}" }
 
@@ -65,10 +66,15 @@ fn Plan.choose(self, closing: Closing<Text, Totals, Totals>) -> Choice<Totals> {
 // Two closures of one call can't both edit a variable, so they note their calls through a port.
 port Calls {
   note(call: Str)
+  note_short(key: Str, trees: [Size])
 }
 
 Report is Calls {
   fn note(edit self, call: Str) { @calls.push(call) }
+
+  fn note_short(edit self, key: Str, trees: [Size]) {
+    if not trees.is_empty() { @short.push("{key} {trees}") }
+  }
 }
 
 fn roll(take roots: List<Line>, plan: Plan = Plan {}, rules: Rules = Rules {}) -> Report {
@@ -92,6 +98,7 @@ fn roll_noting_calls(take roots: List<Line>, plan: Plan, rules: Rules) -> Outcom
     },
     closing => {
       Calls.note("-{closing.key}")
+      Calls.note_short(closing.key, closing.short)
       plan.choose(closing)
     },
     rules,
@@ -104,6 +111,7 @@ const office = "Office 100/100 (Rent 100/100)"
 test "each path is closed after its children, and before the next visit" {
   report = roll(two_ledgers())
   expect report.tree == "Root 180/195 ({travel}, {office})"
+  expect report.short.is_empty()
   expect report.calls.join(" ")
     == "+Root +Travel +Flights -Flights +Hotels -Hotels +Taxis -Taxis -Travel "
       + "+Office +Rent -Rent -Office -Root"
@@ -123,20 +131,44 @@ test "the tree is none if the roots are hidden" {
 test "a folded section has its children's total, and no children" {
   report = roll(two_ledgers(), Plan { folded: "Travel" })
   expect report.tree == "Root 180/195 (Travel 80/95, {office})"
+  expect report.short.is_empty()
 }
 
 test "a pruned section is closed without its children" {
   report = roll(two_ledgers(), Plan { pruned: "Travel" })
   expect report.tree == "Root 100/100 (Travel 0/0, {office})"
+  expect report.short == ["Travel [0, 1]", "Root [0, 1]"]
 }
 
 expect roll(two_ledgers(), Plan { pruned: "Rent" }) == roll(two_ledgers())
+
+test "a line that's left out or skipped makes its tree short at each path above it" {
+  (join, skipped) = each((Join.leading, ""), (Join.inner, ""), (Join.outer, "Taxis"))
+  report = roll(two_ledgers(), Plan { skipped }, Rules { join })
+  expect report.tree == "Root 180/190 (Travel 80/90 (Flights 50/60, Hotels 30/30), {office})"
+  expect report.short == ["Travel [1]", "Root [1]"]
+}
+
+test "a tree that's short at a hidden or folded path is short above it" {
+  plan =
+    each(Plan { skipped: "Taxis", hidden: "Travel" }, Plan { skipped: "Taxis", folded: "Travel" })
+  expect roll(two_ledgers(), plan).short == ["Travel [1]", "Root [1]"]
+}
+
+test "an empty branch is short just if its children weren't requested" {
+  roots: List<Line> = [branch("Root", [leaf("Gifts", 1)]), branch("Root", [branch("Gifts", [])])]
+  expect roll(roots).short.is_empty()
+  expect roll(roots, Plan { pruned: "Gifts" }).short == ["Gifts [1]", "Root [1]"]
+  expect roll(roots, rules: Rules { join: each(Join.inner, :leading) }).short
+    == ["Gifts [1]", "Root [1]"]
+}
 
 test "a stop closes the open paths, innermost first" {
   report = roll(two_ledgers(), Plan { stopped: "Taxis" })
   expect report.tree == "stopped: Root 80/90 (Travel 80/90 (Flights 50/60, Hotels 30/30))"
   expect report.calls.join(" ")
     == "+Root +Travel +Flights -Flights +Hotels -Hotels +Taxis -Travel -Root"
+  expect report.short == ["Travel [1]", "Root [0, 1]"]
 }
 
 test "nothing is closed unless the roots give a value" {
@@ -151,11 +183,13 @@ fn with_lone_leaf(name: Str) -> List<Line> { two_ledgers() + [branch("Third", [l
 test "a leaf that meets a branch counts toward the totals" {
   report = roll(with_lone_leaf("Travel"), Plan { folded: "Travel" })
   expect report.tree == "Root 180/195/70 (Travel 80/95/70, Office 100/100/0 (Rent 100/100/0))"
+  expect report.short.is_empty()
 }
 
 test "a collapsed branch is closed without its children" {
   report = roll(with_lone_leaf("Travel"), rules: Rules { leaf_and_branch: :collapse })
   expect report.tree == "Root 100/100/70 (Travel 0/0/70, Office 100/100/0 (Rent 100/100/0))"
+  expect report.short == ["Travel [0, 1]", "Root [0, 1]"]
 }
 
 test "what's finished is closed before a refusal, and nothing is after it" {
@@ -177,6 +211,7 @@ test "hiding a repeat doesn't change the occurrence of the next" {
 test "grouped repeats are closed together" {
   rules = Rules { repeated_keys: :group }
   expect roll(with_repeats(), rules: rules).tree == "Root 7 (A 7 (x 3, y 4))"
+  expect roll(with_repeats(), Plan { pruned: "A" }, rules).short == ["A [0]", "Root [0]"]
 }
 
 unique type Voucher { name: Text }
