@@ -1,8 +1,8 @@
 // Compares walks of random trees with a slow model of the rules in NOTES.md. The model doesn't walk
 // trees side by side. It lists each tree's nodes with their paths, and then filters that list.
 import lockstep {
-  ClashingOrders, Conflict, Decision, Join, LeafAndBranch, Outcome, RepeatedKeys, Rules, Segment,
-  Tree,
+  Choice, ClashingOrders, Closing, Conflict, Decision, Join, LeafAndBranch, Outcome, RepeatedKeys,
+  Rules, Segment, Tree, Visit,
 }
 import random
 import ./outline { Node }
@@ -347,4 +347,249 @@ test "a full outer walk has every input node in exactly one visit" (seed: u64) {
   walked = run(case, Rules { repeated_keys: each(RepeatedKeys.group, :pair_in_order) })
   visited = walked.visits.flat_map(seen => seen.names.flat_map(names => names))
   expect visited.sorted() == case.roots.flat_map(root => names_in(root)).sorted()
+}
+
+// Rolling walks. Their model takes the calls that a plain walk made, and works out each closing
+// afresh from the list of all the nodes.
+
+data Closed {
+  path: Route,
+  key: Text,
+  value: Route,
+  children: List<(Segment<Text>, Text, Bool)>,
+  short: List<Size>,
+}
+
+type Call = key(Text) | is_branch(Text) | children(Text) | visit(Route, List<Text>) | close(Closed)
+
+data Broken { call: Size }
+
+port Calls {
+  note(call: Call) fails Broken
+}
+
+data CallLog { calls: List<Call> = [], failing_call: Size? = none }
+
+CallLog is Calls {
+  fn note(edit self, call: Call) fails Broken {
+    @calls.push(call)
+    if @failing_call == @calls.size - 1 { fail Broken { call: @calls.size - 1 } }
+  }
+}
+
+// A walk that may stop, and that folds and hides a key at some depths.
+data Roll { case: Case, rules: Rules, stop_at: Route?, folded: Int, hidden: Int }
+
+fn random_roll(seed: u64, rules: Rules) -> Roll {
+  case = random_case(seed)
+  var rng = random.new(~seed)
+  entries = Model(case, rules).entries
+  stop_at = entries.get(rng.below(2 * entries.size))?.path
+  Roll { case, rules, stop_at, folded: rng.below(4), hidden: rng.below(4) }
+}
+
+fn Roll.decide(self, path: Route) -> Decision<Route> {
+  if @stop_at == path { :stop } else { @case.decide(path) }
+}
+
+fn Roll.choose(self, path: Route) -> Choice<Text> {
+  key = path.last()?.key else "a"
+  if path.size == @hidden and key < "c" { return :hide("{path}") }
+  if path.size == @folded and key != "b" { :fold("{path}") } else { :keep("{path}") }
+}
+
+fn noted_key(node: Node) -> Text {
+  Calls.note(:key(node.name))
+  node.key()
+}
+
+fn noted_is_branch(node: Node) -> Bool {
+  Calls.note(:is_branch(node.name))
+  node.is_branch
+}
+
+fn noted_children(take node: Node) -> List<Node> {
+  Calls.note(:children(node.name))
+  node.children
+}
+
+fn Roll.visit(self, visit: Visit<Text, Node>) -> Decision<Route> {
+  Calls.note(:visit(visit.path, visit.held.map(each => each.node.name)))
+  @decide(visit.path)
+}
+
+fn Roll.close(self, closing: Closing<Text, Route, Text>) -> Choice<Text> {
+  Closing { path, key, value, short, .. } = closing
+  children = closing.children.map(child => {
+    (
+      Segment<Text> { key: child.key, occurrence: child.occurrence },
+      copy child.value,
+      child.is_hidden,
+    )
+  })
+
+  Calls.note(:close(Closed { path, key, value, children, short }))
+  @choose(path)
+}
+
+fn Roll.walk(self, edit log: CallLog) -> Outcome<Text, Route> {
+  with Calls = edit log {
+    lockstep.walk(
+      @case.roots,
+      noted_key,
+      noted_is_branch,
+      noted_children,
+      visit => @visit(visit),
+      @rules,
+    )
+  }
+}
+
+fn Roll.rolling_walk(self, edit log: CallLog) -> Outcome<Text, Text> {
+  with Calls = edit log {
+    lockstep.rolling_walk(
+      @case.roots,
+      noted_key,
+      noted_is_branch,
+      noted_children,
+      visit => @visit(visit),
+      closing => @close(closing),
+      @rules,
+    )
+  }
+}
+
+data RollModel { roll: Roll, model: Model, plain_calls: List<Call> }
+
+// The paths whose visits gave a value, in order.
+fn RollModel.valued(self) -> List<Route> {
+  @plain_calls.filter_map(call => {
+    :visit(path, _) = call else return none
+    if @roll.decide(path) is :skip | :stop { none } else { copy path }
+  })
+}
+
+fn RollModel.closed_children(self, path: Route) -> List<Route> {
+  @valued().filter(child => child.size == path.size + 1 and child[..path.size] == path)
+}
+
+fn RollModel.is_short(self, tree: Size, path: Route) -> Bool {
+  @model.at(path).filter(entry => entry.tree == tree and entry.is_branch).any(branch => {
+    not @plain_calls.has(:children(branch.name))
+      or branch.child_paths.any(child => not @valued().has(child))
+  }) or @closed_children(path).any(child => @is_short(tree, child))
+}
+
+fn RollModel.closing(self, path: Route) -> Closed {
+  children = @closed_children(path).map(child => {
+    (copy child[path.size], "{child}", @roll.choose(child) is :hide(_))
+  })
+
+  trees = List.filled_by(@roll.case.roots.size, tree => Size(tree))
+  short = trees.filter(tree => @is_short(tree, path))
+  Closed { path, key: path.last()?.key else "r", value: path, children, short }
+}
+
+// Closes each path so far that's still open and doesn't lead to `next`, the latest first.
+fn RollModel.close_before(self, edit calls: List<Call>, next: Route?) {
+  for path in reverse @valued() {
+    is_open = calls.any(call => call is :visit(visited, _) and visited == path)
+      and not calls.any(call => call is :close(closed) and closed.path == path)
+    leads_to_next = next is some(route) and route.first_items(path.size) == path
+    if is_open and not leads_to_next { calls.push(:close(@closing(path))) }
+  }
+}
+
+fn RollModel.calls(self, refused_at: Route?) -> List<Call> {
+  var calls = List<Call>()
+  for call in @plain_calls {
+    if call is :visit(path, _) { @close_before(edit calls, path) }
+    calls.push(call)
+  }
+
+  @close_before(edit calls, refused_at)
+  calls
+}
+
+fn RollModel.tree(self, path: Route) -> Tree<Text, Text>? {
+  if not @valued().has(path) { return none }
+  Segment { key, occurrence } = (path.last() else Segment<Text> { key: "r" })
+  children = @closed_children(path).filter_map(child => @tree(child))
+  match @roll.choose(path) {
+    :keep(value) => Tree { key, occurrence, value, children }
+    :fold(value) => Tree { key, occurrence, value }
+    :hide(_) => none
+  }
+}
+
+fn expect_roll(roll: Roll) {
+  var plain = CallLog {}, rolling = CallLog {}
+  model = Model(roll.case, roll.rules)
+  walked = roll.walk(edit plain) catch Conflict(conflict) {
+    expect roll.rolling_walk(edit rolling) fails Conflict(same) and same == conflict
+    expect rolling.calls == RollModel { roll, model, plain_calls: plain.calls }.calls(conflict.path)
+    return
+  }
+
+  outcome = roll.rolling_walk(edit rolling)
+  expected = RollModel { roll, model, plain_calls: plain.calls }
+  tree = expected.tree([])
+  expect rolling.calls == expected.calls(none)
+  expect outcome == if walked is :stopped(_) { :stopped(tree) } else { :finished(tree) }
+}
+
+test "a rolling walk makes a plain walk's calls and the model's closings under all rules" (
+  seed: u64,
+) {
+  for rules in all_rules() { expect_roll(random_roll(seed, rules)) }
+}
+
+test "a rolling walk fails with whichever call fails, and makes no more" (seed: u64) {
+  roll = random_roll(seed, Rules { repeated_keys: :group })
+  var whole = CallLog {}
+  _ = roll.rolling_walk(edit whole)
+  for failing_call in 0..whole.calls.size {
+    var log = CallLog { failing_call }
+    expect roll.rolling_walk(edit log) fails Broken { call: failing_call }
+    expect log.calls == whole.calls[..failing_call + 1]
+  }
+}
+
+// This states rule 12 without the rule for short trees.
+test "a count of a tree's nodes is only too low where that tree is short" (seed: u64) {
+  for rules in all_rules() {
+    roll = random_roll(seed, rules)
+    entries = Model(roll.case, rules).entries
+    _ = lockstep.rolling_walk(
+      roll.case.roots,
+      node => node.key(),
+      node => node.is_branch,
+      node => node.children,
+      visit => roll.count_nodes(visit),
+      (closing: Closing<Text, List<Int>, List<Int>>) => :fold(checked_counts(closing, entries)),
+      rules,
+    ) catch _ {
+      continue
+    }
+  }
+}
+
+fn Roll.count_nodes(self, visit: Visit<Text, Node>) -> Decision<List<Int>> {
+  counts = List.filled_by(visit.tree_count, tree => Int(visit.nodes(tree).size))
+  match @decide(visit.path) {
+    :combine(_) => :combine(counts)
+    :prune(_) => :prune(counts)
+    :skip => :skip
+    :stop => :stop
+  }
+}
+
+fn checked_counts(closing: Closing<Text, List<Int>, List<Int>>, entries: [Entry]) -> List<Int> {
+  beneath = entries.filter(entry => entry.path.first_items(closing.path.size) == closing.path)
+  List.filled_by(closing.value.size, tree => {
+    count = closing.value[tree] + closing.children.sum(child => child.value[tree])
+    whole = beneath.count(entry => entry.tree == tree)
+    expect if closing.short.has(tree) { count <= whole } else { count == whole }
+    count
+  })
 }
