@@ -3,7 +3,7 @@
 // Generic code is proved for the types and functions that the package gives it. So this gives
 // `walk` a caller of whom nothing is known. Its nodes, keys and values are ids, which could stand
 // for anything, and its trees may be endless, or change while they're walked.
-import ./lockstep { Decision, Held, Outcome, Rules }
+import ./lockstep { Decision, Held, Outcome, Rules, Visit }
 
 pub data NodeId { id: Int }
 pub data KeyId { id: Int }
@@ -39,4 +39,16 @@ pub fn walk_for_any_caller(take roots: List<NodeId>, rules: Rules) -> Outcome<Ke
     visit => Caller.visit(visit.held),
     rules,
   )
+}
+
+// Some claims are only about functions that have no effects, so this caller's have none. Each line
+// says what to decide there.
+pub data Line { name: Text, decision: Decision<List<Int?>>, is_branch: Bool, parts: List<Line> }
+
+fn decide(visit: Visit<Text, Line>) -> Decision<List<Int?>> {
+  visit.nodes(0).first()?.decision else :skip
+}
+
+pub fn walk_without_effects(take roots: List<Line>, rules: Rules) -> Outcome<Text, List<Int?>> {
+  lockstep.walk(roots, line => line.name, line => line.is_branch, line => line.parts, decide, rules)
 }

@@ -1,14 +1,12 @@
 // Lines up a budget, last year's spending and a forecast, whose hierarchies differ a little.
-import lockstep { Decision, Rules, Tree, Visit }
+import lockstep { Choice, Closing, Decision, Rules, Tree, Visit }
 
-// A line with parts has their total as its amount.
-data Line { name: Text, dollars: Int, parts: List<Line> = [] }
+// Only the lines that have no parts have amounts.
+data Line { name: Text, dollars: Int = 0, parts: List<Line> = [] }
 
 fn item(name: Str, dollars: Int) -> Line { Line { name, dollars } }
 
-fn section(name: Str, take parts: List<Line>) -> Line {
-  Line { name, dollars: parts.sum(part => part.dollars), parts }
-}
+fn section(name: Str, take parts: List<Line>) -> Line { Line { name, parts } }
 
 fn budget() -> Line {
   section("Budget", [
@@ -46,8 +44,16 @@ fn compare(visit: Visit<Text, Line>) -> Decision<Amounts> {
     if lines.is_empty() { none } else { lines.sum(line => line.dollars) }
   })
 
+  :combine(amounts)
+}
+
+fn add_up(closing: Closing<Text, Amounts, Amounts>) -> Choice<Amounts> {
+  totals: Amounts = List.filled_by(closing.value.size, tree => {
+    closing.value[tree].map(own => own + closing.children.sum(child => child.value[tree] else 0))
+  })
+
   // The report has the payroll's total, but nobody's salary.
-  if visit.key == "Payroll" { :prune(amounts) } else { :combine(amounts) }
+  if closing.key == "Payroll" { :fold(totals) } else { :keep(totals) }
 }
 
 fn print_row(title: Str, cells: [Text]) {
@@ -61,16 +67,18 @@ fn print_tree(tree: Tree<Text, Amounts>, title: Str, indent: Str) {
 }
 
 fn main() {
-  outcome = lockstep.walk(
+  outcome = lockstep.rolling_walk(
     [budget(), spending(), forecast()],
     key: line => line.name,
     is_branch: line => not line.parts.is_empty(),
     children: line => line.parts,
     visit: compare,
+    close: add_up,
     rules: Rules { repeated_keys: :group },
   )
 
-  :finished(some(tree)) = outcome else panic("`compare` never skips or stops")
+  :finished(some(tree)) =
+    outcome else panic("nothing is skipped or hidden, and nothing stops the walk")
   print_row("", ["Budget", "Spending", "Forecast"])
   print_tree(tree, "Total", "  ")
 }
