@@ -40,7 +40,7 @@ fn main() {
   }
 }
 ```
-This prints `Travel -20`, `Repairs 7` and `Rent -2`. demo/main.stet is a longer example, with three trees, repeated keys and a pruned branch.
+This prints `Travel -20`, `Repairs 7` and `Rent -2`. If only the leaves have amounts, use a [rolling walk](#rolling-totals-up).
 
 ## Visits
 The walk goes depth first, with each parent before its children. The roots are paired whatever their keys are. A visit has its `path` and `key`, and `nodes(tree)` gives what one tree holds there, counting trees from 0. `held` lists every node that's there, with its tree.
@@ -85,8 +85,86 @@ Take each tree's list of siblings in turn, without those that the join leaves ou
 
 So `A B C D E` and `E A x B y C D` give `A x B y C D E`. A later tree can't pull a run away from its neighbors, but other siblings may come between them, since no tree's order is overruled without need: `A B C` and `B A x C` give `A B x C`. Under `:group`, each grouped node's children are a list. Under `:pair_in_order`, each occurrence is a sibling of its own.
 
+## Rolling totals up
+`rolling_walk` makes the same visits, requests and refusals as `walk`, in the same order. It also *closes* each path after its children, so that the path's final value can depend on theirs.
+
+```stet
+import trees/lockstep { Choice, Closing, Decision, Rules, Visit }
+
+data Line { name: Text, dollars: Int = 0, parts: List<Line> = [] }
+data Total { overspend: Int, is_whole: Bool }
+
+fn overspend(visit: Visit<Text, Line>) -> Decision<Int> {
+  :combine(visit.nodes(1).sum(line => line.dollars) - visit.nodes(0).sum(line => line.dollars))
+}
+
+// Adds up the children, and hides what's known to be on budget.
+fn add_up(closing: Closing<Text, Int, Total>) -> Choice<Total> {
+  total = Total {
+    overspend: closing.value + closing.children.sum(child => child.value.overspend),
+    is_whole: closing.short.is_empty(),
+  }
+
+  is_on_budget = total.is_whole and total.overspend == 0
+  if is_on_budget and closing.children.all(child => child.is_hidden) { return :hide(total) }
+  :keep(total)
+}
+
+fn main() {
+  budget = Line { name: "2027", parts: [
+    Line { name: "Travel", dollars: 20 },
+    Line { name: "Rent", dollars: 30 },
+  ] }
+
+  spending = Line { name: "2026", parts: [
+    Line { name: "Travel", dollars: 25 },
+    Line { name: "Repairs", dollars: 7 },
+    Line { name: "Rent", dollars: 30 },
+  ] }
+
+  outcome = lockstep.rolling_walk(
+    [budget, spending],
+    key: line => line.name,
+    is_branch: line => not line.parts.is_empty(),
+    children: line => line.parts,
+    visit: overspend,
+    close: add_up,
+    rules: Rules { join: :leading },
+  )
+
+  if outcome is :finished(some(tree)) {
+    for child in tree.children { Console.print("{child.key} {child.value.overspend}") }
+    title = if tree.value.is_whole { "Total" } else { "Partial total" }
+    Console.print("{title} {tree.value.overspend}")
+  }
+}
+```
+This prints `Travel 5` and `Partial total 5`. Rent is hidden, and the total is partial because the leading walk left out Repairs. demo/main.stet is a longer example, with three trees, repeated keys and a folded branch.
+
+Each path whose visit gave a value, by `:combine` or `:prune`, is closed once. That's after all that's beneath it has been closed, and before the walk goes on to any other path. A `Closing` has:
+- the visit's `path` and `key`, and the `value` that it gave.
+- `children`, the closed children in the order of their visits. Each has a `key`, an `occurrence`, its final `value`, and `is_hidden`.
+- `short`, the numbers of the trees that are short here, in rising order, once each.
+
+| `close` returns | In the combined tree |
+|-|-|
+| `:keep(value)` | the value, with the children that weren't hidden |
+| `:fold(value)` | the value, and nothing beneath |
+| `:hide(value)` | neither this path nor anything beneath |
+
+The parent's closing is given the value in all three cases. If the roots are hidden, the tree is none. Hiding changes no other sibling's order or occurrence. The final value may be of another type than the visit's. If `close` is a closure, Stet needs to be told that type, as in `outcome: Outcome<Text, Total> = lockstep.rolling_walk(…)`.
+
+A tree is *short* at a path in just these cases, so look at `short` before you trust a total:
+- It has a branch there whose children weren't requested, for any reason, even if the branch is in fact empty.
+- One of its requested children there gave no value: the join left it out, its visit skipped or stopped, or a stop came first.
+- It's short at one of that path's children, hidden or not.
+
+After a stop, the paths that are still open are closed, innermost first, with the children that they have so far. None of your other functions is called, and the walk ends as `:stopped`. `close` can't stop the walk, but if it fails, the walk fails in the same way. After any failure or refusal, nothing more is closed.
+
 ## Size
 There's no limit on depth, width or the number of trees. Three trees of a million nodes each take between 0.3 s and 1.7 s, depending on their shape (test/large.stet).
+
+A rolling walk takes up to about 1.5 times as long as a plain one, with thousands of trees too (test/rolling.stet). What's hidden or folded away is let go as it goes on, so folding two trees of 11 million paths, made on demand, takes under 5 MB.
 
 **Settling a clash can take minutes if it ties thousands of siblings together across thousands of trees,** or of grouped nodes. It sorts those siblings again for each one that has two or more of them, so the time grows with the square of the input. With three children each, in random order out of 10,000 keys, 20,000 trees take 10 s, and 100,000 grouped nodes take between 70 s and 150 s. If their order doesn't matter, have `children` sort them by key, so that nothing clashes. Refusing a clash is quick at any of these sizes.
 
