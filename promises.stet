@@ -313,19 +313,25 @@ spec fn Step.kept(self, root_key: K) -> [Entry<K, Value>] {
   }
 }
 
-// Only the last visit can be a stop, and without one nothing is left unvisited. Read depth first,
-// the combined tree has just the values that were kept, in the order of their visits and at their
-// paths.
-spec fn Record.ends_with(self, outcome: Outcome<K, Value>) -> Bool {
+// Only the last visit can be a stop, and without one nothing is left unvisited.
+spec fn Record.ends(self, is_stopped: Bool) -> Bool {
   last = @steps.last() else return false
-  tree = match outcome {
-    :finished(built) | :stopped(built) => built
-  }
-
-  entries = if tree is some(root) { entries_of(root, []) } else { [] }
   (every step in @steps[..@steps.size - 1] { step.decision is not :stop })
-    and (outcome is :stopped(_)) == (last.decision is :stop)
-    and (outcome is :stopped(_) or @unvisited.is_empty())
+    and is_stopped == (last.decision is :stop)
+    and (is_stopped or @unvisited.is_empty())
+}
+
+spec fn tree_in<K, Value>(outcome: Outcome<K, Value>) -> Tree<K, Value>? {
+  match outcome {
+    :finished(tree) | :stopped(tree) => tree
+  }
+}
+
+// Read depth first, the combined tree has just the values that were kept, in the order of their
+// visits and at their paths.
+spec fn Record.ends_with(self, outcome: Outcome<K, Value>) -> Bool {
+  entries = if tree_in(outcome) is some(root) { entries_of(root, []) } else { [] }
+  @ends(is_stopped: outcome is :stopped(_))
     and identical(entries, @steps.flat_map(step => step.kept(@steps[0].key)))
 }
 

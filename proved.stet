@@ -1,13 +1,14 @@
 // This file is only here for its proofs, and the package's users can't import it.
 //
 // Generic code is proved for the types and functions that the package gives it. So this gives
-// `walk` a caller of whom nothing is known. Its nodes, keys and values are ids, which could stand
-// for anything, and its trees may be endless, or change while they're walked.
-import ./lockstep { Decision, Held, Outcome, Rules, Visit }
+// each walk a caller of whom nothing is known. Its nodes, keys and values are ids, which could
+// stand for anything, and its trees may be endless, or change while they're walked.
+import ./lockstep { Choice, Decision, Held, Outcome, Rules, Visit }
 
 pub data NodeId { id: Int }
 pub data KeyId { id: Int }
 pub data ValueId { id: Int }
+pub data FinalId { id: Int }
 pub data Failure { id: Int }
 
 pub port Caller {
@@ -15,6 +16,7 @@ pub port Caller {
   is_branch(node: NodeId) -> Bool fails Failure
   children(node: NodeId) -> List<NodeId> fails Failure
   visit(held: List<Held<NodeId>>) -> Decision<ValueId> fails Failure
+  close(value: ValueId) -> Choice<FinalId> fails Failure
 }
 
 pub fn walk_for_any_caller(take roots: List<NodeId>, rules: Rules) -> Outcome<KeyId, ValueId> {
@@ -37,6 +39,37 @@ pub fn walk_for_any_caller(take roots: List<NodeId>, rules: Rules) -> Outcome<Ke
     node => Caller.is_branch(node),
     node => Caller.children(node),
     visit => Caller.visit(visit.held),
+    rules,
+  )
+}
+
+pub fn roll_for_any_caller(take roots: List<NodeId>, rules: Rules) -> Outcome<KeyId, FinalId> {
+  claim before Caller.children(node) {
+    last Caller.visit(held) returned :combine(_)
+      and any each in held { each.node == node and each.is_branch }
+  }
+
+  claim after Caller.visit(_) returned :stop {
+    not (Caller.key called
+      or Caller.is_branch called
+      or Caller.children called
+      or Caller.visit called)
+  }
+
+  // Nothing is closed after a failure.
+  claim after Caller.key(_) failed _ { Caller.close never called }
+  claim after Caller.is_branch(_) failed _ { Caller.close never called }
+  claim after Caller.children(_) failed _ { Caller.close never called }
+  claim after Caller.visit(_) failed _ { Caller.close never called }
+  claim after Caller.close(_) failed _ { Caller.close never called }
+
+  lockstep.rolling_walk(
+    roots,
+    node => Caller.key(node),
+    node => Caller.is_branch(node),
+    node => Caller.children(node),
+    visit => Caller.visit(visit.held),
+    closing => Caller.close(closing.value),
     rules,
   )
 }

@@ -31,12 +31,55 @@ pub fn rolling_walk<K: Key + Copy + Owned, Node, Value: Owned, Final: Owned, E>(
   close: fn(take Closing<K, Value, Final>) -> Choice<Final> fails E,
   rules: Rules = Rules {},
 ) -> Outcome<K, Final> fails Conflict<K> | E {
+  var record: ProofOnly<Record<K, Node, Value>> = proof_only(Record<K, Node, Value> {})
+  recorded_rolling_walk(roots, key, is_branch, children, visit, close, rules, edit record)
+}
+
+// The rolling walk, with a record for claims to speak of. That costs nothing at run time.
+fn recorded_rolling_walk<K: Key + Copy + Owned, Node, Value: Owned, Final: Owned, E>(
+  take roots: List<Node>,
+  key: fn(Node) -> K fails E,
+  is_branch: fn(Node) -> Bool fails E,
+  children: fn(take Node) -> List<Node> fails E,
+  visit: fn(Visit<K, Node>) -> Decision<Value> fails E,
+  close: fn(take Closing<K, Value, Final>) -> Choice<Final> fails E,
+  rules: Rules,
+  edit record: ProofOnly<Record<K, Node, Value>>,
+) -> Outcome<K, Final> fails Conflict<K> | E {
+  // These are the claims of `recorded_walk`, apart from what's in the tree.
+  claim if succeeds and roots.is_empty() { result is :finished(none) }
+  claim if succeeds and not roots.is_empty() {
+    record.starts_at(roots)
+      and record.has_each_path_once()
+      and is_depth_first(record.steps)
+      and record.steps.all(step => step.obeys(rules, roots.size))
+      and record.has_the_children_in_order(rules, roots.size)
+      and record.ends(is_stopped: result is :stopped(_))
+      and record.accounts_for_every_node(roots, rules.join)
+  }
+
+  claim if succeeds and not roots.is_empty() {
+    describes_roots(record.steps[0], key, is_branch) and every step in record.steps {
+      step.lists.is_empty()
+        or come_from(step.lists, branches_in(step.spot.item), key, is_branch, children)
+    }
+  }
+
+  claim if fails Conflict(conflict) {
+    is_refused_by(conflict.problem, rules)
+      and record.starts_at(roots)
+      and record.has_the_children_in_order(rules, roots.size)
+      and record.has_reached(conflict, rules, roots.size)
+  }
+
   if roots.is_empty() { return :finished(none) }
   var walker = Walker<K, Node>.new(roots, key(roots[0]), rules)
   var roller = Roller<K, Value, Final>.new(walker.root_key), held = hold_roots(roots, is_branch)
-  var record: ProofOnly<Record<K, Node, Value>> =
-    proof_only(Record<K, Node, Value> { unvisited: walker.unvisited(held) })
+  record = proof_only(Record<K, Node, Value> { unvisited: walker.unvisited(held) })
   loop {
+    invariant walker.is_at(held, record) and walker.is_for(old roots, rules)
+    invariant record.has_the_answers(walker.root_key, key, is_branch, children)
+
     Visited { decision, unopened, left_out } =
       take walker.step(held, key, is_branch, children, visit, edit record)
     is_stop = decision is :stop
