@@ -8,6 +8,10 @@ pub spec data Place<Label, Item> { path: List<Label>, item: Item }
 // The path of the parent. For the root, it's the root's own.
 pub spec fn parent_of<Label: Exact>(path: [Label]) -> [Label] { path[..max(path.size - 1, 0)] }
 
+pub spec fn is_beneath<Label: Key>(path: [Label], parent: [Label]) -> Bool {
+  path.size > 0 and parent_of(path) == parent
+}
+
 // `path` leads to a child of `other`, or of one of its ancestors.
 pub spec fn hangs_from<Label: Exact>(path: [Label], other: [Label]) -> Bool {
   0 < path.size <= other.size + 1 and identical(parent_of(path), other[..path.size - 1])
@@ -44,6 +48,10 @@ pub spec fn Agenda.waiting(self) -> [Place<Label, Item>] {
   })
 }
 
+pub spec fn Agenda.has_nothing_deeper(self, depth: Int) -> Bool {
+  every place in @waiting() { place.path.size <= depth }
+}
+
 pub proof fn Agenda.waits_along_its_path(self) {
   claim every place in @waiting() { hangs_from(place.path, @path) }
 }
@@ -74,6 +82,8 @@ pub fn Agenda.add(edit self, take children: List<Labeled<Label, Item>>) {
 // The size of the next place's path, or 0 if there's none. That many of the places on the current
 // path, from the root down, still have something waiting beneath them.
 pub fn Agenda.next_depth(self) -> Size {
+  claim result == (@waiting().first()?.path.size else 0)
+
   if @pending.last() is some(next) { next.depth + 1 } else { 0 }
 }
 
@@ -85,6 +95,8 @@ pub fn Agenda.advance(edit self) -> Item? {
   claim if result is some(item) {
     identical(before, [Place<Label, Item> { path: @path, item }] + @waiting())
   }
+
+  claim @has_nothing_deeper(@path.size)
 
   Pending { depth, label, item } = take try @pending.pop()
   @path.truncate(depth)

@@ -1,6 +1,8 @@
 // Closes the paths of a rolling walk, and builds the combined tree from their final values.
 
-import ./agenda { Agenda }
+part history, proofs/closings
+
+import ./agenda { Agenda, Place, is_beneath, parent_of }
 import ./combined { Tree }
 import ./paths { Segment, last_segment }
 
@@ -38,14 +40,19 @@ pub type Choice<Final> =
   | hide(Final)  // Neither this path nor anything beneath it.
 
 // Takes a walk's values depth first. It doesn't recurse, so a tree can be of any depth.
-pub type Roller<K, Value, Final> {
-  root_key: K,
+pub type Roller<K: Key, Value, Final> {
+  pub readonly root_key: K,
 
   // The paths that have a value and aren't closed yet, from the roots down.
   open: List<Open<K, Value, Final>>,
 
   // The roots, once they're closed.
   root: Child<K, Final>?,
+
+  pub readonly history: ProofOnly<History<K, Value, Final>>,
+
+  // The position of each open path among the history's arrivals.
+  origins: ProofOnly<Origins>,
 }
 
 type Open<K, Value, Final> {
@@ -58,42 +65,111 @@ type Open<K, Value, Final> {
 }
 
 pub fn Roller.new(take root_key: K) -> Roller<K, Value, Final> {
-  Roller { root_key, open: [], root: none }
+  claim result.is_valid() and result.is_ready_for([]) and identical(result.root_key, root_key)
+  claim result.history.arrivals.is_empty()
+
+  Roller {
+    root_key,
+    open: [],
+    root: none,
+    history: proof_only(History<K, Value, Final> {}),
+    origins: proof_only(Origins {}),
+  }
 }
 
 // Opens the path that the walk is at, with the value that its visit gave.
-internal fn Roller.add(edit self, take value: Value, take short: List<Size>) {
+internal fn Roller.add(edit self, path: [Segment<K>], take value: Value, take short: List<Size>) {
+  spec arrival = Arrival<K, Value> { path, value: some(old value), short: old short }
+
+  claim if (old self).expects(path) {
+    @is_valid() and @is_along(path) and @depth() == path.size + 1
+  }
+
+  claim identical(@root_key, old @root_key)
+  claim identical(@history.arrivals, old @history.arrivals + [arrival])
+
+  @origins = proof_only(Origins { at: @origins.at + [@history.arrivals.size] })
+  @history = proof_only(@history.with_arrival(arrival))
   @open.push(Open { value, short })
 }
 
 // Passes over the path that the walk is at, which gave no value. These trees have nodes there, so
 // they're short at its parent.
-internal fn Roller.pass_over(edit self, take trees: List<Size>) {
+internal fn Roller.pass_over(edit self, path: [Segment<K>], take trees: List<Size>) {
+  spec arrival = Arrival<K, Value> { path, value: none, short: old trees }
+
+  claim if (old self).expects(path) { @is_valid() and @is_ready_for(path) }
+  claim identical(@root_key, old @root_key)
+  claim identical(@history.arrivals, old @history.arrivals + [arrival])
+
+  @history = proof_only(@history.with_arrival(arrival))
   if edit @open.last() is some(parent) { parent.short.append(trees) }
 }
 
 // Closes the paths that the agenda has finished with, innermost first, and then moves it on.
-internal fn Roller.advance<K: Copy + Owned, Value, Final: Owned, Item, E>(
+internal fn Roller.advance<K: Key + Copy + Owned, Value, Final: Owned, Item, E>(
   edit self,
   edit agenda: Agenda<Segment<K>, Item>,
   close: fn(take Closing<K, Value, Final>) -> Choice<Final> fails E,
 ) -> Item? fails E {
-  while @open.size > agenda.next_depth() { @close_innermost(agenda.path[..@open.size - 1], close) }
+  spec waiting = (old agenda).waiting()
+  spec is_in_step = (old self).is_valid()
+    and (old self).is_along(old agenda.path)
+    and (old agenda).has_nothing_deeper((old self).depth())
+
+  claim identical(@root_key, old @root_key) and identical(@history.arrivals, old @history.arrivals)
+  claim if succeeds {
+    if result is some(item) {
+      identical(waiting, [Place<Segment<K>, Item> { path: agenda.path, item }] + agenda.waiting())
+    } else {
+      waiting.is_empty()
+    }
+  }
+
+  claim if succeeds and is_in_step {
+    @is_valid()
+      and agenda.has_nothing_deeper(@depth())
+      and if result is none { @depth() == 0 } else { @is_ready_for(agenda.path) }
+  }
+
+  while @open.size > agenda.next_depth() {
+    invariant if is_in_step {
+      @is_valid() and @is_along(agenda.path) and @depth() >= agenda.next_depth()
+    }
+
+    invariant identical(@root_key, old @root_key)
+      and identical(@history.arrivals, old @history.arrivals)
+
+    @close_innermost(agenda.path[..@open.size - 1], close)
+  }
+
   agenda.advance()
 }
 
-fn Roller.close_innermost<K: Copy + Owned, Value, Final: Owned, E>(
+fn Roller.close_innermost<K: Key + Copy + Owned, Value, Final: Owned, E>(
   edit self,
   path: [Segment<K>],
   close: fn(take Closing<K, Value, Final>) -> Choice<Final> fails E,
 ) fails E {
+  spec is_innermost =
+    (old self).is_valid() and (old self).is_along(path) and (old self).depth() == path.size + 1
+
+  claim identical(@root_key, old @root_key) and identical(@history.arrivals, old @history.arrivals)
+  claim if succeeds and is_innermost { @is_valid() and @is_ready_for(path) }
+
   var innermost = @open.remove(@open.size - 1)
-  innermost.short.sort()
-  innermost.short.dedup()
+  sort_without_repeats(edit innermost.short)
   Open { value, children, short } = take innermost
   segment = last_segment(path, @root_key)
-  choice = close(Closing { path, key: segment.key, value, children, short })
+  closing = Closing { path, key: segment.key, value, children, short }
+  spec given = closing
+  choice = close(closing)
+  spec chosen = choice
   child = Child<K, Final>.new(segment, choice, children)
+  spec latest = @history.closing(@origins.at.last() else 0, given, chosen, child)
+  proof if is_innermost { @history.closes_innermost(@origins.at, @root_key, latest) }
+  @history = proof_only(@history.with_closing(latest))
+  @origins = proof_only(Origins { at: @origins.at.first_items(path.size) })
   if edit @open.last() is some(parent) {
     parent.children.push(child)
     parent.short.append(short)
@@ -102,8 +178,21 @@ fn Roller.close_innermost<K: Copy + Owned, Value, Final: Owned, E>(
   }
 }
 
+fn sort_without_repeats(edit trees: List<Size>) {
+  claim is_rising(trees) and every tree: Size { trees.has(tree) == (old trees).has(tree) }
+
+  trees.sort()
+  trees.dedup()
+}
+
 // Returns the tree, or none if the roots are hidden or were never closed.
-pub fn Roller.finish(take self) -> Tree<K, Final>? { (try take @root).into_tree() }
+internal fn Roller.finish(take self) -> Tree<K, Final>? {
+  claim if @is_valid() and @depth() == 0 {
+    @history.is_complete(@root_key) and @history.gives(result)
+  }
+
+  (try take @root).into_tree()
+}
 
 // The children of a path that's folded or hidden are let go here.
 fn Child.new(
@@ -111,6 +200,9 @@ fn Child.new(
   take choice: Choice<Final>,
   take children: List<Child<K, Final>>,
 ) -> Child<K, Final> {
+  claim identical(result.key, segment.key) and result.occurrence == segment.occurrence
+  claim result.follows(choice, children)
+
   Segment { key, occurrence } = take segment
   match take choice {
     :keep(value) => Child { key, occurrence, value, is_hidden: false, beneath: shown(children) }
@@ -120,8 +212,15 @@ fn Child.new(
 }
 
 fn shown<K, Final>(take children: List<Child<K, Final>>) -> List<Tree<K, Final>> {
+  claim identical(result, trees_for(children))
+
   var trees = List<Tree<K, Final>>()
-  for child in take children { trees.push(child.into_tree() else continue) }
+  for done, child in take children {
+    invariant identical(trees, trees_for((old children)[..done]))
+
+    trees.push(child.into_tree() else continue)
+  }
+
   trees
 }
 

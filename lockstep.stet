@@ -3,10 +3,10 @@
 
 pub module
 
-part rolling, promises, proofs/walk
+part rolling, promises, proofs/rolling, proofs/walk
 
-import ./agenda { Agenda, Place, hangs_from, parent_of, placed_under }
-import ./closings { Roller }
+import ./agenda { Agenda, Place, hangs_from, is_beneath, placed_under }
+import ./closings { Arrival, History, Roller }
 import ./combined { Builder, Entry, entries_of }
 import ./impossible { impossible }
 import ./joins
@@ -272,19 +272,25 @@ fn Walker.step<K: Key + Copy + Owned, Node, Value: Owned, E>(
   visit: fn(Visit<K, Node>) -> Decision<Value> fails E,
   edit record: ProofOnly<Record<K, Node, Value>>,
 ) -> Visited<Node, Value> fails Conflict<K> | E {
-  proved require @is_at(held, record)
+  spec is_in_step = (old self).is_at(old held, old record)
+
   claim identical(self, Walker<K, Node> { ..old self, agenda: @agenda })
   claim identical(@agenda.path, old @agenda.path)
-  claim if succeeds {
-    record.is_sound(@roots, @rules) and identical(record.unvisited, @agenda.waiting())
+  claim if is_in_step and succeeds {
+    record.is_sound(@roots, @rules)
+      and identical(record.unvisited, @agenda.waiting())
+      and record.follows(old record, result.decision, @root_key)
+      and record.steps.last() is some(last)
+      and result.tells_of(last, @rules.join, @tree_count)
   }
 
-  claim if succeeds { record.follows(old record, result.decision, @root_key) }
-  claim if succeeds and (old record).has_the_answers(@root_key, key, is_branch, children) {
+  claim if is_in_step
+      and succeeds
+      and (old record).has_the_answers(@root_key, key, is_branch, children) {
     record.has_the_answers(@root_key, key, is_branch, children)
   }
 
-  claim if fails Conflict(conflict) {
+  claim if is_in_step and fails Conflict(conflict) {
     is_refused_by(conflict.problem, @rules)
       and record.starts_at(@roots)
       and record.has_the_children_in_order(@rules, @tree_count)
@@ -295,28 +301,32 @@ fn Walker.step<K: Key + Copy + Owned, Node, Value: Owned, E>(
   check_nodes(held, path, @rules)
 
   here = Visit { path, key: last_segment(path, @root_key).key, held, tree_count: @tree_count }
-  var visited = Visited<Node, Value> { decision: visit(here) }
-  spec var step = step_for(here, visited.decision), added = List<Meeting<K, Node>>()
+  decision = visit(here)
+  spec var step = step_for(here, decision), added = List<Meeting<K, Node>>()
   spec (steps, waiting) = (record.steps, @agenda.waiting())
   proof @agenda.waits_along_its_path()
   proof has_no_children(added, step.lists, @rules, @tree_count)
-  if visited.decision is :combine(_) and should_open(held, @rules, @tree_count) {
+  var unopened = List<Held<Node>>(), left_out = List<Size>()
+  if decision is :combine(_) and should_open(held, @rules, @tree_count) {
     lists = list_children(take held, key, is_branch, children, @rules)
     spec step.lists = lists
     record = proof_only(Record<K, Node, Value> { ..record, unpaired: lists })
-    Joined { places, left_out } = take child_places(lists, path, @rules, @tree_count)
-    spec added = places
-    @agenda.add(places)
-    visited.left_out = left_out
+    joined = child_places(lists, path, @rules, @tree_count)
+    spec added = joined.places
+    @agenda.add(take joined.places)
+    left_out = take joined.left_out
   } else {
-    visited.unopened = take held
+    unopened = take held
   }
 
-  proof one_more_step(steps, step, waiting, added, @roots, @rules)
-  proof loses_no_node(steps, step, waiting, added, @roots, @rules.join)
+  proof if is_in_step {
+    one_more_step(steps, step, waiting, added, @roots, @rules)
+    loses_no_node(steps, step, waiting, added, @roots, @rules.join)
+  }
+
   record =
     proof_only(Record<K, Node, Value> { steps: steps + [step], unvisited: @agenda.waiting() })
-  visited
+  Visited { decision, unopened, left_out }
 }
 
 fn hold_roots<Node, E>(
@@ -354,14 +364,15 @@ fn check_nodes<K: Copy + Owned, Node>(held: [Held<Node>], path: [Segment<K>], ru
 
 // Children aren't requested if the rules would leave them all out.
 fn should_open<Node>(held: [Held<Node>], rules: Rules, tree_count: Size) -> Bool {
-  proved require tree_count > 0
-  claim result == is_worth_opening(held, rules, tree_count)
+  claim if tree_count > 0 { result == is_worth_opening(held, rules, tree_count) }
 
   if rules.leaf_and_branch is :collapse and held.any(each => not each.is_branch) { return false }
   rules.join.admits(trees_with_branches(held), tree_count)
 }
 
 fn trees_with_branches<Node>(held: [Held<Node>]) -> List<Size> {
+  claim result == trees_of(branches_in(held))
+
   held.filter_map(each => if each.is_branch { each.tree } else { none })
 }
 
@@ -463,6 +474,12 @@ fn child_places<K: Key + Copy + Owned, Node>(
 
   claim if succeeds { are_paired(result.places, lists, rules.join, tree_count) }
   claim if succeeds {
+    every tree: Size {
+      result.left_out.has(tree) == leaves_out(lists, tree, rules.join, tree_count)
+    }
+  }
+
+  claim if succeeds {
     is_merged(result.places.map(each => each.label), orders, rules.clashing_orders)
   }
 
@@ -547,8 +564,21 @@ fn trees_left_out<K: Key, Node>(
   groups: Map<Segment<K>, List<Held<Node>>>,
   is_admitted: [Bool],
 ) -> List<Size> {
+  proved require is_admitted.size == groups.size
+  claim every tree: Size {
+    result.has(tree) == any at, entry in groups.entry_list() {
+      not is_admitted[at] and trees_of(entry.value).has(tree)
+    }
+  }
+
   var trees = List<Size>()
   for position, is_visited in is_admitted {
+    invariant every tree: Size {
+      trees.has(tree) == any at in 0..position {
+        not is_admitted[at] and trees_of(groups.entry_list()[at].value).has(tree)
+      }
+    }
+
     if not is_visited {
       trees.append(groups.value_at(position).map(each => each.tree))
     }

@@ -269,10 +269,6 @@ spec fn Step.obeys<K: Key, Node, Value>(self, rules: Rules, tree_count: Size) ->
     and if is_opened { are_lists_for(@lists, branches_in(held), rules) } else { @lists.is_empty() }
 }
 
-spec fn is_beneath<K: Key>(path: [Segment<K>], parent: [Segment<K>]) -> Bool {
-  path.size > 0 and parent_of(path) == parent
-}
-
 // Those of the spots that are directly beneath a path, each with its last segment.
 spec fn beneath<K: Key, Node>(spots: [Spot<K, Node>], parent: [Segment<K>]) -> [Meeting<K, Node>] {
   spots.flat_map(spot => if is_beneath(spot.path, parent) {
@@ -374,5 +370,54 @@ spec fn Record.accounts_for_every_node(self, roots: [Node], join: Join) -> Bool 
       + @steps.sum(step => times_listed(step.lists, node))
     visited = @spots().sum(spot => times_held(spot.item, node))
     if join is :outer { visited == given } else { visited <= given }
+  }
+}
+
+// ## A rolling walk
+// history.stet has the rules for its closings. These tie that history to the visits.
+
+spec fn Step.value(self) -> Value? {
+  match @decision {
+    :combine(value) | :prune(value) => some(value)
+    :skip | :stop => none
+  }
+}
+
+// The join leaves out one of the tree's children.
+spec fn leaves_out<K: Key, Node>(
+  lists: [Siblings<K, Node>],
+  tree: Size,
+  join: Join,
+  tree_count: Size,
+) -> Bool {
+  any segment: Segment<K> {
+    trees_of(nodes_at(lists, segment)).has(tree) and not is_joined(lists, segment, join, tree_count)
+  }
+}
+
+// The tree has a branch here whose children weren't requested.
+spec fn Step.leaves_unopened(self, tree: Size) -> Bool {
+  @lists.is_empty() and trees_of(branches_in(@spot.item)).has(tree)
+}
+
+// The arrivals are at the first of the spots, in order, each with the value that its visit gave.
+spec fn Record.begins_with<K: Key, Node, Value>(
+  self,
+  arrivals: [Arrival<K, Value>],
+  join: Join,
+  tree_count: Size,
+) -> Bool {
+  opaque
+
+  arrivals.size <= @spots().size and every at, arrival in arrivals {
+    arrival.path == @spots()[at].path
+      and if @steps.get(at) is some(step) and step.value() is not none {
+        identical(arrival.value, step.value()) and every tree: Size {
+          arrival.short.has(tree)
+            == (step.leaves_unopened(tree) or leaves_out(step.lists, tree, join, tree_count))
+        }
+      } else {
+        arrival.value is none and arrival.short == trees_of(@spots()[at].item)
+      }
   }
 }

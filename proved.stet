@@ -49,12 +49,11 @@ pub fn roll_for_any_caller(take roots: List<NodeId>, rules: Rules) -> Outcome<Ke
       and any each in held { each.node == node and each.is_branch }
   }
 
-  claim after Caller.visit(_) returned :stop {
-    not (Caller.key called
-      or Caller.is_branch called
-      or Caller.children called
-      or Caller.visit called)
-  }
+  // Nothing but `close` is called after a stop.
+  claim before Caller.key(_) { Caller.visit never returned :stop }
+  claim before Caller.is_branch(_) { Caller.visit never returned :stop }
+  claim before Caller.children(_) { Caller.visit never returned :stop }
+  claim before Caller.visit(_) { Caller.visit never returned :stop }
 
   // Nothing is closed after a failure.
   claim after Caller.key(_) failed _ { Caller.close never called }

@@ -32,10 +32,22 @@ pub fn rolling_walk<K: Key + Copy + Owned, Node, Value: Owned, Final: Owned, E>(
   rules: Rules = Rules {},
 ) -> Outcome<K, Final> fails Conflict<K> | E {
   var record: ProofOnly<Record<K, Node, Value>> = proof_only(Record<K, Node, Value> {})
-  recorded_rolling_walk(roots, key, is_branch, children, visit, close, rules, edit record)
+  var history: ProofOnly<History<K, Value, Final>> = proof_only(History<K, Value, Final> {})
+  recorded_rolling_walk(
+    roots,
+    key,
+    is_branch,
+    children,
+    visit,
+    close,
+    rules,
+    edit record,
+    edit history,
+  )
 }
 
-// The rolling walk, with a record for claims to speak of. That costs nothing at run time.
+// The rolling walk, with a record of its visits and a history of its closings, for claims to speak
+// of. Those cost nothing at run time.
 fn recorded_rolling_walk<K: Key + Copy + Owned, Node, Value: Owned, Final: Owned, E>(
   take roots: List<Node>,
   key: fn(Node) -> K fails E,
@@ -45,7 +57,17 @@ fn recorded_rolling_walk<K: Key + Copy + Owned, Node, Value: Owned, Final: Owned
   close: fn(take Closing<K, Value, Final>) -> Choice<Final> fails E,
   rules: Rules,
   edit record: ProofOnly<Record<K, Node, Value>>,
+  edit history: ProofOnly<History<K, Value, Final>>,
 ) -> Outcome<K, Final> fails Conflict<K> | E {
+  // Each path that gave a value is closed once, with its children and its short trees, and the tree
+  // has what the closings chose.
+  claim if succeeds and not roots.is_empty() {
+    history.arrivals.size == record.spots().size
+      and record.begins_with(history.arrivals, rules.join, roots.size)
+      and history.is_complete(record.steps[0].key)
+      and history.gives(tree_in(result))
+  }
+
   // These are the claims of `recorded_walk`, apart from what's in the tree.
   claim if succeeds and roots.is_empty() { result is :finished(none) }
   claim if succeeds and not roots.is_empty() {
@@ -79,23 +101,70 @@ fn recorded_rolling_walk<K: Key + Copy + Owned, Node, Value: Owned, Final: Owned
   loop {
     invariant walker.is_at(held, record) and walker.is_for(old roots, rules)
     invariant record.has_the_answers(walker.root_key, key, is_branch, children)
+    invariant roller.is_ready_for(walker.agenda.path) and walker.has_told(roller, record)
+    invariant roller.history.arrivals.size == record.steps.size
 
-    Visited { decision, unopened, left_out } =
-      take walker.step(held, key, is_branch, children, visit, edit record)
-    is_stop = decision is :stop
-    match take decision {
-      :combine(value) | :prune(value) => roller.add(value, left_out + trees_with_branches(unopened))
-      :skip | :stop => roller.pass_over(unopened.map(each => each.tree))
-    }
-
+    visited = walker.step(held, key, is_branch, children, visit, edit record)
+    is_stop = visited.decision is :stop
+    proof walker.agenda.waits_along_its_path()
+    visited.tell(edit roller, walker.agenda.path)
+    prove walker.has_told(roller, record)
     if is_stop { break }
-    held = roller.advance(edit walker.agenda, close) else return :finished(roller.finish())
+    held = roller.advance(edit walker.agenda, close) else {
+      history = roller.history
+      return :finished(roller.finish())
+    }
   }
 
-  // After a stop, what's left is passed over without a visit.
-  while roller.advance(edit walker.agenda, close) is some(unvisited) {
-    roller.pass_over(unvisited.map(each => each.tree))
-  }
-
+  walker.pass_over_the_rest(edit roller, close, record)
+  history = roller.history
   :stopped(roller.finish())
+}
+
+fn Visited.tell<Node, Value: Owned, K: Key + Copy + Owned, Final: Owned>(
+  take self,
+  edit roller: Roller<K, Value, Final>,
+  path: [Segment<K>],
+) {
+  claim if (old roller).expects(path) {
+    roller.is_valid()
+      and roller.is_along(path)
+      and roller.depth() == path.size + if @decision is :skip | :stop { 0 } else { 1 }
+  }
+
+  claim identical(roller.root_key, old roller.root_key)
+  claim identical(roller.history.arrivals, old roller.history.arrivals + [@arrival(path)])
+
+  Visited { decision, unopened, left_out } = take self
+  match take decision {
+    :combine(value) | :prune(value) =>
+      roller.add(path, value, left_out + trees_with_branches(unopened))
+    :skip | :stop => roller.pass_over(path, unopened.map(each => each.tree))
+  }
+}
+
+// After a stop, what's left on the agenda gives no value, and the paths above it are closed.
+fn Walker.pass_over_the_rest<K: Key + Copy + Owned, Node, Value: Owned, Final: Owned, E>(
+  take self,
+  edit roller: Roller<K, Value, Final>,
+  close: fn(take Closing<K, Value, Final>) -> Choice<Final> fails E,
+  record: ProofOnly<Record<K, Node, Value>>,
+) fails E {
+  spec is_in_step = record.has_each_path_once() and (old self).is_passing_over(old roller, record)
+
+  claim if succeeds and is_in_step {
+    roller.is_valid()
+      and roller.depth() == 0
+      and identical(roller.root_key, old roller.root_key)
+      and roller.history.arrivals.size == record.spots().size
+      and record.begins_with(roller.history.arrivals, @rules.join, @tree_count)
+  }
+
+  var walker = take self
+  while roller.advance(edit walker.agenda, close) is some(held) {
+    invariant if is_in_step { walker.is_passing_over(roller, record) }
+    invariant identical(walker, Walker<K, Node> { ..old self, agenda: walker.agenda })
+
+    roller.pass_over(walker.agenda.path, held.map(each => each.tree))
+  }
 }
