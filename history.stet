@@ -142,6 +142,25 @@ spec fn History.hands_up_short_trees<K: Key, Value, Final>(self) -> Bool {
   }
 }
 
+// This is about the harm. Whatever a closing chose, its parent's comes later, and is given just one
+// child with that key and occurrence, which has the final value.
+pub spec fn History.hands_up_each_value_once<K: Key, Value, Final>(self) -> Bool {
+  every i, each in @closed {
+    each.path.is_empty() or any j, parent in @closed {
+      i < j
+        and is_beneath(each.path, parent.path)
+        and identical(with_segment(parent.children, each.path[each.path.size - 1]), [each.child])
+    }
+  }
+}
+
+spec fn with_segment<K: Key, Final>(
+  children: [Child<K, Final>],
+  segment: Segment<K>,
+) -> [Child<K, Final>] {
+  children.filter(child => child.key == segment.key and child.occurrence == segment.occurrence)
+}
+
 // ## The combined tree
 
 spec fn trees_for<K, Final>(children: [Child<K, Final>]) -> [Tree<K, Final>] {
@@ -195,5 +214,5 @@ spec fn History.is_right_so_far<K: Key, Value, Final>(self, root_key: K) -> Bool
 pub spec fn History.is_complete<K: Key, Value, Final>(self, root_key: K) -> Bool {
   opaque
 
-  @is_right_so_far(root_key) and @closes_every_value()
+  @is_right_so_far(root_key) and @has_every_parent() and @closes_every_value()
 }

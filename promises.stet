@@ -421,3 +421,52 @@ spec fn Record.begins_with<K: Key, Node, Value>(
       }
   }
 }
+
+spec fn Record.gave_a_value<K: Key, Node, Value>(self, path: [Segment<K>]) -> Bool {
+  any step in @steps { step.spot.path == path and step.value() is not none }
+}
+
+// One of the tree's children was requested at this visit, and gave no value.
+spec fn Record.misses_a_child<K: Key, Node, Value>(
+  self,
+  step: Step<K, Node, Value>,
+  tree: Size,
+) -> Bool {
+  any segment: Segment<K> {
+    trees_of(nodes_at(step.lists, segment)).has(tree)
+      and not @gave_a_value(step.spot.path + [segment])
+  }
+}
+
+// A tree is short in just the three cases that README.md gives.
+spec fn Record.explains_short_trees<K: Key, Node, Value, Final>(
+  self,
+  history: History<K, Value, Final>,
+) -> Bool {
+  every each in history.closed {
+    @steps.get(each.opened_at) is some(step) and step.spot.path == each.path and every tree: Size {
+      each.short.has(tree)
+        == (step.leaves_unopened(tree)
+          or @misses_a_child(step, tree)
+          or history.is_short_at_a_child(each.path, tree))
+    }
+  }
+}
+
+// This is about the harm. If a branch's tree isn't reported short, its children were requested, and
+// each one's path was closed without that tree being short. So the same holds all the way down.
+spec fn Record.omits_nothing_silently<K: Key, Node, Value, Final>(
+  self,
+  history: History<K, Value, Final>,
+) -> Bool {
+  every each in history.closed {
+    @steps.get(each.opened_at) is some(step) and every at, branch in branches_in(step.spot.item) {
+      each.short.has(branch.tree)
+        or (at < step.lists.size and every child in step.lists[at] {
+          any below in history.closed {
+            below.path == each.path + [child.label] and not below.short.has(branch.tree)
+          }
+        })
+    }
+  }
+}

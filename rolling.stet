@@ -68,6 +68,13 @@ fn recorded_rolling_walk<K: Key + Copy + Owned, Node, Value: Owned, Final: Owned
       and history.gives(tree_in(result))
   }
 
+  // No final value is lost or counted twice, and no total leaves out a node without saying so.
+  claim if succeeds and not roots.is_empty() {
+    history.hands_up_each_value_once()
+      and record.explains_short_trees(history)
+      and record.omits_nothing_silently(history)
+  }
+
   // These are the claims of `recorded_walk`, apart from what's in the tree.
   claim if succeeds and roots.is_empty() { result is :finished(none) }
   claim if succeeds and not roots.is_empty() {
@@ -112,12 +119,14 @@ fn recorded_rolling_walk<K: Key + Copy + Owned, Node, Value: Owned, Final: Owned
     if is_stop { break }
     held = roller.advance(edit walker.agenda, close) else {
       history = roller.history
+      proof record.loses_nothing(history, roller.root_key, rules, old roots.size)
       return :finished(roller.finish())
     }
   }
 
   walker.pass_over_the_rest(edit roller, close, record)
   history = roller.history
+  proof record.loses_nothing(history, roller.root_key, rules, old roots.size)
   :stopped(roller.finish())
 }
 

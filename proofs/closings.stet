@@ -82,3 +82,52 @@ proof fn History.closes_innermost<K: Key, Value, Final>(
     each.path != latest.path and not is_beneath(latest.path, each.path)
   }
 }
+
+// A closed path is among its parent's children once.
+proof fn History.has_child_once<K: Key, Value, Final>(
+  self,
+  parent: [Segment<K>],
+  segment: Segment<K>,
+) {
+  spec found = with_segment(@children_at(parent), segment)
+
+  require @closed.all_distinct(each => each.path)
+  require every each in @closed {
+    if each.path.last() is some(last) {
+      each.child.key == last.key and each.child.occurrence == last.occurrence
+    }
+  }
+
+  decreases @closed.size
+
+  claim every each in @closed {
+    if each.path == parent + [segment] { identical(found, [each.child]) }
+  }
+
+  claim found.is_empty() or any each in @closed { each.path == parent + [segment] }
+
+  if @closed.size > 0 {
+    History<K, Value, Final> { closed: @closed[..@closed.size - 1] }.has_child_once(parent, segment)
+  }
+}
+
+pub proof fn History.loses_no_value<K: Key, Value, Final>(self, root_key: K) {
+  require @is_complete(root_key)
+  claim @hands_up_each_value_once()
+
+  unfold @is_complete(root_key)
+  prove every i, each in @closed {
+    each.path.is_empty()
+      or any j, parent in @closed { i < j and is_beneath(each.path, parent.path) }
+  }
+
+  prove every each in @closed {
+    every parent in @closed {
+      if is_beneath(each.path, parent.path) {
+        identical(with_segment(parent.children, each.path[each.path.size - 1]), [each.child])
+      }
+    }
+  } by {
+    @has_child_once(parent.path, each.path[each.path.size - 1])
+  }
+}

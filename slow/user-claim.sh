@@ -1,5 +1,5 @@
 #!/bin/sh
-# Checks that a user can prove a claim about a walk, with keys and nodes of their own. That proves
+# Checks that a user can prove a claim about each walk, with keys and nodes of their own. That proves
 # the package's claims that it rests on again, and there a lemma has to state its limits on sizes.
 # Run it from the package's folder.
 set -eu
@@ -13,7 +13,7 @@ stet new . tool empty
 rm -f src/main.tests
 stet add "$package" trees/lockstep
 cat > src/main.stet <<'END'
-import trees/lockstep { Decision, Rules }
+import trees/lockstep { Choice, Closing, Decision, Rules }
 
 data Account { code: (u8, Text), parts: List<Account> = [] }
 
@@ -36,7 +36,26 @@ fn audit(take roots: List<Account>, rules: Rules) {
   )
 }
 
-fn main() { audit([Account { code: (1, "a") }], Rules {}) }
+fn label(closing: Closing<(u8, Text), Int, Text>) -> Choice<Text> { :keep(closing.key.1) }
+
+fn rolling_audit(take roots: List<Account>, rules: Rules) {
+  claim before fetch(_) { last review(_) returned :combine(_) }
+
+  _ = lockstep.rolling_walk(
+    roots,
+    each => each.code,
+    _ => true,
+    each => fetch(each),
+    visit => review(visit.key),
+    label,
+    rules,
+  )
+}
+
+fn main() {
+  audit([Account { code: (1, "a") }], Rules {})
+  rolling_audit([Account { code: (1, "a") }], Rules {})
+}
 END
 
 stet prove --thorough
