@@ -55,14 +55,9 @@ pub type Roller<K: Key, Value, Final> {
   origins: ProofOnly<Origins>,
 }
 
-type Open<K, Value, Final> {
-  value: Value,
-  children: List<Child<K, Final>> = [],
-
-  // This is in any order, and has repeats, until the path is closed. Keeping it sorted would cost a
-  // step for each short tree at each child, which is too slow with thousands of both.
-  short: List<Size>,
-}
+// `short` is a set, so that a child that gave no value costs a step for each of its own trees, and
+// leaves nothing behind if they were short already.
+type Open<K, Value, Final> { value: Value, children: List<Child<K, Final>> = [], short: Set<Size> }
 
 pub fn Roller.new(take root_key: K) -> Roller<K, Value, Final> {
   claim result.is_valid() and result.is_ready_for([]) and identical(result.root_key, root_key)
@@ -78,8 +73,8 @@ pub fn Roller.new(take root_key: K) -> Roller<K, Value, Final> {
 }
 
 // Opens the path that the walk is at, with the value that its visit gave.
-internal fn Roller.add(edit self, path: [Segment<K>], take value: Value, take short: List<Size>) {
-  spec arrival = Arrival<K, Value> { path, value: some(old value), short: old short }
+internal fn Roller.add(edit self, path: [Segment<K>], take value: Value, short: [Size]) {
+  spec arrival = Arrival<K, Value> { path, value: some(old value), short }
 
   claim if (old self).expects(path) {
     @is_valid() and @is_along(path) and @depth() == path.size + 1
@@ -90,20 +85,20 @@ internal fn Roller.add(edit self, path: [Segment<K>], take value: Value, take sh
 
   @origins = proof_only(Origins { at: @origins.at + [@history.arrivals.size] })
   @history = proof_only(@history.with_arrival(arrival))
-  @open.push(Open { value, short })
+  @open.push(Open { value, short: Set.of(short) })
 }
 
 // Passes over the path that the walk is at, which gave no value. These trees have nodes there, so
 // they're short at its parent.
-internal fn Roller.pass_over(edit self, path: [Segment<K>], take trees: List<Size>) {
-  spec arrival = Arrival<K, Value> { path, value: none, short: old trees }
+internal fn Roller.pass_over(edit self, path: [Segment<K>], trees: [Size]) {
+  spec arrival = Arrival<K, Value> { path, value: none, short: trees }
 
   claim if (old self).expects(path) { @is_valid() and @is_ready_for(path) }
   claim identical(@root_key, old @root_key)
   claim identical(@history.arrivals, old @history.arrivals + [arrival])
 
   @history = proof_only(@history.with_arrival(arrival))
-  if edit @open.last() is some(parent) { parent.short.append(trees) }
+  if edit @open.last() is some(parent) { parent.short.extend(trees) }
 }
 
 // Closes the paths that the agenda has finished with, innermost first, and then moves it on.
@@ -157,9 +152,8 @@ fn Roller.close_innermost<K: Key + Copy + Owned, Value, Final: Owned, E>(
   claim identical(@root_key, old @root_key) and identical(@history.arrivals, old @history.arrivals)
   claim if succeeds and is_innermost { @is_valid() and @is_ready_for(path) }
 
-  var innermost = @open.remove(@open.size - 1)
-  sort_without_repeats(edit innermost.short)
-  Open { value, children, short } = take innermost
+  Open { value, children, short: short_set } = take @open.remove(@open.size - 1)
+  short = in_rising_order(short_set)
   segment = last_segment(path, @root_key)
   closing = Closing { path, key: segment.key, value, children, short }
   spec given = closing
@@ -172,17 +166,18 @@ fn Roller.close_innermost<K: Key + Copy + Owned, Value, Final: Owned, E>(
   @origins = proof_only(Origins { at: @origins.at.first_items(path.size) })
   if edit @open.last() is some(parent) {
     parent.children.push(child)
-    parent.short.append(short)
+    parent.short.extend(short)
   } else {
     @root = child
   }
 }
 
-fn sort_without_repeats(edit trees: List<Size>) {
-  claim is_rising(trees) and every tree: Size { trees.has(tree) == (old trees).has(tree) }
+fn in_rising_order(trees: Set<Size>) -> List<Size> {
+  claim is_rising(result) and every tree: Size { result.has(tree) == trees.has(tree) }
 
-  trees.sort()
-  trees.dedup()
+  var rising = trees.keys()
+  rising.sort()
+  rising
 }
 
 // Returns the tree, or none if the roots are hidden or were never closed.

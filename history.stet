@@ -122,14 +122,16 @@ pub spec fn History.passes_over<K: Key, Value, Final>(
   }
 }
 
-// These are just the trees that are short at an arrival's path.
-pub spec fn History.are_short<K: Key, Value, Final>(self, at: Int, trees: [Size]) -> Bool {
-  0 <= at < @arrivals.size and every tree: Size {
-    trees.has(tree)
-      == (@arrivals[at].short.has(tree)
-        or @passes_over(@arrivals[at].path, tree)
-        or @is_short_at_a_child(@arrivals[at].path, tree))
-  }
+// The tree is short at an arrival's path.
+spec fn History.is_short<K: Key, Value, Final>(self, at: Int, tree: Size) -> Bool {
+  @arrivals.get(at) is some(arrival)
+    and (arrival.short.has(tree)
+      or @passes_over(arrival.path, tree)
+      or @is_short_at_a_child(arrival.path, tree))
+}
+
+spec fn History.are_short<K: Key, Value, Final>(self, at: Int, trees: [Size]) -> Bool {
+  every tree: Size { trees.has(tree) == @is_short(at, tree) }
 }
 
 spec fn History.hands_up_children<K: Key, Value, Final>(self) -> Bool {

@@ -45,7 +45,7 @@ pub spec fn Roller.is_valid(self) -> Bool {
     and (every depth, at in @origins.at {
       identical(some(@open[depth].value), @history.arrivals[at].value)
         and identical(@open[depth].children, @history.children_at(@history.arrivals[at].path))
-        and @history.are_short(at, @open[depth].short)
+        and every tree: Size { @open[depth].short.has(tree) == @history.is_short(at, tree) }
     })
     and @history.has_every_parent()
     and if @history.closed.last() is some(last) {

@@ -58,6 +58,21 @@ fn peak_bytes() -> Int {
   bytes
 }
 
+// Each level has one child to go into, after a thousand that are skipped. The join leaves out as
+// many.
+fn roll_comb(depth: Int) -> Outcome<Int, Int> {
+  shape = Shape { trees: 2, depth, width: 1_001, shift: 1_000 }
+  lockstep.rolling_walk(
+    shape.roots(),
+    node => node.key,
+    node => node.depth < depth,
+    node => shape.children(node),
+    visit => if visit.path.is_empty() or visit.key == 1_000 { :combine(1) } else { :skip },
+    closing => :fold(total(closing)),
+    Rules { join: :leading },
+  )
+}
+
 fn check_memory() {
   job = Job { shape: Shape { trees: 2, depth: 7, width: 10 } }
   before = peak_bytes()
@@ -69,6 +84,8 @@ fn check_memory() {
   if not (is_lone_root(folded, 11_111_111) and is_lone_root(hidden, 11_111_111)) {
     panic("a small report on huge trees is wrong")
   }
+
+  if not is_lone_root(roll_comb(5_000), 5_001) { panic("a comb's total is wrong") }
 
   growth = peak_bytes() - before
   if growth > 40_000_000 {

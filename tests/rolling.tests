@@ -234,3 +234,24 @@ test "a closing takes the visit's value, and neither that nor the final value ne
   expect tree.value.size == 7
   expect tree.children.map(child => child.value.voucher.name) == ["Travel", "Office"]
 }
+
+fn borrow_all(lines: [Line]) -> List<read Line> {
+  var borrowed = List<read Line>()
+  for line in lines { borrowed.push(line) }
+  borrowed
+}
+
+test "nodes can be borrowed, and none can be a value" {
+  roots = with_repeats()
+  outcome = lockstep.rolling_walk(
+    borrow_all(roots),
+    line => line.name,
+    line => line.is_branch,
+    line => borrow_all(line.parts),
+    visit => :combine(visit.path.last()?.occurrence),
+    (closing: Closing<Text, Size?, Size?>) => :fold(closing.value),
+    Rules { repeated_keys: :group },
+  )
+
+  expect outcome == :finished(Tree<Text, Size?> { key: "Root", value: none })
+}
