@@ -170,34 +170,43 @@ A rolling walk takes up to about 1.5 times as long as a plain one, with thousand
 
 ## What's proved, and what's tested
 ### Proved
-Of every walk that returns, under any rules:
+Of every walk that returns, plain or rolling, under any rules:
 - **No node is lost or counted twice.** No root or requested child is in more than one visit, and in an outer walk that finishes, each is in exactly one. After `:combine`, every branch in the visit has its children requested, unless it's collapsed or the join could use none of them.
 - **No path is visited twice,** and visits go depth first. Each has just the nodes that the trees hold there, and `nodes(tree)` picks out just that tree's. A walk that finishes has visited all of the requested children that the join includes, and no others.
 - **Siblings are in an order that suits every tree,** if there is one. Otherwise the earlier trees win: however many of the first trees you consider, no other order keeps all the pairs of theirs that this one does, and more. So the first tree's order always survives. Under `:group`, read "each grouped node's children" for "tree".
 - **New siblings stay beside their neighbors,** by all three parts of the rule above. So a new sibling is between its two neighbors whenever they're visited in the order that its list has them.
 - **The policies do what the table says.** Nothing that they refuse is let through.
-- **The combined tree has just the values that your function kept,** each at its path, in the order of their visits. That holds after a stop too.
+- **A plain walk's combined tree has just the values that your function kept,** each at its path, in the order of their visits. That holds after a stop too.
+
+Of every rolling walk that returns, even after a stop:
+- **Each path whose visit gave a value is closed once,** with that visit's path, key and value, and no other path is. That's after its children, and before the walk goes on to any other path.
+- **Every final value reaches its parent's closing exactly once,** whether it's kept, folded or hidden. A closing has just its closed children, in the order of their visits.
+- **A tree is short in just the three cases above,** and `short` is in rising order, with no repeats. So if a tree isn't short at a path, each of its nodes beneath that path was requested, and is at a path that was closed. Adding up the values is your function's job.
+- **The combined tree has just what the closings chose** to keep or fold, as their table says.
 
 Of every walk, even one that fails or never ends:
-- **Nothing beneath a skip or a prune is requested.** `children` is only called for a branch of the latest visit, and only if that returned `:combine`. After a stop, none of your functions is called.
+- **Nothing beneath a skip or a prune is requested.** `children` is only called for a branch of the latest visit, and only if that returned `:combine`. After a stop, none of your functions is called, apart from `close`.
+- **Nothing is closed after one of your functions has failed.**
 - **A walk only raises a `Conflict` of a kind that you asked it to refuse,** and only if it has really reached one at the path that it names. For a clash, that's the first tree that can't have its order, and two siblings that the earlier orders force the other way round.
 - **Settling or naming a clash always finds an answer,** so the package's own `panic` is never reached.
 
-The claims are on `recorded_walk` in lockstep.stet, which is all that `walk` calls, and in proved.stet. promises.stet and orders.stet define their terms.
+The claims are on `recorded_walk` in lockstep.stet, which is all that `walk` calls, on `recorded_rolling_walk` in rolling.stet, which is all that `rolling_walk` calls, and in proved.stet. promises.stet, history.stet and orders.stet define their terms.
 
 ### Where the proofs stop
-- Stet proves generic code for the types that it's given. Here those are the demo's, `Int`, and the bare ids in proved.stet, whose functions may answer anything or fail. To rely on a claim for your own types, put one on your function that calls `walk`, as slow/user-claim.sh does.
-- The first list, and that a conflict is real, are proved of a record of the visits and requested children, which proof-only lines keep beside the calls. A call that went round those lines wouldn't be in it. That the record has just what `key`, `is_branch` and `children` answered is proved for walks that return, with functions that have no effects. It's only tested for others.
+- Stet proves generic code for the types that it's given. Here those are ledgers with text keys, `Int`, and the bare ids in proved.stet, whose functions may answer anything or fail. To rely on a claim for your own types, put one on your function that calls `walk` or `rolling_walk`, as slow/user-claim.sh does.
+- The first two lists, and that a conflict is real, are proved of a record of the visits, requested children and closings, which proof-only lines keep beside the calls. A call that went round those lines wouldn't be in it. That the record has just what `key`, `is_branch` and `children` answered is proved for walks that return, with functions that have no effects. It's only tested for others.
 - The proofs assume the claims of std and `graph`. They don't trust `graph` to find which siblings a clash ties together. That answer is checked at each clash, and a slower way is used if it won't do.
 - Nothing is proved about time or memory, that a walk of finite trees ends, or that no guard on an index or a size fails.
 
 ### Only tested
 - That `children` is called at most once for a branch.
-- That a failure of yours comes out of `walk` unchanged.
+- That a failure of yours comes out of a walk unchanged.
+- That a rolling walk makes the very same calls as a plain one, apart from `close`. They share the code that makes them.
+- That the closings before a failure or a refusal are right, and that there are none after a refusal.
 - Whether a refusal comes before or after its path's visit, and how it prints.
 - Which order is chosen where several are equally good, such as which of several places a new sibling takes.
 
-The tests compare walks of random trees with a slow model under all 54 combinations of rules, and merged orders with every possible order of five siblings. Scripts walk trees of a million nodes, time refusals, and release the example above from a fresh project.
+The tests compare plain and rolling walks of random trees with a slow model under all 54 combinations of rules, and merged orders with every possible order of five siblings. Scripts walk trees of millions of nodes, time refusals, measure a rolling walk's time and memory, and release the examples above from a fresh project.
 
 ### Checked at run time
 `visit.nodes(tree)` panics if there's no such tree.

@@ -2,7 +2,7 @@
 
 part history, proofs/closings
 
-import ./agenda { Agenda, Place, is_beneath, parent_of }
+import ./agenda { Agenda, Place, is_beneath }
 import ./combined { Tree }
 import ./paths { Segment, last_segment }
 

@@ -255,14 +255,18 @@ data Visited<Node, Value> {
   decision: Decision<Value>,
 
   // The visit's nodes, unless their children were requested.
-  unopened: List<Held<Node>> = [],
+  unopened: List<Held<Node>>,
 
   // The tree of each requested child that the join leaves out.
-  left_out: List<Size> = [],
+  left_out: List<Size>,
 }
 
 // Visits the nodes at the agenda's path, and adds to the agenda any children that are to be
 // visited.
+//
+// Its claims have a condition in place of a `proved require`, as do those of the rolling walk's
+// helpers. A claim about the caller's functions would have to prove each `require` again, which is
+// too slow.
 fn Walker.step<K: Key + Copy + Owned, Node, Value: Owned, E>(
   edit self,
   take held: List<Held<Node>>,

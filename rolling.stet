@@ -130,6 +130,7 @@ fn recorded_rolling_walk<K: Key + Copy + Owned, Node, Value: Owned, Final: Owned
   :stopped(roller.finish())
 }
 
+// Tells the roller of a visit. If that gave no value, none of its nodes was opened.
 fn Visited.tell<Node, Value: Owned, K: Key + Copy + Owned, Final: Owned>(
   take self,
   edit roller: Roller<K, Value, Final>,
