@@ -132,9 +132,6 @@ internal fn Roller.advance<K: Key + Copy + Owned, Value, Final: Owned, Item, E>(
       @is_valid() and @is_along(agenda.path) and @depth() >= agenda.next_depth()
     }
 
-    invariant identical(@root_key, old @root_key)
-      and identical(@history.arrivals, old @history.arrivals)
-
     @close_innermost(agenda.path[..@open.size - 1], close)
   }
 
@@ -210,11 +207,7 @@ fn shown<K, Final>(take children: List<Child<K, Final>>) -> List<Tree<K, Final>>
   claim identical(result, trees_for(children))
 
   var trees = List<Tree<K, Final>>()
-  for done, child in take children {
-    invariant identical(trees, trees_for((old children)[..done]))
-
-    trees.push(child.into_tree() else continue)
-  }
+  for child in take children { trees.push(child.into_tree() else continue) }
 
   trees
 }

@@ -228,10 +228,6 @@ fn recorded_walk<K: Key + Copy + Owned, Node, Value: Owned, E>(
       built,
       builder,
     )
-    prove identical(
-      builder.entries(),
-      record.steps.flat_map(each => each.kept(record.steps[0].key)),
-    )
     if is_stop { return :stopped(builder.finish()) }
     held = walker.agenda.advance() else return :finished(builder.finish())
   }

@@ -105,11 +105,6 @@ proof fn Record.finds_missed_children<K: Key, Node, Value, Final>(
 
   claim @misses_a_child(step, tree) == is_found
 
-  unfold @begins_with(history.arrivals, join, tree_count)
-  prove every at, spot in @spots() {
-    @gave_a_value(spot.path) == (history.arrivals[at].value is not none)
-  }
-
   prove every segment: Segment<K> {
     if trees_of(nodes_at(step.lists, segment)).has(tree) and not @gave_a_value(path + [segment]) {
       is_found
@@ -131,8 +126,6 @@ proof fn Record.finds_missed_children<K: Key, Node, Value, Final>(
   } by {
     segment = each.path[each.path.size - 1]
     leads_to_a_spot(@spots(), path, step.lists, segment, join, tree_count)
-    prove each.path == path + [segment]
-    prove trees_of(nodes_at(step.lists, segment)).has(tree) and not @gave_a_value(path + [segment])
   }
 }
 
@@ -153,7 +146,6 @@ proof fn Record.loses_nothing<K: Key, Node, Value, Final>(
 
   history.loses_no_value(root_key)
   unfold history.is_complete(root_key)
-  unfold @begins_with(history.arrivals, rules.join, tree_count)
   prove every step in @steps {
     every tree: Size {
       @misses_a_child(step, tree)
@@ -164,7 +156,6 @@ proof fn Record.loses_nothing<K: Key, Node, Value, Final>(
     @finds_missed_children(history, step, tree, rules.join, tree_count)
   }
 
-  prove @explains_short_trees(history)
   @reports_every_omission(history, rules, tree_count)
 }
 
