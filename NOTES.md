@@ -1,10 +1,10 @@
 # Notes
 
 ## Open questions
-None.
+- **Should a branch at the depth limit make its tree short?** The ticket for the limit treats every node there as a leaf, and a leaf never makes its tree short. But a total would then silently leave out all that's beneath the branch, against rule 12. So the rule is kept and the tree is short, just as if the branch had been pruned.
 
 ## Rules that must always hold
-Rules 1 to 8 hold of a rolling walk too.
+Rules 9 to 12 are about rolling walks, and the rest hold of both kinds.
 
 1. In a full outer walk, every input node appears in exactly one visit. No amount is lost or counted twice. So no policy for repeated keys drops a node.
 2. Every path is visited once, with just the nodes that the trees hold at that path.
@@ -17,10 +17,12 @@ Rules 1 to 8 hold of a rolling walk too.
 9. A rolling walk makes the same visits, requests and refusals as a plain one, in the same order.
 10. Each path whose visit gave a value is closed once, after all that's beneath it and before the walk goes on to any other path. That holds after a stop too, but nothing is closed after a failure or a refusal.
 11. Every closed path's final value reaches its parent's closing exactly once, whether it's kept, folded or hidden.
-12. A total never leaves out any of a tree's nodes beneath it unless that tree is reported short there.
+12. A total never leaves out any of a tree's nodes beneath it unless that tree is reported short there. That includes nodes beyond the depth limit.
+13. No node deeper than the depth limit is ever requested or visited, and nothing deeper is refused.
+14. Where nothing stops, fails or is refused, the paths down to the depth limit are visited in the same order, with the same nodes, as with no limit.
 
 ## Other rules
-- A full outer walk is an outer join in which nothing is skipped. Collapsing a branch that meets a leaf counts as a skip that the caller asked for.
+- A full outer walk is an outer join in which nothing is skipped. Collapsing a branch that meets a leaf counts as a skip that the caller asked for, and so does a depth limit.
 - Where the trees leave the order of siblings open, the first one seen comes as early as it can, then the second, and so on.
 - Where rules 4 and 8 leave a run of new siblings several places in its list, it takes the last.
 - A grouped key stands where it first occurs among its siblings. Each of its nodes' lists of children counts as an order of its own, so two of them can clash, and then the earlier list wins.
@@ -34,3 +36,4 @@ Rules 1 to 8 hold of a rolling walk too.
 - A branch's children aren't requested if a tree that the join needs has no branch there. If it has an empty branch, they are.
 - A rolling walk closes nothing if the roots' visit skips or stops, so no tree is reported short.
 - A path that's kept while all of its children are hidden looks the same in the combined tree as one that's folded.
+- A branch at the depth limit still has `is_branch` set in its visit's `held`, so a caller can tell that there may be more beneath it.
