@@ -45,12 +45,21 @@ pub type LeafAndBranch =
   | collapse  // Visit them together, and skip all that's beneath, as `:prune` does.
   | refuse    // Fail with a Conflict.
 
+// How many steps a path has. The roots are at depth 0, and their children are at depth 1.
+pub type Depth = Int where it >= 0
+
 pub data Rules {
   join: Join = :outer,
   repeated_keys: RepeatedKeys = :refuse,
   clashing_orders: ClashingOrders = :earlier_wins,
   leaf_and_branch: LeafAndBranch = :descend,
+
+  // The deepest level to visit. No children are requested there, so `:combine` does just what
+  // `:prune` does, and a leaf that meets a branch there is never refused.
+  depth_limit: Depth? = none,
 }
+
+fn Rules.stops_at(self, depth: Size) -> Bool { @depth_limit is some(limit) and depth >= limit }
 
 // One step down a path, which has a `key` and an `occurrence`. Under `:pair_in_order`, that counts
 // the earlier siblings with the same key, so that each has a path of its own. Otherwise it's 0.
@@ -140,8 +149,8 @@ pub type Outcome<K, Value> = finished(Tree<K, Value>?) | stopped(Tree<K, Value>?
 // - `key` pairs a node with those of the other trees, among the children of paired parents.
 // - `is_branch` says whether a node can have children. It shouldn't have to fetch them.
 // - `children` is called at most once for a branch, and only after its visit has returned
-//   `:combine`. It's never called for a leaf. The walk has finished with the node by then, so
-//   `node => node.children` moves the list and doesn't copy it.
+//   `:combine`. It's never called for a leaf, or at the depth limit. The walk has finished with the
+//   node by then, so `node => node.children` moves the list and doesn't copy it.
 // - `visit` decides what goes in the combined tree.
 //
 // If one of those fails, the walk ends with the same failure. It fails with a Conflict when it
@@ -307,7 +316,7 @@ fn Walker.step<K: Key + Copy + Owned, Node, Value: Owned, E>(
   proof @agenda.waits_along_its_path()
   proof has_no_children(added, step.lists, @rules, @tree_count)
   var unopened = List<Held<Node>>(), left_out = List<Size>()
-  if decision is :combine(_) and should_open(held, @rules, @tree_count) {
+  if decision is :combine(_) and should_open(held, path.size, @rules, @tree_count) {
     lists = list_children(take held, key, is_branch, children, @rules)
     spec step.lists = lists
     record = proof_only(Record<K, Node, Value> { ..record, unpaired: lists })
@@ -344,7 +353,7 @@ fn hold_roots<Node, E>(
 // Fails if the rules refuse to visit these nodes together.
 fn check_nodes<K: Copy + Owned, Node>(held: [Held<Node>], path: [Segment<K>], rules: Rules)
     fails Conflict<K> {
-  claim if is_in_tree_order(held) { succeeds == may_meet(held, rules) }
+  claim if is_in_tree_order(held) { succeeds == may_meet(held, path.size, rules) }
   claim if fails conflict {
     conflict.path == path and is_conflict_among(conflict, held, rules)
   }
@@ -356,6 +365,7 @@ fn check_nodes<K: Copy + Owned, Node>(held: [Held<Node>], path: [Segment<K>], ru
     }
   }
 
+  if rules.stops_at(path.size) { return }
   if rules.leaf_and_branch is :refuse and held.any(each => each.is_branch) {
     leaf = held.first_where(each => not each.is_branch) else return
     fail Conflict<K> { path, tree: leaf.tree, problem: :leaf_and_branch }
@@ -363,9 +373,10 @@ fn check_nodes<K: Copy + Owned, Node>(held: [Held<Node>], path: [Segment<K>], ru
 }
 
 // Children aren't requested if the rules would leave them all out.
-fn should_open<Node>(held: [Held<Node>], rules: Rules, tree_count: Size) -> Bool {
-  claim if tree_count > 0 { result == is_worth_opening(held, rules, tree_count) }
+fn should_open<Node>(held: [Held<Node>], depth: Size, rules: Rules, tree_count: Size) -> Bool {
+  claim if tree_count > 0 { result == is_worth_opening(held, depth, rules, tree_count) }
 
+  if rules.stops_at(depth) { return false }
   if rules.leaf_and_branch is :collapse and held.any(each => not each.is_branch) { return false }
   rules.join.admits(trees_with_branches(held), tree_count)
 }

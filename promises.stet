@@ -31,10 +31,16 @@ spec fn has_leaf_and_branch<Node>(held: [Held<Node>]) -> Bool {
   (any each in held { each.is_branch }) and any each in held { not each.is_branch }
 }
 
+spec fn is_above_limit(depth: Int, rules: Rules) -> Bool {
+  if rules.depth_limit is some(limit) { depth < limit }
+}
+
 // No policy refuses to visit these together.
-spec fn may_meet<Node>(held: [Held<Node>], rules: Rules) -> Bool {
+spec fn may_meet<Node>(held: [Held<Node>], depth: Int, rules: Rules) -> Bool {
   (rules.repeated_keys is not :refuse or held.all_distinct(each => each.tree))
-    and (rules.leaf_and_branch is not :refuse or not has_leaf_and_branch(held))
+    and (rules.leaf_and_branch is not :refuse
+      or not has_leaf_and_branch(held)
+      or not is_above_limit(depth, rules))
 }
 
 // What the conflict says of its tree is true, and the rules refuse that.
@@ -48,6 +54,7 @@ spec fn is_conflict_among<K, Node>(
       rules.repeated_keys is :refuse and held.count(each => each.tree == conflict.tree) > 1
     :leaf_and_branch => {
       rules.leaf_and_branch is :refuse
+        and is_above_limit(conflict.path.size, rules)
         and has_leaf_and_branch(held)
         and any each in held { each.tree == conflict.tree and not each.is_branch }
     }
@@ -55,9 +62,15 @@ spec fn is_conflict_among<K, Node>(
   }
 }
 
-// They aren't collapsed, and the join could use their children.
-spec fn is_worth_opening<Node>(held: [Held<Node>], rules: Rules, tree_count: Size) -> Bool {
-  not (rules.leaf_and_branch is :collapse and has_leaf_and_branch(held))
+// They're above any depth limit and aren't collapsed, and the join could use their children.
+spec fn is_worth_opening<Node>(
+  held: [Held<Node>],
+  depth: Int,
+  rules: Rules,
+  tree_count: Size,
+) -> Bool {
+  is_above_limit(depth, rules)
+    and not (rules.leaf_and_branch is :collapse and has_leaf_and_branch(held))
     and rules.join.includes(trees_of(branches_in(held)), tree_count)
 }
 
@@ -261,11 +274,11 @@ spec fn is_depth_first<K, Node, Value>(steps: [Step<K, Node, Value>]) -> Bool {
 // No policy refuses the visit. If it said `:combine`, each of its branches had its children
 // requested once, unless the rules would leave them all out. Otherwise none did.
 spec fn Step.obeys<K: Key, Node, Value>(self, rules: Rules, tree_count: Size) -> Bool {
-  held = @spot.item
-  is_opened = @decision is :combine(_) and is_worth_opening(held, rules, tree_count)
+  (held, depth) = (@spot.item, @spot.path.size)
+  is_opened = @decision is :combine(_) and is_worth_opening(held, depth, rules, tree_count)
   (@spot.path.last()?.key else @key) == @key
     and @tree_count == tree_count
-    and may_meet(held, rules)
+    and may_meet(held, depth, rules)
     and if is_opened { are_lists_for(@lists, branches_in(held), rules) } else { @lists.is_empty() }
 }
 

@@ -1,5 +1,7 @@
 // Rolling walks of small ledgers.
-import lockstep { Choice, Closing, Decision, Join, Outcome, Rules, Segment, Tree, Visit }
+import lockstep {
+  Choice, Closing, Decision, Join, LeafAndBranch, Outcome, Rules, Segment, Tree, Visit,
+}
 
 data Line { name: Text, amount: Int = 0, is_branch: Bool, parts: List<Line> = [] }
 
@@ -141,6 +143,17 @@ test "a pruned section is closed without its children" {
 }
 
 expect roll(two_ledgers(), Plan { pruned: "Rent" }) == roll(two_ledgers())
+
+test "a branch at the depth limit makes its tree short, and a leaf there doesn't" {
+  rules = Rules { depth_limit: 1, leaf_and_branch: each(LeafAndBranch.all) }
+  report = roll(with_lone_leaf("Travel"), rules: rules)
+  expect report.tree == "Root 0/0/70 (Travel 0/0/70, Office 0/0/0)"
+  expect report.short == ["Travel [0, 1]", "Office [0, 1]", "Root [0, 1]"]
+  expect report == roll(with_lone_leaf("Travel"), Plan { pruned: "Travel" }, rules)
+}
+
+expect roll(two_ledgers(), rules: Rules { depth_limit: 0 }).short == ["Root [0, 1]"]
+expect roll(two_ledgers(), rules: Rules { depth_limit: 2 }) == roll(two_ledgers())
 
 test "a line that's left out or skipped makes its tree short at each path above it" {
   (join, skipped) = each((Join.leading, ""), (Join.inner, ""), (Join.outer, "Taxis"))
