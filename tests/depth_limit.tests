@@ -102,6 +102,20 @@ test "the join applies to the siblings at the limit" {
   expect walk(roots, Rules { join, depth_limit: 1 }).visits == visits
 }
 
+test "a visit at the limit can still tell a branch from a leaf" {
+  outcome = lockstep.walk(
+    two_ledgers(),
+    node => node.name,
+    node => not node.parts.is_empty(),
+    node => node.parts,
+    visit => :combine(visit.held.filter(held => held.is_branch).map(held => held.tree)),
+    Rules { depth_limit: 1 },
+  )
+
+  expect outcome is :finished(some(tree))
+    and tree.children.map(child => child.value) == [[1], [0, 1]]
+}
+
 test "a walk of endless trees ends at the limit" {
   var visits = 0, requests = 0
   outcome = lockstep.walk(

@@ -1,8 +1,8 @@
 // Compares walks of random trees with a slow model of the rules in NOTES.md. The model doesn't walk
 // trees side by side. It lists each tree's nodes with their paths, and then filters that list.
 import lockstep {
-  Choice, ClashingOrders, Closing, Conflict, Decision, Join, LeafAndBranch, Outcome, RepeatedKeys,
-  Rules, Segment, Tree, Visit,
+  Choice, ClashingOrders, Closing, Conflict, Decision, Depth, Join, LeafAndBranch, Outcome,
+  RepeatedKeys, Rules, Segment, Tree, Visit,
 }
 import random
 import ./outline { Node }
@@ -37,13 +37,13 @@ fn Case.decide(self, path: Route) -> Decision<Route> {
   if here == @pruned { :prune(path) } else if here == @skipped { :skip } else { :combine(path) }
 }
 
-fn all_rules() -> List<Rules> {
+fn all_rules(depth_limit: Depth? = none) -> List<Rules> {
   var all = List<Rules>()
   for join in Join.all {
     for repeated_keys in RepeatedKeys.all {
       for clashing_orders in ClashingOrders.all {
         for leaf_and_branch in LeafAndBranch.all {
-          all.push(Rules { join, repeated_keys, clashing_orders, leaf_and_branch })
+          all.push(Rules { join, repeated_keys, clashing_orders, leaf_and_branch, depth_limit })
         }
       }
     }
@@ -51,6 +51,9 @@ fn all_rules() -> List<Rules> {
 
   all
 }
+
+// Random trees go down to depth 3, so the last limit is deeper than any of them.
+fn random_limit(seed: u64) -> Depth { Int(seed % 5) }
 
 // The model.
 
@@ -86,14 +89,21 @@ fn Model.is_joined(self, entries: [Entry]) -> Bool {
   }
 }
 
+// Every node at the depth limit is treated as a leaf.
+fn Model.is_leaf(self, entry: Entry) -> Bool {
+  not entry.is_branch or @rules.depth_limit == entry.path.size
+}
+
 fn Model.is_mixed(self, path: Route) -> Bool {
-  Set.of(@at(path).map(entry => entry.is_branch)).size == 2
+  Set.of(@at(path).map(entry => @is_leaf(entry))).size == 2
 }
 
 // Whether the walk goes beneath a path, once it has visited it.
 fn Model.descends(self, path: Route) -> Bool {
   is_collapsed = @rules.leaf_and_branch is :collapse and @is_mixed(path)
-  @case.decide(path) is :combine(_) and not is_collapsed
+  @case.decide(path) is :combine(_)
+    and not is_collapsed
+    and not @at(path).all(entry => @is_leaf(entry))
 }
 
 fn Model.is_visited(self, path: Route) -> Bool {
@@ -289,22 +299,41 @@ fn expect_stop(model: Model, walked: Run, stop: Size) {
   expect_tree(model.case, tree, paths[..stop])
 }
 
+fn expect_walk(case: Case, rules: Rules, stop: u8) {
+  model = Model(case, rules)
+  walked = run(case, rules) catch conflict {
+    expect model.is_real(conflict)
+    return
+  }
+
+  expect_visits(model, walked)
+  expect_orders(model, walked)
+  expect_new_siblings(model, walked)
+  expect walked.requests == model.requests(walked.paths())
+  :finished(tree) = walked.outcome else panic("the walk stopped")
+  expect_tree(case, tree, walked.paths())
+  expect_stop(model, walked, Int(stop) % walked.visits.size)
+}
+
 test "a walk agrees with the model under all rules" (seed: u64, stop: u8) {
   case = random_case(seed)
-  for rules in all_rules() {
-    model = Model(case, rules)
-    walked = run(case, rules) catch conflict {
-      expect model.is_real(conflict)
-      continue
-    }
+  for rules in all_rules() { expect_walk(case, rules, stop) }
+}
 
-    expect_visits(model, walked)
-    expect_orders(model, walked)
-    expect_new_siblings(model, walked)
-    expect walked.requests == model.requests(walked.paths())
-    :finished(tree) = walked.outcome else panic("the walk stopped")
-    expect_tree(case, tree, walked.paths())
-    expect_stop(model, walked, Int(stop) % walked.visits.size)
+test "a walk with a depth limit agrees with the model under all rules" (seed: u64, stop: u8) {
+  case = random_case(seed)
+  for rules in all_rules(random_limit(seed)) { expect_walk(case, rules, stop) }
+}
+
+// This states rule 14 without the model.
+test "a walk with a depth limit makes the same visits down to it as one with none" (seed: u64) {
+  case = random_case(seed)
+  for rules in all_rules() {
+    whole = run(case, rules) catch _ { continue }
+    for depth_limit in 0..=4 {
+      expect run(case, Rules { ..rules, depth_limit }).visits
+        == whole.visits.filter(seen => seen.path.size <= depth_limit)
+    }
   }
 }
 
@@ -544,6 +573,10 @@ test "a rolling walk makes a plain walk's calls and the model's closings under a
   for rules in all_rules() { expect_roll(random_roll(seed, rules)) }
 }
 
+test "a rolling walk with a depth limit agrees with the model under all rules" (seed: u64) {
+  for rules in all_rules(random_limit(seed)) { expect_roll(random_roll(seed, rules)) }
+}
+
 test "a rolling walk fails with whichever call fails, and makes no more" (seed: u64) {
   roll = random_roll(seed, Rules { repeated_keys: :group })
   var whole = CallLog {}
@@ -557,7 +590,7 @@ test "a rolling walk fails with whichever call fails, and makes no more" (seed: 
 
 // This states rule 12 without the rule for short trees.
 test "a count of a tree's nodes is only too low where that tree is short" (seed: u64) {
-  for rules in all_rules() {
+  for rules in all_rules() + all_rules(random_limit(seed)) {
     roll = random_roll(seed, rules)
     entries = Model(roll.case, rules).entries
     _ = lockstep.rolling_walk(
