@@ -107,6 +107,18 @@ fn check_chain() {
   if not is_lone_root(folded, 5_000_000) { panic("a folded chain is wrong") }
 }
 
+// These trees are as good as endless.
+fn check_depth_limit() {
+  for (width, depth_limit, path_count) in [(10, 6, 1_111_111), (1, 999_999, 1_000_000)] {
+    shape = Shape { trees: 2, depth: Int.max_value(), width }
+    job = Job { shape, rules: Rules { depth_limit } }
+    if job.walk() is not :finished(some(_)) { panic("a walk to depth {depth_limit} has no tree") }
+    if not is_lone_root(job.roll(closing => :fold(total(closing))), path_count) {
+      panic("a rolling walk to depth {depth_limit} has the wrong total")
+    }
+  }
+}
+
 // It should take about twice as long as a plain walk at most. The margin is for a busy machine.
 fn check_time(name: Str, job: Job) {
   start = Clock.monotonic()
@@ -122,6 +134,7 @@ fn main() {
   // This comes first, since the others raise the peak.
   check_memory()
   check_chain()
+  check_depth_limit()
 
   shapes: List<(Text, Shape)> = [
     ("bushy", Shape { trees: 3, depth: 6, width: 10 }),
