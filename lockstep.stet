@@ -189,6 +189,10 @@ fn recorded_walk<K: Key + Copy + Owned, Node, Value: Owned, E>(
 
   claim if succeeds and not roots.is_empty() { record.accounts_for_every_node(roots, rules.join) }
 
+  // Nothing beyond the depth limit is requested, visited or refused.
+  claim if succeeds and not roots.is_empty() { record.keeps_to_the_limit(rules) }
+  claim if fails Conflict(conflict) { is_within_limit(conflict.depth(), rules) }
+
   // The record has just what the caller's functions answer, if those have no effects.
   claim if succeeds and not roots.is_empty() { describes_roots(record.steps[0], key, is_branch) }
   claim if succeeds and not roots.is_empty() {
@@ -301,6 +305,7 @@ fn Walker.step<K: Key + Copy + Owned, Node, Value: Owned, E>(
 
   claim if is_in_step and fails Conflict(conflict) {
     is_refused_by(conflict.problem, @rules)
+      and is_within_limit(conflict.depth(), @rules)
       and record.starts_at(@roots)
       and record.has_the_children_in_order(@rules, @tree_count)
       and record.has_reached(conflict, @rules, @tree_count)

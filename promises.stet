@@ -35,6 +35,10 @@ spec fn is_above_limit(depth: Int, rules: Rules) -> Bool {
   if rules.depth_limit is some(limit) { depth < limit }
 }
 
+spec fn is_within_limit(depth: Int, rules: Rules) -> Bool {
+  if rules.depth_limit is some(limit) { depth <= limit }
+}
+
 // No policy refuses to visit these together.
 spec fn may_meet<Node>(held: [Held<Node>], depth: Int, rules: Rules) -> Bool {
   (rules.repeated_keys is not :refuse or held.all_distinct(each => each.tree))
@@ -384,6 +388,18 @@ spec fn Record.accounts_for_every_node(self, roots: [Node], join: Join) -> Bool 
     visited = @spots().sum(spot => times_held(spot.item, node))
     if join is :outer { visited == given } else { visited <= given }
   }
+}
+
+// This is about the harm too. No visit is deeper than the limit, and nor is any requested child.
+spec fn Record.keeps_to_the_limit(self, rules: Rules) -> Bool {
+  (every spot in @spots() { is_within_limit(spot.path.size, rules) }) and every step in @steps {
+    step.lists.is_empty() or is_within_limit(step.spot.path.size + 1, rules)
+  }
+}
+
+// The depth of the nodes that are refused. A clash is among the children of its path.
+spec fn Conflict.depth(self) -> Int {
+  @path.size + if @problem is :clashing_order(_, _) { 1 } else { 0 }
 }
 
 // ## A rolling walk

@@ -85,6 +85,7 @@ fn recorded_rolling_walk<K: Key + Copy + Owned, Node, Value: Owned, Final: Owned
       and record.has_the_children_in_order(rules, roots.size)
       and record.ends(is_stopped: result is :stopped(_))
       and record.accounts_for_every_node(roots, rules.join)
+      and record.keeps_to_the_limit(rules)
   }
 
   claim if succeeds and not roots.is_empty() {
@@ -96,6 +97,7 @@ fn recorded_rolling_walk<K: Key + Copy + Owned, Node, Value: Owned, Final: Owned
 
   claim if fails Conflict(conflict) {
     is_refused_by(conflict.problem, rules)
+      and is_within_limit(conflict.depth(), rules)
       and record.starts_at(roots)
       and record.has_the_children_in_order(rules, roots.size)
       and record.has_reached(conflict, rules, roots.size)

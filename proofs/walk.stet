@@ -20,6 +20,7 @@ spec fn Record.is_sound<K: Key, Node, Value>(self, roots: [Node], rules: Rules) 
   roots.size <= Size.max_items()
     and is_under_way(@steps, @unvisited, roots, rules)
     and @accounts_for_every_node(roots, rules.join)
+    and @keeps_to_the_limit(rules)
     and is_depth_first(@steps)
     and if @steps.last() is some(last) and @unvisited.first() is some(next) {
       hangs_from(next.path, last.spot.path)
