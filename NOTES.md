@@ -2,6 +2,7 @@
 
 ## Open questions
 - **Should a branch at the depth limit make its tree short?** The ticket for the limit treats every node there as a leaf, and a leaf never makes its tree short. But a total would then silently leave out all that's beneath the branch, against rule 12. So the rule is kept and the tree is short, just as if the branch had been pruned.
+- **Does any program take `Rules` apart with a pattern that has no `..`?** Programs that set no limit are to compile unchanged, but Stet refuses such a pattern once a record has a new field. The ticket puts the limit in the rules, so that program would have to add `..`. Building `Rules` and reading its fields need no change.
 
 ## Rules that must always hold
 Rules 9 to 12 are about rolling walks, and the rest hold of both kinds.

@@ -73,9 +73,18 @@ The first choice for each is the default.
 | | `:refuse` | Fails instead. |
 | `leaf_and_branch` | `:descend` | Visits a leaf and a branch together, and goes on to the branch's children. |
 | | `:collapse` | Visits them together, and skips all that's beneath. |
-| | `:refuse` | Fails instead. |
+| | `:refuse` | Fails instead, unless they're at the depth limit. |
+| `depth_limit` | `none` | Goes as deep as the trees do. |
+| | 0, 1, 2, … | Goes no deeper than that. The roots are at depth 0, and their children are at depth 1. |
 
 A refusal is a `Conflict`, with a `path`, a `tree` and a `problem`. It prints as, for example, `tree 1 has more than one node at /Travel/Flights`. If one of your functions makes a walk of its own, catch that walk's `Conflict` there, or it will look like the outer one's.
+
+### Only the top levels
+`Rules { depth_limit: 1 }` visits just the roots and their children, in a plain walk or a rolling one. With a limit, a walk of endlessly deep trees ends.
+
+The walk treats every node at the limit as a leaf. It's visited as usual, and its children are never requested. So `:combine` and `:prune` do the same there, and a leaf that meets a branch there isn't refused. The join, and the policies for repeated keys and clashing orders, still apply to the siblings at the limit. Nothing deeper is ever refused.
+
+You can still tell where there may be more: a branch at the limit has `is_branch` set in the visit's `held`, and in a rolling walk it makes its tree [short](#rolling-totals-up).
 
 ### New siblings in a clash
 Take each tree's list of siblings in turn, without those that the join leaves out. A sibling is *known* if an earlier list has it, and otherwise it's *new*. Each unbroken run of new siblings in a list:
@@ -155,14 +164,14 @@ Each path whose visit gave a value, by `:combine` or `:prune`, is closed once. T
 The parent's closing is given the value in all three cases. If the roots are hidden, the tree is none. Hiding changes no other sibling's order or occurrence. The final value may be of another type than the visit's. If `close` is a closure, Stet needs to be told that type, as in `outcome: Outcome<Text, Total> = lockstep.rolling_walk(…)`.
 
 A tree is *short* at a path in just these cases, so look at `short` before you trust a total:
-- It has a branch there whose children weren't requested, for any reason, even if the branch is in fact empty.
+- It has a branch there whose children weren't requested, for any reason, including the depth limit, even if the branch is in fact empty.
 - One of its requested children there gave no value: the join left it out, its visit skipped or stopped, or a stop came first.
 - It's short at one of that path's children, hidden or not.
 
 After a stop, the paths that are still open are closed, innermost first, with the children that they have so far. None of your other functions is called, and the walk ends as `:stopped`. `close` can't stop the walk, but if it fails, the walk fails in the same way. After any failure or refusal, nothing more is closed.
 
 ## Size
-There's no limit on depth, width or the number of trees. Three trees of a million nodes each take between 0.3 s and 1.7 s, depending on their shape (test/large.stet).
+The package sets no limit of its own on depth, width or the number of trees. Three trees of a million nodes each take between 0.3 s and 1.7 s, depending on their shape (test/large.stet).
 
 A rolling walk takes up to about 1.5 times as long as a plain one, with thousands of trees too (test/rolling.stet). What's hidden or folded away is let go as it goes on, so folding two trees of 11 million paths, made on demand, takes under 5 MB.
 
@@ -171,7 +180,7 @@ A rolling walk takes up to about 1.5 times as long as a plain one, with thousand
 ## What's proved, and what's tested
 ### Proved
 Of every walk that returns, plain or rolling, under any rules:
-- **No node is lost or counted twice.** No root or requested child is in more than one visit, and in an outer walk that finishes, each is in exactly one. After `:combine`, every branch in the visit has its children requested, unless it's collapsed or the join could use none of them.
+- **No node is lost or counted twice.** No root or requested child is in more than one visit, and in an outer walk that finishes, each is in exactly one. After `:combine`, every branch in the visit has its children requested, unless it's at the depth limit, it's collapsed or the join could use none of them.
 - **No path is visited twice,** and visits go depth first. Each has just the nodes that the trees hold there, and `nodes(tree)` picks out just that tree's. A walk that finishes has visited all of the requested children that the join includes, and no others.
 - **Siblings are in an order that suits every tree,** if there is one. Otherwise the earlier trees win: however many of the first trees you consider, no other order keeps all the pairs of theirs that this one does, and more. So the first tree's order always survives. Under `:group`, read "each grouped node's children" for "tree".
 - **New siblings stay beside their neighbors,** by all three parts of the rule above. So a new sibling is between its two neighbors whenever they're visited in the order that its list has them.
@@ -186,6 +195,7 @@ Of every rolling walk that returns, even after a stop:
 
 Of every walk, even one that fails or never ends:
 - **Nothing beneath a skip or a prune is requested.** `children` is only called for a branch of the latest visit, and only if that returned `:combine`. After a stop, none of your functions is called, apart from `close`.
+- **No node deeper than the depth limit is requested, visited or refused.** Nor is a leaf that meets a branch refused at the limit.
 - **Nothing is closed after one of your functions has failed.**
 - **A walk only raises a `Conflict` of a kind that you asked it to refuse,** and only if it has really reached one at the path that it names. For a clash, that's the first tree that can't have its order, and two siblings that the earlier orders force the other way round.
 - **Settling or naming a clash always finds an answer,** so the package's own `panic` is never reached.
@@ -196,17 +206,18 @@ The claims are on `recorded_walk` in lockstep.stet, which is all that `walk` cal
 - Stet proves generic code for the types that it's given. Here those are ledgers with text keys, `Int`, and the bare ids in proved.stet, whose functions may answer anything or fail. To rely on a claim for your own types, put one on your function that calls `walk` or `rolling_walk`, as slow/user-claim.sh does.
 - The first two lists, and that a conflict is real, are proved of a record of the visits, requested children and closings, which proof-only lines keep beside the calls. A call that went round those lines wouldn't be in it. That the record has just what `key`, `is_branch` and `children` answered is proved for walks that return, with functions that have no effects. It's only tested for others.
 - The proofs assume the claims of std and `graph`. They don't trust `graph` to find which siblings a clash ties together. That answer is checked at each clash, and a slower way is used if it won't do.
-- Nothing is proved about time or memory, that a walk of finite trees ends, or that no guard on an index or a size fails.
+- Nothing is proved about time or memory, that a walk ends if its trees are finite or it has a depth limit, or that no guard on an index or a size fails.
 
 ### Only tested
 - That `children` is called at most once for a branch.
+- That the paths down to a depth limit are visited in the very same order, with the same nodes, as with no limit. What's proved above holds of each walk, but no claim compares the two.
 - That a failure of yours comes out of a walk unchanged.
 - That a rolling walk makes the very same calls as a plain one, apart from `close`. They share the code that makes them.
 - That the closings before a failure or a refusal are right, and that there are none after a refusal.
 - Whether a refusal comes before or after its path's visit, and how it prints.
 - Which order is chosen where several are equally good, such as which of several places a new sibling takes.
 
-The tests compare plain and rolling walks of random trees with a slow model under all 54 combinations of rules, and merged orders with every possible order of five siblings. Scripts walk trees of millions of nodes, time refusals, measure a rolling walk's time and memory, and release the examples above from a fresh project.
+The tests compare plain and rolling walks of random trees with a slow model under all 54 combinations of the join and the policies, with and without a depth limit, and merged orders with every possible order of five siblings. Scripts walk trees of millions of nodes, time refusals, measure a rolling walk's time and memory, and release the examples above from a fresh project.
 
 ### Checked at run time
-`visit.nodes(tree)` panics if there's no such tree.
+`visit.nodes(tree)` panics if there's no such tree, and making `Rules` panics if `depth_limit` is negative.
