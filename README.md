@@ -77,7 +77,7 @@ The first choice for each is the default.
 | `depth_limit` | `none` | Goes as deep as the trees do. |
 | | 0, 1, 2, … | Goes no deeper than that. The roots are at depth 0, and their children are at depth 1. |
 
-A refusal is a `Conflict`, with a `path`, a `tree` and a `problem`. It prints as, for example, `tree 1 has more than one node at /Travel/Flights`. If one of your functions makes a walk of its own, catch that walk's `Conflict` there, or it will look like the outer one's.
+A refusal is a `Conflict`, with a `path`, a `tree` and a `problem`. It prints as, for example, `tree 1 has more than one node at /Travel/Flights`. Only what the walk reaches is refused, so a repeated key goes unreported if the join leaves it out, it's beneath a skip, or a stop comes first. If one of your functions makes a walk of its own, catch that walk's `Conflict` there, or it will look like the outer one's.
 
 ### Only the top levels
 `Rules { depth_limit: 1 }` visits just the roots and their children, in a plain walk or a rolling one. With a limit, a walk of endlessly deep trees ends.
@@ -179,16 +179,18 @@ A rolling walk takes up to about 1.5 times as long as a plain one, with thousand
 
 ## What's proved, and what's tested
 ### Proved
+A walk *returns* if it finishes or stops, with no failure or refusal. [Where the proofs stop](#where-the-proofs-stop) has the gaps that these rules share.
+
 Of every walk that returns, plain or rolling, under any rules:
 - **No node is lost or counted twice.** No root or requested child is in more than one visit, and in an outer walk that finishes, each is in exactly one. After `:combine`, every branch in the visit has its children requested, unless it's at the depth limit, it's collapsed or the join could use none of them.
 - **No path is visited twice,** and visits go depth first. Each has just the nodes that the trees hold there, and `nodes(tree)` picks out just that tree's. A walk that finishes has visited all of the requested children that the join includes, and no others.
-- **Siblings are in an order that suits every tree,** if there is one. Otherwise the earlier trees win: however many of the first trees you consider, no other order keeps all the pairs of theirs that this one does, and more. So the first tree's order always survives. Under `:group`, read "each grouped node's children" for "tree".
+- **The siblings that are visited are in an order that suits every tree,** if there is one. Otherwise the earlier trees win: the first tree's order always survives, and no tree has two siblings swapped for the sake of a later tree, or without need. Under `:group`, a repeated key stands where it first occurs, and each grouped node's children count as a tree of their own.
 - **New siblings stay beside their neighbors,** by all three parts of the rule above. So a new sibling is between its two neighbors whenever they're visited in the order that its list has them.
-- **The policies do what the table says.** Nothing that they refuse is let through.
+- **The policies do what the table says, wherever the walk goes.** Nothing that they refuse is let through there. What it doesn't visit isn't checked.
 - **A plain walk's combined tree has just the values that your function kept,** each at its path, in the order of their visits. That holds after a stop too.
 
 Of every rolling walk that returns, even after a stop:
-- **Each path whose visit gave a value is closed once,** with that visit's path, key and value, and no other path is. That's after its children, and before the walk goes on to any other path.
+- **Each path whose visit gave a value is closed once,** with that visit's path, key and value, and no other path is. That's after its children are closed. That it's also before the walk's next visit elsewhere is only tested.
 - **Every final value reaches its parent's closing exactly once,** whether it's kept, folded or hidden. A closing has just its closed children, in the order of their visits.
 - **A tree is short in just the three cases above,** and `short` is in rising order, with no repeats. So if a tree isn't short at a path, each of its nodes beneath that path was requested, and is at a path that was closed. Adding up the values is your function's job.
 - **The combined tree has just what the closings chose** to keep or fold, as their table says.
@@ -197,16 +199,17 @@ Of every walk, even one that fails or never ends:
 - **Nothing beneath a skip or a prune is requested.** `children` is only called for a branch of the latest visit, and only if that returned `:combine`. After a stop, none of your functions is called, apart from `close`.
 - **No node deeper than the depth limit is requested, visited or refused.** Nor is a leaf that meets a branch refused at the limit.
 - **Nothing is closed after one of your functions has failed.**
-- **A walk only raises a `Conflict` of a kind that you asked it to refuse,** and only if it has really reached one at the path that it names. For a clash, that's the first tree that can't have its order, and two siblings that the earlier orders force the other way round.
-- **Settling or naming a clash always finds an answer,** so the package's own `panic` is never reached.
+- **A walk only raises a `Conflict` of a kind that you asked it to refuse,** and only if the nodes that it has gathered at that path really have one. A clash names the first tree that can't have its order, and two siblings that the earlier orders force the other way round.
+- **The walk never gives up on settling or naming a clash.**
 
 The claims are on `recorded_walk` in lockstep.stet, which is all that `walk` calls, on `recorded_rolling_walk` in rolling.stet, which is all that `rolling_walk` calls, and in proved.stet. promises.stet, history.stet and orders.stet define their terms.
 
 ### Where the proofs stop
-- Stet proves generic code for the types that it's given. Here those are ledgers with text keys, `Int`, and the bare ids in proved.stet, whose functions may answer anything or fail. To rely on a claim for your own types, put one on your function that calls `walk` or `rolling_walk`, as slow/user-claim.sh does.
-- The first two lists, and that a conflict is real, are proved of a record of the visits, requested children and closings, which proof-only lines keep beside the calls. A call that went round those lines wouldn't be in it. That the record has just what `key`, `is_branch` and `children` answered is proved for walks that return, with functions that have no effects. It's only tested for others.
-- The proofs assume the claims of std and `graph`. They don't trust `graph` to find which siblings a clash ties together. That answer is checked at each clash, and a slower way is used if it won't do.
-- Nothing is proved about time or memory, that a walk ends if its trees are finite or it has a depth limit, or that no guard on an index or a size fails.
+- **Trees that are read from a folder or a database.** The rules are proved of the nodes that the walk has gathered. That those are just what `key`, `is_branch` and `children` answered is proved if the walk returns, and those functions have no effects. It's only tested if they read or change anything outside, or if the walk is refused.
+- **Your own types.** The proofs are for ledgers with text keys, for `Int`, and for the bare ids in proved.stet, whose functions may answer anything or fail. To rely on a rule for your own types, claim it on your function that calls `walk` or `rolling_walk`, as slow/user-claim.sh does.
+- **Panics, time and memory.** It isn't proved that a walk can't panic on an index or a size, or that it ends, even with finite trees or a depth limit. Nothing is proved about its time or memory.
+- **The record of calls.** The first two lists, and the rules about refusals, are proved of a record that the walk keeps for the prover, of its visits, requests and closings. A call that was left out of the record wouldn't be noticed.
+- **Other packages.** The proofs assume the claims of std and `graph`. Which siblings a clash ties together, as `graph` finds them, is checked at each clash, and a slower way is used if that check fails.
 
 ### Only tested
 - That `children` is called at most once for a branch.
