@@ -18,3 +18,19 @@ Each is already in README.md or NOTES.md, and was tried.
 ### Gaps that the owner has already accepted
 - A large clash is as slow as README.md says: 9 s for 20,000 trees, and 92 s for 100,000 grouped nodes, which take 0.08 s with their children sorted. It doesn't take thousands of trees to notice. With a list of a million keys and 365 lists of 30, one more list that swaps the first and last keys takes the walk from 0.3 s to 8 s.
 - A walk inside a visit, if its `Conflict` isn't caught, made an outer walk that groups repeats fail with `tree 0 has more than one node at /x`.
+
+## 2027-01-08, a second look
+**No bug found.** This looked where the review above didn't, again from a separate project:
+- **Other targets, against a new model.** 30,000 random plain and rolling walks, each built for JavaScript, for Wasm and for Python. They drew every rule, depth limits, skips, prunes, stops, folds and hides, and keys such as `a#2`, `a/b`, `__proto__` and the empty text. Each visit, request, closing, short list, refusal and tree matched. Where orders clashed, the model took the order from a one-level walk.
+- **Known answers.** An order of 200,000 keys was rebuilt from its shuffled pairs of neighbors, one in each tree, in 0.2 s. 365 shuffles of 10,000 keys gave the first one's order in 0.8 s. In 20,000 random sets of lists, repeating the lists, adding empty ones or renaming the keys never changed the order.
+- **Chains a million deep** that are stopped, failed or refused partway, used again afterward, or of two node types. Their results could be compared and dropped. In JavaScript and Wasm, 200,000 levels, siblings or trees each took at most 1.3 s.
+- **Time.** A million keys that might hash badly, such as multiples of 2^32, took under 0.7 s. A rolling walk took at most 1.5 times as long as a plain one, even with 100,000 trees short at every level.
+- **Tasks.** Six walks at once, whose functions wait. One panicked, and the other five had the right totals. A deadline during a walk came out as the caller's own failure.
+- **`stet publish`** passes. It says that there's no LICENSE, and that users will have to prove again the claims that they rely on. slow/user-claim.sh does that in 26 s.
+
+### For the owner to decide
+Each follows from README.md or NOTES.md, and was tried.
+1. **Under `:collapse`, an empty section wipes out the other trees' amounts there, and a plain walk gives no warning.** README.md's examples use `is_branch: line => not line.parts.is_empty()`, which makes an empty section a leaf. With that, `Travel(Flights 50, Hotels 30), Rent 100` and `Travel(), Rent 90` give Travel 0/0. If the second ledger is wholly empty, the tree is a lone root of 0/0, even in a leading walk. With `:group` too, one ledger's `Travel 5, Travel(Flights 50)` gives Travel 5. A rolling walk does report the tree as short. README.md could warn of this beside `:collapse`.
+2. **A leading walk with `:pair_in_order` leaves out a later tree's extra repeats.** With one Flights in the budget and two in the spending, the second is never visited, though the budget has that key. Again only a rolling walk reports it, while the comment on `RepeatedKeys` says "None of these drops a node".
+3. **Skipping a line doesn't take it out of the comparison.** With s skipped, `a s b s` is still refused for its repeat, and so are `a s` and `s a` if clashes are refused. `a s`, `s b` and `b a` give `a b`, though the only tree that has both says `b a`. Only NOTES.md spells this out. To ignore a line, such as a subtotal, a caller has to leave it out in `children`.
+4. **A printed `Conflict` can point to the wrong place.** A repeated key `A/R`, and an R that's repeated under A, both print as `/A/R`. A key `Lot#2` prints like the second Lot, and a blank key under the roots prints as `/`. The `path` field is exact.
