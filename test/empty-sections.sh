@@ -18,6 +18,9 @@ awk '/^```/ { file = $0 == "```stet" ? "examples/readme_" (++seen) : ""; next }
   file { print > file }' "$package/README.md"
 
 cat > ledger-tests <<'END'
+import random
+import trees/lockstep { Join, LeafAndBranch }
+
 const collapse = Rules { leaf_and_branch: :collapse }
 
 fn budget() -> Line {
@@ -46,6 +49,38 @@ test "a plain line collapses a section, whose children aren't requested" {
   expect against_budget([item("Travel", 95), item("Rent", 90)], collapse)
     == "Travel 0/95, Rent 100/90"
   expect Requests.note.calls.map(call => call.args.name) == ["Budget", "Spending"]
+}
+
+// Returns a section, which is often empty, and the sum of the amounts that were put in it. A name
+// is a section's in every ledger or in none, so no plain line ever meets a section.
+fn random_section(edit rng: random.Rng, name: Str, depth: Int) -> (Line, Int) {
+  var parts = List<Line>(), total = 0
+  for part in ["A", "x", "B", "y"] {
+    if depth == 3 or rng.below(2) == 0 { continue }
+    (line, dollars) = if part is "A" | "B" {
+      random_section(edit rng, part, depth + 1)
+    } else {
+      amount = 1 + rng.below(100)
+      (item(part, amount), amount)
+    }
+
+    parts.push(line)
+    total += dollars
+  }
+
+  (section(name, parts), total)
+}
+
+test "ledgers that agree on what's a section lose no amount, whatever is empty" (seed: u64) {
+  var rng = random.new(seed)
+  drawn = List.filled_by(3, _ => random_section(edit rng, "Ledger", 0))
+  for leaf_and_branch in LeafAndBranch.all {
+    // A leading walk only promises all of the first ledger.
+    for (join, whole_ledgers) in [(Join.outer, 3), (Join.leading, 1)] {
+      rows = walk(drawn.map(ledger => ledger.0), Rules { join, leaf_and_branch })
+      for tree in 0..whole_ledgers { expect rows.sum(row => row.dollars[tree]) == drawn[tree].1 }
+    }
+  }
 }
 END
 
