@@ -21,6 +21,7 @@ Rules 9 to 12 are about rolling walks, and the rest hold of both kinds.
 12. A total never leaves out any of a tree's nodes beneath it unless that tree is reported short there. That includes nodes beyond the depth limit.
 13. No node deeper than the depth limit is ever requested or visited, and nothing deeper is refused.
 14. Where nothing stops, fails or is refused, the paths down to the depth limit are visited in the same order, with the same nodes, as with no limit.
+15. Someone who copies an example, from README.md or the demo, never loses an amount just because a section is empty.
 
 ## Other rules
 - A full outer walk is an outer join in which nothing is skipped. Collapsing a branch that meets a leaf counts as a skip that the caller asked for, and so does a depth limit.
@@ -28,7 +29,6 @@ Rules 9 to 12 are about rolling walks, and the rest hold of both kinds.
 - Where rules 4 and 8 leave a run of new siblings several places in its list, it takes the last.
 - A grouped key stands where it first occurs among its siblings. Each of its nodes' lists of children counts as an order of its own, so two of them can clash, and then the earlier list wins.
 - A leaf and a branch that are grouped from the same tree count as a leaf meeting a branch.
-- An empty branch is a branch, if `is_branch` says so.
 - The roots' path is empty. Their visit and the combined tree's root have the first root's key.
 - A conflict is refused only when the walk reaches it, so earlier visits have been made by then. One that's beneath a skip, or that the join leaves out, is never refused.
 - Repeated keys, and a leaf that meets a branch, are refused before that path's visit, even if it would have been a skip. A clash of orders is refused after the parent's visit, and before any child's.

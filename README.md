@@ -6,7 +6,8 @@ Add it with `stet add PATH_TO_THIS_FOLDER trees/lockstep`.
 ```stet
 import trees/lockstep { Decision, Rules, Visit }
 
-data Line { name: Text, dollars: Int, parts: List<Line> = [] }
+// A section has a list of parts, even if it's empty. A plain line has `none`.
+data Line { name: Text, dollars: Int, parts: List<Line>? }
 
 // How much more was spent than was budgeted. A tree that lacks the path has no nodes there.
 fn overspend(visit: Visit<Text, Line>) -> Decision<Int> {
@@ -17,20 +18,20 @@ fn overspend(visit: Visit<Text, Line>) -> Decision<Int> {
 
 fn main() {
   budget = Line { name: "2027", dollars: 50, parts: [
-    Line { name: "Travel", dollars: 20 },
-    Line { name: "Rent", dollars: 30 },
+    Line { name: "Travel", dollars: 20, parts: none },
+    Line { name: "Rent", dollars: 30, parts: none },
   ] }
 
   spending = Line { name: "2026", dollars: 35, parts: [
-    Line { name: "Repairs", dollars: 7 },
-    Line { name: "Rent", dollars: 28 },
+    Line { name: "Repairs", dollars: 7, parts: none },
+    Line { name: "Rent", dollars: 28, parts: none },
   ] }
 
   outcome = lockstep.walk(
     [budget, spending],
     key: line => line.name,
-    is_branch: line => not line.parts.is_empty(),
-    children: line => line.parts,
+    is_branch: line => line.parts is not none,
+    children: line => line.parts else [],
     visit: overspend,
     rules: Rules { join: :outer },
   )
@@ -54,6 +55,8 @@ The walk goes depth first, with each parent before its children. The roots are p
 
 `walk` returns `:finished(tree)`, or `:stopped(tree)` with what it had built so far. The tree is none if there were no roots, or their visit gave no value. Each of its nodes has a `key`, an `occurrence`, a `value` and `children`.
 
+The walk takes `is_branch`'s word for what's a branch. Have it say whether a node *can* have children, and not whether it has any, since an empty section is still a section.
+
 `children` is called at most once for each branch, and only after that branch's visit has returned `:combine`. So it can read a folder or query a database, and a tree can even be endless. If any of your functions fails, `walk` fails in the same way.
 
 `walk` takes the roots, so it copies a tree once if you still use it afterward. To avoid that, let the nodes be ids or `read` borrows. To walk trees of different types, let a node be a variant with a case for each.
@@ -72,7 +75,7 @@ The first choice for each is the default.
 | `clashing_orders` | `:earlier_wins` | If no order of siblings suits every tree, takes the trees in turn. Each gives up only the pairs of siblings that would contradict what has been kept, though that may not be the fewest. Its new siblings stay beside their neighbors, as below. |
 | | `:refuse` | Fails instead. |
 | `leaf_and_branch` | `:descend` | Visits a leaf and a branch together, and goes on to the branch's children. |
-| | `:collapse` | Visits them together, and skips all that's beneath. |
+| | `:collapse` | Visits them together, and skips all that's beneath. **Amounts that are held only beneath the branch are left out.** That also happens if your `is_branch` calls an empty section a leaf. Only a rolling walk reports it, by making the branch's tree [short](#rolling-totals-up). |
 | | `:refuse` | Fails instead, unless they're at the depth limit. |
 | `depth_limit` | `none` | Goes as deep as the trees do. |
 | | 0, 1, 2, … | Goes no deeper than that. The roots are at depth 0, and their children are at depth 1. |
@@ -100,7 +103,8 @@ So `A B C D E` and `E A x B y C D` give `A x B y C D E`. A later tree can't pull
 ```stet
 import trees/lockstep { Choice, Closing, Decision, Rules, Visit }
 
-data Line { name: Text, dollars: Int = 0, parts: List<Line> = [] }
+// A section has a list of parts, even if it's empty. A plain line has `none`.
+data Line { name: Text, dollars: Int = 0, parts: List<Line>? }
 data Total { overspend: Int, is_whole: Bool }
 
 fn overspend(visit: Visit<Text, Line>) -> Decision<Int> {
@@ -121,21 +125,21 @@ fn add_up(closing: Closing<Text, Int, Total>) -> Choice<Total> {
 
 fn main() {
   budget = Line { name: "2027", parts: [
-    Line { name: "Travel", dollars: 20 },
-    Line { name: "Rent", dollars: 30 },
+    Line { name: "Travel", dollars: 20, parts: none },
+    Line { name: "Rent", dollars: 30, parts: none },
   ] }
 
   spending = Line { name: "2026", parts: [
-    Line { name: "Travel", dollars: 25 },
-    Line { name: "Repairs", dollars: 7 },
-    Line { name: "Rent", dollars: 30 },
+    Line { name: "Travel", dollars: 25, parts: none },
+    Line { name: "Repairs", dollars: 7, parts: none },
+    Line { name: "Rent", dollars: 30, parts: none },
   ] }
 
   outcome = lockstep.rolling_walk(
     [budget, spending],
     key: line => line.name,
-    is_branch: line => not line.parts.is_empty(),
-    children: line => line.parts,
+    is_branch: line => line.parts is not none,
+    children: line => line.parts else [],
     visit: overspend,
     close: add_up,
     rules: Rules { join: :leading },
@@ -214,13 +218,14 @@ The claims are on `recorded_walk` in lockstep.stet, which is all that `walk` cal
 ### Only tested
 - That `children` is called at most once for a branch.
 - That the paths down to a depth limit are visited in the very same order, with the same nodes, as with no limit. What's proved above holds of each walk, but no claim compares the two.
+- That the examples lose no amount because a section is empty.
 - That a failure of yours comes out of a walk unchanged.
 - That a rolling walk makes the very same calls as a plain one, apart from `close`. They share the code that makes them.
 - That the closings before a failure or a refusal are right, and that there are none after a refusal.
 - Whether a refusal comes before or after its path's visit, and how it prints.
 - Which order is chosen where several are equally good, such as which of several places a new sibling takes.
 
-The tests compare plain and rolling walks of random trees with a slow model under all 54 combinations of the join and the policies, with and without a depth limit, and merged orders with every possible order of five siblings. Scripts walk trees of millions of nodes, time refusals, measure a rolling walk's time and memory, and release the examples above from a fresh project.
+The tests compare plain and rolling walks of random trees with a slow model under all 54 combinations of the join and the policies, with and without a depth limit, and merged orders with every possible order of five siblings. Scripts walk trees of millions of nodes, time refusals, measure a rolling walk's time and memory, and release the examples above from a fresh project. Another tries their lines, and the demo's, on random ledgers with empty sections.
 
 ### Checked at run time
 `visit.nodes(tree)` panics if there's no such tree, and making `Rules` panics if `depth_limit` is negative.

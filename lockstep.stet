@@ -39,7 +39,8 @@ pub type ClashingOrders =
   | earlier_wins  // Each tree in turn gives up only the pairs that contradict what has been kept.
   | refuse        // Fail with a Conflict.
 
-// What to do where a leaf meets a branch. An empty branch is still a branch.
+// What to do where a leaf meets a branch. An empty branch is still a branch. Collapsing leaves out
+// any amounts that are held only beneath the branch, and only a rolling walk reports that.
 pub type LeafAndBranch =
   | descend   // Visit them together, and go on to the branch's children.
   | collapse  // Visit them together, and skip all that's beneath, as `:prune` does.
@@ -147,7 +148,8 @@ pub type Outcome<K, Value> = finished(Tree<K, Value>?) | stopped(Tree<K, Value>?
 // are paired whatever their keys are.
 //
 // - `key` pairs a node with those of the other trees, among the children of paired parents.
-// - `is_branch` says whether a node can have children. It shouldn't have to fetch them.
+// - `is_branch` says whether a node can have children, even if it has none now. It shouldn't have
+//   to fetch them.
 // - `children` is called at most once for a branch, and only after its visit has returned
 //   `:combine`. It's never called for a leaf, or at the depth limit. The walk has finished with the
 //   node by then, so `node => node.children` moves the list and doesn't copy it.

@@ -1,10 +1,11 @@
 // Lines up a budget, last year's spending and a forecast, whose hierarchies differ a little.
 import lockstep { Choice, Closing, Decision, Rules, Tree, Visit }
 
-// Only the lines that have no parts have amounts.
-data Line { name: Text, dollars: Int = 0, parts: List<Line> = [] }
+// A section has a list of parts, even if it's empty. A plain line has `none`, and only plain lines
+// have amounts.
+data Line { name: Text, dollars: Int = 0, parts: List<Line>? }
 
-fn item(name: Str, dollars: Int) -> Line { Line { name, dollars } }
+fn item(name: Str, dollars: Int) -> Line { Line { name, dollars, parts: none } }
 
 fn section(name: Str, take parts: List<Line>) -> Line { Line { name, parts } }
 
@@ -70,8 +71,8 @@ fn main() {
   outcome = lockstep.rolling_walk(
     [budget(), spending(), forecast()],
     key: line => line.name,
-    is_branch: line => not line.parts.is_empty(),
-    children: line => line.parts,
+    is_branch: line => line.parts is not none,
+    children: line => line.parts else [],
     visit: compare,
     close: add_up,
     rules: Rules { repeated_keys: :group },

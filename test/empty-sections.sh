@@ -95,7 +95,7 @@ import trees/lockstep { Rules }
 
 $(grep '^data Line ' "$example")
 
-fn item(name: Str, dollars: Int) -> Line { Line { name, dollars } }
+fn item(name: Str, dollars: Int) -> Line { Line { name, dollars, parts: none } }
 fn section(name: Str, take parts: List<Line>) -> Line { Line { name, dollars: 0, parts } }
 
 fn is_branch(line: Line) -> Bool { $(closure "$example" is_branch) }
