@@ -22,6 +22,7 @@ Rules 9 to 12 are about rolling walks, and the rest hold of both kinds.
 13. No node deeper than the depth limit is ever requested or visited, and nothing deeper is refused.
 14. Where nothing stops, fails or is refused, the paths down to the depth limit are visited in the same order, with the same nodes, as with no limit.
 15. Someone who copies an example, from README.md or the demo, never loses an amount just because a section is empty.
+16. Two different refusals never print alike, so long as different keys have different text.
 
 ## Other rules
 - A full outer walk is an outer join in which nothing is skipped. Collapsing a branch that meets a leaf counts as a skip that the caller asked for, and so does a depth limit.
@@ -33,6 +34,7 @@ Rules 9 to 12 are about rolling walks, and the rest hold of both kinds.
 - A conflict is refused only when the walk reaches it, so earlier visits have been made by then. One that's beneath a skip, or that the join leaves out, is never refused.
 - Repeated keys, and a leaf that meets a branch, are refused before that path's visit, even if it would have been a skip. A clash of orders is refused after the parent's visit, and before any child's.
 - A refused clash names the first tree that can't have its order, and two siblings that the earlier orders put the other way round. It may take several of those orders together to do so.
+- In a printed refusal, only the plain space counts as a space. A tab, a line break or a no-break space prints as it is, and doesn't put its key in quotes.
 - Siblings that the join leaves out have no say in the order of the rest. Those that are skipped do.
 - A branch's children aren't requested if a tree that the join needs has no branch there. If it has an empty branch, they are.
 - A rolling walk closes nothing if the roots' visit skips or stops, so no tree is reported short.

@@ -82,6 +82,8 @@ The first choice for each is the default.
 
 A refusal is a `Conflict`, with a `path`, a `tree` and a `problem`. It prints as, for example, `tree 1 has more than one node at /Travel/Flights`. Only what the walk reaches is refused, so a repeated key goes unreported if the join leaves it out, it's beneath a skip, or a stop comes first. If one of your functions makes a walk of its own, catch that walk's `Conflict` there, or it will look like the outer one's.
 
+In a printed refusal, a key is in double quotes if its text is empty, or has a space, `/`, `#` or `"`. Each `"` inside it is doubled, and the mark of a later occurrence follows the closing quote. So `/"A/R"/"6"" pipe"#2` is the second `6" pipe` beneath `A/R`. That goes for each key in the path and for the two siblings of a clash, whatever the keys' type, so two different refusals never print alike as long as different keys have different text. A step of a path that you print alone isn't quoted.
+
 ### Only the top levels
 `Rules { depth_limit: 1 }` visits just the roots and their children, in a plain walk or a rolling one. With a limit, a walk of endlessly deep trees ends.
 
@@ -222,7 +224,8 @@ The claims are on `recorded_walk` in lockstep.stet, which is all that `walk` cal
 - That a failure of yours comes out of a walk unchanged.
 - That a rolling walk makes the very same calls as a plain one, apart from `close`. They share the code that makes them.
 - That the closings before a failure or a refusal are right, and that there are none after a refusal.
-- Whether a refusal comes before or after its path's visit, and how it prints.
+- Whether a refusal comes before or after its path's visit.
+- How a refusal prints, and that no two print alike. Random ones are read back from their text.
 - Which order is chosen where several are equally good, such as which of several places a new sibling takes.
 
 The tests compare plain and rolling walks of random trees with a slow model under all 54 combinations of the join and the policies, with and without a depth limit, and merged orders with every possible order of five siblings. Scripts walk trees of millions of nodes, time refusals, measure a rolling walk's time and memory, and release the examples above from a fresh project. Another tries their lines, and the demo's, on random ledgers with empty sections.

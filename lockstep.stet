@@ -17,7 +17,7 @@ import ./orders {
   keeps_every_new_run, keeps_runs_by_name, none_is_torn_away, tears_none_away,
 }
 import ./pairing { Labeled, Pairing, group, labels_of, order_of, with_label }
-import ./paths { last_segment }
+import ./paths { last_segment, quote_if_needed }
 
 // A combined tree. Each node has its last segment's `key` and `occurrence`, a `value` and a list of
 // `children`.
@@ -79,12 +79,13 @@ pub type Problem<K> =
 
 Conflict<K: Shown> is Shown {
   fn text(self) -> Text {
-    path = "/" + @path.map(segment => "{segment}").join("/")
+    path = "/" + @path.map(segment => quote_if_needed(segment)).join("/")
     match @problem {
       :repeated_key => "tree {@tree} has more than one node at {path}"
       :leaf_and_branch => "tree {@tree} has a leaf at {path}, where there's also a branch"
       :clashing_order(before, after) => {
-        "tree {@tree} has {before} before {after} in {path}, which clashes with an earlier order"
+        pair = "{quote_if_needed(before)} before {quote_if_needed(after)}"
+        "tree {@tree} has {pair} in {path}, which clashes with an earlier order"
       }
     }
   }
