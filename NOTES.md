@@ -1,13 +1,9 @@
 # Notes
 
-## Open questions
-- **Should a branch at the depth limit make its tree short?** The ticket for the limit treats every node there as a leaf, and a leaf never makes its tree short. But a total would then silently leave out all that's beneath the branch, against rule 12. So the rule is kept and the tree is short, just as if the branch had been pruned.
-- **Does any program take `Rules` apart with a pattern that has no `..`?** Programs that set no limit are to compile unchanged, but Stet refuses such a pattern once a record has a new field. The ticket puts the limit in the rules, so that program would have to add `..`. Building `Rules` and reading its fields need no change.
-
 ## Rules that must always hold
 Rules 9 to 12 are about rolling walks, and the rest hold of both kinds.
 
-1. In a full outer walk, every input node appears in exactly one visit. No amount is lost or counted twice. So no policy for repeated keys drops a node.
+1. In a full outer walk, every input node appears in exactly one visit. No amount is lost or counted twice. So no policy for repeated keys drops a node there. When repeats are paired in order, an inner or leading walk leaves out those that have no partner where the join needs one.
 2. Every path is visited once, with just the nodes that the trees hold at that path.
 3. If some order of siblings suits every tree, the walk uses one that does.
 4. If none does, the earlier tree wins. A tree's order is never overruled for the sake of a later tree, or without need, even if that makes a clash among thousands of trees slow to settle.
@@ -35,8 +31,9 @@ Rules 9 to 12 are about rolling walks, and the rest hold of both kinds.
 - Repeated keys, and a leaf that meets a branch, are refused before that path's visit, even if it would have been a skip. A clash of orders is refused after the parent's visit, and before any child's.
 - A refused clash names the first tree that can't have its order, and two siblings that the earlier orders put the other way round. It may take several of those orders together to do so.
 - In a printed refusal, only the plain space counts as a space. A tab, a line break or a no-break space prints as it is, and doesn't put its key in quotes.
-- Siblings that the join leaves out have no say in the order of the rest. Those that are skipped do.
+- Siblings that the join leaves out have no say in the order of the rest.
 - A branch's children aren't requested if a tree that the join needs has no branch there. If it has an empty branch, they are.
 - A rolling walk closes nothing if the roots' visit skips or stops, so no tree is reported short.
 - A path that's kept while all of its children are hidden looks the same in the combined tree as one that's folded.
 - A branch at the depth limit still has `is_branch` set in its visit's `held`, so a caller can tell that there may be more beneath it.
+- A pattern that takes `Rules` apart needs `..` unless it names every field.

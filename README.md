@@ -70,7 +70,7 @@ The first choice for each is the default.
 | | `:inner` | Visits the paths that every tree has. |
 | | `:leading` | Visits the paths that the first tree has. |
 | `repeated_keys` | `:refuse` | Fails if a node has two children with the same key. |
-| | `:pair_in_order` | Pairs each tree's first with the others' first, then the second, and so on. A path's segments and the combined tree's nodes have an `occurrence` to tell them apart, counting from 0. |
+| | `:pair_in_order` | Pairs each tree's first with the others' first, then the second, and so on. A path's segments and the combined tree's nodes have an `occurrence` to tell them apart, counting from 0. An inner or leading walk leaves out the repeats that have no partner where the join needs one, such as a second Flights when the first tree has only one. To keep those, use `:group`. |
 | | `:group` | Puts them all in one visit, and pools their children. Only here can `nodes(tree)` have more than one. |
 | `clashing_orders` | `:earlier_wins` | If no order of siblings suits every tree, takes the trees in turn. Each gives up only the pairs of siblings that would contradict what has been kept, though that may not be the fewest. Its new siblings stay beside their neighbors, as below. |
 | | `:refuse` | Fails instead. |
@@ -83,6 +83,8 @@ The first choice for each is the default.
 A refusal is a `Conflict`, with a `path`, a `tree` and a `problem`. It prints as, for example, `tree 1 has more than one node at /Travel/Flights`. Only what the walk reaches is refused, so a repeated key goes unreported if the join leaves it out, it's beneath a skip, or a stop comes first. If one of your functions makes a walk of its own, catch that walk's `Conflict` there, or it will look like the outer one's.
 
 In a printed refusal, a key is in double quotes if its text is empty, or has a space, `/`, `#` or `"`. Each `"` inside it is doubled, and the mark of a later occurrence follows the closing quote. So `/"A/R"/"6"" pipe"#2` is the second `6" pipe` beneath `A/R`. That goes for each key in the path and for the two siblings of a clash, whatever the keys' type, so two different refusals never print alike as long as different keys have different text. A step of a path that you print alone isn't quoted.
+
+A line that you `:skip` still counts for repeats and for order, so it can be refused, or move its siblings. To ignore a line, such as a subtotal, leave it out of the list that `children` returns for its parent.
 
 ### Only the top levels
 `Rules { depth_limit: 1 }` visits just the roots and their children, in a plain walk or a rolling one. With a limit, a walk of endlessly deep trees ends.
@@ -188,7 +190,7 @@ A rolling walk takes up to about 1.5 times as long as a plain one, with thousand
 A walk *returns* if it finishes or stops, with no failure or refusal. [Where the proofs stop](#where-the-proofs-stop) has the gaps that these rules share.
 
 Of every walk that returns, plain or rolling, under any rules:
-- **No node is lost or counted twice.** No root or requested child is in more than one visit, and in an outer walk that finishes, each is in exactly one. After `:combine`, every branch in the visit has its children requested, unless it's at the depth limit, it's collapsed or the join could use none of them.
+- **No node is counted twice, and a full outer walk loses none.** No root or requested child is in more than one visit, and in an outer walk that finishes, each is in exactly one. An inner or leading walk can leave nodes out. Under `:pair_in_order`, those include the repeats that have no partner where the join needs one, which `:group` would keep. After `:combine`, every branch in the visit has its children requested, unless it's at the depth limit, it's collapsed or the join could use none of them.
 - **No path is visited twice,** and visits go depth first. Each has just the nodes that the trees hold there, and `nodes(tree)` picks out just that tree's. A walk that finishes has visited all of the requested children that the join includes, and no others.
 - **The siblings that are visited are in an order that suits every tree,** if there is one. Otherwise the earlier trees win: the first tree's order always survives, and no tree has two siblings swapped for the sake of a later tree, or without need. Under `:group`, a repeated key stands where it first occurs, and each grouped node's children count as a tree of their own.
 - **New siblings stay beside their neighbors,** by all three parts of the rule above. So a new sibling is between its two neighbors whenever they're visited in the order that its list has them.

@@ -1,4 +1,5 @@
 # Reviews
+The owner has since decided every point in the two reviews of 2027-01-08. README.md and NOTES.md say what holds now.
 
 ## 2027-01-08, after the depth limit
 **No bug found.** These were tried from a separate project that imports the package:

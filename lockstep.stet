@@ -27,7 +27,9 @@ pub type Tree<K, Value> = combined.Tree<K, Value>
 // the first tree has (`:leading`).
 pub type Join = joins.Join
 
-// What to do when a node has several children with the same key. None of these drops a node.
+// What to do when a node has several children with the same key. In an outer walk, none of these
+// drops a node. But under `:pair_in_order`, an inner or leading walk leaves out the repeats that
+// have no partner where the join needs one. To keep those, use `:group`.
 pub type RepeatedKeys =
   | refuse         // Fail with a Conflict.
   | pair_in_order  // Pair each tree's first with the others' first, then the second, and so on.

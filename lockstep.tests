@@ -135,6 +135,18 @@ test "a skipped branch is left out, and its children aren't requested" {
   expect calls == "open:r1 open:r2 open:a1 open:e1 open:e2"
 }
 
+test "a skipped line still counts for repeats and for order" {
+  expect skipping_s(["r(a s b s)"]) fails Conflict { problem: :repeated_key, .. }
+  expect skipping_s(["r(a s)", "r(s b)", "r(b a)"]) is :finished(some(tree))
+    and show(tree) == "r(a b)"
+
+  expect order_of_visits(["r(a)", "r(b)", "r(b a)"]) == "b a"
+}
+
+fn skipping_s(outlines: [Str]) -> Outcome<Text, Text> {
+  trace_walk(outlines, visit => if visit.key == "s" { :skip } else { :combine(visit.key) }).0
+}
+
 test "a pruned branch keeps its value, and its children aren't requested" {
   (outcome, calls) = deciding_b(:prune("total"))
   expect outcome is :finished(some(tree)) and show(tree) == "r(a(x) total e(y))"

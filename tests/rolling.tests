@@ -227,6 +227,18 @@ test "grouped repeats are closed together" {
   expect roll(with_repeats(), Plan { pruned: "A" }, rules).short == ["A [0]", "Root [0]"]
 }
 
+test "an inner or leading walk leaves out a repeat that has no partner, unless it's grouped" {
+  spent = branch("Root", [leaf("Flights", 2), leaf("Flights", 4)])
+  roots: List<Line> = [branch("Root", [leaf("Flights", 1)]), spent]
+  calls: List<Text> = ["+Root", "+Flights", "-Flights", "-Root"]
+  join = each(Join.leading, :inner)
+  expect roll(roots, rules: Rules { join, repeated_keys: :pair_in_order })
+    == Report { tree: "Root 1/2 (Flights 1/2)", calls, short: ["Root [1]"] }
+
+  expect roll(roots, rules: Rules { join, repeated_keys: :group })
+    == Report { tree: "Root 1/6 (Flights 1/6)", calls }
+}
+
 unique type Voucher { name: Text }
 unique type Bundle { voucher: Voucher, size: Int }
 
