@@ -84,7 +84,7 @@ fn pairs_of(row: [Size]) -> List<(Size, Size)> {
   pairs
 }
 
-// Checks rule 4 by trying all orders. If `order` reverses a pair in some row, then no order could
+// Checks rule 3 by trying all orders. If `order` reverses a pair in some row, then no order could
 // have that pair right along with those that `order` has right in this row and the earlier ones.
 fn expect_no_needless_loss(rows: [List<Size>], order: [Size]) {
   var rivals = copy every_order

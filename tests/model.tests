@@ -325,7 +325,7 @@ test "a walk with a depth limit agrees with the model under all rules" (seed: u6
   for rules in all_rules(random_limit(seed)) { expect_walk(case, rules, stop) }
 }
 
-// This states rule 14 without the model.
+// This states the second half of rule 6 without the model.
 test "a walk with a depth limit makes the same visits down to it as one with none" (seed: u64) {
   case = random_case(seed)
   for rules in all_rules() {
@@ -588,7 +588,7 @@ test "a rolling walk fails with whichever call fails, and makes no more" (seed: 
   }
 }
 
-// This states rule 12 without the rule for short trees.
+// This states rule 10 without the rule for short trees.
 test "a count of a tree's nodes is only too low where that tree is short" (seed: u64) {
   for rules in all_rules() + all_rules(random_limit(seed)) {
     roll = random_roll(seed, rules)
