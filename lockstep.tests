@@ -1,6 +1,6 @@
 import sim
 import tasks
-import ./tests/outline { Node, parse, show }
+import ./tests/helpers/outline { Node, borrow_all, finished_tree, parse, show }
 
 // Joins the names of the nodes in a visit, as in "a1+a2".
 fn names(visit: Visit<Text, Node>) -> Text { visit.held.map(held => held.node.name).join("+") }
@@ -14,7 +14,7 @@ fn trace_walk(
   var calls = List<Text>()
   outcome = walk(
     parse(outlines),
-    node => node.key(),
+    node => node.key,
     node => node.is_branch,
     node => {
       calls.push("open:{node.name}")
@@ -30,8 +30,7 @@ fn trace_walk(
 // Returns the tree that has each visit's names as its values.
 fn merged(outlines: [Str], rules: Rules = Rules {}) -> Text {
   (outcome, _) = trace_walk(outlines, visit => :combine(names(visit)), rules)
-  :finished(some(tree)) = outcome else panic("the walk didn't finish with a tree")
-  show(tree)
+  show(finished_tree(outcome))
 }
 
 expect merged(["r(a b(c))"]) == "r(a b(c))"
@@ -53,7 +52,7 @@ fn order_of_visits(outlines: [Str], rules: Rules = Rules {}) -> Text {
     :combine(name)
   }, rules)
 
-  :finished(some(tree)) = outcome else panic("the walk didn't finish with a tree")
+  tree = finished_tree(outcome)
   expect show(tree).replace("(", " ").replace(")", "") == visits.join(" ")
   visits[1..].join(" ")
 }
@@ -168,7 +167,7 @@ test "a failure of any of the caller's functions ends the walk" {
   failing = each("key", "is_branch", "children", "visit")
   expect walk(
     parse(two_trees),
-    node => fail_at(failing, "key", node).key(),
+    node => fail_at(failing, "key", node).key,
     node => fail_at(failing, "is_branch", node).is_branch,
     node => fail_at(failing, "children", node).children,
     visit => :combine(fail_at(failing, "visit", visit.held[0].node).name),
@@ -200,19 +199,13 @@ test "nodes can be borrowed" {
   roots = parse(["r(a1 b1)", "r(b2)"])
   outcome = walk(
     borrow_all(roots),
-    node => node.key(),
+    node => node.key,
     node => node.is_branch,
     node => borrow_all(node.children),
     visit => :combine("{visit.key}{visit.held.size}"),
   )
 
   expect outcome is :finished(some(tree)) and show(tree) == "r2(a1 b2)"
-}
-
-fn borrow_all(nodes: [Node]) -> List<read Node> {
-  var borrowed = List<read Node>()
-  for node in nodes { borrowed.push(node) }
-  borrowed
 }
 
 unique type Ticket { code: (Int, Text), parts: List<Ticket> = [] }
@@ -229,7 +222,7 @@ test "keys can have parts, and nodes and values needn't be copyable" {
     visit => :combine(Ticket { code: (visit.held.size, "") }),
   )
 
-  :finished(some(tree)) = outcome else panic("the walk didn't finish with a tree")
+  tree = finished_tree(outcome)
   expect tree.children.map(child => "{child.key.0}{child.key.1}") == ["1a", "2a", "1b"]
   expect tree.children.map(child => child.value.code.0) == [1, 1, 2]
 }
@@ -324,7 +317,7 @@ test "clashing orders can be refused, naming the first tree that can't have its 
 test "a refused clash names two siblings that the earlier trees have the other way round" {
   rules = Rules { clashing_orders: :refuse }
   expect refused(["r(rent travel)", "r(travel fixes rent)"], rules)
-    == "tree 1 has t before r in /, which clashes with an earlier order"
+    == "tree 1 has travel before rent in /, which clashes with an earlier order"
 
   // An earlier tree has x too, but says nothing about its order.
   expect refused(["r(a b)", "r(x)", "r(b x a)"], rules)

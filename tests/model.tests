@@ -5,18 +5,25 @@ import lockstep {
   RepeatedKeys, Rules, Segment, Tree, Visit,
 }
 import random
-import ./outline { Node }
+import ./helpers/outline { Node }
 
 type Route = List<Segment<Text>>
 
 // Few keys, so that trees overlap, repeat themselves and clash. Each node has a name of its own.
-fn random_node(edit rng: random.Rng, name: Str, depth: Int, has_repeats: Bool) -> Node {
-  var node = Node { name, is_branch: depth < 3 and rng.below(if depth == 0 { 20 } else { 4 }) > 0 }
+fn random_node(edit rng: random.Rng, key: Str, name: Str, depth: Int, has_repeats: Bool) -> Node {
+  var node = Node {
+    key,
+    name,
+    is_branch: depth < 3 and rng.below(if depth == 0 { 20 } else { 4 }) > 0,
+  }
+
   if not node.is_branch { return node }
   var keys = if has_repeats { "aaabbcd".char_list() } else { "abcd".char_list() }
   rng.shuffle(edit keys)
-  for at, key in keys[..rng.below(5)] {
-    node.children.push(random_node(edit rng, "{key}{at}{name}", depth + 1, has_repeats))
+  for at, letter in keys[..rng.below(5)] {
+    node.children.push(
+      random_node(edit rng, "{letter}", "{letter}{at}{name}", depth + 1, has_repeats)
+    )
   }
 
   node
@@ -28,7 +35,10 @@ data Case { roots: List<Node>, pruned: (Int, Text), skipped: (Int, Text) }
 fn random_case(seed: u64) -> Case {
   var rng = random.new(seed), roots = List<Node>()
   has_repeats = rng.below(2) == 0
-  for tree in 0..=rng.below(4) { roots.push(random_node(edit rng, "r{tree}", 0, has_repeats)) }
+  for tree in 0..=rng.below(4) {
+    roots.push(random_node(edit rng, "r", "r{tree}", 0, has_repeats))
+  }
+
   Case { roots, pruned: (rng.below(4), "a"), skipped: (rng.below(4), "b") }
 }
 
@@ -69,9 +79,9 @@ fn Model.new(case: Case, rules: Rules) -> Model {
 fn Model.add(edit self, node: Node, tree: Size, path: Route) {
   var child_paths = List<Route>()
   for at, child in node.children {
-    repeats = node.children[..at].count(other => other.key() == child.key())
+    repeats = node.children[..at].count(other => other.key == child.key)
     occurrence = if @rules.repeated_keys is :pair_in_order { repeats } else { 0 }
-    child_paths.push(path + [Segment<Text> { key: child.key(), occurrence }])
+    child_paths.push(path + [Segment<Text> { key: child.key, occurrence }])
     @add(child, tree, child_paths[at])
   }
 
@@ -196,7 +206,7 @@ fn run(case: Case, rules: Rules, stop_at: Route? = none) -> Run {
   var visits = List<Seen>(), requests = List<Text>()
   outcome = lockstep.walk(
     case.roots,
-    node => node.key(),
+    node => node.key,
     node => node.is_branch,
     node => {
       requests.push(node.name)
@@ -338,13 +348,13 @@ test "a walk with a depth limit makes the same visits down to it as one with non
 }
 
 // Has enough children to lose a clash and bring new ones too. The key a repeats, and has children.
-fn wide_node(edit rng: random.Rng, name: Str, depth: Int) -> Node {
-  var node = Node { name, is_branch: true }, keys = "aabcdefg".char_list()
+fn wide_node(edit rng: random.Rng, key: Str, name: Str, depth: Int) -> Node {
+  var node = Node { key, name, is_branch: true }, keys = "aabcdefg".char_list()
   rng.shuffle(edit keys)
-  for at, key in keys[..5 + rng.below(3)] {
-    child = Node { name: "{key}{at}{name}", is_branch: false }
-    is_wide = key == 'a' and depth == 0
-    node.children.push(if is_wide { wide_node(edit rng, child.name, 1) } else { child })
+  for at, letter in keys[..5 + rng.below(3)] {
+    child = Node { key: "{letter}", name: "{letter}{at}{name}", is_branch: false }
+    is_wide = letter == 'a' and depth == 0
+    node.children.push(if is_wide { wide_node(edit rng, child.key, child.name, 1) } else { child })
   }
 
   node
@@ -352,7 +362,7 @@ fn wide_node(edit rng: random.Rng, name: Str, depth: Int) -> Node {
 
 test "wide trees keep new siblings beside their neighbors under any join" (seed: u64) {
   var rng = random.new(seed)
-  roots = List.filled_by(3, tree => wide_node(edit rng, "r{tree}", 0))
+  roots = List.filled_by(3, tree => wide_node(edit rng, "r", "r{tree}", 0))
   case = Case { roots, pruned: (0, "none"), skipped: (0, "none") }
   for join in Join.all {
     for repeated_keys in [RepeatedKeys.group, :pair_in_order] {
@@ -429,7 +439,7 @@ fn Roll.choose(self, path: Route) -> Choice<Text> {
 
 fn noted_key(node: Node) -> Text {
   Calls.note(:key(node.name))
-  node.key()
+  node.key
 }
 
 fn noted_is_branch(node: Node) -> Bool {
@@ -595,7 +605,7 @@ test "a count of a tree's nodes is only too low where that tree is short" (seed:
     entries = Model(roll.case, rules).entries
     _ = lockstep.rolling_walk(
       roll.case.roots,
-      node => node.key(),
+      node => node.key,
       node => node.is_branch,
       node => node.children,
       visit => roll.count_nodes(visit),

@@ -1,19 +1,14 @@
 // How refusals print, whatever their keys' text is.
 import lockstep { Conflict, Problem, Rules, Segment }
 import scan
+import ./helpers/outline { parse }
 
-data Line { name: Text, parts: List<Line>? }
-
-fn item(name: Str) -> Line { Line { name, parts: none } }
-fn section(name: Str, names: [Str]) -> Line { Line { name, parts: names.map(each => item(each)) } }
-
-// Takes the children of each tree's root.
-fn conflict_in(trees: [List<Line>], rules: Rules = Rules {}) -> Conflict<Text> {
+fn conflict_in(outlines: [Str], rules: Rules = Rules {}) -> Conflict<Text> {
   _ = lockstep.walk(
-    trees.map(parts => Line { name: "Root", parts }),
-    line => line.name,
-    line => line.parts is not none,
-    line => line.parts else [],
+    parse(outlines),
+    node => node.key,
+    node => node.is_branch,
+    node => node.children,
     _ => :combine(0),
     rules,
   ) catch conflict {
@@ -23,32 +18,32 @@ fn conflict_in(trees: [List<Line>], rules: Rules = Rules {}) -> Conflict<Text> {
   panic("nothing was refused")
 }
 
-fn refused(trees: [List<Line>], rules: Rules = Rules {}) -> Text { "{conflict_in(trees, rules)}" }
+fn refused(outlines: [Str], rules: Rules = Rules {}) -> Text { "{conflict_in(outlines, rules)}" }
 
 test "a key with a slash doesn't print as two keys" {
-  expect refused([[item("A/R"), item("A/R")]]) == `tree 0 has more than one node at /"A/R"`
-  expect refused([[section("A", ["R", "R"])]]) == "tree 0 has more than one node at /A/R"
+  expect refused(["r('A/R' 'A/R')"]) == `tree 0 has more than one node at /"A/R"`
+  expect refused(["r(A(R R))"]) == "tree 0 has more than one node at /A/R"
 }
 
 test "a key with a # doesn't print as a later occurrence" {
   rules = Rules { repeated_keys: :pair_in_order, leaf_and_branch: :refuse }
-  expect refused([[item("Lot#2")], [section("Lot#2", ["x"])]], rules)
+  expect refused(["r('Lot#2')", "r('Lot#2'(x))"], rules)
     == `tree 0 has a leaf at /"Lot#2", where there's also a branch`
 
   (key, place) = each(("Lot", "/Lot#2"), ("Lot#2", `/"Lot#2"#2`))
-  expect refused([[item(key), item(key)], [item(key), section(key, ["x"])]], rules)
+  expect refused(["r('{key}' '{key}')", "r('{key}' '{key}'(x))"], rules)
     == "tree 0 has a leaf at {place}, where there's also a branch"
 }
 
 test "a blank key doesn't print as the roots, and a quote in a key is doubled" {
   (key, place) = each(("", `/""`), (`6" pipe`, `/"6"" pipe"`))
-  expect refused([[item(key), item(key)]]) == "tree 0 has more than one node at {place}"
+  expect refused(["r('{key}' '{key}')"]) == "tree 0 has more than one node at {place}"
 }
 
 test "the siblings of a clash are quoted too, but a step that's printed alone isn't" {
-  first = section("Cash in hand", ["Interest", "Profit before tax"])
-  second = section("Cash in hand", ["Profit before tax", "Interest"])
-  conflict = conflict_in([[first], [second]], Rules { clashing_orders: :refuse })
+  first = "r('Cash in hand'(Interest 'Profit before tax'))"
+  second = "r('Cash in hand'('Profit before tax' Interest))"
+  conflict = conflict_in([first, second], Rules { clashing_orders: :refuse })
   expect "{conflict}"
     == `tree 1 has "Profit before tax" before Interest in /"Cash in hand", `
       + "which clashes with an earlier order"

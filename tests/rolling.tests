@@ -2,38 +2,26 @@
 import lockstep {
   Choice, Closing, Decision, Join, LeafAndBranch, Outcome, Rules, Segment, Tree, Visit,
 }
-
-data Line { name: Text, amount: Int = 0, is_branch: Bool, parts: List<Line> = [] }
-
-fn leaf(name: Str, amount: Int) -> Line { Line { name, amount, is_branch: false } }
-fn branch(name: Str, take parts: List<Line>) -> Line { Line { name, is_branch: true, parts } }
-
-fn two_ledgers() -> List<Line> {
-  same = branch("Office", [leaf("Rent", 100)])
-  planned = branch("Travel", [leaf("Flights", 50), leaf("Hotels", 30)])
-  spent = branch("Travel", [leaf("Flights", 60), leaf("Hotels", 30), leaf("Taxis", 5)])
-  [branch("Root", [planned, same]), branch("Other", [spent, same])]
+import ./helpers/outline {
+  Amounts, Node, amounts_at, borrow_all, finished_tree, parse, show_amounts,
 }
 
-// An amount for each tree.
-type Totals = List<Int>
+const two_ledgers: List<Str> = [
+  "Root(Travel(Flights=50 Hotels=30) Office(Rent=100))",
+  "Other(Travel(Flights=60 Hotels=30 Taxis=5) Office(Rent=100))",
+]
+
+// The third has a leaf where the others have a branch.
+const with_travel_leaf: List<Str> = two_ledgers + ["Third(Travel=70)"]
 
 // `calls` has each visit as "+key" and each closing as "-key". `short` has each closing at which a
 // tree was short.
 data Report { tree: Text = "", calls: List<Text> = [], short: List<Text> = [] }
 
-fn name_of(key: Str, occurrence: Size) -> Text { "{Segment<Text> { key, occurrence }}" }
-
-fn show(tree: Tree<Text, Totals>) -> Text {
-  line = "{name_of(tree.key, tree.occurrence)} {tree.value.map(total => "{total}").join("/")}"
-  if tree.children.is_empty() { return line }
-  "{line} ({tree.children.map(child => show(child)).join(", ")})"
-}
-
-fn show_outcome(outcome: Outcome<Text, Totals>) -> Text {
+fn show_outcome(outcome: Outcome<Text, Amounts>) -> Text {
   match outcome {
-    :finished(tree) => tree.map(root => show(root)) else "none"
-    :stopped(tree) => "stopped: {tree.map(root => show(root)) else "none"}"
+    :finished(tree) => tree.map(root => show_amounts(root)) else "none"
+    :stopped(tree) => "stopped: {tree.map(root => show_amounts(root)) else "none"}"
   }
 }
 
@@ -47,19 +35,19 @@ data Plan {
   hides_equal_lines: Bool = false,
 }
 
-fn Plan.decide(self, visit: Visit<Text, Line>) -> Decision<Totals> {
+fn Plan.decide(self, visit: Visit<Text, Node>) -> Decision<Amounts> {
   if visit.key == @skipped { return :skip }
   if visit.key == @stopped { return :stop }
-  own = List.filled_by(visit.tree_count, tree => visit.nodes(tree).sum(line => line.amount))
+  own = amounts_at(visit)
   if visit.key == @pruned { :prune(own) } else { :combine(own) }
 }
 
-fn Plan.choose(self, closing: Closing<Text, Totals, Totals>) -> Choice<Totals> {
+fn Plan.choose(self, closing: Closing<Text, Amounts, Amounts>) -> Choice<Amounts> {
   totals = List.filled_by(closing.value.size, tree => {
     closing.value[tree] + closing.children.sum(child => child.value[tree])
   })
 
-  name = name_of(closing.key, closing.path.last()?.occurrence else 0)
+  name = "{closing.path.last() else Segment<Text> { key: closing.key }}"
   is_equal = totals.min() == totals.max() and closing.children.all(child => child.is_hidden)
   if name == @hidden or (@hides_equal_lines and is_equal) { return :hide(totals) }
   if name == @folded { :fold(totals) } else { :keep(totals) }
@@ -79,21 +67,21 @@ Report is Calls {
   }
 }
 
-fn roll(take roots: List<Line>, plan: Plan = Plan {}, rules: Rules = Rules {}) -> Report {
+fn roll(outlines: [Str], plan: Plan = Plan {}, rules: Rules = Rules {}) -> Report {
   var report = Report {}
   tree = with Calls = edit report {
-    show_outcome(roll_noting_calls(roots, plan, rules)) catch conflict { "{conflict}" }
+    show_outcome(roll_noting_calls(outlines, plan, rules)) catch conflict { "{conflict}" }
   }
 
   Report { ..report, tree }
 }
 
-fn roll_noting_calls(take roots: List<Line>, plan: Plan, rules: Rules) -> Outcome<Text, Totals> {
+fn roll_noting_calls(outlines: [Str], plan: Plan, rules: Rules) -> Outcome<Text, Amounts> {
   lockstep.rolling_walk(
-    roots,
-    line => line.name,
-    line => line.is_branch,
-    line => line.parts,
+    parse(outlines),
+    node => node.key,
+    node => node.is_branch,
+    node => node.children,
     visit => {
       Calls.note("+{visit.key}")
       plan.decide(visit)
@@ -107,12 +95,12 @@ fn roll_noting_calls(take roots: List<Line>, plan: Plan, rules: Rules) -> Outcom
   )
 }
 
-const travel = "Travel 80/95 (Flights 50/60, Hotels 30/30, Taxis 0/5)"
-const office = "Office 100/100 (Rent 100/100)"
+const travel = "Travel=80/95(Flights=50/60 Hotels=30/30 Taxis=0/5)"
+const office = "Office=100/100(Rent=100/100)"
 
 test "each path is closed after its children, and before the next visit" {
-  report = roll(two_ledgers())
-  expect report.tree == "Root 180/195 ({travel}, {office})"
+  report = roll(two_ledgers)
+  expect report.tree == "Root=180/195({travel} {office})"
   expect report.short.is_empty()
   expect report.calls.join(" ")
     == "+Root +Travel +Flights -Flights +Hotels -Hotels +Taxis -Taxis -Travel "
@@ -120,65 +108,65 @@ test "each path is closed after its children, and before the next visit" {
 }
 
 test "hidden lines still count toward their parents' totals" {
-  expect roll(two_ledgers(), Plan { hides_equal_lines: true }).tree
-    == "Root 180/195 (Travel 80/95 (Flights 50/60, Taxis 0/5))"
-  expect roll(two_ledgers(), Plan { hidden: "Travel" }).tree == "Root 180/195 ({office})"
+  expect roll(two_ledgers, Plan { hides_equal_lines: true }).tree
+    == "Root=180/195(Travel=80/95(Flights=50/60 Taxis=0/5))"
+  expect roll(two_ledgers, Plan { hidden: "Travel" }).tree == "Root=180/195({office})"
 }
 
 test "the tree is none if the roots are hidden" {
-  ledger = two_ledgers()[0]
+  ledger = two_ledgers[0]
   expect roll([ledger, ledger], Plan { hides_equal_lines: true }).tree == "none"
 }
 
 test "a folded section has its children's total, and no children" {
-  report = roll(two_ledgers(), Plan { folded: "Travel" })
-  expect report.tree == "Root 180/195 (Travel 80/95, {office})"
+  report = roll(two_ledgers, Plan { folded: "Travel" })
+  expect report.tree == "Root=180/195(Travel=80/95 {office})"
   expect report.short.is_empty()
 }
 
 test "a pruned section is closed without its children" {
-  report = roll(two_ledgers(), Plan { pruned: "Travel" })
-  expect report.tree == "Root 100/100 (Travel 0/0, {office})"
+  report = roll(two_ledgers, Plan { pruned: "Travel" })
+  expect report.tree == "Root=100/100(Travel=0/0 {office})"
   expect report.short == ["Travel [0, 1]", "Root [0, 1]"]
 }
 
-expect roll(two_ledgers(), Plan { pruned: "Rent" }) == roll(two_ledgers())
+expect roll(two_ledgers, Plan { pruned: "Rent" }) == roll(two_ledgers)
 
 test "a branch at the depth limit makes its tree short, and a leaf there doesn't" {
   rules = Rules { depth_limit: 1, leaf_and_branch: each(LeafAndBranch.all) }
-  report = roll(with_lone_leaf("Travel"), rules: rules)
-  expect report.tree == "Root 0/0/70 (Travel 0/0/70, Office 0/0/0)"
+  report = roll(with_travel_leaf, rules: rules)
+  expect report.tree == "Root=0/0/70(Travel=0/0/70 Office=0/0/0)"
   expect report.short == ["Travel [0, 1]", "Office [0, 1]", "Root [0, 1]"]
-  expect report == roll(with_lone_leaf("Travel"), Plan { pruned: "Travel" }, rules)
+  expect report == roll(with_travel_leaf, Plan { pruned: "Travel" }, rules)
 }
 
-expect roll(two_ledgers(), rules: Rules { depth_limit: 0 }).short == ["Root [0, 1]"]
-expect roll(two_ledgers(), rules: Rules { depth_limit: 2 }) == roll(two_ledgers())
+expect roll(two_ledgers, rules: Rules { depth_limit: 0 }).short == ["Root [0, 1]"]
+expect roll(two_ledgers, rules: Rules { depth_limit: 2 }) == roll(two_ledgers)
 
 test "a line that's left out or skipped makes its tree short at each path above it" {
   (join, skipped) = each((Join.leading, ""), (Join.inner, ""), (Join.outer, "Taxis"))
-  report = roll(two_ledgers(), Plan { skipped }, Rules { join })
-  expect report.tree == "Root 180/190 (Travel 80/90 (Flights 50/60, Hotels 30/30), {office})"
+  report = roll(two_ledgers, Plan { skipped }, Rules { join })
+  expect report.tree == "Root=180/190(Travel=80/90(Flights=50/60 Hotels=30/30) {office})"
   expect report.short == ["Travel [1]", "Root [1]"]
 }
 
 test "a tree that's short at a hidden or folded path is short above it" {
   plan =
     each(Plan { skipped: "Taxis", hidden: "Travel" }, Plan { skipped: "Taxis", folded: "Travel" })
-  expect roll(two_ledgers(), plan).short == ["Travel [1]", "Root [1]"]
+  expect roll(two_ledgers, plan).short == ["Travel [1]", "Root [1]"]
 }
 
 test "an empty branch is short just if its children weren't requested" {
-  roots: List<Line> = [branch("Root", [leaf("Gifts", 1)]), branch("Root", [branch("Gifts", [])])]
-  expect roll(roots).short.is_empty()
-  expect roll(roots, Plan { pruned: "Gifts" }).short == ["Gifts [1]", "Root [1]"]
-  expect roll(roots, rules: Rules { join: each(Join.inner, :leading) }).short
+  ledgers: List<Str> = ["Root(Gifts=1)", "Root(Gifts())"]
+  expect roll(ledgers).short.is_empty()
+  expect roll(ledgers, Plan { pruned: "Gifts" }).short == ["Gifts [1]", "Root [1]"]
+  expect roll(ledgers, rules: Rules { join: each(Join.inner, :leading) }).short
     == ["Gifts [1]", "Root [1]"]
 }
 
 test "a stop closes the open paths, innermost first" {
-  report = roll(two_ledgers(), Plan { stopped: "Taxis" })
-  expect report.tree == "stopped: Root 80/90 (Travel 80/90 (Flights 50/60, Hotels 30/30))"
+  report = roll(two_ledgers, Plan { stopped: "Taxis" })
+  expect report.tree == "stopped: Root=80/90(Travel=80/90(Flights=50/60 Hotels=30/30))"
   expect report.calls.join(" ")
     == "+Root +Travel +Flights -Flights +Hotels -Hotels +Taxis -Travel -Root"
   expect report.short == ["Travel [1]", "Root [0, 1]"]
@@ -186,57 +174,52 @@ test "a stop closes the open paths, innermost first" {
 
 test "nothing is closed unless the roots give a value" {
   expect roll([]) == Report { tree: "none" }
-  expect roll(two_ledgers(), Plan { skipped: "Root" }) == Report { tree: "none", calls: ["+Root"] }
-  expect roll(two_ledgers(), Plan { stopped: "Root" })
+  expect roll(two_ledgers, Plan { skipped: "Root" }) == Report { tree: "none", calls: ["+Root"] }
+  expect roll(two_ledgers, Plan { stopped: "Root" })
     == Report { tree: "stopped: none", calls: ["+Root"] }
 }
 
-fn with_lone_leaf(name: Str) -> List<Line> { two_ledgers() + [branch("Third", [leaf(name, 70)])] }
-
 test "a leaf that meets a branch counts toward the totals" {
-  report = roll(with_lone_leaf("Travel"), Plan { folded: "Travel" })
-  expect report.tree == "Root 180/195/70 (Travel 80/95/70, Office 100/100/0 (Rent 100/100/0))"
+  report = roll(with_travel_leaf, Plan { folded: "Travel" })
+  expect report.tree == "Root=180/195/70(Travel=80/95/70 Office=100/100/0(Rent=100/100/0))"
   expect report.short.is_empty()
 }
 
 test "a collapsed branch is closed without its children" {
-  report = roll(with_lone_leaf("Travel"), rules: Rules { leaf_and_branch: :collapse })
-  expect report.tree == "Root 100/100/70 (Travel 0/0/70, Office 100/100/0 (Rent 100/100/0))"
+  report = roll(with_travel_leaf, rules: Rules { leaf_and_branch: :collapse })
+  expect report.tree == "Root=100/100/70(Travel=0/0/70 Office=100/100/0(Rent=100/100/0))"
   expect report.short == ["Travel [0, 1]", "Root [0, 1]"]
 }
 
 test "what's finished is closed before a refusal, and nothing is after it" {
-  report = roll(with_lone_leaf("Office"), rules: Rules { leaf_and_branch: :refuse })
+  report = roll(two_ledgers + ["Third(Office=70)"], rules: Rules { leaf_and_branch: :refuse })
   expect report.tree == "tree 2 has a leaf at /Office, where there's also a branch"
   expect report.calls.join(" ")
     == "+Root +Travel +Flights -Flights +Hotels -Hotels +Taxis -Taxis -Travel"
 }
 
-fn with_repeats() -> List<Line> {
-  [branch("Root", [branch("A", [leaf("x", 1)]), branch("A", [leaf("x", 2), leaf("y", 4)])])]
-}
+const with_repeats: List<Str> = ["Root(A(x=1) A(x=2 y=4))"]
 
 test "hiding a repeat doesn't change the occurrence of the next" {
-  report = roll(with_repeats(), Plan { hidden: "A" }, Rules { repeated_keys: :pair_in_order })
-  expect report.tree == "Root 7 (A#2 6 (x 2, y 4))"
+  report = roll(with_repeats, Plan { hidden: "A" }, Rules { repeated_keys: :pair_in_order })
+  expect report.tree == "Root=7(A#2=6(x=2 y=4))"
 }
 
 test "grouped repeats are closed together" {
   rules = Rules { repeated_keys: :group }
-  expect roll(with_repeats(), rules: rules).tree == "Root 7 (A 7 (x 3, y 4))"
-  expect roll(with_repeats(), Plan { pruned: "A" }, rules).short == ["A [0]", "Root [0]"]
+  expect roll(with_repeats, rules: rules).tree == "Root=7(A=7(x=3 y=4))"
+  expect roll(with_repeats, Plan { pruned: "A" }, rules).short == ["A [0]", "Root [0]"]
 }
 
 test "an inner or leading walk leaves out a repeat that has no partner, unless it's grouped" {
-  spent = branch("Root", [leaf("Flights", 2), leaf("Flights", 4)])
-  roots: List<Line> = [branch("Root", [leaf("Flights", 1)]), spent]
+  ledgers: List<Str> = ["Root(Flights=1)", "Root(Flights=2 Flights=4)"]
   calls: List<Text> = ["+Root", "+Flights", "-Flights", "-Root"]
   join = each(Join.leading, :inner)
-  expect roll(roots, rules: Rules { join, repeated_keys: :pair_in_order })
-    == Report { tree: "Root 1/2 (Flights 1/2)", calls, short: ["Root [1]"] }
+  expect roll(ledgers, rules: Rules { join, repeated_keys: :pair_in_order })
+    == Report { tree: "Root=1/2(Flights=1/2)", calls, short: ["Root [1]"] }
 
-  expect roll(roots, rules: Rules { join, repeated_keys: :group })
-    == Report { tree: "Root 1/6 (Flights 1/6)", calls }
+  expect roll(ledgers, rules: Rules { join, repeated_keys: :group })
+    == Report { tree: "Root=1/6(Flights=1/6)", calls }
 }
 
 unique type Voucher { name: Text }
@@ -244,10 +227,10 @@ unique type Bundle { voucher: Voucher, size: Int }
 
 test "a closing takes the visit's value, and neither that nor the final value need be copyable" {
   outcome: Outcome<Text, Bundle> = lockstep.rolling_walk(
-    two_ledgers(),
-    line => line.name,
-    line => line.is_branch,
-    line => line.parts,
+    parse(two_ledgers),
+    node => node.key,
+    node => node.is_branch,
+    node => node.children,
     visit => :combine(Voucher { name: visit.key }),
     closing => {
       size = 1 + closing.children.sum(child => child.value.size)
@@ -260,19 +243,13 @@ test "a closing takes the visit's value, and neither that nor the final value ne
   expect tree.children.map(child => child.value.voucher.name) == ["Travel", "Office"]
 }
 
-fn borrow_all(lines: [Line]) -> List<read Line> {
-  var borrowed = List<read Line>()
-  for line in lines { borrowed.push(line) }
-  borrowed
-}
-
 test "nodes can be borrowed, and none can be a value" {
-  roots = with_repeats()
+  roots = parse(with_repeats)
   outcome = lockstep.rolling_walk(
     borrow_all(roots),
-    line => line.name,
-    line => line.is_branch,
-    line => borrow_all(line.parts),
+    node => node.key,
+    node => node.is_branch,
+    node => borrow_all(node.children),
     visit => :combine(visit.path.last()?.occurrence),
     (closing: Closing<Text, Size?, Size?>) => :fold(closing.value),
     Rules { repeated_keys: :group },
