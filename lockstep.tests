@@ -1,30 +1,20 @@
 import sim
 import tasks
 import ./tests/helpers/outline { Node, borrow_all, finished_tree, parse, show }
+import ./tests/helpers/recorder { Recorder, refused }
 
 // Joins the names of the nodes in a visit, as in "a1+a2".
 fn names(visit: Visit<Text, Node>) -> Text { visit.held.map(held => held.node.name).join("+") }
 
-// Walks the trees, and returns the combined tree and each call that the walk made.
+// Walks the trees, and returns the outcome and the branches whose children were requested.
 fn trace_walk(
   outlines: [Str],
   decide: fn(Visit<Text, Node>) -> Decision<Text>,
   rules: Rules = Rules {},
 ) -> (Outcome<Text, Text>, Text) {
-  var calls = List<Text>()
-  outcome = walk(
-    parse(outlines),
-    node => node.key,
-    node => node.is_branch,
-    node => {
-      calls.push("open:{node.name}")
-      node.children
-    },
-    decide,
-    rules,
-  )
-
-  (outcome, calls.join(" "))
+  var recorder = Recorder {}
+  outcome = recorder.walk(parse(outlines), decide, rules)
+  (outcome, recorder.requests().join(" "))
 }
 
 // Returns the tree that has each visit's names as its values.
@@ -129,9 +119,9 @@ fn deciding_b(decision: Decision<Text>) -> (Outcome<Text, Text>, Text) {
 }
 
 test "a skipped branch is left out, and its children aren't requested" {
-  (outcome, calls) = deciding_b(:skip)
+  (outcome, requested) = deciding_b(:skip)
   expect outcome is :finished(some(tree)) and show(tree) == "r(a(x) e(y))"
-  expect calls == "open:r1 open:r2 open:a1 open:e1 open:e2"
+  expect requested == "r1 r2 a1 e1 e2"
 }
 
 test "a skipped line still counts for repeats and for order" {
@@ -147,15 +137,15 @@ fn skipping_s(outlines: [Str]) -> Outcome<Text, Text> {
 }
 
 test "a pruned branch keeps its value, and its children aren't requested" {
-  (outcome, calls) = deciding_b(:prune("total"))
+  (outcome, requested) = deciding_b(:prune("total"))
   expect outcome is :finished(some(tree)) and show(tree) == "r(a(x) total e(y))"
-  expect calls == "open:r1 open:r2 open:a1 open:e1 open:e2"
+  expect requested == "r1 r2 a1 e1 e2"
 }
 
 test "a stop returns what was built, and requests nothing more" {
-  (outcome, calls) = deciding_b(:stop)
+  (outcome, requested) = deciding_b(:stop)
   expect outcome is :stopped(some(tree)) and show(tree) == "r(a(x))"
-  expect calls == "open:r1 open:r2 open:a1"
+  expect requested == "r1 r2 a1"
 }
 
 expect trace_walk(two_trees, _ => :skip) == (:finished(none), "")
@@ -239,14 +229,8 @@ fn requests(outlines: [Str], rules: Rules) -> Text {
 
 test "children aren't requested where the join could use none of them" {
   trees = ["r1(a1 b1(x) c1(x))", "r2(a2(x) b2 d2(x))"]
-  expect requests(trees, Rules { join: :inner }) == "open:r1 open:r2"
-  expect requests(trees, Rules { join: :leading }) == "open:r1 open:r2 open:b1 open:c1"
-}
-
-// Returns the message of the Conflict that a walk fails with.
-fn refused(outlines: [Str], rules: Rules = Rules {}) -> Text {
-  _ = merged(outlines, rules) catch conflict { return "{conflict}" }
-  "nothing"
+  expect requests(trees, Rules { join: :inner }) == "r1 r2"
+  expect requests(trees, Rules { join: :leading }) == "r1 r2 b1 c1"
 }
 
 const with_repeats: List<Str> = ["r(a1(x1) b1 a2(y2 x2))", "r(a3(x3) a4(y4) a5())"]
@@ -296,7 +280,7 @@ expect merged(with_mixed_shapes) == "r1+r2+r3(a1+a2+a3(x1+x3) b1+b2(y1))"
 test "a branch that meets a leaf can be collapsed, and its children aren't requested" {
   rules = Rules { leaf_and_branch: :collapse }
   expect merged(with_mixed_shapes, rules) == "r1+r2+r3(a1+a2+a3 b1+b2(y1))"
-  expect requests(with_mixed_shapes, rules) == "open:r1 open:r2 open:r3 open:b1 open:b2"
+  expect requests(with_mixed_shapes, rules) == "r1 r2 r3 b1 b2"
 }
 
 test "a branch that meets a leaf can be refused, even at the root" {
@@ -326,20 +310,16 @@ test "a refused clash names two siblings that the earlier trees have the other w
 
 // Lists the keys that a walk visits before it's refused.
 fn visits_before_refusal(outlines: [Str], rules: Rules) -> Text {
-  var keys = ""
-  expect trace_walk(outlines, visit => {
-    keys.add(visit.key)
-    :combine("")
-  }, rules) fails Conflict { .. }
-
-  keys
+  var recorder = Recorder {}
+  expect recorder.walk(parse(outlines), _ => :combine(0), rules) fails Conflict { .. }
+  recorder.visited_keys()
 }
 
 test "a conflict is refused only when the walk reaches it, and nothing is visited after that" {
   rules = Rules { clashing_orders: :refuse, leaf_and_branch: :refuse }
-  expect visits_before_refusal(["r(a(x) b b c)"], rules) == "rax"
-  expect visits_before_refusal(["r(a(x) b c)", "r(b())"], rules) == "rax"
-  expect visits_before_refusal(["r(a b(w x y) c)", "r(b(y x))"], rules) == "rab"
+  expect visits_before_refusal(["r(a(x) b b c)"], rules) == "r a x"
+  expect visits_before_refusal(["r(a(x) b c)", "r(b())"], rules) == "r a x"
+  expect visits_before_refusal(["r(a b(w x y) c)", "r(b(y x))"], rules) == "r a b"
 }
 
 test "a clash among siblings that the join leaves out isn't refused" {

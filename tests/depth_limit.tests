@@ -3,6 +3,7 @@ import lockstep { Join, LeafAndBranch, Outcome, Rules }
 import sim
 import tasks
 import ./helpers/outline { amounts_at, finished_tree, parse, show_amounts }
+import ./helpers/recorder { Recorder, refused }
 
 // Only the second breaks Travel down.
 const two_ledgers: List<Str> = [
@@ -13,29 +14,13 @@ const two_ledgers: List<Str> = [
 data Report { tree: Text, visits: Text, requests: Text }
 
 fn walk(outlines: [Str], rules: Rules) -> Report {
-  var visits = List<Text>(), requests = List<Text>()
-  outcome = lockstep.walk(
-    parse(outlines),
-    node => node.key,
-    node => node.is_branch,
-    node => {
-      requests.push(node.name)
-      node.children
-    },
-    visit => {
-      visits.push(visit.key)
-      :combine(amounts_at(visit))
-    },
-    rules,
-  )
-
-  tree = finished_tree(outcome)
-  Report { tree: show_amounts(tree), visits: visits.join(" "), requests: requests.join(" ") }
-}
-
-fn refused(outlines: [Str], rules: Rules) -> Text {
-  _ = walk(outlines, rules) catch conflict { return "{conflict}" }
-  "nothing"
+  var recorder = Recorder {}
+  outcome = recorder.walk(parse(outlines), visit => :combine(amounts_at(visit)), rules)
+  Report {
+    tree: show_amounts(finished_tree(outcome)),
+    visits: recorder.visited_keys(),
+    requests: recorder.requests().join(" "),
+  }
 }
 
 test "the sections can be compared without looking inside, even where a leaf meets a branch" {

@@ -6,8 +6,7 @@ import lockstep {
 }
 import random
 import ./helpers/outline { Node }
-
-type Route = List<Segment<Text>>
+import ./helpers/recorder { Broken, Call, Closed, ClosedChild, Recorder, Route, Seen }
 
 // Few keys, so that trees overlap, repeat themselves and clash. Each node has a name of its own.
 fn random_node(edit rng: random.Rng, key: Str, name: Str, depth: Int, has_repeats: Bool) -> Node {
@@ -197,32 +196,17 @@ fn Model.refuses(self, path: Route) -> Bool {
 
 // The real walk.
 
-// A visit's path, and the names of each tree's nodes there.
-data Seen { path: Route, names: List<List<Text>> }
-
 data Run { visits: List<Seen>, requests: List<Text>, outcome: Outcome<Text, Route> }
 
 fn run(case: Case, rules: Rules, stop_at: Route? = none) -> Run {
-  var visits = List<Seen>(), requests = List<Text>()
-  outcome = lockstep.walk(
+  var recorder = Recorder {}
+  outcome = recorder.walk(
     case.roots,
-    node => node.key,
-    node => node.is_branch,
-    node => {
-      requests.push(node.name)
-      node.children
-    },
-    visit => {
-      path = copy visit.path
-      names =
-        List.filled_by(visit.tree_count, tree => visit.nodes(tree).map(node => copy node.name))
-      visits.push(Seen { path, names })
-      if stop_at == path { :stop } else { case.decide(path) }
-    },
+    visit => if stop_at == visit.path { :stop } else { case.decide(visit.path) },
     rules,
   )
 
-  Run { visits, requests, outcome }
+  Run { visits: recorder.visits(), requests: recorder.requests(), outcome }
 }
 
 fn Run.paths(self) -> List<Route> { @visits.map(seen => seen.path) }
@@ -311,7 +295,7 @@ fn expect_stop(model: Model, walked: Run, stop: Size) {
 
 fn expect_walk(case: Case, rules: Rules, stop: u8) {
   model = Model(case, rules)
-  walked = run(case, rules) catch conflict {
+  walked = run(case, rules) catch Conflict(conflict) {
     expect model.is_real(conflict)
     return
   }
@@ -391,31 +375,6 @@ test "a full outer walk has every input node in exactly one visit" (seed: u64) {
 // Rolling walks. Their model takes the calls that a plain walk made, and works out each closing
 // afresh from the list of all the nodes.
 
-data Closed {
-  path: Route,
-  key: Text,
-  value: Route,
-  children: List<(Segment<Text>, Text, Bool)>,
-  short: List<Size>,
-}
-
-type Call = key(Text) | is_branch(Text) | children(Text) | visit(Route, List<Text>) | close(Closed)
-
-data Broken { call: Size }
-
-port Calls {
-  note(call: Call) fails Broken
-}
-
-data CallLog { calls: List<Call> = [], failing_call: Size? = none }
-
-CallLog is Calls {
-  fn note(edit self, call: Call) fails Broken {
-    @calls.push(call)
-    if @failing_call == @calls.size - 1 { fail Broken { call: @calls.size - 1 } }
-  }
-}
-
 // A walk that may stop, and that folds and hides a key at some depths.
 data Roll { case: Case, rules: Rules, stop_at: Route?, folded: Int, hidden: Int }
 
@@ -437,65 +396,17 @@ fn Roll.choose(self, path: Route) -> Choice<Text> {
   if path.size == @folded and key != "b" { :fold("{path}") } else { :keep("{path}") }
 }
 
-fn noted_key(node: Node) -> Text {
-  Calls.note(:key(node.name))
-  node.key
+fn Roll.walk(self, edit recorder: Recorder) -> Outcome<Text, Route> {
+  recorder.walk(@case.roots, visit => @decide(visit.path), @rules)
 }
 
-fn noted_is_branch(node: Node) -> Bool {
-  Calls.note(:is_branch(node.name))
-  node.is_branch
-}
-
-fn noted_children(take node: Node) -> List<Node> {
-  Calls.note(:children(node.name))
-  node.children
-}
-
-fn Roll.visit(self, visit: Visit<Text, Node>) -> Decision<Route> {
-  Calls.note(:visit(visit.path, visit.held.map(each => each.node.name)))
-  @decide(visit.path)
-}
-
-fn Roll.close(self, closing: Closing<Text, Route, Text>) -> Choice<Text> {
-  Closing { path, key, value, short, .. } = closing
-  children = closing.children.map(child => {
-    (
-      Segment<Text> { key: child.key, occurrence: child.occurrence },
-      copy child.value,
-      child.is_hidden,
-    )
-  })
-
-  Calls.note(:close(Closed { path, key, value, children, short }))
-  @choose(path)
-}
-
-fn Roll.walk(self, edit log: CallLog) -> Outcome<Text, Route> {
-  with Calls = edit log {
-    lockstep.walk(
-      @case.roots,
-      noted_key,
-      noted_is_branch,
-      noted_children,
-      visit => @visit(visit),
-      @rules,
-    )
-  }
-}
-
-fn Roll.rolling_walk(self, edit log: CallLog) -> Outcome<Text, Text> {
-  with Calls = edit log {
-    lockstep.rolling_walk(
-      @case.roots,
-      noted_key,
-      noted_is_branch,
-      noted_children,
-      visit => @visit(visit),
-      closing => @close(closing),
-      @rules,
-    )
-  }
+fn Roll.rolling_walk(self, edit recorder: Recorder) -> Outcome<Text, Text> {
+  recorder.rolling_walk(
+    @case.roots,
+    visit => @decide(visit.path),
+    closing => @choose(closing.path),
+    @rules,
+  )
 }
 
 data RollModel { roll: Roll, model: Model, plain_calls: List<Call> }
@@ -503,8 +414,8 @@ data RollModel { roll: Roll, model: Model, plain_calls: List<Call> }
 // The paths whose visits gave a value, in order.
 fn RollModel.valued(self) -> List<Route> {
   @plain_calls.filter_map(call => {
-    :visit(path, _) = call else return none
-    if @roll.decide(path) is :skip | :stop { none } else { copy path }
+    :visit(seen) = call else return none
+    if @roll.decide(seen.path) is :skip | :stop { none } else { copy seen.path }
   })
 }
 
@@ -521,18 +432,19 @@ fn RollModel.is_short(self, tree: Size, path: Route) -> Bool {
 
 fn RollModel.closing(self, path: Route) -> Closed {
   children = @closed_children(path).map(child => {
-    (copy child[path.size], "{child}", @roll.choose(child) is :hide(_))
+    is_hidden = @roll.choose(child) is :hide(_)
+    ClosedChild { segment: child[path.size], value: "{child}", is_hidden }
   })
 
   trees = List.filled_by(@roll.case.roots.size, tree => Size(tree))
   short = trees.filter(tree => @is_short(tree, path))
-  Closed { path, key: path.last()?.key else "r", value: path, children, short }
+  Closed { path, key: path.last()?.key else "r", value: "{path}", children, short }
 }
 
 // Closes each path so far that's still open and doesn't lead to `next`, the latest first.
 fn RollModel.close_before(self, edit calls: List<Call>, next: Route?) {
   for path in reverse @valued() {
-    is_open = calls.any(call => call is :visit(visited, _) and visited == path)
+    is_open = calls.any(call => call is :visit(seen) and seen.path == path)
       and not calls.any(call => call is :close(closed) and closed.path == path)
     leads_to_next = next is some(route) and route.first_items(path.size) == path
     if is_open and not leads_to_next { calls.push(:close(@closing(path))) }
@@ -542,7 +454,7 @@ fn RollModel.close_before(self, edit calls: List<Call>, next: Route?) {
 fn RollModel.calls(self, refused_at: Route?) -> List<Call> {
   var calls = List<Call>()
   for call in @plain_calls {
-    if call is :visit(path, _) { @close_before(edit calls, path) }
+    if call is :visit(seen) { @close_before(edit calls, seen.path) }
     calls.push(call)
   }
 
@@ -562,7 +474,7 @@ fn RollModel.tree(self, path: Route) -> Tree<Text, Text>? {
 }
 
 fn expect_roll(roll: Roll) {
-  var plain = CallLog {}, rolling = CallLog {}
+  var plain = Recorder {}, rolling = Recorder {}
   model = Model(roll.case, roll.rules)
   walked = roll.walk(edit plain) catch Conflict(conflict) {
     expect roll.rolling_walk(edit rolling) fails Conflict(same) and same == conflict
@@ -589,12 +501,12 @@ test "a rolling walk with a depth limit agrees with the model under all rules" (
 
 test "a rolling walk fails with whichever call fails, and makes no more" (seed: u64) {
   roll = random_roll(seed, Rules { repeated_keys: :group })
-  var whole = CallLog {}
+  var whole = Recorder {}
   _ = roll.rolling_walk(edit whole)
   for failing_call in 0..whole.calls.size {
-    var log = CallLog { failing_call }
-    expect roll.rolling_walk(edit log) fails Broken { call: failing_call }
-    expect log.calls == whole.calls[..failing_call + 1]
+    var recorder = Recorder { failing_call }
+    expect roll.rolling_walk(edit recorder) fails Broken { call: failing_call }
+    expect recorder.calls == whole.calls[..failing_call + 1]
   }
 }
 

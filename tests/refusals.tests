@@ -1,24 +1,7 @@
 // How refusals print, whatever their keys' text is.
 import lockstep { Conflict, Problem, Rules, Segment }
 import scan
-import ./helpers/outline { parse }
-
-fn conflict_in(outlines: [Str], rules: Rules = Rules {}) -> Conflict<Text> {
-  _ = lockstep.walk(
-    parse(outlines),
-    node => node.key,
-    node => node.is_branch,
-    node => node.children,
-    _ => :combine(0),
-    rules,
-  ) catch conflict {
-    return conflict
-  }
-
-  panic("nothing was refused")
-}
-
-fn refused(outlines: [Str], rules: Rules = Rules {}) -> Text { "{conflict_in(outlines, rules)}" }
+import ./helpers/recorder { conflict_in, refused }
 
 test "a key with a slash doesn't print as two keys" {
   expect refused(["r('A/R' 'A/R')"]) == `tree 0 has more than one node at /"A/R"`
@@ -43,7 +26,8 @@ test "a blank key doesn't print as the roots, and a quote in a key is doubled" {
 test "the siblings of a clash are quoted too, but a step that's printed alone isn't" {
   first = "r('Cash in hand'(Interest 'Profit before tax'))"
   second = "r('Cash in hand'('Profit before tax' Interest))"
-  conflict = conflict_in([first, second], Rules { clashing_orders: :refuse })
+  rules = Rules { clashing_orders: :refuse }
+  conflict = conflict_in([first, second], rules) else panic("nothing was refused")
   expect "{conflict}"
     == `tree 1 has "Profit before tax" before Interest in /"Cash in hand", `
       + "which clashes with an earlier order"

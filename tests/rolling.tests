@@ -1,10 +1,11 @@
 // Rolling walks of small ledgers.
 import lockstep {
-  Choice, Closing, Decision, Join, LeafAndBranch, Outcome, Rules, Segment, Tree, Visit,
+  Choice, Closing, Conflict, Decision, Join, LeafAndBranch, Outcome, Rules, Segment, Tree, Visit,
 }
 import ./helpers/outline {
   Amounts, Node, amounts_at, borrow_all, finished_tree, parse, show_amounts,
 }
+import ./helpers/recorder { Recorder }
 
 const two_ledgers: List<Str> = [
   "Root(Travel(Flights=50 Hotels=30) Office(Rent=100))",
@@ -14,9 +15,8 @@ const two_ledgers: List<Str> = [
 // The third has a leaf where the others have a branch.
 const with_travel_leaf: List<Str> = two_ledgers + ["Third(Travel=70)"]
 
-// `calls` has each visit as "+key" and each closing as "-key". `short` has each closing at which a
-// tree was short.
-data Report { tree: Text = "", calls: List<Text> = [], short: List<Text> = [] }
+// `tree` has the outcome or the refusal, and `calls` has the visits and closings.
+data Report { tree: Text, calls: Text = "", short: List<Text> = [] }
 
 fn show_outcome(outcome: Outcome<Text, Amounts>) -> Text {
   match outcome {
@@ -53,46 +53,20 @@ fn Plan.choose(self, closing: Closing<Text, Amounts, Amounts>) -> Choice<Amounts
   if name == @folded { :fold(totals) } else { :keep(totals) }
 }
 
-// Two closures of one call can't both edit a variable, so they note their calls through a port.
-port Calls {
-  note(call: Str)
-  note_short(key: Str, trees: [Size])
-}
-
-Report is Calls {
-  fn note(edit self, call: Str) { @calls.push(call) }
-
-  fn note_short(edit self, key: Str, trees: [Size]) {
-    if not trees.is_empty() { @short.push("{key} {trees}") }
-  }
-}
-
 fn roll(outlines: [Str], plan: Plan = Plan {}, rules: Rules = Rules {}) -> Report {
-  var report = Report {}
-  tree = with Calls = edit report {
-    show_outcome(roll_noting_calls(outlines, plan, rules)) catch conflict { "{conflict}" }
+  var recorder = Recorder {}
+  tree = show_outcome(
+    recorder.rolling_walk(
+      parse(outlines),
+      visit => plan.decide(visit),
+      closing => plan.choose(closing),
+      rules,
+    )
+  ) catch Conflict(conflict) {
+    "{conflict}"
   }
 
-  Report { ..report, tree }
-}
-
-fn roll_noting_calls(outlines: [Str], plan: Plan, rules: Rules) -> Outcome<Text, Amounts> {
-  lockstep.rolling_walk(
-    parse(outlines),
-    node => node.key,
-    node => node.is_branch,
-    node => node.children,
-    visit => {
-      Calls.note("+{visit.key}")
-      plan.decide(visit)
-    },
-    closing => {
-      Calls.note("-{closing.key}")
-      Calls.note_short(closing.key, closing.short)
-      plan.choose(closing)
-    },
-    rules,
-  )
+  Report { tree, calls: recorder.visits_and_closings(), short: recorder.short_closings() }
 }
 
 const travel = "Travel=80/95(Flights=50/60 Hotels=30/30 Taxis=0/5)"
@@ -102,7 +76,7 @@ test "each path is closed after its children, and before the next visit" {
   report = roll(two_ledgers)
   expect report.tree == "Root=180/195({travel} {office})"
   expect report.short.is_empty()
-  expect report.calls.join(" ")
+  expect report.calls
     == "+Root +Travel +Flights -Flights +Hotels -Hotels +Taxis -Taxis -Travel "
       + "+Office +Rent -Rent -Office -Root"
 }
@@ -167,16 +141,15 @@ test "an empty branch is short just if its children weren't requested" {
 test "a stop closes the open paths, innermost first" {
   report = roll(two_ledgers, Plan { stopped: "Taxis" })
   expect report.tree == "stopped: Root=80/90(Travel=80/90(Flights=50/60 Hotels=30/30))"
-  expect report.calls.join(" ")
-    == "+Root +Travel +Flights -Flights +Hotels -Hotels +Taxis -Travel -Root"
+  expect report.calls == "+Root +Travel +Flights -Flights +Hotels -Hotels +Taxis -Travel -Root"
   expect report.short == ["Travel [1]", "Root [0, 1]"]
 }
 
 test "nothing is closed unless the roots give a value" {
   expect roll([]) == Report { tree: "none" }
-  expect roll(two_ledgers, Plan { skipped: "Root" }) == Report { tree: "none", calls: ["+Root"] }
+  expect roll(two_ledgers, Plan { skipped: "Root" }) == Report { tree: "none", calls: "+Root" }
   expect roll(two_ledgers, Plan { stopped: "Root" })
-    == Report { tree: "stopped: none", calls: ["+Root"] }
+    == Report { tree: "stopped: none", calls: "+Root" }
 }
 
 test "a leaf that meets a branch counts toward the totals" {
@@ -194,8 +167,7 @@ test "a collapsed branch is closed without its children" {
 test "what's finished is closed before a refusal, and nothing is after it" {
   report = roll(two_ledgers + ["Third(Office=70)"], rules: Rules { leaf_and_branch: :refuse })
   expect report.tree == "tree 2 has a leaf at /Office, where there's also a branch"
-  expect report.calls.join(" ")
-    == "+Root +Travel +Flights -Flights +Hotels -Hotels +Taxis -Taxis -Travel"
+  expect report.calls == "+Root +Travel +Flights -Flights +Hotels -Hotels +Taxis -Taxis -Travel"
 }
 
 const with_repeats: List<Str> = ["Root(A(x=1) A(x=2 y=4))"]
@@ -213,7 +185,7 @@ test "grouped repeats are closed together" {
 
 test "an inner or leading walk leaves out a repeat that has no partner, unless it's grouped" {
   ledgers: List<Str> = ["Root(Flights=1)", "Root(Flights=2 Flights=4)"]
-  calls: List<Text> = ["+Root", "+Flights", "-Flights", "-Root"]
+  calls = "+Root +Flights -Flights -Root"
   join = each(Join.leading, :inner)
   expect roll(ledgers, rules: Rules { join, repeated_keys: :pair_in_order })
     == Report { tree: "Root=1/2(Flights=1/2)", calls, short: ["Root [1]"] }
