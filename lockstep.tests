@@ -322,6 +322,25 @@ test "a conflict is refused only when the walk reaches it, and nothing is visite
   expect visits_before_refusal(["r(a b(w x y) c)", "r(b(y x))"], rules) == "r a b"
 }
 
+test "the orders of two nodes that are grouped from one tree can clash" {
+  trees: List<Str> = ["r(T(a b) U T(b a))"]
+  rules = Rules { repeated_keys: :group }
+  expect order_of_visits(trees, rules) == "T a b U"
+
+  refusing = Rules { ..rules, clashing_orders: :refuse }
+  expect visits_before_refusal(trees, refusing) == "r T"
+  expect refused(trees, refusing)
+    == "tree 0 has b before a in /T, which clashes with an earlier order"
+}
+
+test "a repeat that's paired in order can be part of a clash" {
+  trees: List<Str> = ["r('Petty cash' 'Petty cash' Rent)", "r('Petty cash' Rent 'Petty cash')"]
+  rules = Rules { repeated_keys: :pair_in_order }
+  expect order_of_visits(trees, rules) == "Petty cash Petty cash#2 Rent"
+  expect refused(trees, Rules { ..rules, clashing_orders: :refuse })
+    == `tree 1 has Rent before "Petty cash"#2 in /, which clashes with an earlier order`
+}
+
 test "a clash among siblings that the join leaves out isn't refused" {
   rules = Rules { join: :leading, clashing_orders: :refuse }
   expect merged(["r(a1 b1)", "r(x2 y2 a2)", "r(b3 y3 x3)"], rules) == "r+r+r(a1+a2 b1+b3)"

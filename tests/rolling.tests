@@ -53,16 +53,19 @@ fn Plan.choose(self, closing: Closing<Text, Amounts, Amounts>) -> Choice<Amounts
   if name == @folded { :fold(totals) } else { :keep(totals) }
 }
 
+fn Plan.run(
+  self,
+  outlines: [Str],
+  rules: Rules,
+  edit recorder: Recorder,
+) -> Outcome<Text, Amounts> {
+  roots = parse(outlines)
+  recorder.rolling_walk(roots, visit => @decide(visit), closing => @choose(closing), rules)
+}
+
 fn roll(outlines: [Str], plan: Plan = Plan {}, rules: Rules = Rules {}) -> Report {
   var recorder = Recorder {}
-  tree = show_outcome(
-    recorder.rolling_walk(
-      parse(outlines),
-      visit => plan.decide(visit),
-      closing => plan.choose(closing),
-      rules,
-    )
-  ) catch Conflict(conflict) {
+  tree = show_outcome(plan.run(outlines, rules, edit recorder)) catch Conflict(conflict) {
     "{conflict}"
   }
 
@@ -192,6 +195,64 @@ test "an inner or leading walk leaves out a repeat that has no partner, unless i
 
   expect roll(ledgers, rules: Rules { join, repeated_keys: :group })
     == Report { tree: "Root=1/6(Flights=1/6)", calls }
+}
+
+test "a leaf and a branch that are grouped from one tree meet as any others do" {
+  ledgers: List<Str> = ["Root(Travel=5 Travel(Flights=50))"]
+  rules = Rules { repeated_keys: :group }
+  whole = roll(ledgers, rules: rules)
+  expect whole.tree == "Root=55(Travel=55(Flights=50))" and whole.short.is_empty()
+
+  collapsed = roll(ledgers, rules: Rules { ..rules, leaf_and_branch: :collapse })
+  expect collapsed.tree == "Root=5(Travel=5)" and collapsed.short == ["Travel [0]", "Root [0]"]
+
+  expect roll(ledgers, rules: Rules { ..rules, leaf_and_branch: :refuse }).tree
+    == "tree 0 has a leaf at /Travel, where there's also a branch"
+}
+
+test "an inner walk requests children that meet an empty branch, but not those that meet a leaf" {
+  (first, requests) = each(("r1(T1())", "r1 r2 T1 T2"), ("r1(T1)", "r1 r2"))
+  var recorder = Recorder {}
+  outcome = Plan {}.run([first, "r2(T2(x))"], Rules { join: :inner }, edit recorder)
+  expect show_outcome(outcome) == "r=0/0(T=0/0)"
+  expect recorder.requests().join(" ") == requests
+  expect recorder.visited_keys() == "r T"
+  expect recorder.short_closings() == ["T [1]", "r [1]"]
+}
+
+test "repeats at the depth limit aren't refused for their shapes, and their branches are short" {
+  ledgers: List<Str> = ["r1(A1(x) A2)", "r2(A3 A4(y))"]
+  rules = Rules { depth_limit: 1, leaf_and_branch: :refuse }
+  paired = roll(ledgers, rules: Rules { ..rules, repeated_keys: :pair_in_order })
+  expect paired.tree == "r=0/0(A=0/0 A#2=0/0)"
+  expect paired.short == ["A [0]", "A [1]", "r [0, 1]"]
+
+  var recorder = Recorder {}
+  grouped = Plan {}.run(ledgers, Rules { ..rules, repeated_keys: :group }, edit recorder)
+  expect show_outcome(grouped) == "r=0/0(A=0/0)"
+  expect recorder.visits().map(seen => seen.held.join(" ")) == ["r1 r2", "A1 A2 A3 A4"]
+  expect recorder.short_closings() == ["A [0, 1]", "r [0, 1]"]
+}
+
+test "a refused clash leaves its parent and the roots unclosed" {
+  ledgers: List<Str> = ["Root(A(x) B(p q))", "Root(A(x) B(q p))"]
+  report = roll(ledgers, rules: Rules { clashing_orders: :refuse })
+  expect report.tree == "tree 1 has q before p in /B, which clashes with an earlier order"
+  expect report.calls == "+Root +A +x -x -A +B"
+}
+
+test "a path that's closed after a stop can still be hidden" {
+  (hidden, tree) = each(("", "Root=0/0(A=0/0(x=0/0))"), ("A", "Root=0/0"), ("Root", "none"))
+  plan = Plan { stopped: "y", hidden }
+  var recorder = Recorder {}
+  outcome = plan.run(["Root(A(x y) B)", "Root(A(x))"], Rules {}, edit recorder)
+  expect show_outcome(outcome) == "stopped: {tree}"
+  expect recorder.visits_and_closings() == "+Root +A +x -x +y -A -Root"
+  expect recorder.short_closings() == ["A [0]", "Root [0]"]
+  expect recorder.calls.last() is some(:close(roots))
+    and roots.children is [child]
+    and child.segment.key == "A"
+    and child.is_hidden == (hidden == "A")
 }
 
 unique type Voucher { name: Text }
