@@ -1,5 +1,5 @@
 // Times walks of very large trees, and checks that no node is lost.
-import lockstep { Rules }
+import lockstep { Conflict, Outcome, Rules }
 import random
 
 const scale = 1_000_000
@@ -38,8 +38,10 @@ fn total<T>(roots: [T], children: fn(T) -> [T], number: fn(T) -> Int) -> Int {
   sum
 }
 
-fn time_walk(name: Str, take roots: List<Node>, rules: Rules = Rules {}) {
-  node_count = total(roots, node => node.children, _ => 1)
+// Each value in the combined tree is the number of nodes that its visit had.
+type Ending = walked(Outcome<Int, Int>) | refused(Conflict<Int>)
+
+fn timed_walk(take roots: List<Node>, rules: Rules) -> (Duration, Ending) {
   start = Clock.monotonic()
   outcome = lockstep.walk(
     roots,
@@ -48,10 +50,17 @@ fn time_walk(name: Str, take roots: List<Node>, rules: Rules = Rules {}) {
     node => node.children,
     visit => :combine(visit.held.size),
     rules,
-  )
+  ) catch conflict {
+    return (Clock.monotonic() - start, :refused(conflict))
+  }
 
-  elapsed = Clock.monotonic() - start
-  :finished(some(tree)) = take outcome else panic("{name}: the walk didn't finish")
+  (Clock.monotonic() - start, :walked(outcome))
+}
+
+fn check_walk(name: Str, take roots: List<Node>) {
+  node_count = total(roots, node => node.children, _ => 1)
+  (elapsed, ending) = take timed_walk(roots, Rules {})
+  :walked(:finished(some(tree))) = take ending else panic("{name}: the walk didn't finish")
   if total([tree], node => node.children, node => node.value) != node_count {
     panic("{name}: a node was lost or visited twice")
   }
@@ -60,43 +69,15 @@ fn time_walk(name: Str, take roots: List<Node>, rules: Rules = Rules {}) {
 }
 
 // The second tree has the first one's two keys the other way round, with all the rest between them.
-fn time_refusal(keys: [Int]) {
+fn check_wide_refusal(keys: [Int]) {
   roots: List<Node> = [leaves([scale - 1, 0]), leaves(keys)]
-  start = Clock.monotonic()
-  _ = lockstep.walk(
-    roots,
-    node => node.key,
-    node => not node.children.is_empty(),
-    node => node.children,
-    _ => :combine(0),
-    Rules { clashing_orders: :refuse },
-  ) catch conflict {
-    if not "{conflict}".starts_with("tree 1 has 0 before {scale - 1} ") {
-      panic("the wrong clash was named")
-    }
-
-    Console.print("wide, refused: in {(Clock.monotonic() - start).ms()} ms")
-    return
+  (elapsed, ending) = timed_walk(roots, Rules { clashing_orders: :refuse })
+  :refused(conflict) = ending else panic("a clash wasn't refused")
+  if not "{conflict}".starts_with("tree 1 has 0 before {scale - 1} ") {
+    panic("the wrong clash was named")
   }
 
-  panic("a clash wasn't refused")
-}
-
-// Returns how long a walk takes, and whether it's refused.
-fn time_of(take roots: List<Node>, rules: Rules) -> (Duration, Bool) {
-  start = Clock.monotonic()
-  _ = lockstep.walk(
-    roots,
-    node => node.key,
-    node => not node.children.is_empty(),
-    node => node.children,
-    _ => :combine(0),
-    rules,
-  ) catch _ {
-    return (Clock.monotonic() - start, true)
-  }
-
-  (Clock.monotonic() - start, false)
+  Console.print("wide, refused: in {elapsed.ms()} ms")
 }
 
 // The lists of children belong to a tree each, or else to one tree's repeats of a key.
@@ -120,10 +101,10 @@ fn check_refusal_times(row_count: Size, key_count: Size, width: Size) {
   rules = Rules { clashing_orders: :refuse, repeated_keys: :group }
   name = "{row_count} lists of {width} keys out of {key_count}"
   for is_grouped in [false, true] {
-    (usual, _) = time_of(trees_of(sorted, is_grouped), rules)
+    (usual, _) = timed_walk(trees_of(sorted, is_grouped), rules)
     for rows in clashing {
-      (elapsed, is_refused) = time_of(trees_of(rows, is_grouped), rules)
-      if not is_refused { panic("{name}: a clash wasn't refused") }
+      (elapsed, ending) = timed_walk(trees_of(rows, is_grouped), rules)
+      if ending is not :refused(_) { panic("{name}: a clash wasn't refused") }
       if elapsed > usual * 20 + 1s { panic("{name}: refused in {elapsed}, but walked in {usual}") }
     }
   }
@@ -132,27 +113,27 @@ fn check_refusal_times(row_count: Size, key_count: Size, width: Size) {
 }
 
 fn main() {
-  time_walk("bushy", List.filled_by(3, _ => bushy(0, scale)))
-  time_walk("deep", List.filled_by(3, _ => chain(scale)))
+  check_walk("bushy", List.filled_by(3, _ => bushy(0, scale)))
+  check_walk("deep", List.filled_by(3, _ => chain(scale)))
 
   keys = List.filled_by(scale, key => key)
-  time_walk("wide", List.filled_by(3, tree => leaves(keys.filter(key => key % 3 != tree))))
-  time_walk("wide, clashing", [leaves(keys), leaves(keys.reversed()), leaves(keys)])
-  time_walk("wide, clashing, half new", [
+  check_walk("wide", List.filled_by(3, tree => leaves(keys.filter(key => key % 3 != tree))))
+  check_walk("wide, clashing", [leaves(keys), leaves(keys.reversed()), leaves(keys)])
+  check_walk("wide, clashing, half new", [
     leaves(keys.filter(key => key % 2 == 0)),
     leaves([scale - 2] + keys[..scale - 2]),
   ])
 
-  time_refusal(keys)
+  check_wide_refusal(keys)
   for row_count in [100, 20_000] {
     for key_count in [10, 10_000] {
       for width in [3, 20] { check_refusal_times(row_count, key_count, width) }
     }
   }
 
-  time_walk("many trees", many_trees(scale / 10, tree => [0, 1, 2 + tree]))
-  time_walk("many trees, same keys", many_trees(scale / 10, tree => [tree % 5, 5, (tree + 1) % 5]))
-  time_walk("many trees, one clash", many_trees(scale / 10, tree => [
+  check_walk("many trees", many_trees(scale / 10, tree => [0, 1, 2 + tree]))
+  check_walk("many trees, same keys", many_trees(scale / 10, tree => [tree % 5, 5, (tree + 1) % 5]))
+  check_walk("many trees, one clash", many_trees(scale / 10, tree => [
     tree % 2,
     1 - tree % 2,
     2 + tree,
@@ -161,7 +142,7 @@ fn main() {
   // Every tree takes part in a clash that involves every key. README.md has a far slower case.
   few_keys = keys.first_items(scale.isqrt())
   var rng = random.new(1)
-  time_walk("many trees, shuffled", many_trees(few_keys.size, _ => {
+  check_walk("many trees, shuffled", many_trees(few_keys.size, _ => {
     var shuffled = copy few_keys
     rng.shuffle(edit shuffled)
     shuffled
