@@ -1,6 +1,6 @@
 // Closes the paths of a rolling walk, and builds the combined tree from their final values.
 
-part history, proofs/closings
+part terms/history, proofs/closings
 
 import ./agenda { Agenda, Place, is_beneath }
 import ./combined { Tree }

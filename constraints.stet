@@ -3,7 +3,7 @@
 part newcomers, proofs/constraints, proofs/newcomers
 
 import ./impossible { impossible }
-import ./orders {
+import ./terms/orders {
   complete_is_row, follows, follows_every_pair, is_complete, is_new_run, is_row, keeps_new_runs,
   place, places_are_indexes, places_when_joined, respects, row_is_complete,
 }

@@ -10,7 +10,7 @@ import graph { Graph }
 import ./constraints {
   Constraints, Layout, are_unconstrained, can_be_met, indexes_of, is_unconstrained, meets,
 }
-import ./orders {
+import ./terms/orders {
   are_rows, complete_is_row, follows, follows_every_pair, is_complete, is_new_run, is_row,
   keep_runs_alike, keeps_as_much, keeps_every_new_run, keeps_its_runs, keeps_new_runs, newness,
   lets_earlier_win, place, places_are_indexes, places_when_joined, respects,

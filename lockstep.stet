@@ -3,15 +3,15 @@
 
 pub module
 
-part rolling, promises, proofs/rolling, proofs/walk
+part rolling, terms/promises, proofs/rolling, proofs/walk
 
 import ./agenda { Agenda, Place, hangs_from, is_beneath, placed_under }
 import ./closings { Arrival, History, Roller }
 import ./combined { Builder, Entry, entries_of }
 import ./impossible { impossible }
 import ./joins
-import ./ordering
-import ./orders {
+import ./merging
+import ./terms/orders {
   are_rows, clashes_by_name, complete_is_row, filters_alike, is_first_clash, place,
   lets_earlier_win, respects, stand_for, stands_for, wins_by_name, agrees_when_filtered,
   keeps_every_new_run, keeps_runs_by_name, none_is_torn_away, tears_none_away,
@@ -535,9 +535,9 @@ fn child_places<K: Key + Copy + Owned, Node>(
   }
 
   var order = match rules.clashing_orders {
-    :earlier_wins => ordering.merge(groups.size, visited_rows)
-    :refuse => ordering.common_order(groups.size, visited_rows) else {
-      clash = ordering.first_clash(groups.size, visited_rows)
+    :earlier_wins => merging.merge(groups.size, visited_rows)
+    :refuse => merging.common_order(groups.size, visited_rows) else {
+      clash = merging.first_clash(groups.size, visited_rows)
       proof clashes_by_name(visited_rows, segments, orders, clash.row, clash.before, clash.after)
       problem = Problem<K>.clashing_order(groups.key_at(clash.before), groups.key_at(clash.after))
       tree = tree_of_list[clash.row] else impossible("an empty list clashed")

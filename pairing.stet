@@ -1,6 +1,6 @@
 // Pairs up the items of several lists by their labels.
 
-import ./orders { are_rows, is_row, stands_for }
+import ./terms/orders { are_rows, is_row, stands_for }
 
 pub data Labeled<Label, Item> { label: Label, item: Item }
 

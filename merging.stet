@@ -6,7 +6,7 @@
 import ./constraints { Constraints, forces_every_order, meets }
 import ./impossible { impossible }
 import ./knots { settle }
-import ./orders {
+import ./terms/orders {
   are_rows, clash_somewhere, follows, follows_the_first_row, is_clash, is_complete,
   keeps_every_new_run, lets_earlier_win, place, places_are_indexes, respects, row_is_complete,
 }

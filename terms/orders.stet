@@ -1,4 +1,4 @@
-// The terms in which claims speak of the order of siblings. ordering.stet says what a row is.
+// The terms in which claims speak of the order of siblings. merging.stet says what a row is.
 
 part proofs/names, proofs/orders
 
