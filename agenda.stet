@@ -3,7 +3,7 @@
 import ./pairing { Labeled }
 
 // An item, and the labels that lead to it from the root.
-pub spec data Place<Label, Item> { path: List<Label>, item: Item }
+pub spec data Spot<Label, Item> { path: List<Label>, item: Item }
 
 // The path of the parent. For the root, it's the root's own.
 pub spec fn parent_of<Label: Exact>(path: [Label]) -> [Label] { path[..max(path.size - 1, 0)] }
@@ -17,14 +17,14 @@ pub spec fn hangs_from<Label: Exact>(path: [Label], other: [Label]) -> Bool {
   0 < path.size <= other.size + 1 and identical(parent_of(path), other[..path.size - 1])
 }
 
-pub spec fn placed_under<Label, Item>(
+pub spec fn spots_under<Label, Item>(
   path: [Label],
   children: [Labeled<Label, Item>],
-) -> [Place<Label, Item>] {
-  children.map(child => Place<Label, Item> { path: path + [child.label], item: child.item })
+) -> [Spot<Label, Item>] {
+  children.map(child => Spot<Label, Item> { path: path + [child.label], item: child.item })
 }
 
-// A stack in place of recursion lets trees be of any depth.
+// A stack in spot of recursion lets trees be of any depth.
 pub type Agenda<Label, Item> {
   // Where the walk is. It starts at the root, whose path is empty.
   pub readonly path: List<Label>,
@@ -41,19 +41,19 @@ pub type Agenda<Label, Item> {
 type Pending<Label, Item> { depth: Size, label: Label, item: Item }
 
 // What's left to visit, in order.
-pub spec fn Agenda.waiting(self) -> [Place<Label, Item>] {
-  @pending.reversed().map(each => Place<Label, Item> {
+pub spec fn Agenda.waiting(self) -> [Spot<Label, Item>] {
+  @pending.reversed().map(each => Spot<Label, Item> {
     path: @path.first_items(each.depth) + [each.label],
     item: each.item,
   })
 }
 
 pub spec fn Agenda.has_nothing_deeper(self, depth: Int) -> Bool {
-  every place in @waiting() { place.path.size <= depth }
+  every spot in @waiting() { spot.path.size <= depth }
 }
 
 pub proof fn Agenda.waits_along_its_path(self) {
-  claim every place in @waiting() { hangs_from(place.path, @path) }
+  claim every spot in @waiting() { hangs_from(spot.path, @path) }
 }
 
 pub fn Agenda.new() -> Agenda<Label, Item> {
@@ -65,13 +65,13 @@ pub fn Agenda.new() -> Agenda<Label, Item> {
 // Adds children of the current path, to be visited before anything else.
 pub fn Agenda.add(edit self, take children: List<Labeled<Label, Item>>) {
   claim identical(@path, old @path)
-  claim identical(@waiting(), placed_under(@path, children) + (old self).waiting())
+  claim identical(@waiting(), spots_under(@path, children) + (old self).waiting())
 
   while children.pop() is some(child) {
     // The last child moves to the front of what's waiting, so their order is kept.
     invariant identical(
-      placed_under(@path, children) + @waiting(),
-      placed_under(@path, old children) + (old self).waiting(),
+      spots_under(@path, children) + @waiting(),
+      spots_under(@path, old children) + (old self).waiting(),
     )
 
     Labeled { label, item } = take child
@@ -79,7 +79,7 @@ pub fn Agenda.add(edit self, take children: List<Labeled<Label, Item>>) {
   }
 }
 
-// The size of the next place's path, or 0 if there's none. That many of the places on the current
+// The size of the next spot's path, or 0 if there's none. That many of the spots on the current
 // path, from the root down, still have something waiting beneath them.
 pub fn Agenda.next_depth(self) -> Size {
   claim result == (@waiting().first()?.path.size else 0)
@@ -87,13 +87,13 @@ pub fn Agenda.next_depth(self) -> Size {
   if @pending.last() is some(next) { next.depth + 1 } else { 0 }
 }
 
-// Moves on to the next place, and returns its item.
+// Moves on to the next spot, and returns its item.
 pub fn Agenda.advance(edit self) -> Item? {
   spec before = (old self).waiting()
 
   claim (result is none) == before.is_empty()
   claim if result is some(item) {
-    identical(before, [Place<Label, Item> { path: @path, item }] + @waiting())
+    identical(before, [Spot<Label, Item> { path: @path, item }] + @waiting())
   }
 
   claim @has_nothing_deeper(@path.size)

@@ -2,7 +2,7 @@
 
 part terms/history, proofs/closings
 
-import ./agenda { Agenda, Place, is_beneath }
+import ./agenda { Agenda, Spot, is_beneath }
 import ./combined { Tree }
 import ./paths { Segment, last_segment }
 
@@ -115,7 +115,7 @@ internal fn Roller.advance<K: Key + Copy + Owned, Value, Final: Owned, Item, E>(
   claim identical(@root_key, old @root_key) and identical(@history.arrivals, old @history.arrivals)
   claim if succeeds {
     if result is some(item) {
-      identical(waiting, [Place<Segment<K>, Item> { path: agenda.path, item }] + agenda.waiting())
+      identical(waiting, [Spot<Segment<K>, Item> { path: agenda.path, item }] + agenda.waiting())
     } else {
       waiting.is_empty()
     }
@@ -193,7 +193,7 @@ fn Child.new(
   take children: List<Child<K, Final>>,
 ) -> Child<K, Final> {
   claim identical(result.key, segment.key) and result.occurrence == segment.occurrence
-  claim result.follows(choice, children)
+  claim result.is_made_from(choice, children)
 
   Segment { key, occurrence } = take segment
   match take choice {

@@ -5,7 +5,7 @@ pub module
 
 part rolling, terms/promises, proofs/rolling, proofs/walk
 
-import ./agenda { Agenda, Place, hangs_from, is_beneath, placed_under }
+import ./agenda { Agenda, hangs_from, is_beneath, spots_under }
 import ./closings { Arrival, History, Roller }
 import ./combined { Builder, Entry, entries_of }
 import ./impossible { impossible }
@@ -297,7 +297,7 @@ fn Walker.step<K: Key + Copy + Owned, Node, Value: Owned, E>(
   claim if is_in_step and succeeds {
     record.is_sound(@roots, @rules)
       and identical(record.unvisited, @agenda.waiting())
-      and record.follows(old record, result.decision, @root_key)
+      and record.is_one_step_after(old record, result.decision, @root_key)
       and record.steps.last() is some(last)
       and result.tells_of(last, @rules.join, @tree_count)
   }
@@ -330,9 +330,9 @@ fn Walker.step<K: Key + Copy + Owned, Node, Value: Owned, E>(
     lists = list_children(take held, key, is_branch, children, @rules)
     spec step.lists = lists
     record = proof_only(Record<K, Node, Value> { ..record, unpaired: lists })
-    joined = child_places(lists, path, @rules, @tree_count)
-    spec added = joined.places
-    @agenda.add(take joined.places)
+    joined = child_meetings(lists, path, @rules, @tree_count)
+    spec added = joined.meetings
+    @agenda.add(take joined.meetings)
     left_out = take joined.left_out
   } else {
     unopened = take held
@@ -481,11 +481,11 @@ fn number_repeats<K: Key + Copy + Owned, Node>(edit siblings: Siblings<K, Node>)
 // The nodes that one segment leads to, from all the trees.
 type Meeting<K, Node> = Labeled<Segment<K>, List<Held<Node>>>
 
-// The places to visit, in order, and the tree of each child that's in none of them.
-data Joined<K, Node> { places: List<Meeting<K, Node>>, left_out: List<Size> }
+// The meetings to visit, in order, and the tree of each child that's in none of them.
+data Joined<K, Node> { meetings: List<Meeting<K, Node>>, left_out: List<Size> }
 
 // Pairs up the children at `path`.
-fn child_places<K: Key + Copy + Owned, Node>(
+fn child_meetings<K: Key + Copy + Owned, Node>(
   take lists: List<Siblings<K, Node>>,
   path: [Segment<K>],
   rules: Rules,
@@ -493,7 +493,7 @@ fn child_places<K: Key + Copy + Owned, Node>(
 ) -> Joined<K, Node> fails Conflict<K> {
   spec orders = orders_of(old lists, rules.join, tree_count)
 
-  claim if succeeds { are_paired(result.places, lists, rules.join, tree_count) }
+  claim if succeeds { are_paired(result.meetings, lists, rules.join, tree_count) }
   claim if succeeds {
     every tree: Size {
       result.left_out.has(tree) == leaves_out(lists, tree, rules.join, tree_count)
@@ -501,7 +501,7 @@ fn child_places<K: Key + Copy + Owned, Node>(
   }
 
   claim if succeeds {
-    is_merged(result.places.map(each => each.label), orders, rules.clashing_orders)
+    is_merged(result.meetings.map(each => each.label), orders, rules.clashing_orders)
   }
 
   claim if fails conflict {
@@ -548,9 +548,9 @@ fn child_places<K: Key + Copy + Owned, Node>(
   spec whole_order = order
   proof complete_is_row(order, groups.size)
   order.retain(position => is_admitted[position])
-  places = pairing.in_order(groups, order)
+  meetings = pairing.in_order(groups, order)
   proof {
-    named = places.map(each => each.label)
+    named = meetings.map(each => each.label)
     agrees_when_filtered(whole_order, visited_rows, segments, named, orders, is_admitted)
     wins_by_name(whole_order, visited_rows, segments, named, orders)
     keeps_runs_by_name(whole_order, visited_rows, segments, named, orders)
@@ -564,7 +564,7 @@ fn child_places<K: Key + Copy + Owned, Node>(
     }
   }
 
-  Joined { places, left_out }
+  Joined { meetings, left_out }
 }
 
 // Says of each group whether the join visits it.

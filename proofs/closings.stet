@@ -72,7 +72,7 @@ proof fn History.closes_innermost<K: Key, Value, Final>(
 
   require latest.key == (latest.path.last()?.key else root_key), latest.closed_at == @arrivals.size
   require identical(latest.children, @children_at(latest.path))
-  require is_rising(latest.short), @are_short(at, latest.short), latest.follows_choice()
+  require is_rising(latest.short), @are_short(at, latest.short), latest.honors_choice()
 
   claim after.closes_only_values(root_key), after.closes_in_order(), after.closes_in_time()
   claim after.hands_up_children(), after.hands_up_short_trees(), after.is_right_so_far(root_key)

@@ -54,16 +54,16 @@ spec fn Walker.is_passing_over<K: Key, Node, Value, Final>(
 }
 
 proof fn lists_what_is_beneath<K: Key, Node>(spots: [Spot<K, Node>], parent: [Segment<K>]) {
-  claim every place in beneath(spots, parent) {
+  claim every meeting in beneath(spots, parent) {
     any spot in spots {
-      spot.path == parent + [place.label] and identical(spot.item, place.item)
+      spot.path == parent + [meeting.label] and identical(spot.item, meeting.item)
     }
   }
 
   claim every spot in spots {
     if is_beneath(spot.path, parent) {
-      any place in beneath(spots, parent) {
-        spot.path == parent + [place.label] and identical(spot.item, place.item)
+      any meeting in beneath(spots, parent) {
+        spot.path == parent + [meeting.label] and identical(spot.item, meeting.item)
       }
     }
   }

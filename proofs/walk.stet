@@ -52,7 +52,7 @@ spec fn Record.has_the_answers<K: Key, Node, Value, E>(
 
 // The record has one more step than before, which made this decision at the spot that was next.
 // Only a `:combine` adds spots.
-spec fn Record.follows<K: Key, Node, Value>(
+spec fn Record.is_one_step_after<K: Key, Node, Value>(
   self,
   before: Record<K, Node, Value>,
   decision: Decision<Value>,
@@ -90,13 +90,13 @@ spec fn Walker.is_at<K: Key, Node, Value>(
 }
 
 proof fn has_no_children<K: Key, Node>(
-  places: [Meeting<K, Node>],
+  meetings: [Meeting<K, Node>],
   lists: [Siblings<K, Node>],
   rules: Rules,
   tree_count: Size,
 ) {
-  require places.is_empty(), lists.is_empty()
-  claim are_children(places, lists, rules, tree_count)
+  require meetings.is_empty(), lists.is_empty()
+  claim are_children(meetings, lists, rules, tree_count)
 }
 
 proof fn stay_in_tree_order<K: Key, Node>(
@@ -129,12 +129,12 @@ proof fn beneath_both<K: Key, Node>(
   claim identical(beneath(first + second, parent), beneath(first, parent) + beneath(second, parent))
 }
 
-proof fn all_beneath<K: Key, Node>(places: [Meeting<K, Node>], parent: [Segment<K>]) {
-  decreases places.size
-  claim identical(beneath(placed_under(parent, places), parent), places)
+proof fn all_beneath<K: Key, Node>(meetings: [Meeting<K, Node>], parent: [Segment<K>]) {
+  decreases meetings.size
+  claim identical(beneath(spots_under(parent, meetings), parent), meetings)
 
-  if places.last() is some(last) {
-    rest = places[..places.size - 1]
+  if meetings.last() is some(last) {
+    rest = meetings[..meetings.size - 1]
     all_beneath(rest, parent)
   }
 }
@@ -144,46 +144,46 @@ proof fn beneath_after_adding<K: Key, Node>(
   done: [Spot<K, Node>],
   waiting: [Spot<K, Node>],
   path: [Segment<K>],
-  places: [Meeting<K, Node>],
+  meetings: [Meeting<K, Node>],
   parent: [Segment<K>],
 ) {
   require every spot in done + waiting { not is_beneath(spot.path, path) }
   claim identical(
-    beneath(done + (placed_under(path, places) + waiting), parent),
-    if parent == path { places } else { beneath(done + waiting, parent) },
+    beneath(done + (spots_under(path, meetings) + waiting), parent),
+    if parent == path { meetings } else { beneath(done + waiting, parent) },
   )
 
-  added = placed_under(path, places)
+  added = spots_under(path, meetings)
   beneath_both(done, added + waiting, parent)
-  if parent == path { all_beneath(places, path) }
+  if parent == path { all_beneath(meetings, path) }
 }
 
 proof fn adds_new_paths<K: Key, Node>(
   done: [Spot<K, Node>],
   waiting: [Spot<K, Node>],
   path: [Segment<K>],
-  places: [Meeting<K, Node>],
+  meetings: [Meeting<K, Node>],
 ) {
   require every spot in done + waiting { not is_beneath(spot.path, path) }
   require (done + waiting).all_distinct(spot => spot.path),
-    places.map(each => each.label).all_distinct(segment => segment)
-  claim (done + (placed_under(path, places) + waiting)).all_distinct(spot => spot.path)
+    meetings.map(each => each.label).all_distinct(segment => segment)
+  claim (done + (spots_under(path, meetings) + waiting)).all_distinct(spot => spot.path)
 }
 
 proof fn one_more_step<K: Key, Node, Value>(
   steps: [Step<K, Node, Value>],
   step: Step<K, Node, Value>,
   waiting: [Spot<K, Node>],
-  places: [Meeting<K, Node>],
+  meetings: [Meeting<K, Node>],
   roots: [Node],
   rules: Rules,
 ) {
   require is_under_way(steps, [step.spot] + waiting, roots, rules)
-  require step.obeys(rules, roots.size), are_children(places, step.lists, rules, roots.size)
-  claim is_under_way(steps + [step], placed_under(step.spot.path, places) + waiting, roots, rules)
+  require step.obeys(rules, roots.size), are_children(meetings, step.lists, rules, roots.size)
+  claim is_under_way(steps + [step], spots_under(step.spot.path, meetings) + waiting, roots, rules)
 
   path = step.spot.path
-  added = placed_under(path, places)
+  added = spots_under(path, meetings)
   before = Record<K, Node, Value> { steps, unvisited: [step.spot] + waiting }
   after = Record<K, Node, Value> { steps: steps + [step], unvisited: added + waiting }
   done = after.steps.map(each => each.spot)
@@ -194,14 +194,14 @@ proof fn one_more_step<K: Key, Node, Value>(
     prove before.spots()[at].path != before.spots()[steps.size].path
   }
 
-  adds_new_paths(done, waiting, path, places)
+  adds_new_paths(done, waiting, path, meetings)
   prove every each in after.steps {
     are_children(beneath(after.spots(), each.spot.path), each.lists, rules, roots.size)
   } by {
-    beneath_after_adding(done, waiting, path, places, each.spot.path)
+    beneath_after_adding(done, waiting, path, meetings, each.spot.path)
   }
 
-  prove every each in places { is_in_tree_order(each.item) } by {
+  prove every each in meetings { is_in_tree_order(each.item) } by {
     stay_in_tree_order(step.lists, branches_in(step.spot.item), each.label)
   }
 }
@@ -314,20 +314,20 @@ proof fn loses_no_node<K: Key, Node, Value>(
   steps: [Step<K, Node, Value>],
   step: Step<K, Node, Value>,
   waiting: [Spot<K, Node>],
-  places: [Meeting<K, Node>],
+  meetings: [Meeting<K, Node>],
   roots: [Node],
   join: Join,
 ) {
-  spec added = placed_under(step.spot.path, places)
+  spec added = spots_under(step.spot.path, meetings)
   spec before = Record<K, Node, Value> { steps, unvisited: [step.spot] + waiting }
   spec after = Record<K, Node, Value> { steps: steps + [step], unvisited: added + waiting }
 
   require before.accounts_for_every_node(roots, join),
-    are_paired(places, step.lists, join, roots.size)
+    are_paired(meetings, step.lists, join, roots.size)
 
   claim after.accounts_for_every_node(roots, join)
 
-  segments = places.map(each => each.label)
+  segments = meetings.map(each => each.label)
   if join is :outer {
     prove every siblings in step.lists {
       every each in siblings { segments.has(each.label) }

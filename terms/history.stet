@@ -176,7 +176,7 @@ spec fn trees_for<K, Final>(children: [Child<K, Final>]) -> [Tree<K, Final>] {
   })
 }
 
-spec fn Child.follows(self, choice: Choice<Final>, children: [Child<K, Final>]) -> Bool {
+spec fn Child.is_made_from(self, choice: Choice<Final>, children: [Child<K, Final>]) -> Bool {
   value = match choice {
     :keep(chosen) | :fold(chosen) | :hide(chosen) => chosen
   }
@@ -190,10 +190,10 @@ spec fn Child.follows(self, choice: Choice<Final>, children: [Child<K, Final>]) 
     }
 }
 
-spec fn Closed.follows_choice<K: Key, Value, Final>(self) -> Bool {
+spec fn Closed.honors_choice<K: Key, Value, Final>(self) -> Bool {
   @child.key == @key
     and @child.occurrence == (@path.last()?.occurrence else 0)
-    and @child.follows(@choice, @children)
+    and @child.is_made_from(@choice, @children)
 }
 
 // The tree is what the roots' closing made.
@@ -210,7 +210,7 @@ spec fn History.is_right_so_far<K: Key, Value, Final>(self, root_key: K) -> Bool
     and @closes_in_time()
     and @hands_up_children()
     and @hands_up_short_trees()
-    and every each in @closed { each.follows_choice() }
+    and every each in @closed { each.honors_choice() }
 }
 
 pub spec fn History.is_complete<K: Key, Value, Final>(self, root_key: K) -> Bool {

@@ -147,19 +147,20 @@ spec fn is_joined<K: Key, Node>(
   held.size > 0 and join.includes(trees_of(held), tree_count)
 }
 
-// There's one place for each segment that the join says to visit, with just the nodes it leads to.
+// There's one meeting for each segment that the join says to visit, with just the nodes it leads
+// to.
 spec fn are_paired<K: Key, Node>(
-  places: [Meeting<K, Node>],
+  meetings: [Meeting<K, Node>],
   lists: [Siblings<K, Node>],
   join: Join,
   tree_count: Size,
 ) -> Bool {
-  segments = places.map(each => each.label)
+  segments = meetings.map(each => each.label)
   segments.all_distinct(segment => segment)
     and (every segment: Segment<K> {
       segments.has(segment) == is_joined(lists, segment, join, tree_count)
     })
-    and every each in places { identical(each.item, nodes_at(lists, each.label)) }
+    and every each in meetings { identical(each.item, nodes_at(lists, each.label)) }
 }
 
 // The order that each list has for the segments that are visited.
@@ -203,16 +204,16 @@ spec fn is_clash_among<K: Key, Node>(
     }
 }
 
-// These are the places that lie directly beneath a path, in the order for visiting them.
+// These are the meetings that lie directly beneath a path, in the order for visiting them.
 spec fn are_children<K: Key, Node>(
-  places: [Meeting<K, Node>],
+  meetings: [Meeting<K, Node>],
   lists: [Siblings<K, Node>],
   rules: Rules,
   tree_count: Size,
 ) -> Bool {
-  are_paired(places, lists, rules.join, tree_count)
+  are_paired(meetings, lists, rules.join, tree_count)
     and is_merged(
-      places.map(each => each.label),
+      meetings.map(each => each.label),
       orders_of(lists, rules.join, tree_count),
       rules.clashing_orders,
     )
@@ -221,7 +222,7 @@ spec fn are_children<K: Key, Node>(
 // ## A whole walk
 
 // A path, and the nodes that are there.
-type Spot<K, Node> = Place<Segment<K>, List<Held<Node>>>
+type Spot<K, Node> = agenda.Spot<Segment<K>, List<Held<Node>>>
 
 // One call of `visit`: what it was given, what it decided, and the children then requested.
 spec data Step<K, Node, Value> {
