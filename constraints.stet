@@ -222,7 +222,7 @@ fn take_free(edit free: Heap<Size>, rank: fn(Size) -> Int) -> Size? {
 }
 
 // Reorders a row just enough to meet the constraints, and returns its indexes in the new order.
-internal fn Constraints.fit(self, row: [Size]) -> List<Size> {
+internal fn Constraints.fit_whole_row(self, row: [Size]) -> List<Size> {
   proved require is_row(row, @earlier.size), can_be_met(@earlier)
   claim is_complete(result, row.size), is_row(result, row.size)
   claim any order: List<Size> {
@@ -247,8 +247,8 @@ internal fn Constraints.fit(self, row: [Size]) -> List<Size> {
   fitted
 }
 
-// Like `fit_with_new`, but it also adds the row's new order to the constraints.
-internal fn Constraints.fit_in(edit self, row: [Size], is_new: [Bool]) -> List<Size> {
+// Like `fit_known_then_new`, but it also adds the row's new order to the constraints.
+internal fn Constraints.fit_and_keep(edit self, row: [Size], is_new: [Bool]) -> List<Size> {
   proved require is_row(row, @earlier.size), can_be_met(@earlier)
   proved require are_unconstrained(@earlier, row, is_new)
   claim is_complete(result, row.size), is_row(result, row.size)
@@ -271,7 +271,7 @@ internal fn Constraints.fit_in(edit self, row: [Size], is_new: [Bool]) -> List<S
       })
   }
 
-  fitted = @fit_with_new(row, is_new)
+  fitted = @fit_known_then_new(row, is_new)
   for at in 1..fitted.size {
     invariant every layout: Layout {
       layout.meets(@earlier)

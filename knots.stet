@@ -29,7 +29,7 @@ internal fn settle(count: Size, rows: [List<Size>]) -> List<List<Size>> {
     if respects(order, result) { keeps_every_new_run(order, rows) }
   }
 
-  var knots = Knots(label_knots(count, rows)), settled = List<List<Size>>()
+  var knots = Knots(find_knots(count, rows)), settled = List<List<Size>>()
   var is_known = List.filled(count, false)
   for done, row in rows {
     // Each row so far has yielded only to those before it.
@@ -37,7 +37,7 @@ internal fn settle(count: Size, rows: [List<Size>]) -> List<List<Size>> {
     invariant every at, fitted in settled { keeps_new_runs(fitted, rows[at], newness(rows, at)) }
 
     // The knots hold just what those rows kept, and nothing about a sibling that none of them has.
-    invariant stand_for(knots, settled)
+    invariant say_the_same(knots, settled)
     invariant is_known.size == count and every sibling: Size {
       if sibling < count {
         is_known[sibling] == rows[..done].any(each => each.has(sibling))
@@ -51,7 +51,7 @@ internal fn settle(count: Size, rows: [List<Size>]) -> List<List<Size>> {
     spec before = knots
     is_new = row.map(sibling => not is_known[sibling])
     prove is_new == newness(rows, done)
-    fitted = knots.fit_in(row, is_new)
+    fitted = knots.fit_and_keep_row(row, is_new)
     mark(row, edit is_known)
     proof one_more_row(before, knots, settled, rows, fitted)
     settled.push(fitted)
@@ -87,27 +87,31 @@ fn mark(row: [Size], edit is_known: [Bool]) {
 }
 
 // Gives each sibling its knot's number.
-fn label_knots(count: Size, rows: [List<Size>]) -> List<Size> {
+fn find_knots(count: Size, rows: [List<Size>]) -> List<Size> {
   proved require are_rows(rows, count)
   claim result.size == count
-  claim every row in rows { is_rising(row, result) }
+  claim every row in rows { is_in_knot_order(row, result) }
 
-  labels: List<Size> = Graph
+  knot_of: List<Size> = Graph
     .of(Constraints.of(count, rows).earlier, (edit links, siblings) => links.add_all(siblings))
     .strongly_connected_components().labels
-    .map(label => Size(label))
+    .map(number => Size(number))
 
   // `graph` promises this but doesn't prove it, and it's all that our proofs need of the knots.
   // One knot of all the siblings is slower, and just as right.
-  if rows.all(row => rises(row, labels)) { labels } else { List<Size>.filled(count, 0) }
+  if rows.all(row => has_knots_in_order(row, knot_of)) {
+    knot_of
+  } else {
+    List<Size>.filled(count, 0)
+  }
 }
 
-fn rises(row: [Size], labels: [Size]) -> Bool {
-  proved require is_row(row, labels.size)
-  claim result == is_rising(row, labels)
+fn has_knots_in_order(row: [Size], knot_of: [Size]) -> Bool {
+  proved require is_row(row, knot_of.size)
+  claim result == is_in_knot_order(row, knot_of)
 
   for at in 1..row.size {
-    if labels[row[at - 1]] > labels[row[at]] { return false }
+    if knot_of[row[at - 1]] > knot_of[row[at]] { return false }
   }
 
   true
@@ -117,97 +121,102 @@ fn rises(row: [Size], labels: [Size]) -> Bool {
 type Knot { kept: Constraints, members: ProofOnly<List<Size>> }
   claim @members.size == @kept.earlier.size and can_be_met(@kept.earlier)
 
-// Each sibling's label says which knot it's in, and its position says where.
-type Knots { labels: List<Size>, positions: List<Size>, all: List<Knot> }
-  claim @positions.size == @labels.size
-  claim every sibling, label in @labels {
-    label < @all.size and @all[label].members.get(@positions[sibling]) == sibling
+// For each sibling, `knot_of` has the number of the knot that it's in, and `positions` says where.
+type Knots { knot_of: List<Size>, positions: List<Size>, all: List<Knot> }
+  claim @positions.size == @knot_of.size
+  claim every sibling, number in @knot_of {
+    number < @all.size and @all[number].members.get(@positions[sibling]) == sibling
   }
-  claim every label, knot in @all {
+  claim every number, knot in @all {
     every at, sibling in knot.members {
-      sibling < @labels.size and @labels[sibling] == label and @positions[sibling] == at
+      sibling < @knot_of.size and @knot_of[sibling] == number and @positions[sibling] == at
     }
   }
 
-fn Knots.new(take labels: List<Size>) -> Knots {
-  claim result.labels == labels
+fn Knots.new(take knot_of: List<Size>) -> Knots {
+  claim result.knot_of == knot_of
   claim every order: List<Size> { result.allow(order) }
-  claim every sibling: Size { result.is_free(sibling) == (sibling < labels.size) }
+  claim every sibling: Size { result.is_free(sibling) == (sibling < knot_of.size) }
 
-  var sizes = List<Size>.filled((labels.max() else 0) + 1, 0), positions = List<Size>()
+  var sizes = List<Size>.filled((knot_of.max() else 0) + 1, 0), positions = List<Size>()
   spec var members = sizes.map(_ => List<Size>())
-  for sibling, label in labels {
+  for sibling, number in knot_of {
     invariant positions.size == sibling and members.size == sizes.size
     invariant every knot in 0..sizes.size { members[knot].size == sizes[knot] }
     invariant every each in 0..sibling {
-      labels[each] < members.size and members[labels[each]].get(positions[each]) == each
+      knot_of[each] < members.size and members[knot_of[each]].get(positions[each]) == each
     }
 
     invariant every knot in 0..members.size {
       every at, each in members[knot] {
-        each < sibling and labels[each] == knot and positions[each] == at
+        each < sibling and knot_of[each] == knot and positions[each] == at
       }
     }
 
-    positions.push(sizes[label])
-    sizes[label] += 1
-    spec members = members.with_item_at(label, members[label] + [Size(sibling)])
+    positions.push(sizes[number])
+    sizes[number] += 1
+    spec members = members.with_item_at(number, members[number] + [Size(sibling)])
   }
 
   var all = List<Knot>()
-  for label, size in sizes {
-    invariant all.size == label
+  for number, size in sizes {
+    invariant all.size == number
 
-    all.push(Knot(size, proof_only(members[label])))
+    all.push(Knot(size, proof_only(members[number])))
   }
 
-  Knots { labels, positions, all }
+  Knots { knot_of, positions, all }
 }
 
 // Reorders a row to fit what the knots have kept so far, and has them keep its new order too.
-fn Knots.fit_in(edit self, row: [Size], is_new: [Bool]) -> List<Size> {
-  proved require is_row(row, @labels.size), is_rising(row, @labels), @are_free(row, is_new)
-  claim is_fitted_in(old self, self, row, result), only_binds(old self, self, row)
+fn Knots.fit_and_keep_row(edit self, row: [Size], is_new: [Bool]) -> List<Size> {
+  proved require is_row(row, @knot_of.size), is_in_knot_order(row, @knot_of), @are_free(row, is_new)
+  claim is_fitted_and_kept(old self, self, row, result), only_binds(old self, self, row)
   claim keeps_new_runs(result, row, is_new)
 
   var fitted = List<Size>()
   while fitted.size < row.size {
     // The knots have kept just the part of the row that has been fitted.
-    invariant fitted.size <= row.size and is_fitted_in(old self, self, row[..fitted.size], fitted)
+    invariant fitted.size <= row.size
+      and is_fitted_and_kept(old self, self, row[..fitted.size], fitted)
     invariant only_binds(old self, self, row[..fitted.size])
 
     spec before = self
     start = fitted.size
-    end = @end_of_run(row, start)
-    run = @fit_in_run(row[start..end], is_new[start..end])
-    proof one_more_run(old self, before, self, row, fitted, run, end)
-    proof new_runs_when_joined(row, is_new, fitted, run)
-    fitted.append(run)
+    end = @end_of_stretch(row, start)
+    stretch = @fit_and_keep_stretch(row[start..end], is_new[start..end])
+    proof one_more_stretch(old self, before, self, row, fitted, stretch, end)
+    proof new_runs_when_joined(row, is_new, fitted, stretch)
+    fitted.append(stretch)
   }
 
   fitted
 }
 
-// A run is the part of a row that's in one knot.
-fn Knots.end_of_run(self, row: [Size], start: Size) -> Size {
-  proved require start < row.size, is_row(row, @labels.size)
+// A stretch is the part of a row that's in one knot.
+fn Knots.end_of_stretch(self, row: [Size], start: Size) -> Size {
+  proved require start < row.size, is_row(row, @knot_of.size)
   claim start < result <= row.size
-  claim every at in start..result { @labels[row[at]] == @labels[row[start]] }
-  claim result == row.size or @labels[row[result]] != @labels[row[start]]
+  claim every at in start..result { @knot_of[row[at]] == @knot_of[row[start]] }
+  claim result == row.size or @knot_of[row[result]] != @knot_of[row[start]]
 
   var end = start + 1
-  while end < row.size and @labels[row[end]] == @labels[row[start]] { end += 1 }
+  while end < row.size and @knot_of[row[end]] == @knot_of[row[start]] { end += 1 }
   end
 }
 
-fn Knots.fit_in_run(edit self, run: [Size], is_new: [Bool]) -> List<Size> {
-  proved require run.size > 0, is_row(run, @labels.size), @are_free(run, is_new)
-  proved require every sibling in run { @labels[sibling] == @labels[run[0]] }
-  claim is_fitted_in(old self, self, run, result), only_binds(old self, self, run)
-  claim keeps_new_runs(result, run, is_new)
+fn Knots.fit_and_keep_stretch(edit self, stretch: [Size], is_new: [Bool]) -> List<Size> {
+  proved require stretch.size > 0, is_row(stretch, @knot_of.size), @are_free(stretch, is_new)
+  proved require every sibling in stretch { @knot_of[sibling] == @knot_of[stretch[0]] }
+  claim is_fitted_and_kept(old self, self, stretch, result), only_binds(old self, self, stretch)
+  claim keeps_new_runs(result, stretch, is_new)
 
-  if run.size == 1 { return copy run }
-  @all[@labels[run[0]]].fit_in(run, run.map(sibling => @positions[sibling]), is_new)
+  if stretch.size == 1 { return copy stretch }
+  @all[@knot_of[stretch[0]]].fit_and_keep(
+    stretch,
+    stretch.map(sibling => @positions[sibling]),
+    is_new,
+  )
 }
 
 fn Knot.new(size: Size, members: ProofOnly<List<Size>>) -> Knot {
@@ -219,11 +228,13 @@ fn Knot.new(size: Size, members: ProofOnly<List<Size>>) -> Knot {
   Knot { kept: Constraints.empty(size), members }
 }
 
-fn Knot.fit_in(edit self, run: [Size], positions: [Size], is_new: [Bool]) -> List<Size> {
-  proved require run.all_distinct(sibling => sibling), positions.size == run.size
-  proved require every at, sibling in run { @members.get(positions[at]) == sibling }
+fn Knot.fit_and_keep(edit self, stretch: [Size], positions: [Size], is_new: [Bool]) -> List<Size> {
+  proved require stretch.all_distinct(sibling => sibling), positions.size == stretch.size
+  proved require every at, sibling in stretch { @members.get(positions[at]) == sibling }
   proved require are_unconstrained(@kept.earlier, positions, is_new)
-  claim @members == old @members, is_reordering(result, run), keeps_new_runs(result, run, is_new)
+  claim @members == old @members,
+    is_reordering(result, stretch),
+    keeps_new_runs(result, stretch, is_new)
   claim every position: Size {
     if is_unconstrained(old @kept.earlier, position) and not positions.has(position) {
       is_unconstrained(@kept.earlier, position)
@@ -235,13 +246,15 @@ fn Knot.fit_in(edit self, run: [Size], positions: [Size], is_new: [Bool]) -> Lis
   }
 
   claim every order: List<Size> {
-    if (old self).allows(order) and has_kept_pairs(order, result, run) { follows(order, result) }
+    if (old self).allows(order) and has_kept_pairs(order, result, stretch) {
+      follows(order, result)
+    }
   }
 
-  indexes = @kept.fit_in(positions, is_new)
-  fitted = indexes.map(at => run[at])
-  proof reorders(run, indexes)
-  proof keeps_runs_by_index(run, indexes, is_new)
+  indexes = @kept.fit_and_keep(positions, is_new)
+  fitted = indexes.map(at => stretch[at])
+  proof reorders(stretch, indexes)
+  proof keeps_runs_by_index(stretch, indexes, is_new)
   prove every order: List<Size> {
     every at in 0..fitted.size {
       layout_of(@members, order).place(positions[indexes[at]]) == place(order, fitted[at])

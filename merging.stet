@@ -53,7 +53,7 @@ internal fn first_clash(count: Size, rows: [List<Size>]) -> Clash {
   index = count_compatible(count, rows)
   row = rows[index]
   kept = Constraints.of(count, rows[..index])
-  fitted = kept.fit(row)
+  fitted = kept.fit_whole_row(row)
   proof places_are_indexes(row)
   for at in 1..fitted.size {
     if fitted[at] < fitted[at - 1] {

@@ -1,6 +1,6 @@
 // Keeps a row's new siblings beside their neighbors when its known ones are reordered.
 //
-// A sibling is known if an earlier row has it, and otherwise it's new. Here a run is as many new
+// A sibling is known if an earlier row has it, and otherwise it's new. A run is as many new
 // siblings as stand together in a row.
 part of constraints
 
@@ -23,8 +23,9 @@ pub spec fn indexes_of(is_new: [Bool]) -> [Size] {
   range_list(0, is_new.size).map(at => Size.of(at) else 0)
 }
 
-// Like `fit`, but only the known siblings are reordered, and the new ones then go between them.
-fn Constraints.fit_with_new(self, row: [Size], is_new: [Bool]) -> List<Size> {
+// Like `fit_whole_row`, but only the known siblings are reordered, and the new ones then go between
+// them.
+fn Constraints.fit_known_then_new(self, row: [Size], is_new: [Bool]) -> List<Size> {
   proved require is_row(row, @earlier.size), can_be_met(@earlier)
   proved require are_unconstrained(@earlier, row, is_new)
   claim is_complete(result, row.size), is_row(result, row.size)
@@ -39,10 +40,10 @@ fn Constraints.fit_with_new(self, row: [Size], is_new: [Bool]) -> List<Size> {
     result[at - 1] < result[at] or is_forced(@earlier, row[result[at - 1]], row[result[at]])
   }
 
-  if not is_new.has(true) { return @fit(row) }
+  if not is_new.has(true) { return @fit_whole_row(row) }
 
   known = List<Size>.filled_by(row.size, at => at).filter(at => not is_new[at])
-  indexes = @fit(known.map(at => row[at]))
+  indexes = @fit_whole_row(known.map(at => row[at]))
   fitted = indexes.map(at => known[at])
   proof complete_is_row(indexes, known.size)
   prove lists_the_known(fitted, is_new)

@@ -1,17 +1,17 @@
 // Lemmas for the claims in knots.stet.
 part of knots
 
-spec fn is_rising(row: [Size], labels: [Size]) -> Bool {
+spec fn is_in_knot_order(row: [Size], knot_of: [Size]) -> Bool {
   every j in 0..row.size {
-    every i in 0..j { (labels.get(row[i]) else 0) <= (labels.get(row[j]) else 0) }
+    every i in 0..j { (knot_of.get(row[i]) else 0) <= (knot_of.get(row[j]) else 0) }
   }
 }
 
 // The order has all of one knot before any of the next.
-spec fn goes_by_knot(order: [Size], labels: [Size]) -> Bool {
-  every a in 0..labels.size {
-    every b in 0..labels.size {
-      if labels[a] < labels[b] { place(order, a) < place(order, b) }
+spec fn goes_by_knot(order: [Size], knot_of: [Size]) -> Bool {
+  every a in 0..knot_of.size {
+    every b in 0..knot_of.size {
+      if knot_of[a] < knot_of[b] { place(order, a) < place(order, b) }
     }
   }
 }
@@ -29,8 +29,8 @@ spec fn Knots.allow(self, order: [Size]) -> Bool {
 
 // Its knot has no constraint that mentions the sibling.
 spec fn Knots.is_free(self, sibling: Size) -> Bool {
-  sibling < @labels.size
-    and is_unconstrained(@all[@labels[sibling]].kept.earlier, @positions[sibling])
+  sibling < @knot_of.size
+    and is_unconstrained(@all[@knot_of[sibling]].kept.earlier, @positions[sibling])
 }
 
 spec fn Knots.are_free(self, row: [Size], is_new: [Bool]) -> Bool {
@@ -63,14 +63,14 @@ spec fn has_kept_pairs(order: [Size], fitted: [Size], row: [Size]) -> Bool {
 
 // The knots have gained just the order of `fitted`, which departs from the row only where they
 // forced it to.
-spec fn is_fitted_in(before: Knots, after: Knots, row: [Size], fitted: [Size]) -> Bool {
-  after.labels == before.labels
+spec fn is_fitted_and_kept(before: Knots, after: Knots, row: [Size], fitted: [Size]) -> Bool {
+  after.knot_of == before.knot_of
     and is_reordering(fitted, row)
     and (every order: List<Size> {
       if before.allow(order) and follows(order, fitted) { after.allow(order) }
     })
     and (every order: List<Size> {
-      if after.allow(order) and goes_by_knot(order, before.labels) {
+      if after.allow(order) and goes_by_knot(order, before.knot_of) {
         before.allow(order) and follows(order, fitted)
       }
     })
@@ -80,12 +80,12 @@ spec fn is_fitted_in(before: Knots, after: Knots, row: [Size], fitted: [Size]) -
 }
 
 // The knots' constraints, with the order of the knots, say the same as the rows settled so far.
-spec fn stand_for(knots: Knots, settled: [List<Size>]) -> Bool {
+spec fn say_the_same(knots: Knots, settled: [List<Size>]) -> Bool {
   (every order: List<Size> {
     if respects(order, settled) { knots.allow(order) }
   })
     and every order: List<Size> {
-      if knots.allow(order) and goes_by_knot(order, knots.labels) { respects(order, settled) }
+      if knots.allow(order) and goes_by_knot(order, knots.knot_of) { respects(order, settled) }
     }
 }
 
@@ -110,25 +110,26 @@ proof fn reorders(row: [Size], indexes: [Size]) {
 }
 
 // What an order has to do to follow two fitted parts of a row, one after the other.
-proof fn joined_parts(order: [Size], head: [Size], tail: [Size], fitted: [Size], run: [Size]) {
-  require is_reordering(fitted, head), is_reordering(run, tail), run.size > 0
+proof fn joined_parts(order: [Size], head: [Size], tail: [Size], fitted: [Size], stretch: [Size]) {
+  require is_reordering(fitted, head), is_reordering(stretch, tail), stretch.size > 0
   require every sibling in tail { not head.has(sibling) }
 
-  spec is_joined = fitted.size == 0 or place(order, fitted[fitted.size - 1]) < place(order, run[0])
-  claim follows(order, fitted + run)
-    == (follows(order, fitted) and follows(order, run) and is_joined)
-  claim if has_kept_pairs(order, fitted + run, head + tail) {
-    has_kept_pairs(order, fitted, head) and has_kept_pairs(order, run, tail) and is_joined
+  spec is_joined =
+    fitted.size == 0 or place(order, fitted[fitted.size - 1]) < place(order, stretch[0])
+  claim follows(order, fitted + stretch)
+    == (follows(order, fitted) and follows(order, stretch) and is_joined)
+  claim if has_kept_pairs(order, fitted + stretch, head + tail) {
+    has_kept_pairs(order, fitted, head) and has_kept_pairs(order, stretch, tail) and is_joined
   }
 
   prove every at, sibling in fitted {
-    (fitted + run)[at] == sibling
+    (fitted + stretch)[at] == sibling
       and place(head + tail, sibling) == place(head, sibling)
       and place(head, sibling) < head.size
   }
 
-  prove every at, sibling in run {
-    (fitted + run)[fitted.size + at] == sibling
+  prove every at, sibling in stretch {
+    (fitted + stretch)[fitted.size + at] == sibling
       and place(head + tail, sibling) == head.size + place(tail, sibling)
   }
 }
@@ -171,42 +172,42 @@ proof fn new_runs_when_joined(row: [Size], is_new: [Bool], first: [Size], second
   }
 }
 
-proof fn one_more_run(
+proof fn one_more_stretch(
   first: Knots,
   before: Knots,
   after: Knots,
   row: [Size],
   fitted: [Size],
-  run: [Size],
+  stretch: [Size],
   end: Int,
 ) {
-  require is_row(row, first.labels.size),
-    is_rising(row, first.labels),
+  require is_row(row, first.knot_of.size),
+    is_in_knot_order(row, first.knot_of),
     fitted.size < end <= row.size
-  require is_fitted_in(first, before, row[..fitted.size], fitted)
-  require is_fitted_in(before, after, row[fitted.size..end], run)
-  require fitted.size == 0 or first.labels[row[fitted.size - 1]] < first.labels[row[fitted.size]]
-  claim is_fitted_in(first, after, row[..end], fitted + run)
+  require is_fitted_and_kept(first, before, row[..fitted.size], fitted)
+  require is_fitted_and_kept(before, after, row[fitted.size..end], stretch)
+  require fitted.size == 0 or first.knot_of[row[fitted.size - 1]] < first.knot_of[row[fitted.size]]
+  claim is_fitted_and_kept(first, after, row[..end], fitted + stretch)
 
   head = row[..fitted.size]
   tail = row[fitted.size..end]
   prove row[..end] == head + tail
   prove every sibling in tail { not head.has(sibling) }
-  prove is_reordering(fitted + run, head + tail)
+  prove is_reordering(fitted + stretch, head + tail)
   if fitted.size > 0 {
-    prove head.has(fitted[fitted.size - 1]) and tail.has(run[0])
-    prove first.labels[fitted[fitted.size - 1]] < first.labels[run[0]]
+    prove head.has(fitted[fitted.size - 1]) and tail.has(stretch[0])
+    prove first.knot_of[fitted[fitted.size - 1]] < first.knot_of[stretch[0]]
   }
 
   prove every order: List<Size> {
-    if first.allow(order) and follows(order, fitted + run) { after.allow(order) }
+    if first.allow(order) and follows(order, fitted + stretch) { after.allow(order) }
   } by {
-    joined_parts(order, head, tail, fitted, run)
+    joined_parts(order, head, tail, fitted, stretch)
   }
 
   prove every order: List<Size> {
-    if first.allow(order) and has_kept_pairs(order, fitted + run, head + tail) {
-      follows(order, fitted + run)
+    if first.allow(order) and has_kept_pairs(order, fitted + stretch, head + tail) {
+      follows(order, fitted + stretch)
     }
   }
 }
@@ -218,27 +219,27 @@ proof fn one_more_row(
   rows: [List<Size>],
   fitted: [Size],
 ) {
-  require settled.size < rows.size, is_row(rows[settled.size], before.labels.size)
-  require are_settled(settled, rows), stand_for(before, settled)
-  require is_fitted_in(before, after, rows[settled.size], fitted)
-  claim is_row(fitted, before.labels.size)
-  claim are_settled(settled + [fitted], rows), stand_for(after, settled + [fitted])
+  require settled.size < rows.size, is_row(rows[settled.size], before.knot_of.size)
+  require are_settled(settled, rows), say_the_same(before, settled)
+  require is_fitted_and_kept(before, after, rows[settled.size], fitted)
+  claim is_row(fitted, before.knot_of.size)
+  claim are_settled(settled + [fitted], rows), say_the_same(after, settled + [fitted])
 
   prove is_settled(fitted, rows[settled.size], settled)
 }
 
 // The order has just the members of the first `count` knots, knot by knot, as each allows.
 spec fn lines_up(order: [Size], knots: Knots, count: Int) -> Bool {
-  is_row(order, knots.labels.size)
-    and (every sibling, label in knots.labels {
-      (place(order, sibling) < order.size) == (label < count)
+  is_row(order, knots.knot_of.size)
+    and (every sibling, number in knots.knot_of {
+      (place(order, sibling) < order.size) == (number < count)
     })
-    and (every label, knot in knots.all {
-      if label < count { knot.allows(order) }
+    and (every number, knot in knots.all {
+      if number < count { knot.allows(order) }
     })
-    and every a in 0..knots.labels.size {
-      every b in 0..knots.labels.size {
-        if knots.labels[a] < knots.labels[b] < count { place(order, a) < place(order, b) }
+    and every a in 0..knots.knot_of.size {
+      every b in 0..knots.knot_of.size {
+        if knots.knot_of[a] < knots.knot_of[b] < count { place(order, a) < place(order, b) }
       }
     }
 }
@@ -258,20 +259,20 @@ proof fn one_more_knot(knots: Knots, count: Int, order: [Size], positions: [Size
   added = positions.map(at => knot.members[at])
   longer = order + added
 
-  prove every sibling, label in knots.labels {
+  prove every sibling, number in knots.knot_of {
     place(longer, sibling)
-      == if label < count {
+      == if number < count {
         place(order, sibling)
-      } else if label == count {
+      } else if number == count {
         order.size + place(positions, knots.positions[sibling])
       } else {
         longer.size
       }
   }
 
-  pigeonhole_in_range(longer, sibling => sibling, 0, knots.labels.size)
+  pigeonhole_in_range(longer, sibling => sibling, 0, knots.knot_of.size)
   prove knot.allows(longer)
-  prove every label in 0..count { knots.all[label].allows(longer) }
+  prove every number in 0..count { knots.all[number].allows(longer) }
 }
 
 proof fn line_up(knots: Knots, count: Int) {
@@ -299,7 +300,7 @@ proof fn line_up(knots: Knots, count: Int) {
 }
 
 proof fn have_an_order(knots: Knots) {
-  claim any order: List<Size> { knots.allow(order) and goes_by_knot(order, knots.labels) }
+  claim any order: List<Size> { knots.allow(order) and goes_by_knot(order, knots.knot_of) }
 
   line_up(knots, knots.all.size)
 }
