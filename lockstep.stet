@@ -3,7 +3,7 @@
 
 pub module
 
-part rolling, terms/promises, proofs/rolling, proofs/walk
+part rolling, refusals, terms/promises, proofs/rolling, proofs/walk
 
 import ./agenda { Agenda, hangs_from, is_beneath, spots_under }
 import ./closings { Arrival, History, Roller }
@@ -17,7 +17,7 @@ import ./terms/orders {
   keeps_every_new_run, keeps_runs_by_name, none_is_torn_away, tears_none_away,
 }
 import ./pairing { Labeled, Pairing, group, labels_of, order_of, with_label }
-import ./paths { last_segment, quote_if_needed }
+import ./paths { last_segment, with_occurrence }
 
 // A combined tree. Each node has its last segment's `key` and `occurrence`, a `value` and a list of
 // `children`.
@@ -78,20 +78,6 @@ pub type Problem<K> =
   // The tree's order of the path's children can't be reconciled with the earlier orders. It has
   // these two in this order, and the earlier orders, taken together, have them the other way round.
   | clashing_order(Segment<K>, Segment<K>)
-
-Conflict<K: Shown> is Shown {
-  fn text(self) -> Text {
-    path = "/" + @path.map(segment => quote_if_needed(segment)).join("/")
-    match @problem {
-      :repeated_key => "tree {@tree} has more than one node at {path}"
-      :leaf_and_branch => "tree {@tree} has a leaf at {path}, where there's also a branch"
-      :clashing_order(before, after) => {
-        pair = "{quote_if_needed(before)} before {quote_if_needed(after)}"
-        "tree {@tree} has {pair} in {path}, which clashes with an earlier order"
-      }
-    }
-  }
-}
 
 // A node, and the tree that it's from. Trees are numbered from 0, in the order of their roots.
 pub data Held<Node> { tree: Size, node: Node, is_branch: Bool }
@@ -358,28 +344,6 @@ fn hold_roots<Node, E>(
   var held = List<Held<Node>>()
   for tree, node in take roots { held.push(Held { tree, is_branch: is_branch(node), node }) }
   held
-}
-
-// Fails if the rules refuse to visit these nodes together.
-fn check_nodes<K: Copy + Owned, Node>(held: [Held<Node>], path: [Segment<K>], rules: Rules)
-    fails Conflict<K> {
-  claim if is_in_tree_order(held) { succeeds == may_meet(held, path.size, rules) }
-  claim if fails conflict {
-    conflict.path == path and is_conflict_among(conflict, held, rules)
-  }
-
-  if rules.repeated_keys is :refuse {
-    for at in 1..held.size {
-      tree = held[at].tree
-      if tree == held[at - 1].tree { fail Conflict<K> { path, tree, problem: :repeated_key } }
-    }
-  }
-
-  if rules.stops_at(path.size) { return }
-  if rules.leaf_and_branch is :refuse and held.any(each => each.is_branch) {
-    leaf = held.first_where(each => not each.is_branch) else return
-    fail Conflict<K> { path, tree: leaf.tree, problem: :leaf_and_branch }
-  }
 }
 
 // Children aren't requested if the rules would leave them all out.

@@ -8,21 +8,8 @@ Segment<K: Shown> is Shown {
   fn text(self) -> Text { with_occurrence("{@key}", @occurrence) }
 }
 
-fn with_occurrence(take key: Text, occurrence: Size) -> Text {
+pub fn with_occurrence(take key: Text, occurrence: Size) -> Text {
   if occurrence == 0 { key } else { "{key}#{occurrence + 1}" }
-}
-
-// What a printed refusal uses to show where a key ends.
-const delimiters = ascii_set(` /#"`)
-
-// Prints a segment for a refusal, with its key in quotes if it could be misread there.
-pub fn quote_if_needed<K: Shown>(segment: Segment<K>) -> Text {
-  var key = "{segment.key}"
-  if key.is_empty() or key.bytes.find_in(delimiters) is not none {
-    key = `"` + key.replace(`"`, `""`) + `"`
-  }
-
-  with_occurrence(key, segment.occurrence)
 }
 
 // The roots' path is empty, so they go by the first root's key.
