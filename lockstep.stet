@@ -3,7 +3,7 @@
 
 pub module
 
-part rolling, refusals, terms/promises, proofs/rolling, proofs/walk
+part rolling, listing, meetings, refusals, terms/promises, proofs/rolling, proofs/walk
 
 import ./agenda { Agenda, hangs_from, is_beneath, spots_under }
 import ./closings { Arrival, History, Roller }
@@ -359,224 +359,4 @@ fn trees_with_branches<Node>(held: [Held<Node>]) -> List<Size> {
   claim result == trees_of(branches_in(held))
 
   held.filter_map(each => if each.is_branch { each.tree } else { none })
-}
-
-// The children of one branch, each with the segment that leads to it.
-type Siblings<K, Node> = List<Labeled<Segment<K>, Held<Node>>>
-
-// Requests the children of each branch among `parents`.
-fn list_children<K: Key + Copy + Owned, Node, E>(
-  take parents: List<Held<Node>>,
-  key: fn(Node) -> K fails E,
-  is_branch: fn(Node) -> Bool fails E,
-  children: fn(take Node) -> List<Node> fails E,
-  rules: Rules,
-) -> List<Siblings<K, Node>> fails E {
-  claim if succeeds { are_lists_for(result, branches_in(parents), rules) }
-  claim if succeeds {
-    come_from(result, branches_in(parents), key, is_branch, children)
-  }
-
-  var lists = List<Siblings<K, Node>>()
-  for parent in take parents {
-    if not parent.is_branch { continue }
-    nodes = children(take parent.node)
-    lists.push(label_siblings(nodes, parent.tree, key, is_branch, rules))
-  }
-
-  lists
-}
-
-fn label_siblings<K: Key + Copy + Owned, Node, E>(
-  take nodes: List<Node>,
-  tree: Size,
-  key: fn(Node) -> K fails E,
-  is_branch: fn(Node) -> Bool fails E,
-  rules: Rules,
-) -> Siblings<K, Node> fails E {
-  claim if succeeds { is_list_for(result, tree, rules) }
-  claim if succeeds { holds_nodes(result, nodes, key, is_branch) }
-
-  var siblings: Siblings<K, Node> = []
-  for node in take nodes {
-    label = Segment { key: key(node) }
-    item = Held { tree, is_branch: is_branch(node), node }
-    siblings.push(Labeled { label, item })
-  }
-
-  if rules.repeated_keys is :pair_in_order { number_repeats(edit siblings) }
-  siblings
-}
-
-fn number_repeats<K: Key + Copy + Owned, Node>(edit siblings: Siblings<K, Node>) {
-  spec before = old siblings
-
-  claim siblings.size == before.size
-  claim every at, each in siblings {
-    identical(each.item, before[at].item) and identical(each.label.key, before[at].label.key)
-  }
-
-  claim identical(keys_in(siblings), keys_in(before))
-  claim every at, each in siblings {
-    each.label.occurrence == keys_in(before)[..at].count(key => key == each.label.key)
-  }
-
-  var counts = Map<K, Size>()
-  for done, edit sibling in siblings {
-    invariant every each: K {
-      (counts.get(each) else 0) == keys_in(before)[..done].count(key => key == each)
-    }
-
-    invariant every at, each in siblings {
-      identical(each.item, before[at].item) and identical(each.label.key, before[at].label.key)
-    }
-
-    invariant every at in 0..done {
-      siblings[at].label.occurrence
-        == keys_in(before)[..at].count(key => key == before[at].label.key)
-    }
-
-    edit count = counts.get_or_insert(sibling.label.key, 0)
-    sibling.label.occurrence = count
-    count += 1
-  }
-}
-
-// The nodes that one segment leads to, from all the trees.
-type Meeting<K, Node> = Labeled<Segment<K>, List<Held<Node>>>
-
-// The meetings to visit, in order, and the tree of each child that's in none of them.
-data Joined<K, Node> { meetings: List<Meeting<K, Node>>, left_out: List<Size> }
-
-// Pairs up the children at `path`.
-fn child_meetings<K: Key + Copy + Owned, Node>(
-  take lists: List<Siblings<K, Node>>,
-  path: [Segment<K>],
-  rules: Rules,
-  tree_count: Size,
-) -> Joined<K, Node> fails Conflict<K> {
-  spec orders = orders_of(old lists, rules.join, tree_count)
-
-  claim if succeeds { are_paired(result.meetings, lists, rules.join, tree_count) }
-  claim if succeeds {
-    every tree: Size {
-      result.left_out.has(tree) == leaves_out(lists, tree, rules.join, tree_count)
-    }
-  }
-
-  claim if succeeds {
-    is_merged(result.meetings.map(each => each.label), orders, rules.clashing_orders)
-  }
-
-  claim if fails conflict {
-    conflict.path == path and is_clash_among(conflict, lists, rules, tree_count)
-  }
-
-  tree_of_list = lists.map(siblings => siblings.first()?.item.tree)
-  Pairing { groups, rows } = take pairing.pair(lists)
-  is_admitted = admitted(groups, rules.join, tree_count)
-  spec segments = labels_of(groups)
-  prove every at, entry in groups.entry_list() {
-    identical(entry.value, nodes_at(old lists, segments[at]))
-      and is_admitted[at] == is_joined(old lists, segments[at], rules.join, tree_count)
-  } by {
-    prove identical(group(groups, segments[at]), entry.value)
-  }
-
-  left_out = trees_left_out(groups, is_admitted)
-
-  // A sibling that isn't visited has no say in the order of those that are.
-  spec all_rows = rows
-  visited_rows = only_admitted(rows, is_admitted)
-  prove every at, row in visited_rows { stands_for(row, segments, orders[at]) } by {
-    filters_alike(
-      all_rows[at],
-      segments,
-      order_of((old lists)[at]),
-      is_admitted,
-      segment => is_joined(old lists, segment, rules.join, tree_count),
-    )
-  }
-
-  var order = match rules.clashing_orders {
-    :earlier_wins => merging.merge(groups.size, visited_rows)
-    :refuse => merging.common_order(groups.size, visited_rows) else {
-      clash = merging.first_clash(groups.size, visited_rows)
-      proof clashes_by_name(visited_rows, segments, orders, clash.row, clash.before, clash.after)
-      problem = Problem<K>.clashing_order(groups.key_at(clash.before), groups.key_at(clash.after))
-      tree = tree_of_list[clash.row] else impossible("an empty list clashed")
-      fail Conflict<K> { path, tree, problem }
-    }
-  }
-
-  spec whole_order = order
-  proof complete_is_row(order, groups.size)
-  order.retain(position => is_admitted[position])
-  meetings = pairing.in_order(groups, order)
-  proof {
-    named = meetings.map(each => each.label)
-    agrees_when_filtered(whole_order, visited_rows, segments, named, orders, is_admitted)
-    wins_by_name(whole_order, visited_rows, segments, named, orders)
-    keeps_runs_by_name(whole_order, visited_rows, segments, named, orders)
-    none_is_torn_away(named, orders)
-    prove every segment: Segment<K> {
-      if is_joined(old lists, segment, rules.join, tree_count) { named.has(segment) }
-    } by {
-      prove segments.has(segment)
-      position = place(segments, segment)
-      prove whole_order.has(position) and is_admitted[position]
-    }
-  }
-
-  Joined { meetings, left_out }
-}
-
-// Says of each group whether the join visits it.
-fn admitted<K: Key, Node>(
-  groups: Map<Segment<K>, List<Held<Node>>>,
-  join: Join,
-  tree_count: Size,
-) -> List<Bool> {
-  claim result.size == groups.size
-  claim every at, entry in groups.entry_list() {
-    result[at] == join.includes(trees_of(entry.value), tree_count)
-  }
-
-  groups.map((_, held) => join.admits(held.map(each => each.tree), tree_count))
-}
-
-fn trees_left_out<K: Key, Node>(
-  groups: Map<Segment<K>, List<Held<Node>>>,
-  is_admitted: [Bool],
-) -> List<Size> {
-  proved require is_admitted.size == groups.size
-  claim every tree: Size {
-    result.has(tree) == any at, entry in groups.entry_list() {
-      not is_admitted[at] and trees_of(entry.value).has(tree)
-    }
-  }
-
-  var trees = List<Size>()
-  for position, is_visited in is_admitted {
-    invariant every tree: Size {
-      trees.has(tree) == any at in 0..position {
-        not is_admitted[at] and trees_of(groups.entry_list()[at].value).has(tree)
-      }
-    }
-
-    if not is_visited {
-      trees.append(groups.value_at(position).map(each => each.tree))
-    }
-  }
-
-  trees
-}
-
-fn only_admitted(take rows: List<List<Size>>, is_admitted: [Bool]) -> List<List<Size>> {
-  proved require are_rows(rows, is_admitted.size)
-  claim result.size == rows.size, are_rows(result, is_admitted.size)
-  claim every at, row in rows { result[at] == row.filter(position => is_admitted[position]) }
-
-  for edit row in rows { row.retain(position => is_admitted[position]) }
-  rows
 }
