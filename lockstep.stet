@@ -3,7 +3,8 @@
 
 pub module
 
-part rolling, listing, meetings, refusals, terms/promises, proofs/rolling, proofs/walk
+part plain, rolling, walker, listing, meetings, refusals
+part terms/promises, proofs/rolling, proofs/walk
 
 import ./agenda { Agenda, hangs_from, is_beneath, spots_under }
 import ./closings { Arrival, History, Roller }
@@ -158,205 +159,47 @@ pub fn walk<K: Key + Copy + Owned, Node, Value: Owned, E>(
   recorded_walk(roots, key, is_branch, children, visit, rules, edit record)
 }
 
-// The walk, with a record of its visits for claims to speak of. That costs nothing at run time.
-fn recorded_walk<K: Key + Copy + Owned, Node, Value: Owned, E>(
-  take roots: List<Node>,
-  key: fn(Node) -> K fails E,
-  is_branch: fn(Node) -> Bool fails E,
-  children: fn(take Node) -> List<Node> fails E,
-  visit: fn(Visit<K, Node>) -> Decision<Value> fails E,
-  rules: Rules,
-  edit record: ProofOnly<Record<K, Node, Value>>,
-) -> Outcome<K, Value> fails Conflict<K> | E {
-  claim if succeeds and roots.is_empty() { result is :finished(none) }
-  claim if succeeds and not roots.is_empty() {
-    record.starts_at(roots)
-      and record.has_each_path_once()
-      and is_depth_first(record.steps)
-      and record.steps.all(step => step.obeys(rules, roots.size))
-      and record.has_the_children_in_order(rules, roots.size)
-      and record.ends_with(result)
-  }
-
-  claim if succeeds and not roots.is_empty() { record.accounts_for_every_node(roots, rules.join) }
-
-  // Nothing beyond the depth limit is requested, visited or refused.
-  claim if succeeds and not roots.is_empty() { record.keeps_to_the_limit(rules) }
-  claim if fails Conflict(conflict) { is_within_limit(conflict.depth(), rules) }
-
-  // The record has just what the caller's functions answer, if those have no effects.
-  claim if succeeds and not roots.is_empty() { describes_roots(record.steps[0], key, is_branch) }
-  claim if succeeds and not roots.is_empty() {
-    every step in record.steps {
-      step.lists.is_empty()
-        or come_from(step.lists, branches_in(step.spot.item), key, is_branch, children)
-    }
-  }
-
-  // Trees that have nothing wrong with them are never refused.
-  claim if fails Conflict(conflict) { is_refused_by(conflict.problem, rules) }
-  claim if fails Conflict(conflict) {
-    record.starts_at(roots)
-      and record.has_the_children_in_order(rules, roots.size)
-      and record.has_reached(conflict, rules, roots.size)
-  }
-
-  if roots.is_empty() { return :finished(none) }
-  var walker = Walker<K, Node>.new(roots, key(roots[0]), rules), builder = Builder<K, Value>.new()
-  var held = hold_roots(roots, is_branch)
-  record = proof_only(Record<K, Node, Value> { unvisited: walker.unvisited(held) })
-  loop {
-    invariant walker.is_at(held, record) and walker.is_for(old roots, rules)
-    invariant record.has_the_answers(walker.root_key, key, is_branch, children)
-    invariant is_built(builder.entries(), record.steps, walker.root_key)
-    invariant can_add(builder.path(), record.unvisited, walker.root_key)
-
-    spec (steps, waiting, built) = (record.steps, walker.agenda.waiting(), builder)
-    Visited { decision, .. } = take walker.step(held, key, is_branch, children, visit, edit record)
-    is_stop = decision is :stop
-    match take decision {
-      :combine(value) | :prune(value) => {
-        path = walker.agenda.path[..]
-        builder.add(path.size, last_segment(path, walker.root_key), value)
-      }
-      :skip | :stop => {}
-    }
-
-    proof walker.agenda.waits_along_its_path()
-    proof one_more_entry(
-      steps,
-      record.steps[steps.size],
-      waiting,
-      record.unvisited,
-      walker.root_key,
-      built,
-      builder,
-    )
-    if is_stop { return :stopped(builder.finish()) }
-    held = walker.agenda.advance() else return :finished(builder.finish())
-  }
-}
-
-// Makes a walk's visits, requests and refusals. Its caller builds the tree.
-type Walker<K, Node> {
-  agenda: Agenda<Segment<K>, List<Held<Node>>>,
-  root_key: K,
-  tree_count: Size,
-  rules: Rules,
-  roots: ProofOnly<List<Node>>,
-}
-
-fn Walker.new(roots: [Node], take root_key: K, rules: Rules) -> Walker<K, Node> {
-  Walker { agenda: Agenda.new(), root_key, tree_count: roots.size, rules, roots: proof_only(roots) }
-}
-
-// What a visit decided, and what the walk goes no further into.
-data Visited<Node, Value> {
-  decision: Decision<Value>,
-
-  // The visit's nodes, unless their children were requested.
-  unopened: List<Held<Node>>,
-
-  // The tree of each requested child that the join leaves out.
-  left_out: List<Size>,
-}
-
-// Visits the nodes at the agenda's path, and adds to the agenda any children that are to be
-// visited.
+// What a closing function is given: the `path`, `key` and `value` of a visit, the closed
+// `children`, and the numbers of the trees that are `short` there. A tree is short if:
 //
-// Its claims have a condition in place of a `proved require`, as do those of the rolling walk's
-// helpers. A claim about the caller's functions would have to prove each `require` again, which is
-// too slow.
-fn Walker.step<K: Key + Copy + Owned, Node, Value: Owned, E>(
-  edit self,
-  take held: List<Held<Node>>,
+// - it has a branch at the path whose children weren't requested,
+// - one of its requested children there gave no value, or
+// - it's short at one of the path's children.
+pub type Closing<K, Value, Final> = closings.Closing<K, Value, Final>
+
+// A closed child, which has a `key`, an `occurrence`, its final `value`, and `is_hidden`.
+pub type Child<K, Final> = closings.Child<K, Final>
+
+// A final value, which the combined tree has with the children that weren't hidden (`:keep`), with
+// nothing beneath it (`:fold`), or not at all (`:hide`).
+pub type Choice<Final> = closings.Choice<Final>
+
+// Makes the same visits, requests and refusals as `walk`, and calls `close` once for each path
+// whose visit gave a value. That's after all that's beneath the path has been closed, and before
+// the walk goes on to any other. The combined tree has the final values that `close` returns.
+//
+// After a stop, the paths that are still open are closed, innermost first. After a failure or a
+// refusal, nothing more is closed. If `close` fails, the walk ends with the same failure.
+pub fn rolling_walk<K: Key + Copy + Owned, Node, Value: Owned, Final: Owned, E>(
+  take roots: List<Node>,
   key: fn(Node) -> K fails E,
   is_branch: fn(Node) -> Bool fails E,
   children: fn(take Node) -> List<Node> fails E,
   visit: fn(Visit<K, Node>) -> Decision<Value> fails E,
-  edit record: ProofOnly<Record<K, Node, Value>>,
-) -> Visited<Node, Value> fails Conflict<K> | E {
-  spec is_in_step = (old self).is_at(old held, old record)
-
-  claim identical(self, Walker<K, Node> { ..old self, agenda: @agenda })
-  claim identical(@agenda.path, old @agenda.path)
-  claim if is_in_step and succeeds {
-    record.is_sound(@roots, @rules)
-      and identical(record.unvisited, @agenda.waiting())
-      and record.is_one_step_after(old record, result.decision, @root_key)
-      and record.steps.last() is some(last)
-      and result.tells_of(last, @rules.join, @tree_count)
-  }
-
-  claim if is_in_step
-      and succeeds
-      and (old record).has_the_answers(@root_key, key, is_branch, children) {
-    record.has_the_answers(@root_key, key, is_branch, children)
-  }
-
-  claim if is_in_step and fails Conflict(conflict) {
-    is_refused_by(conflict.problem, @rules)
-      and is_within_limit(conflict.depth(), @rules)
-      and record.starts_at(@roots)
-      and record.has_the_children_in_order(@rules, @tree_count)
-      and record.has_reached(conflict, @rules, @tree_count)
-  }
-
-  path = @agenda.path[..]
-  check_nodes(held, path, @rules)
-
-  here = Visit { path, key: last_segment(path, @root_key).key, held, tree_count: @tree_count }
-  decision = visit(here)
-  spec var step = step_for(here, decision), added = List<Meeting<K, Node>>()
-  spec (steps, waiting) = (record.steps, @agenda.waiting())
-  proof @agenda.waits_along_its_path()
-  proof has_no_children(added, step.lists, @rules, @tree_count)
-  var unopened = List<Held<Node>>(), left_out = List<Size>()
-  if decision is :combine(_) and should_open(held, path.size, @rules, @tree_count) {
-    lists = list_children(take held, key, is_branch, children, @rules)
-    spec step.lists = lists
-    record = proof_only(Record<K, Node, Value> { ..record, unpaired: lists })
-    joined = child_meetings(lists, path, @rules, @tree_count)
-    spec added = joined.meetings
-    @agenda.add(take joined.meetings)
-    left_out = take joined.left_out
-  } else {
-    unopened = take held
-  }
-
-  proof if is_in_step {
-    one_more_step(steps, step, waiting, added, @roots, @rules)
-    loses_no_node(steps, step, waiting, added, @roots, @rules.join)
-  }
-
-  record =
-    proof_only(Record<K, Node, Value> { steps: steps + [step], unvisited: @agenda.waiting() })
-  Visited { decision, unopened, left_out }
-}
-
-fn hold_roots<Node, E>(
-  take roots: List<Node>,
-  is_branch: fn(Node) -> Bool fails E,
-) -> List<Held<Node>> fails E {
-  claim if succeeds { are_roots(result, roots) }
-  claim if succeeds { are_marked(result, is_branch) }
-
-  var held = List<Held<Node>>()
-  for tree, node in take roots { held.push(Held { tree, is_branch: is_branch(node), node }) }
-  held
-}
-
-// Children aren't requested if the rules would leave them all out.
-fn should_open<Node>(held: [Held<Node>], depth: Size, rules: Rules, tree_count: Size) -> Bool {
-  claim if tree_count > 0 { result == is_worth_opening(held, depth, rules, tree_count) }
-
-  if rules.stops_at(depth) { return false }
-  if rules.leaf_and_branch is :collapse and held.any(each => not each.is_branch) { return false }
-  rules.join.admits(trees_with_branches(held), tree_count)
-}
-
-fn trees_with_branches<Node>(held: [Held<Node>]) -> List<Size> {
-  claim result == trees_of(branches_in(held))
-
-  held.filter_map(each => if each.is_branch { each.tree } else { none })
+  close: fn(take Closing<K, Value, Final>) -> Choice<Final> fails E,
+  rules: Rules = Rules {},
+) -> Outcome<K, Final> fails Conflict<K> | E {
+  var record: ProofOnly<Record<K, Node, Value>> = proof_only(Record<K, Node, Value> {})
+  var history: ProofOnly<History<K, Value, Final>> = proof_only(History<K, Value, Final> {})
+  recorded_rolling_walk(
+    roots,
+    key,
+    is_branch,
+    children,
+    visit,
+    close,
+    rules,
+    edit record,
+    edit history,
+  )
 }

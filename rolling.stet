@@ -1,50 +1,5 @@
-// A walk that also closes each path, so that totals can be rolled up from the children.
+// The loop of `rolling_walk`, which also closes each path after its children.
 part of lockstep
-
-// What a closing function is given: the `path`, `key` and `value` of a visit, the closed
-// `children`, and the numbers of the trees that are `short` there. A tree is short if:
-//
-// - it has a branch at the path whose children weren't requested,
-// - one of its requested children there gave no value, or
-// - it's short at one of the path's children.
-pub type Closing<K, Value, Final> = closings.Closing<K, Value, Final>
-
-// A closed child, which has a `key`, an `occurrence`, its final `value`, and `is_hidden`.
-pub type Child<K, Final> = closings.Child<K, Final>
-
-// A final value, which the combined tree has with the children that weren't hidden (`:keep`), with
-// nothing beneath it (`:fold`), or not at all (`:hide`).
-pub type Choice<Final> = closings.Choice<Final>
-
-// Makes the same visits, requests and refusals as `walk`, and calls `close` once for each path
-// whose visit gave a value. That's after all that's beneath the path has been closed, and before
-// the walk goes on to any other. The combined tree has the final values that `close` returns.
-//
-// After a stop, the paths that are still open are closed, innermost first. After a failure or a
-// refusal, nothing more is closed. If `close` fails, the walk ends with the same failure.
-pub fn rolling_walk<K: Key + Copy + Owned, Node, Value: Owned, Final: Owned, E>(
-  take roots: List<Node>,
-  key: fn(Node) -> K fails E,
-  is_branch: fn(Node) -> Bool fails E,
-  children: fn(take Node) -> List<Node> fails E,
-  visit: fn(Visit<K, Node>) -> Decision<Value> fails E,
-  close: fn(take Closing<K, Value, Final>) -> Choice<Final> fails E,
-  rules: Rules = Rules {},
-) -> Outcome<K, Final> fails Conflict<K> | E {
-  var record: ProofOnly<Record<K, Node, Value>> = proof_only(Record<K, Node, Value> {})
-  var history: ProofOnly<History<K, Value, Final>> = proof_only(History<K, Value, Final> {})
-  recorded_rolling_walk(
-    roots,
-    key,
-    is_branch,
-    children,
-    visit,
-    close,
-    rules,
-    edit record,
-    edit history,
-  )
-}
 
 // The rolling walk, with a record of its visits and a history of its closings, for claims to speak
 // of. Those cost nothing at run time.
