@@ -4,18 +4,18 @@
 pub module
 
 part plain, rolling, walker, listing, meetings, refusals
-part terms/promises, proofs/rolling, proofs/walk
+part terms/promises, proofs/meetings, proofs/rolling, proofs/walk
 
 import ./agenda { Agenda, hangs_from, is_beneath, spots_under }
 import ./closings { Arrival, History, Roller }
 import ./combined { Builder, Entry, entries_of }
 import ./impossible { impossible }
 import ./joins
-import ./merging
+import ./merging { Clash }
 import ./terms/orders {
-  are_rows, clashes_by_name, complete_is_row, filters_alike, is_first_clash, place,
-  lets_earlier_win, respects, stand_for, stands_for, wins_by_name, agrees_when_filtered,
-  keeps_every_new_run, keeps_runs_by_name, none_is_torn_away, tears_none_away,
+  are_rows, clash_somewhere, is_complete, is_row, clashes_by_name, complete_is_row, filters_alike,
+  is_first_clash, place, lets_earlier_win, respects, stand_for, stands_for, wins_by_name,
+  agrees_when_filtered, keeps_every_new_run, keeps_runs_by_name, none_is_torn_away, tears_none_away,
 }
 import ./pairing { Labeled, Pairing, group, labels_of, order_of, with_label }
 import ./paths { last_segment, with_occurrence }

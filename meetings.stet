@@ -4,16 +4,17 @@ part of lockstep
 // The nodes that one segment leads to, from all the trees.
 type Meeting<K, Node> = Labeled<Segment<K>, List<Held<Node>>>
 
-// The meetings to visit, in order, and the tree of each child that's in none of them.
-data Joined<K, Node> { meetings: List<Meeting<K, Node>>, left_out: List<Size> }
+// The meetings to visit, in order, and the tree of each child that's in none of them. Only a
+// rolling walk reads `left_out`.
+data Arranged<K, Node> { meetings: List<Meeting<K, Node>>, left_out: List<Size> }
 
-// Pairs up the children at `path`.
-fn child_meetings<K: Key + Copy + Owned, Node>(
+// Joins the children at `path` and puts them in order, or fails if the rules refuse their orders.
+fn arrange_children<K: Key + Copy + Owned, Node>(
   take lists: List<Siblings<K, Node>>,
   path: [Segment<K>],
   rules: Rules,
   tree_count: Size,
-) -> Joined<K, Node> fails Conflict<K> {
+) -> Arranged<K, Node> fails Conflict<K> {
   spec orders = orders_of(old lists, rules.join, tree_count)
 
   claim if succeeds { are_paired(result.meetings, lists, rules.join, tree_count) }
@@ -31,63 +32,53 @@ fn child_meetings<K: Key + Copy + Owned, Node>(
     conflict.path == path and is_clash_among(conflict, lists, rules, tree_count)
   }
 
-  tree_of_list = lists.map(siblings => siblings.first()?.item.tree)
-  Pairing { groups, rows } = take pairing.pair(lists)
-  is_admitted = admitted(groups, rules.join, tree_count)
-  spec segments = labels_of(groups)
-  prove every at, entry in groups.entry_list() {
-    identical(entry.value, nodes_at(old lists, segments[at]))
-      and is_admitted[at] == is_joined(old lists, segments[at], rules.join, tree_count)
-  } by {
-    prove identical(group(groups, segments[at]), entry.value)
+  joined = join_children(lists, rules.join, tree_count)
+  order = joined.choose_order(rules.clashing_orders) else fail joined.name_clash(path)
+  left_out = joined.trees_left_out()
+  Arranged { meetings: joined.into_meetings(order), left_out }
+}
+
+// One path's children, grouped by their segments. A group goes by its position in `groups`.
+type Joined<K: Key, Node> {
+  groups: Map<Segment<K>, List<Held<Node>>>,
+
+  // Whether the join visits each group.
+  is_admitted: List<Bool>,
+
+  // Each list's order of the admitted groups, and the list's tree, which is none if it's empty.
+  rows: List<List<Size>>,
+  tree_of_row: List<Size?>,
+
+  // The rows as the claims speak of them, with a segment for each position.
+  orders: ProofOnly<List<List<Segment<K>>>>,
+}
+  claim @is_admitted.size == @groups.size and @tree_of_row.size == @rows.size
+  claim are_rows(@rows, @groups.size) and stand_for(@rows, labels_of(@groups), @orders)
+  claim every at, row in @rows {
+    every position in row {
+      @is_admitted.get(position) == true and @tree_of_row[at] is not none
+    }
   }
 
-  left_out = trees_left_out(groups, is_admitted)
+// Pairs the children by their segments, and applies the join.
+fn join_children<K: Key + Copy + Owned, Node>(
+  take lists: List<Siblings<K, Node>>,
+  join: Join,
+  tree_count: Size,
+) -> Joined<K, Node> {
+  claim result.has_the_groups_of(lists, join, tree_count)
+  claim identical(result.orders, orders_of(lists, join, tree_count))
+  claim result.tree_of_row == lists.map(siblings => siblings.first()?.item.tree)
+
+  spec orders = orders_of(old lists, join, tree_count)
+  tree_of_row = lists.map(siblings => siblings.first()?.item.tree)
+  Pairing { groups, rows } = take pairing.pair(lists)
+  is_admitted = admitted(groups, join, tree_count)
+  proof admits_the_joined(old lists, groups, rows, is_admitted, join, tree_count)
 
   // A sibling that isn't visited has no say in the order of those that are.
-  spec all_rows = rows
   visited_rows = only_admitted(rows, is_admitted)
-  prove every at, row in visited_rows { stands_for(row, segments, orders[at]) } by {
-    filters_alike(
-      all_rows[at],
-      segments,
-      order_of((old lists)[at]),
-      is_admitted,
-      segment => is_joined(old lists, segment, rules.join, tree_count),
-    )
-  }
-
-  var order = match rules.clashing_orders {
-    :earlier_wins => merging.merge(groups.size, visited_rows)
-    :refuse => merging.common_order(groups.size, visited_rows) else {
-      clash = merging.first_clash(groups.size, visited_rows)
-      proof clashes_by_name(visited_rows, segments, orders, clash.row, clash.before, clash.after)
-      problem = Problem<K>.clashing_order(groups.key_at(clash.before), groups.key_at(clash.after))
-      tree = tree_of_list[clash.row] else impossible("an empty list clashed")
-      fail Conflict<K> { path, tree, problem }
-    }
-  }
-
-  spec whole_order = order
-  proof complete_is_row(order, groups.size)
-  order.retain(position => is_admitted[position])
-  meetings = pairing.in_order(groups, order)
-  proof {
-    named = meetings.map(each => each.label)
-    agrees_when_filtered(whole_order, visited_rows, segments, named, orders, is_admitted)
-    wins_by_name(whole_order, visited_rows, segments, named, orders)
-    keeps_runs_by_name(whole_order, visited_rows, segments, named, orders)
-    none_is_torn_away(named, orders)
-    prove every segment: Segment<K> {
-      if is_joined(old lists, segment, rules.join, tree_count) { named.has(segment) }
-    } by {
-      prove segments.has(segment)
-      position = place(segments, segment)
-      prove whole_order.has(position) and is_admitted[position]
-    }
-  }
-
-  Joined { meetings, left_out }
+  Joined { groups, is_admitted, rows: visited_rows, tree_of_row, orders: proof_only(orders) }
 }
 
 // Says of each group whether the join visits it.
@@ -104,33 +95,6 @@ fn admitted<K: Key, Node>(
   groups.map((_, held) => join.admits(held.map(each => each.tree), tree_count))
 }
 
-fn trees_left_out<K: Key, Node>(
-  groups: Map<Segment<K>, List<Held<Node>>>,
-  is_admitted: [Bool],
-) -> List<Size> {
-  proved require is_admitted.size == groups.size
-  claim every tree: Size {
-    result.has(tree) == any at, entry in groups.entry_list() {
-      not is_admitted[at] and trees_of(entry.value).has(tree)
-    }
-  }
-
-  var trees = List<Size>()
-  for position, is_visited in is_admitted {
-    invariant every tree: Size {
-      trees.has(tree) == any at in 0..position {
-        not is_admitted[at] and trees_of(groups.entry_list()[at].value).has(tree)
-      }
-    }
-
-    if not is_visited {
-      trees.append(groups.value_at(position).map(each => each.tree))
-    }
-  }
-
-  trees
-}
-
 fn only_admitted(take rows: List<List<Size>>, is_admitted: [Bool]) -> List<List<Size>> {
   proved require are_rows(rows, is_admitted.size)
   claim result.size == rows.size, are_rows(result, is_admitted.size)
@@ -138,4 +102,61 @@ fn only_admitted(take rows: List<List<Size>>, is_admitted: [Bool]) -> List<List<
 
   for edit row in rows { row.retain(position => is_admitted[position]) }
   rows
+}
+
+// Lists the tree of each child that the join leaves out.
+fn Joined.trees_left_out(self) -> List<Size> {
+  claim every tree: Size {
+    result.has(tree) == any at, entry in @groups.entry_list() {
+      not @is_admitted[at] and trees_of(entry.value).has(tree)
+    }
+  }
+
+  var trees = List<Size>()
+  for position, is_visited in @is_admitted {
+    invariant every tree: Size {
+      trees.has(tree) == any at in 0..position {
+        not @is_admitted[at] and trees_of(@groups.entry_list()[at].value).has(tree)
+      }
+    }
+
+    if not is_visited {
+      trees.append(@groups.value_at(position).map(each => each.tree))
+    }
+  }
+
+  trees
+}
+
+// Orders all the groups, or returns none if the rows clash and the policy refuses that.
+fn Joined.choose_order(self, policy: ClashingOrders) -> List<Size>? {
+  claim if result is some(order) {
+    @is_merged_as(order) and (policy is :earlier_wins or respects(order, @rows))
+  } else {
+    policy is :refuse and clash_somewhere(@rows)
+  }
+
+  match policy {
+    :earlier_wins => merging.merge(@groups.size, @rows)
+    :refuse => merging.common_order(@groups.size, @rows)
+  }
+}
+
+// Takes the admitted groups, in this order.
+fn Joined.into_meetings<K: Key + Copy + Owned, Node>(
+  take self,
+  take order: List<Size>,
+) -> List<Meeting<K, Node>> {
+  proved require @is_merged_as(order)
+  claim @has_just(result)
+  claim is_merged(result.map(each => each.label), @orders, :earlier_wins)
+  claim respects(result.map(each => each.label), @orders) == respects(order, @rows)
+
+  spec (whole, whole_order) = (self, order)
+  Joined { groups, is_admitted, .. } = take self
+  proof complete_is_row(order, groups.size)
+  order.retain(position => is_admitted[position])
+  meetings = pairing.in_order(groups, order)
+  proof whole.merges_by_name(whole_order, meetings.map(each => each.label))
+  meetings
 }

@@ -23,6 +23,21 @@ fn check_nodes<K: Copy + Owned, Node>(held: [Held<Node>], path: [Segment<K>], ru
   }
 }
 
+// Names the first tree that can't have its order of the children at `path`, and two that it loses.
+fn Joined.name_clash<K: Key + Copy + Owned, Node>(self, path: [Segment<K>]) -> Conflict<K> {
+  proved require clash_somewhere(@rows)
+  claim result.path == path
+  claim result.problem is :clashing_order(before, after) and any index, tree in @tree_of_row {
+    tree == result.tree and is_first_clash(@orders, index, before, after)
+  }
+
+  Clash { row, before, after } = merging.first_clash(@groups.size, @rows)
+  proof clashes_by_name(@rows, labels_of(@groups), @orders, row, before, after)
+  problem = Problem<K>.clashing_order(@groups.key_at(before), @groups.key_at(after))
+  tree = @tree_of_row[row] else impossible("an empty list clashed")
+  Conflict<K> { path, tree, problem }
+}
+
 Conflict<K: Shown> is Shown {
   fn text(self) -> Text {
     path = "/" + @path.map(segment => quote_if_needed(segment)).join("/")

@@ -81,10 +81,10 @@ fn Walker.step<K: Key + Copy + Owned, Node, Value: Owned, E>(
     lists = list_children(take held, key, is_branch, children, @rules)
     spec step.lists = lists
     record = proof_only(Record<K, Node, Value> { ..record, unpaired: lists })
-    joined = child_meetings(lists, path, @rules, @tree_count)
-    spec added = joined.meetings
-    @agenda.add(take joined.meetings)
-    left_out = take joined.left_out
+    arranged = arrange_children(lists, path, @rules, @tree_count)
+    spec added = arranged.meetings
+    @agenda.add(take arranged.meetings)
+    left_out = take arranged.left_out
   } else {
     unopened = take held
   }
