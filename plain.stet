@@ -11,38 +11,17 @@ fn recorded_walk<K: Key + Copy + Owned, Node, Value: Owned, E>(
   rules: Rules,
   edit record: ProofOnly<Record<K, Node, Value>>,
 ) -> Outcome<K, Value> fails Conflict<K> | E {
+  // Both walks promise these, whose terms are in terms/promises.stet.
   claim if succeeds and roots.is_empty() { result is :finished(none) }
   claim if succeeds and not roots.is_empty() {
-    record.starts_at(roots)
-      and record.has_each_path_once()
-      and is_depth_first(record.steps)
-      and record.steps.all(step => step.obeys(rules, roots.size))
-      and record.has_the_children_in_order(rules, roots.size)
-      and record.ends_with(result)
+    record.keeps_the_rules(roots, rules) and record.ends(is_stopped: result is :stopped(_))
   }
 
-  claim if succeeds and not roots.is_empty() { record.accounts_for_every_node(roots, rules.join) }
+  claim if succeeds and not roots.is_empty() { record.has_the_answers(key, is_branch, children) }
+  claim if fails Conflict(conflict) { record.justifies(conflict, roots, rules) }
 
-  // Nothing beyond the depth limit is requested, visited or refused.
-  claim if succeeds and not roots.is_empty() { record.keeps_to_the_limit(rules) }
-  claim if fails Conflict(conflict) { is_within_limit(conflict.depth(), rules) }
-
-  // The record has just what the caller's functions answer, if those have no effects.
-  claim if succeeds and not roots.is_empty() { describes_roots(record.steps[0], key, is_branch) }
-  claim if succeeds and not roots.is_empty() {
-    every step in record.steps {
-      step.lists.is_empty()
-        or come_from(step.lists, branches_in(step.spot.item), key, is_branch, children)
-    }
-  }
-
-  // Trees that have nothing wrong with them are never refused.
-  claim if fails Conflict(conflict) { is_refused_by(conflict.problem, rules) }
-  claim if fails Conflict(conflict) {
-    record.starts_at(roots)
-      and record.has_the_children_in_order(rules, roots.size)
-      and record.has_reached(conflict, rules, roots.size)
-  }
+  // The tree has just the values that the visits kept.
+  claim if succeeds and not roots.is_empty() { record.builds(tree_in(result)) }
 
   if roots.is_empty() { return :finished(none) }
   var walker = Walker<K, Node>.new(roots, key(roots[0]), rules), builder = Builder<K, Value>.new()
@@ -50,7 +29,7 @@ fn recorded_walk<K: Key + Copy + Owned, Node, Value: Owned, E>(
   record = proof_only(Record<K, Node, Value> { unvisited: walker.unvisited(held) })
   loop {
     invariant walker.is_at(held, record) and walker.is_for(old roots, rules)
-    invariant record.has_the_answers(walker.root_key, key, is_branch, children)
+    invariant record.has_the_answers_so_far(walker.root_key, key, is_branch, children)
     invariant is_built(builder.entries(), record.steps, walker.root_key)
     invariant can_add(builder.path(), record.unvisited, walker.root_key)
 

@@ -19,28 +19,31 @@ pub port Caller {
   close(value: ValueId) -> Choice<FinalId> fails Failure
 }
 
+// ## What both walks promise
+// These are about the calls that really arrive, whichever way a walk makes them.
+
+// Nothing but `close` is called after a stop. That's claimed before each other call, since one
+// claim about all that comes after a stop is too slow to prove of a rolling walk.
+spec fn has_not_stopped() -> Bool { Caller.visit never returned :stop }
+
+// The node is a branch of the latest visit, which said `:combine` and was above any depth limit.
+spec fn may_request(node: NodeId, rules: Rules) -> Bool {
+  last Caller.visit(held, depth) returned :combine(_)
+    and (any each in held { each.node == node and each.is_branch })
+    and if rules.depth_limit is some(limit) { depth < limit }
+}
+
+spec fn may_visit(depth: Size, rules: Rules) -> Bool {
+  if rules.depth_limit is some(limit) { depth <= limit }
+}
+
+// ## The callers
+
 pub fn walk_for_any_caller(take roots: List<NodeId>, rules: Rules) -> Outcome<KeyId, ValueId> {
-  // These are about the calls that really arrive, whichever way the walk makes them.
-  claim before Caller.children(node) {
-    last Caller.visit(held, _) returned :combine(_)
-      and any each in held { each.node == node and each.is_branch }
-  }
-
-  // No node deeper than the limit is visited or requested.
-  claim before Caller.visit(_, depth) {
-    if rules.depth_limit is some(limit) { depth <= limit }
-  }
-
-  claim before Caller.children(_) {
-    last Caller.visit(_, depth) returned _ and if rules.depth_limit is some(limit) { depth < limit }
-  }
-
-  claim after Caller.visit(_, _) returned :stop {
-    not (Caller.key called
-      or Caller.is_branch called
-      or Caller.children called
-      or Caller.visit called)
-  }
+  claim before Caller.key(_) { has_not_stopped() }
+  claim before Caller.is_branch(_) { has_not_stopped() }
+  claim before Caller.children(node) { has_not_stopped() and may_request(node, rules) }
+  claim before Caller.visit(_, depth) { has_not_stopped() and may_visit(depth, rules) }
 
   lockstep.walk(
     roots,
@@ -53,25 +56,10 @@ pub fn walk_for_any_caller(take roots: List<NodeId>, rules: Rules) -> Outcome<Ke
 }
 
 pub fn roll_for_any_caller(take roots: List<NodeId>, rules: Rules) -> Outcome<KeyId, FinalId> {
-  claim before Caller.children(node) {
-    last Caller.visit(held, _) returned :combine(_)
-      and any each in held { each.node == node and each.is_branch }
-  }
-
-  // No node deeper than the limit is visited or requested.
-  claim before Caller.visit(_, depth) {
-    if rules.depth_limit is some(limit) { depth <= limit }
-  }
-
-  claim before Caller.children(_) {
-    last Caller.visit(_, depth) returned _ and if rules.depth_limit is some(limit) { depth < limit }
-  }
-
-  // Nothing but `close` is called after a stop.
-  claim before Caller.key(_) { Caller.visit never returned :stop }
-  claim before Caller.is_branch(_) { Caller.visit never returned :stop }
-  claim before Caller.children(_) { Caller.visit never returned :stop }
-  claim before Caller.visit(_, _) { Caller.visit never returned :stop }
+  claim before Caller.key(_) { has_not_stopped() }
+  claim before Caller.is_branch(_) { has_not_stopped() }
+  claim before Caller.children(node) { has_not_stopped() and may_request(node, rules) }
+  claim before Caller.visit(_, depth) { has_not_stopped() and may_visit(depth, rules) }
 
   // Nothing is closed after a failure.
   claim after Caller.key(_) failed _ { Caller.close never called }

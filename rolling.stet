@@ -14,6 +14,15 @@ fn recorded_rolling_walk<K: Key + Copy + Owned, Node, Value: Owned, Final: Owned
   edit record: ProofOnly<Record<K, Node, Value>>,
   edit history: ProofOnly<History<K, Value, Final>>,
 ) -> Outcome<K, Final> fails Conflict<K> | E {
+  // Both walks promise these, whose terms are in terms/promises.stet.
+  claim if succeeds and roots.is_empty() { result is :finished(none) }
+  claim if succeeds and not roots.is_empty() {
+    record.keeps_the_rules(roots, rules) and record.ends(is_stopped: result is :stopped(_))
+  }
+
+  claim if succeeds and not roots.is_empty() { record.has_the_answers(key, is_branch, children) }
+  claim if fails Conflict(conflict) { record.justifies(conflict, roots, rules) }
+
   // Each path that gave a value is closed once, with its children and its short trees, and the tree
   // has what the closings chose.
   claim if succeeds and not roots.is_empty() {
@@ -30,41 +39,13 @@ fn recorded_rolling_walk<K: Key + Copy + Owned, Node, Value: Owned, Final: Owned
       and record.omits_nothing_silently(history)
   }
 
-  // These are the claims of `recorded_walk`, apart from what's in the tree.
-  claim if succeeds and roots.is_empty() { result is :finished(none) }
-  claim if succeeds and not roots.is_empty() {
-    record.starts_at(roots)
-      and record.has_each_path_once()
-      and is_depth_first(record.steps)
-      and record.steps.all(step => step.obeys(rules, roots.size))
-      and record.has_the_children_in_order(rules, roots.size)
-      and record.ends(is_stopped: result is :stopped(_))
-      and record.accounts_for_every_node(roots, rules.join)
-      and record.keeps_to_the_limit(rules)
-  }
-
-  claim if succeeds and not roots.is_empty() {
-    describes_roots(record.steps[0], key, is_branch) and every step in record.steps {
-      step.lists.is_empty()
-        or come_from(step.lists, branches_in(step.spot.item), key, is_branch, children)
-    }
-  }
-
-  claim if fails Conflict(conflict) {
-    is_refused_by(conflict.problem, rules)
-      and is_within_limit(conflict.depth(), rules)
-      and record.starts_at(roots)
-      and record.has_the_children_in_order(rules, roots.size)
-      and record.has_reached(conflict, rules, roots.size)
-  }
-
   if roots.is_empty() { return :finished(none) }
   var walker = Walker<K, Node>.new(roots, key(roots[0]), rules)
   var roller = Roller<K, Value, Final>.new(walker.root_key), held = hold_roots(roots, is_branch)
   record = proof_only(Record<K, Node, Value> { unvisited: walker.unvisited(held) })
   loop {
     invariant walker.is_at(held, record) and walker.is_for(old roots, rules)
-    invariant record.has_the_answers(walker.root_key, key, is_branch, children)
+    invariant record.has_the_answers_so_far(walker.root_key, key, is_branch, children)
     invariant roller.is_ready_for(walker.agenda.path) and walker.has_told(roller, record)
     invariant roller.history.arrivals.size == record.steps.size
 

@@ -55,17 +55,11 @@ fn Walker.step<K: Key + Copy + Owned, Node, Value: Owned, E>(
 
   claim if is_in_step
       and succeeds
-      and (old record).has_the_answers(@root_key, key, is_branch, children) {
-    record.has_the_answers(@root_key, key, is_branch, children)
+      and (old record).has_the_answers_so_far(@root_key, key, is_branch, children) {
+    record.has_the_answers_so_far(@root_key, key, is_branch, children)
   }
 
-  claim if is_in_step and fails Conflict(conflict) {
-    is_refused_by(conflict.problem, @rules)
-      and is_within_limit(conflict.depth(), @rules)
-      and record.starts_at(@roots)
-      and record.has_the_children_in_order(@rules, @tree_count)
-      and record.has_reached(conflict, @rules, @tree_count)
-  }
+  claim if is_in_step and fails Conflict(conflict) { record.justifies(conflict, @roots, @rules) }
 
   path = @agenda.path[..]
   check_nodes(held, path, @rules)

@@ -1,7 +1,7 @@
 // Lemmas for the claims about a whole walk.
 part of lockstep
 
-// The promises hold of the visits so far, together with those that are waiting.
+// The part of `keeps_the_rules` that `one_more_step` carries from one visit to the next.
 spec fn is_under_way<K: Key, Node, Value>(
   steps: [Step<K, Node, Value>],
   waiting: [Spot<K, Node>],
@@ -18,36 +18,26 @@ spec fn is_under_way<K: Key, Node, Value>(
 // All that holds between any two visits, whatever tree is being built.
 spec fn Record.is_sound<K: Key, Node, Value>(self, roots: [Node], rules: Rules) -> Bool {
   roots.size <= Size.max_items()
-    and is_under_way(@steps, @unvisited, roots, rules)
-    and @accounts_for_every_node(roots, rules.join)
-    and @keeps_to_the_limit(rules)
-    and is_depth_first(@steps)
+    and @keeps_the_rules(roots, rules)
     and if @steps.last() is some(last) and @unvisited.first() is some(next) {
       hangs_from(next.path, last.spot.path)
     }
 }
 
-// The record has just what the caller's functions answer.
-spec fn Record.has_the_answers<K: Key, Node, Value, E>(
+// Like `has_the_answers`, but it also covers the time before the first visit.
+spec fn Record.has_the_answers_so_far<K: Key, Node, Value, E>(
   self,
   root_key: K,
   key: fn(Node) -> K fails E,
   is_branch: fn(Node) -> Bool fails E,
   children: fn(take Node) -> List<Node> fails E,
 ) -> Bool {
-  (if @steps.first() is some(first) {
-    describes_roots(first, key, is_branch)
-  } else {
-    @unvisited.first() is some(spot)
-      and spot.item.first() is some(root)
-      and key(root.node) returns its_key
-      and its_key == root_key
-      and are_marked(spot.item, is_branch)
-  })
-    and every step in @steps {
-      step.lists.is_empty()
-        or come_from(step.lists, branches_in(step.spot.item), key, is_branch, children)
-    }
+  if not @steps.is_empty() { return @has_the_answers(key, is_branch, children) }
+  @unvisited.first() is some(spot)
+    and spot.item.first() is some(root)
+    and key(root.node) returns its_key
+    and its_key == root_key
+    and are_marked(spot.item, is_branch)
 }
 
 // The record has one more step than before, which made this decision at the spot that was next.

@@ -1,5 +1,51 @@
-// The terms in which the claims in lockstep.stet state the rules in NOTES.md.
+// The terms in which claims state the rules in NOTES.md. The claims about a whole walk are in
+// plain.stet and rolling.stet, and those about its steps are in walker.stet, listing.stet,
+// meetings.stet and refusals.stet. lockstep.stet has the one about `Visit.nodes`.
 part of lockstep
+
+// ## What both walks promise
+// A rule that's added here is claimed of both.
+
+// This holds of every walk that has roots, and finishes or stops.
+spec fn Record.keeps_the_rules<K: Key, Node, Value>(self, roots: [Node], rules: Rules) -> Bool {
+  @starts_at(roots)
+    and @has_each_path_once()
+    and is_depth_first(@steps)
+    and @steps.all(step => step.obeys(rules, roots.size))
+    and @has_the_children_in_order(rules, roots.size)
+    and @accounts_for_every_node(roots, rules.join)
+    and @keeps_to_the_limit(rules)
+}
+
+// The record has just what the caller's functions answer. This is claimed apart from the rules,
+// since it's only proved of functions that have no effects.
+spec fn Record.has_the_answers<K: Key, Node, Value, E>(
+  self,
+  key: fn(Node) -> K fails E,
+  is_branch: fn(Node) -> Bool fails E,
+  children: fn(take Node) -> List<Node> fails E,
+) -> Bool {
+  first = @steps.first() else return false
+  describes_roots(first, key, is_branch) and every step in @steps {
+    step.lists.is_empty()
+      or come_from(step.lists, branches_in(step.spot.item), key, is_branch, children)
+  }
+}
+
+// Trees that have nothing wrong with them are never refused, and nor is anything that's beyond the
+// depth limit.
+spec fn Record.justifies<K: Key, Node, Value>(
+  self,
+  conflict: Conflict<K>,
+  roots: [Node],
+  rules: Rules,
+) -> Bool {
+  is_refused_by(conflict.problem, rules)
+    and is_within_limit(conflict.depth(), rules)
+    and @starts_at(roots)
+    and @has_the_children_in_order(rules, roots.size)
+    and @has_reached(conflict, rules, roots.size)
+}
 
 // ## The nodes at one path
 
@@ -343,10 +389,9 @@ spec fn tree_in<K, Value>(outcome: Outcome<K, Value>) -> Tree<K, Value>? {
 
 // Read depth first, the combined tree has just the values that were kept, in the order of their
 // visits and at their paths.
-spec fn Record.ends_with(self, outcome: Outcome<K, Value>) -> Bool {
-  entries = if tree_in(outcome) is some(root) { entries_of(root, []) } else { [] }
-  @ends(is_stopped: outcome is :stopped(_))
-    and identical(entries, @steps.flat_map(step => step.kept(@steps[0].key)))
+spec fn Record.builds(self, tree: Tree<K, Value>?) -> Bool {
+  entries = if tree is some(root) { entries_of(root, []) } else { [] }
+  identical(entries, @steps.flat_map(step => step.kept(@steps[0].key)))
 }
 
 spec fn is_refused_by<K>(problem: Problem<K>, rules: Rules) -> Bool {
