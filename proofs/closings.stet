@@ -1,6 +1,8 @@
 // What holds of a Roller between its calls.
 part of closings
 
+// In a bare `ProofOnly<List<Int>>`, each position would have to fit in 64 bits, and nothing limits
+// how many arrivals a walk has. A spec type's Ints have no limit.
 spec data Origins { at: List<Int> = [] }
 
 pub spec fn Roller.depth(self) -> Int { @open.size }
@@ -36,6 +38,8 @@ spec fn History.has_open<K: Key, Value, Final>(self, origins: [Int]) -> Bool {
     }
 }
 
+// This is `opaque` because it's large, and most steps only pass it along. Otherwise the proofs of
+// `Roller.add` and `Roller.close_innermost` need longer searches.
 pub spec fn Roller.is_valid(self) -> Bool {
   opaque
 

@@ -145,7 +145,6 @@ proof fn Record.loses_nothing<K: Key, Node, Value, Final>(
     history.hands_up_each_value_once()
 
   history.loses_no_value(root_key)
-  unfold history.is_complete(root_key)
   prove every step in @steps {
     every tree: Size {
       @misses_a_child(step, tree)

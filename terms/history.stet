@@ -214,7 +214,5 @@ spec fn History.is_right_so_far<K: Key, Value, Final>(self, root_key: K) -> Bool
 }
 
 pub spec fn History.is_complete<K: Key, Value, Final>(self, root_key: K) -> Bool {
-  opaque
-
   @is_right_so_far(root_key) and @has_every_parent() and @closes_every_value()
 }

@@ -482,8 +482,6 @@ spec fn Record.begins_with<K: Key, Node, Value>(
   join: Join,
   tree_count: Size,
 ) -> Bool {
-  opaque
-
   arrivals.size <= @spots().size and every at, arrival in arrivals {
     arrival.path == @spots()[at].path
       and if @steps.get(at) is some(step) and step.value() is not none {
