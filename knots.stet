@@ -212,11 +212,8 @@ fn Knots.fit_and_keep_stretch(edit self, stretch: [Size], is_new: [Bool]) -> Lis
   claim keeps_new_runs(result, stretch, is_new)
 
   if stretch.size == 1 { return copy stretch }
-  @all[@knot_of[stretch[0]]].fit_and_keep(
-    stretch,
-    stretch.map(sibling => @positions[sibling]),
-    is_new,
-  )
+  positions = stretch.map(sibling => @positions[sibling])
+  @all[@knot_of[stretch[0]]].fit_and_keep(stretch, positions, is_new)
 }
 
 fn Knot.new(size: Size, members: ProofOnly<List<Size>>) -> Knot {

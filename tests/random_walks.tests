@@ -6,9 +6,9 @@ import ./helpers/outline { Node }
 import ./helpers/recorder { Recorder, Route, Seen }
 import ./helpers/walk_model { Model, are_compatible }
 
-data Run { visits: List<Seen>, requests: List<Text>, outcome: Outcome<Text, Route> }
+data Walked { visits: List<Seen>, requests: List<Text>, outcome: Outcome<Text, Route> }
 
-fn run(case: Case, rules: Rules, stop_at: Route? = none) -> Run {
+fn walk(case: Case, rules: Rules, stop_at: Route? = none) -> Walked {
   var recorder = Recorder {}
   outcome = recorder.walk(
     case.roots,
@@ -16,12 +16,12 @@ fn run(case: Case, rules: Rules, stop_at: Route? = none) -> Run {
     rules,
   )
 
-  Run { visits: recorder.visits(), requests: recorder.requests(), outcome }
+  Walked { visits: recorder.visits(), requests: recorder.requests(), outcome }
 }
 
-fn Run.paths(self) -> List<Route> { @visits.map(seen => seen.path) }
+fn Walked.paths(self) -> List<Route> { @visits.map(seen => seen.path) }
 
-fn Run.is_ahead(self, first: Route, second: Route) -> Bool {
+fn Walked.is_ahead(self, first: Route, second: Route) -> Bool {
   @paths().filter(path => path == first or path == second) == [first, second]
 }
 
@@ -37,7 +37,7 @@ fn values_of(tree: Tree<Text, Route>, path: Route) -> List<Route> {
   values
 }
 
-fn expect_visits(model: Model, walked: Run) {
+fn expect_visits(model: Model, walked: Walked) {
   expected = Set.of(model.entries.map(entry => entry.path).filter(path => model.is_visited(path)))
   expect Set.of(walked.paths()) == expected and walked.visits.size == expected.size
   for seen in walked.visits {
@@ -48,7 +48,7 @@ fn expect_visits(model: Model, walked: Run) {
   }
 }
 
-fn expect_orders(model: Model, walked: Run) {
+fn expect_orders(model: Model, walked: Walked) {
   paths = walked.paths()
   for parent in paths {
     orders = model.orders(parent)
@@ -60,7 +60,7 @@ fn expect_orders(model: Model, walked: Run) {
 
 // A new sibling comes after the one just before it in its list. It also comes before the next known
 // one, unless that's visited ahead of the last known one.
-fn expect_new_siblings(model: Model, walked: Run) {
+fn expect_new_siblings(model: Model, walked: Walked) {
   paths = walked.paths()
   for parent in paths {
     var known = Set<Route>()
@@ -84,9 +84,9 @@ fn expect_tree(case: Case, tree: Tree<Text, Route>?, paths: [Route]) {
 }
 
 // A walk that stops is the same as one that doesn't, up to that point.
-fn expect_stop(model: Model, walked: Run, stop: Size) {
+fn expect_stop(model: Model, walked: Walked, stop: Size) {
   paths = walked.paths()
-  stopped = run(model.case, model.rules, paths[stop])
+  stopped = walk(model.case, model.rules, paths[stop])
   expect stopped.visits == walked.visits[..stop + 1]
   expect stopped.requests == model.requests(paths[..stop])
   :stopped(tree) = stopped.outcome else panic("the walk didn't stop")
@@ -95,7 +95,7 @@ fn expect_stop(model: Model, walked: Run, stop: Size) {
 
 fn expect_walk(case: Case, rules: Rules, stop: u8) {
   model = Model(case, rules)
-  walked = run(case, rules) catch Conflict(conflict) {
+  walked = walk(case, rules) catch Conflict(conflict) {
     expect model.is_real(conflict)
     return
   }
@@ -123,9 +123,9 @@ test "a walk with a depth limit agrees with the model under all rules" (seed: u6
 test "a walk with a depth limit makes the same visits down to it as one with none" (seed: u64) {
   case = random_case(seed)
   for rules in all_rules() {
-    whole = run(case, rules) catch _ { continue }
+    whole = walk(case, rules) catch _ { continue }
     for depth_limit in 0..=4 {
-      expect run(case, Rules { ..rules, depth_limit }).visits
+      expect walk(case, Rules { ..rules, depth_limit }).visits
         == whole.visits.filter(seen => seen.path.size <= depth_limit)
     }
   }
@@ -138,7 +138,7 @@ test "wide trees keep new siblings beside their neighbors under any join" (seed:
   for join in Join.all {
     for repeated_keys in [RepeatedKeys.group, :pair_in_order] {
       rules = Rules { join, repeated_keys }
-      (model, walked) = (Model(case, rules), run(case, rules))
+      (model, walked) = (Model(case, rules), walk(case, rules))
       expect_orders(model, walked)
       expect_new_siblings(model, walked)
     }
@@ -154,7 +154,7 @@ fn names_in(node: Node) -> List<Text> {
 // This states rule 1 without the model.
 test "a full outer walk has every input node in exactly one visit" (seed: u64) {
   case = Case { ..random_case(seed), pruned: (0, "none"), skipped: (0, "none") }
-  walked = run(case, Rules { repeated_keys: each(RepeatedKeys.group, :pair_in_order) })
+  walked = walk(case, Rules { repeated_keys: each(RepeatedKeys.group, :pair_in_order) })
   visited = walked.visits.flat_map(seen => seen.names.flat_map(names => names))
   expect visited.sorted() == case.roots.flat_map(root => names_in(root)).sorted()
 }

@@ -13,14 +13,14 @@ test "a key with a # doesn't print as a later occurrence" {
   expect refused(["r('Lot#2')", "r('Lot#2'(x))"], rules)
     == `tree 0 has a leaf at /"Lot#2", where there's also a branch`
 
-  (key, place) = each(("Lot", "/Lot#2"), ("Lot#2", `/"Lot#2"#2`))
+  (key, printed) = each(("Lot", "/Lot#2"), ("Lot#2", `/"Lot#2"#2`))
   expect refused(["r('{key}' '{key}')", "r('{key}' '{key}'(x))"], rules)
-    == "tree 0 has a leaf at {place}, where there's also a branch"
+    == "tree 0 has a leaf at {printed}, where there's also a branch"
 }
 
 test "a blank key doesn't print as the roots, and a quote in a key is doubled" {
-  (key, place) = each(("", `/""`), (`6" pipe`, `/"6"" pipe"`))
-  expect refused(["r('{key}' '{key}')"]) == "tree 0 has more than one node at {place}"
+  (key, printed) = each(("", `/""`), (`6" pipe`, `/"6"" pipe"`))
+  expect refused(["r('{key}' '{key}')"]) == "tree 0 has more than one node at {printed}"
 }
 
 test "the siblings of a clash are quoted too, but a step that's printed alone isn't" {
@@ -41,8 +41,8 @@ fn read_refusal(text: Str) -> Conflict<Text>? {
   (number, after) = (try text.strip_prefix("tree ")).cut_text(" has ")
   tree = try Size.of(try number.to_int())
   rest = try after
-  if rest.strip_prefix("more than one node at ") is some(place) {
-    return Conflict<Text> { tree, path: try read_path(place), problem: :repeated_key }
+  if rest.strip_prefix("more than one node at ") is some(printed) {
+    return Conflict<Text> { tree, path: try read_path(printed), problem: :repeated_key }
   }
 
   if rest.strip_prefix("a leaf at ") is some(end) {
@@ -95,7 +95,7 @@ table Piece | text: Str {
   quote     | `"`
   comma     | ","
   order     | " before "
-  place     | " in /"
+  in_path   | " in /"
   leaf      | "a leaf at "
 }
 
@@ -114,8 +114,8 @@ test "a printed refusal reads back as itself" (tree: Size, steps: List<Step>, a:
   }
 }
 
-// Prints the place of a refusal at one child of the roots.
-fn place_of<K: Shown + Owned>(take key: K) -> Text {
+// Prints the path of a refusal at one child of the roots.
+fn printed_path<K: Shown + Owned>(take key: K) -> Text {
   conflict = Conflict<K> { tree: 0, path: [Segment<K> { key }], problem: :repeated_key }
   "{conflict}".trim_prefix("tree 0 has more than one node at ")
 }
@@ -123,7 +123,7 @@ fn place_of<K: Shown + Owned>(take key: K) -> Text {
 test "no other character has a key quoted" {
   for code in 0..256 {
     letter = Char(u8(code))
-    if letter is not ' ' | '/' | '#' | '"' { expect place_of("a{letter}") == "/a{letter}" }
+    if letter is not ' ' | '/' | '#' | '"' { expect printed_path("a{letter}") == "/a{letter}" }
   }
 }
 
@@ -134,7 +134,7 @@ Account is Shown {
 }
 
 test "a key of any type is quoted by its text" {
-  expect place_of(-7) == "/-7"
-  expect place_of((1, 2)) == `/"(1, 2)"`
-  expect place_of(Account { ledger: 4, number: 10 }) == `/"4/10"`
+  expect printed_path(-7) == "/-7"
+  expect printed_path((1, 2)) == `/"(1, 2)"`
+  expect printed_path(Account { ledger: 4, number: 10 }) == `/"4/10"`
 }

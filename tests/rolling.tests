@@ -53,7 +53,7 @@ fn Plan.choose(self, closing: Closing<Text, Amounts, Amounts>) -> Choice<Amounts
   if name == @folded { :fold(totals) } else { :keep(totals) }
 }
 
-fn Plan.run(
+fn Plan.rolling_walk(
   self,
   outlines: [Str],
   rules: Rules,
@@ -65,7 +65,7 @@ fn Plan.run(
 
 fn roll(outlines: [Str], plan: Plan = Plan {}, rules: Rules = Rules {}) -> Report {
   var recorder = Recorder {}
-  tree = show_outcome(plan.run(outlines, rules, edit recorder)) catch Conflict(conflict) {
+  tree = show_outcome(plan.rolling_walk(outlines, rules, edit recorder)) catch Conflict(conflict) {
     "{conflict}"
   }
 
@@ -213,7 +213,7 @@ test "a leaf and a branch that are grouped from one tree meet as any others do" 
 test "an inner walk requests children that meet an empty branch, but not those that meet a leaf" {
   (first, requests) = each(("r1(T1())", "r1 r2 T1 T2"), ("r1(T1)", "r1 r2"))
   var recorder = Recorder {}
-  outcome = Plan {}.run([first, "r2(T2(x))"], Rules { join: :inner }, edit recorder)
+  outcome = Plan {}.rolling_walk([first, "r2(T2(x))"], Rules { join: :inner }, edit recorder)
   expect show_outcome(outcome) == "r=0/0(T=0/0)"
   expect recorder.requests().join(" ") == requests
   expect recorder.visited_keys() == "r T"
@@ -228,7 +228,7 @@ test "repeats at the depth limit aren't refused for their shapes, and their bran
   expect paired.short == ["A [0]", "A [1]", "r [0, 1]"]
 
   var recorder = Recorder {}
-  grouped = Plan {}.run(ledgers, Rules { ..rules, repeated_keys: :group }, edit recorder)
+  grouped = Plan {}.rolling_walk(ledgers, Rules { ..rules, repeated_keys: :group }, edit recorder)
   expect show_outcome(grouped) == "r=0/0(A=0/0)"
   expect recorder.visits().map(seen => seen.held.join(" ")) == ["r1 r2", "A1 A2 A3 A4"]
   expect recorder.short_closings() == ["A [0, 1]", "r [0, 1]"]
@@ -245,7 +245,7 @@ test "a path that's closed after a stop can still be hidden" {
   (hidden, tree) = each(("", "Root=0/0(A=0/0(x=0/0))"), ("A", "Root=0/0"), ("Root", "none"))
   plan = Plan { stopped: "y", hidden }
   var recorder = Recorder {}
-  outcome = plan.run(["Root(A(x y) B)", "Root(A(x))"], Rules {}, edit recorder)
+  outcome = plan.rolling_walk(["Root(A(x y) B)", "Root(A(x))"], Rules {}, edit recorder)
   expect show_outcome(outcome) == "stopped: {tree}"
   expect recorder.visits_and_closings() == "+Root +A +x -x +y -A -Root"
   expect recorder.short_closings() == ["A [0]", "Root [0]"]
