@@ -28,7 +28,10 @@ internal fn merge(count: Size, rows: [List<Size>]) -> List<Size> {
   proved require are_rows(rows, count)
   claim is_complete(result, count)
   claim lets_earlier_win(result, rows), keeps_every_new_run(result, rows)
+
+  // The first row has no earlier one to give way to.
   claim if rows.size > 0 { follows(result, rows[0]) } by { follows_the_first_row(result, rows) }
+
   claim every order: List<Size> {
     if respects(order, rows) { respects(result, rows) }
   }
@@ -96,6 +99,8 @@ fn count_compatible(count: Size, rows: [List<Size>]) -> Size {
   while high - low > 1 {
     // The first `low` rows have a common order, and the first `high` have none.
     invariant 0 <= low < high <= rows.size and clash_somewhere(rows[..high])
+
+    // `found` is such an order.
     invariant is_complete(found, count) and respects(found, rows[..low])
 
     middle = low + (high - low) / 2

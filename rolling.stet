@@ -45,13 +45,14 @@ fn recorded_rolling_walk<K: Key + Copy + Owned, Node, Value: Owned, Final: Owned
   record = proof_only(Record<K, Node, Value> { unvisited: walker.unvisited(held) })
   loop {
     invariant walker.is_at(held, record) and walker.is_for(old roots, rules)
-    invariant record.has_the_answers_so_far(walker.root_key, key, is_branch, children)
     invariant roller.is_ready_for(walker.agenda.path) and walker.has_told(roller, record)
     invariant roller.history.arrivals.size == record.steps.size
 
+    // As in a plain walk, each step records just what the caller's functions answered.
+    invariant record.has_the_answers_so_far(walker.root_key, key, is_branch, children)
+
     visited = walker.step(held, key, is_branch, children, visit, edit record)
     is_stop = visited.decision is :stop
-    proof walker.agenda.waits_along_its_path()
     visited.tell(edit roller, walker.agenda.path)
     prove walker.has_told(roller, record)
     if is_stop { break }
@@ -64,6 +65,8 @@ fn recorded_rolling_walk<K: Key + Copy + Owned, Node, Value: Owned, Final: Owned
 
   walker.pass_over_the_rest(edit roller, close, record)
   history = roller.history
+
+  // Every open path has now been closed, just as if the walk had finished.
   proof record.loses_nothing(history, roller.root_key, rules, old roots.size)
   :stopped(roller.finish())
 }
@@ -111,7 +114,6 @@ fn Walker.pass_over_the_rest<K: Key + Copy + Owned, Node, Value: Owned, Final: O
   var walker = take self
   while roller.advance(edit walker.agenda, close) is some(held) {
     invariant if is_in_step { walker.is_passing_over(roller, record) }
-    invariant identical(walker, Walker<K, Node> { ..old self, agenda: walker.agenda })
 
     roller.pass_over(walker.agenda.path, held.map(each => each.tree))
   }

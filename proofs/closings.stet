@@ -119,11 +119,6 @@ pub proof fn History.loses_no_value<K: Key, Value, Final>(self, root_key: K) {
   require @is_complete(root_key)
   claim @hands_up_each_value_once()
 
-  prove every i, each in @closed {
-    each.path.is_empty()
-      or any j, parent in @closed { i < j and is_beneath(each.path, parent.path) }
-  }
-
   prove every each in @closed {
     every parent in @closed {
       if is_beneath(each.path, parent.path) {

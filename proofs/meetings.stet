@@ -52,8 +52,6 @@ proof fn admits_the_joined<K: Key, Node>(
   claim every at, entry in groups.entry_list() {
     identical(entry.value, nodes_at(lists, segments[at]))
       and is_admitted[at] == is_joined(lists, segments[at], join, tree_count)
-  } by {
-    prove identical(group(groups, segments[at]), entry.value)
   }
 
   claim every at, row in rows {
@@ -79,8 +77,6 @@ proof fn Joined.merges_by_name(self, order: [Size], named: [Segment<K>]) {
   claim is_merged(named, @orders, :earlier_wins), respects(named, @orders) == respects(order, @rows)
   claim every position, segment in segments {
     if @is_admitted[position] { named.has(segment) }
-  } by {
-    prove order.has(position)
   }
 
   agrees_when_filtered(order, @rows, segments, named, @orders, @is_admitted)
